@@ -2,7 +2,7 @@
 // the jar first. Other modules can only change a Ledger through these methods, so its rules hold
 // whatever they do.
 
-pub const bead_count = 4000
+pub const bead_count = 3000
 
 pub type BeadNumber = Int where 0 <= it < bead_count
 pub type Count = Int where 0 <= it <= bead_count

@@ -19,7 +19,8 @@ const spread = 2
 // the strand that feeds it.
 pub data Shape { half_width: F64, layer: F64, fold: F64 }
 
-// `heights` has the surface's height at each whole x. The mouth is where the strand meets the pile.
+// `heights` has the surface's height in columns that are one link wide. The mouth is where the
+// strand meets the pile.
 pub type Pile {
   pub readonly shape: Shape,
   pub readonly spots: List<Point> = [],
@@ -30,14 +31,14 @@ pub type Pile {
 pub fn Pile.new(shape: Shape) -> Pile {
   claim result.spots.is_empty()
 
-  Pile { shape, heights: List.filled((shape.half_width * 2.0).to_int_clamped(1, 9999) + 1, 0.0) }
+  Pile { shape, heights: List.filled((shape.half_width * 2.0).to_int_clamped(1, 9999), 0.0) }
 }
 
 fn Pile.column(self, index: Int) -> Int { index.clamp(0, @heights.size - 1) }
 
 // The height of the center of a bead that rests on the pile at x.
 pub fn Pile.surface(self, x: F64) -> F64 {
-  across = x + @shape.half_width
+  across = x + @shape.half_width - 0.5
   left = across.floor().to_int_clamped(-1, @heights.size)
   share = across - across.floor()
   @heights[@column(left)] * (1.0 - share) + @heights[@column(left + 1)] * share + bead_radius
@@ -53,7 +54,7 @@ pub fn Pile.lay(edit self, x: F64) {
 
   @mouth_x = x.clamp(-@shape.half_width, @shape.half_width)
   spot = @next_spot()
-  @raise(spot.x, @shape.layer)
+  @raise(spot.x, @bulk(spot))
   @spots.push(spot)
 }
 
@@ -63,7 +64,7 @@ pub fn Pile.lift(edit self) {
   claim @spots.size == old @spots.size - 1
 
   spot = @spots.pop() else panic("the pile is empty")
-  @raise(spot.x, -@shape.layer)
+  @raise(spot.x, -@bulk(spot))
   @relax(wander)
 }
 
@@ -89,11 +90,18 @@ fn Pile.should_turn(self, x: F64, heading: F64) -> Bool {
   (x - @mouth_x) * heading > reach and @slope(x) * heading > -steepest_slope
 }
 
+// How much a bead at this spot, on top of the others, adds to the pile. Beads are closer together
+// on a slope, so each adds less there, or else every bump would grow into a spike.
+fn Pile.bulk(self, spot: Point) -> F64 {
+  last = @spots.last() else return @shape.layer
+  @shape.layer * (spot.x - last.x).abs()
+}
+
 // The columns' shares add up to 1, wherever x falls between two of them.
 fn Pile.raise(edit self, x: F64, amount: F64) {
   claim identical(@spots, old @spots)
 
-  across = x + @shape.half_width
+  across = x + @shape.half_width - 0.5
   left = across.floor().to_int_clamped(-1, @heights.size)
   for index in left - spread + 1..=left + spread {
     share = (F64(spread) - (F64(index) - across).abs()) / F64(spread * spread)

@@ -7,10 +7,10 @@ pub type Point = vectors.Vec2<F64>
 pub inline fn point(x: F64, y: F64) -> Point { vectors.vec2(x, y) }
 
 pub const bead_radius = 0.48
-pub const room_half_width = 190.0
+pub const room_half_width = 130.0
 
 // Gravity is weak, so that the chain moves as it would in a slow-motion film.
-pub const gravity = 85.0
+pub const gravity = 70.0
 
 // The place that's reached by going from `from` toward `to`, but no farther than `distance`.
 pub fn approach(from: Point, to: Point, distance: F64) -> Point {
