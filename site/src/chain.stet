@@ -1,15 +1,20 @@
-// The whole chain: a pile on the floor and a pile in the jar.
+// The whole chain: a pile on the floor, the beads in flight, and a pile in the jar. Beads pass
+// between them only by `lift` and `land`, which keep the ledger.
+import ./flight { Bead, Contact, step_seconds }
 import ./jar { Pose }
-import ./ledger { Ledger, bead_count }
+import ./kick { Section, Stiffness }
+import ./ledger { BeadNumber, Ledger, Side, bead_count }
 import ./pile { Pile, Shape }
-import ./units { Point }
+import ./units { Point, approach, point }
 
-const jar_shape = Shape { half_width: jar.half_width - 1.5, layer: 0.3, fold: 7.0 }
-const floor_shape = Shape { half_width: units.room_half_width, layer: 0.5, fold: 13.0 }
+const jar_shape = Shape { half_width: jar.half_width - 1.5, layer: 0.3, fold: 5.0 }
+const floor_shape = Shape { half_width: units.room_half_width, layer: 0.5, fold: 8.0, topple: 27.0 }
 
+// `flying` runs from the floor's end to the jar's.
 pub type Chain {
   pub readonly ledger: Ledger,
   pub readonly on_floor: Pile,
+  pub readonly flying: List<Bead> = [],
   pub readonly in_jar: Pile,
 }
 
@@ -22,5 +27,142 @@ pub fn Chain.new() -> Chain {
 
 // Where each bead is in the room, from the head of the chain to its tail.
 pub fn Chain.places(self, jar_pose: Pose) -> List<Point> {
-  @on_floor.places() + @in_jar.places().reversed().map(at => jar_pose.to_room(at))
+  @on_floor.places()
+    + @flying.map(bead => bead.at)
+    + @in_jar.places().reversed().map(at => jar_pose.to_room(at))
 }
+
+// A bead by its number, if it's in flight.
+pub fn Chain.bead(self, number: Int) -> Bead? { @flying.get(number - @ledger.on_floor) }
+
+fn Chain.pile(self, side: Side) -> edit Pile {
+  match side {
+    :floor => @on_floor
+    :jar => @in_jar
+  }
+}
+
+// The index in `flying` of the bead that's this many from one end, or else of the far end.
+fn Chain.from_end(self, side: Side, distance: Size) -> Int {
+  match side {
+    :floor => min(distance, @flying.size - 1)
+    :jar => max(@flying.size - 1 - distance, 0)
+  }
+}
+
+// Takes a pile's top bead into the air. It starts at rest, so the chain has to jerk it along.
+fn Chain.lift(edit self, side: Side, at: Point, lean: F64 = 0.0) {
+  require @ledger.in_pile(side) > 0
+
+  _ = @ledger.lift(side)
+  @pile(side).lift(lean)
+  @flying.insert(if side == :floor { 0 } else { @flying.size }, Bead.new(at, point(0, 0)))
+}
+
+fn Chain.land(edit self, side: Side, pose: Pose) {
+  require not @flying.is_empty()
+
+  _ = @ledger.land(side)
+  bead = @flying.remove(@from_end(side, 0))
+  @pile(side).lay(pose.from_room(bead.at).x)
+}
+
+// Picks up the end of the chain if it's lying on top of this pile.
+pub fn Chain.pick_up_end(edit self, side: Side, pose: Pose) {
+  if @ledger.in_pile(side) == bead_count { @lift(side, pose.to_room(@pile(side).mouth())) }
+}
+
+// A hand's hold on one bead, which it tries to move at `velocity`.
+pub data Grip { bead: Int, velocity: Point }
+
+const grip_force = 60_000.0
+
+// A bead that moves more slowly than this along a pile counts as lying still.
+const creeping_speed = 1.5
+
+// A loop of more beads than this is too heavy to stand up on a pile.
+const longest_loop = 20
+
+// Where a section was kicked, and the push that it got.
+pub data Kick { at: Point, push: Point }
+
+// Moves the chain on by one step, and returns the kick that it got from the coil in the jar.
+pub fn Chain.step(edit self, jar_pose: Pose, stiffness: Stiffness, grip: Grip?) -> Kick? {
+  if grip is some(held) and edit @flying.get(held.bead - @ledger.on_floor) is some(bead) {
+    bead.velocity = approach(bead.velocity, held.velocity, grip_force * step_seconds)
+  }
+
+  flight.fly(edit @flying)
+  for edit bead in @flying { collide(edit bead, @on_floor, @in_jar, jar_pose) }
+  flight.finish(edit @flying)
+
+  _ = @trade(:floor, jar.floor_pose, grip?.bead)
+  if @trade(:jar, jar_pose, grip?.bead) { @kick(jar_pose, stiffness) } else { none }
+}
+
+// Passes beads between a pile and its end of the flight. Returns whether one was lifted.
+fn Chain.trade(edit self, side: Side, pose: Pose, held: Int?) -> Bool {
+  for _ in 0..@count_come_down(side, pose, held) { @land(side, pose) }
+  if @flying.is_empty() {
+    @pile(side).relax(40.0 * step_seconds)
+    return false
+  }
+
+  at = @place_to_lift(side, pose) else return false
+  @lift(side, at, lean: (@flying[@from_end(side, 0)].at - at).dot(pose.right()))
+  true
+}
+
+fn collide(edit bead: Bead, on_floor: Pile, in_jar: Pile, jar_pose: Pose) {
+  if jar.glass_contact(jar_pose, bead.at) is some(glass) { _ = bead.press(glass) }
+  if in_jar.contact(jar_pose, bead.at) is some(coil) { _ = bead.press(coil) }
+  if on_floor.contact(jar.floor_pose, bead.at) is some(heap) { _ = bead.press(heap) }
+  bead.at.x = bead.at.x.clamp(-units.room_half_width, units.room_half_width)
+  bead.at.y = max(bead.at.y, 0.0)
+}
+
+// Once the end of the flight has gone a link from a pile's mouth, the top bead has to follow it.
+fn Chain.place_to_lift(self, side: Side, pose: Pose) -> Point? {
+  if @ledger.in_pile(side) == 0 { return none }
+  end = @flying[@from_end(side, 0)]
+  mouth = pose.to_room(@pile(side).mouth())
+  is_leaving = (end.at - mouth).dot(end.velocity) > creeping_speed
+  if (end.at - mouth).length() <= (if is_leaving { 1.0 } else { 1.3 }) { return none }
+  approach(end.at, mouth, 1.0)
+}
+
+// How many beads at one end of the flight have come down on its pile. One has if it touches the
+// pile and isn't being dragged away, and then so have any that are looped up between it and the
+// end.
+fn Chain.count_come_down(self, side: Side, pose: Pose, held: Int?) -> Size {
+  for distance in 0..min(longest_loop, @flying.size) {
+    index = @from_end(side, distance)
+    if @ledger.on_floor + index == held { break }
+    (bead, next) = (@flying[index], @flying[@from_end(side, distance + 1)])
+    gap = @pile(side).gap(pose.from_room(bead.at)) else continue
+    if gap < 0.05 and (next.at - bead.at).dot(next.velocity) < creeping_speed {
+      return distance + 1
+    }
+  }
+
+  0
+}
+
+// Measures the section at the jar's end of the flight, and gives it whatever kick it's owed.
+fn Chain.kick(edit self, pose: Pose, stiffness: Stiffness) -> Kick? {
+  back = @flying[@from_end(:jar, 0)].at
+  front = @flying[@from_end(:jar, kick.section_beads - 1)]
+  gap = try @in_jar.gap(pose.from_room(back))
+  section = Section { gap: thousandths(gap), rise: thousandths(front.velocity.dot(pose.up)) }
+  strength = kick.strength(section, stiffness)
+  if strength == 0 { return none }
+
+  push = pose.up * (F64(strength) / 1000.0)
+  for distance in 0..kick.section_beads {
+    @flying[@from_end(:jar, distance)].velocity += push / F64(kick.section_beads)
+  }
+
+  Kick { at: back, push }
+}
+
+fn thousandths(amount: F64) -> i32 { i32((amount * 1000.0).to_int_clamped(-1_000_000, 1_000_000)) }

@@ -7,11 +7,12 @@ import ./units { Point, gravity, point }
 pub const step_seconds = 1.0 / 960.0
 const top_speed = 420.0
 
-const air_drag = 0.03
+const air_drag = 0.01
 
-// Friction in the joints evens out neighbors' velocities at this rate. It calms a rattle from bead
-// to bead at once, but lets a long wiggle last for seconds.
-const joint_friction = 22.0
+// The joints resist being bent, which rounds off kinks. Their friction calms a rattle from bead to
+// bead at once, but lets a long wiggle last for seconds.
+const joint_spring = 1000.0
+const joint_friction = 20.0
 
 // Without this bit of stretch, rounding errors would grow in a chain that's dead straight.
 const compliance = 1e-5
@@ -23,10 +24,19 @@ pub fn Bead.new(at: Point, velocity: Point) -> Bead { Bead { at, was: at, veloci
 
 // `loose_link` is a link that's left out, by the index of the bead before it.
 pub fn fly(edit beads: [Bead], loose_link: Int? = none) {
-  for k in 1..beads.size {
-    shared = (beads[k].velocity - beads[k - 1].velocity) * (joint_friction * step_seconds)
-    beads[k - 1].velocity += shared
-    beads[k].velocity -= shared
+  cut = ((loose_link else -1) + 1).clamp(0, beads.size)
+  fly_joined(edit beads[..cut])
+  fly_joined(edit beads[cut..])
+}
+
+fn fly_joined(edit beads: [Bead]) {
+  for k in 2..beads.size {
+    bend = beads[k - 2].at + beads[k].at - beads[k - 1].at * 2.0
+    bending = beads[k - 2].velocity + beads[k].velocity - beads[k - 1].velocity * 2.0
+    straightening = (bend * joint_spring + bending * joint_friction) * step_seconds
+    beads[k - 2].velocity -= straightening
+    beads[k - 1].velocity += straightening * 2.0
+    beads[k].velocity -= straightening
   }
 
   for edit bead in beads {
@@ -35,13 +45,7 @@ pub fn fly(edit beads: [Bead], loose_link: Int? = none) {
     bead.at += bead.velocity * step_seconds
   }
 
-  match loose_link {
-    some(index) if 0 <= index < beads.size => {
-      tighten(edit beads[..index + 1])
-      tighten(edit beads[index + 1..])
-    }
-    else => tighten(edit beads)
-  }
+  tighten(edit beads)
 }
 
 // Ends a step. Each bead's velocity is now the way that it really went.

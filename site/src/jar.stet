@@ -1,6 +1,7 @@
 // The glass jar, which is clamped to a stand. Its own places are measured from the middle of its
 // bottom, and turn with it as it tilts.
-import ./units { Point, point }
+import ./flight { Contact }
+import ./units { Point, bead_radius, point }
 
 pub const half_width = 20.5
 pub const depth = 28.0
@@ -9,12 +10,12 @@ pub const depth = 28.0
 pub const glass = 0.7
 
 pub const center_x = -40.0
-pub const lowest = 24.0
+pub const lowest = 36.0
 pub const highest = 100.0
 pub const most_tilt = 0.44
 
 // `tilt` is in radians, toward the right.
-pub data Jar { height: F64 = 66.0, tilt: F64 = 0.2 }
+pub data Jar { height: F64 = 72.0, tilt: F64 = 0.2 }
 
 // The direction in which the jar's mouth points.
 pub fn Jar.up(self) -> Point { point(@tilt.sin(), @tilt.cos()) }
@@ -32,6 +33,19 @@ pub inline fn Pose.to_room(self, at: Point) -> Point { @origin + @right() * at.x
 
 pub inline fn Pose.from_room(self, at: Point) -> Point {
   point((at - @origin).dot(@right()), (at - @origin).dot(@up))
+}
+
+// The glass that a bead at this place has sunk into, if any.
+pub fn glass_contact(pose: Pose, at: Point) -> Contact? {
+  local = pose.from_room(at)
+  on_wall = point(half_width.copysign(local.x), local.y.clamp(0.0, depth))
+  on_bottom = point(local.x.clamp(-half_width, half_width), 0)
+  is_wall_nearer = (local - on_wall).length_squared() < (local - on_bottom).length_squared()
+  away = local - (if is_wall_nearer { on_wall } else { on_bottom })
+  reach = glass + bead_radius
+  if away.length_squared() >= reach * reach { return none }
+  normal = pose.right() * away.x + pose.up * away.y
+  Contact { normal: normal.normalize_or_zero(), depth: reach - away.length(), friction: 0.04 }
 }
 
 test "a tilted jar's mouth is to the right of its bottom" {

@@ -2,22 +2,27 @@
 // first to be lifted. The chain folds back and forth under the strand that feeds it, and each bead
 // then keeps its spot. Places here are measured from the middle of the pile's base.
 import shading
+import ./flight { Contact }
+import ./jar { Pose }
 import ./units { Point, approach, bead_radius, point }
 
 // A fold keeps going down any slope that's steeper than this.
-const steepest_slope = 0.42
+const steepest_slope = 0.62
 
 // The strand that's being lifted follows the folds under it by this much for each bead. That's what
 // turns the way a chain was laid into wiggles.
-const wander = 0.22
+const wander = 0.2
+
+// A strand that leans drags the mouth after it, by up to this much for each bead.
+const drag = 0.4
 
 // Each bead raises the surface over this many columns on each side of it.
 const spread = 2
 
 // `layer` is how much one pass of the chain raises the pile. It's less than a bead, since a real
 // pile has room for several strands from front to back. `fold` is how far a fold usually runs past
-// the strand that feeds it.
-pub data Shape { half_width: F64, layer: F64, fold: F64 }
+// the strand that feeds it, and `topple` is how far to one side of that strand the folds may fall.
+pub data Shape { half_width: F64, layer: F64, fold: F64, topple: F64 = 0.0 }
 
 // `heights` has the surface's height in columns that are one link wide. The mouth is where the
 // strand meets the pile.
@@ -26,6 +31,7 @@ pub type Pile {
   pub readonly spots: List<Point> = [],
   heights: List<F64>,
   mouth_x: F64 = 0.0,
+  ever_laid: Int = 0,
 }
 
 pub fn Pile.new(shape: Shape) -> Pile {
@@ -48,6 +54,21 @@ pub fn Pile.slope(self, x: F64) -> F64 { (@surface(x + 2.0) - @surface(x - 2.0))
 
 pub fn Pile.mouth(self) -> Point { point(@mouth_x, @surface(@mouth_x)) }
 
+// How far a place is above the pile, or none if it's beside the pile or under it.
+pub fn Pile.gap(self, at: Point) -> F64? {
+  if at.x.abs() > @shape.half_width + 1.0 or at.y < -1.0 { return none }
+  at.y - @surface(at.x)
+}
+
+// The surface that a bead at this place in the room has sunk into, if any.
+pub fn Pile.contact(self, pose: Pose, at: Point) -> Contact? {
+  local = pose.from_room(at)
+  gap = try @gap(local)
+  if gap >= 0.0 { return none }
+  normal = (pose.up - pose.right() * @slope(local.x)).normalize_or_zero()
+  Contact { normal, depth: -gap * normal.dot(pose.up), friction: 0.7 }
+}
+
 // Adds a bead that has come down at x.
 pub fn Pile.lay(edit self, x: F64) {
   claim @spots.size == old @spots.size + 1
@@ -56,16 +77,18 @@ pub fn Pile.lay(edit self, x: F64) {
   spot = @next_spot()
   @raise(spot.x, @bulk(spot))
   @spots.push(spot)
+  @ever_laid +%= 1
 }
 
-// Takes away the top bead.
-pub fn Pile.lift(edit self) {
+// Takes away the top bead. `lean` is the sideways part of the strand's direction, from -1 to 1.
+pub fn Pile.lift(edit self, lean: F64 = 0.0) {
   require not @spots.is_empty()
   claim @spots.size == old @spots.size - 1
 
   spot = @spots.pop() else panic("the pile is empty")
   @raise(spot.x, -@bulk(spot))
   @relax(wander)
+  @mouth_x = (@mouth_x + lean.powi(3) * drag).clamp(-@shape.half_width, @shape.half_width)
 }
 
 // Slides the mouth toward the top bead's own spot.
@@ -84,10 +107,14 @@ fn Pile.next_spot(self) -> Point {
   last + (point(x, @surface(x)) - last).normalize_or_zero()
 }
 
+// Folds are of uneven lengths, and topple to one side for a while and then to the other, so no two
+// piles are alike.
 fn Pile.should_turn(self, x: F64, heading: F64) -> Bool {
   if (x + heading) * heading > @shape.half_width { return true }
-  reach = @shape.fold * (0.3 + 1.4 * F64(shading.random(@spots.size / 24)))
-  (x - @mouth_x) * heading > reach and @slope(x) * heading > -steepest_slope
+  reach = @shape.fold * (0.4 + 1.2 * F64(shading.random(@ever_laid / 16)))
+  topple =
+    @shape.topple * (F64(shading.noise(shading.vec2(F32(@ever_laid) / 170, 0.5))) * 2.0 - 1.0)
+  (x - @mouth_x - topple) * heading > reach and @slope(x) * heading > -steepest_slope
 }
 
 // How much a bead at this spot, on top of the others, adds to the pile. Beads are closer together
@@ -114,15 +141,21 @@ fn Pile.raise(edit self, x: F64, amount: F64) {
 pub fn Pile.places(self) -> List<Point> {
   claim result.size == @spots.size
 
-  var places = @spots, leader = @mouth(), slack = 0.0
+  var places = @spots, place = @mouth()
   for level in reverse 0..places.size {
     invariant places.size == @spots.size
 
-    leader = approach(leader, @spots[level], slack)
-    if leader == @spots[level] { break }
-    places[level] = leader
-    slack = 1.0
+    if place == @spots[level] { break }
+    places[level] = place
+    if level > 0 { place = @creep(place, @spots[level - 1]) }
   }
 
   places
+}
+
+// Goes one link toward a spot, keeping to the surface until it's near.
+fn Pile.creep(self, from: Point, spot: Point) -> Point {
+  if (spot.x - from.x).abs() < 2.0 { return approach(from, spot, 1.0) }
+  x = from.x + (spot.x - from.x).sign()
+  approach(from, point(x, @surface(x)), 1.0)
 }

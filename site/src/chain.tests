@@ -1,0 +1,97 @@
+import ./jar { Jar }
+
+// Hauls the head of the chain over the rim and lets go.
+fn tugged(stand: Jar, stiffness: Stiffness) -> Chain {
+  var chain = Chain.new()
+  pose = stand.pose()
+  chain.pick_up_end(:jar, pose)
+  for goal in [point(12, 48), point(38, 45), point(60, 0)] {
+    for _ in 0..330 {
+      head = chain.bead(0) else panic("the head was dropped")
+      velocity = approach(point(0, 0), (pose.to_room(goal) - head.at) * 20.0, 110.0)
+      _ = chain.step(pose, stiffness, Grip { bead: 0, velocity })
+    }
+  }
+
+  chain
+}
+
+fn run(edit chain: Chain, stand: Jar, stiffness: Stiffness, seconds: F64) {
+  for _ in 0..(seconds / step_seconds).to_int_clamped() {
+    _ = chain.step(stand.pose(), stiffness, none)
+  }
+}
+
+fn top(chain: Chain) -> F64 { chain.flying.map(bead => bead.at.y).max() else 0.0 }
+
+// The rim of the usual jar is between 95 and 104 links above the floor.
+test "a stiff chain climbs well above the rim, and a limp one only slides over it" {
+  var stiff = tugged(Jar {}, 95), limp = tugged(Jar {}, 0)
+  run(edit stiff, Jar {}, 95, 5.0)
+  run(edit limp, Jar {}, 0, 5.0)
+  for _ in 0..10 {
+    run(edit stiff, Jar {}, 95, 1.0)
+    run(edit limp, Jar {}, 0, 1.0)
+    expect top(stiff) > 120.0 and top(limp) < 100.0
+  }
+
+  expect limp.ledger.on_floor > 300
+}
+
+test "a higher jar makes a taller arch" {
+  (low, high) = (Jar { height: 45.0 }, Jar { height: 100.0 })
+  var from_low = tugged(low, 95), from_high = tugged(high, 95)
+  run(edit from_low, low, 95, 8.0)
+  run(edit from_high, high, 95, 8.0)
+  expect top(from_high) - high.height > top(from_low) - low.height + 15.0
+}
+
+test "the whole chain pours out, and ends up on the floor" {
+  var chain = tugged(Jar {}, 95)
+  run(edit chain, Jar {}, 95, 45.0)
+  expect chain.ledger.on_floor == bead_count
+}
+
+test "every kick is given at the coil's surface, on a step when a bead leaves it" {
+  pose = Jar {}.pose()
+  var chain = tugged(Jar {}, 95), kick_count = 0
+  run(edit chain, Jar {}, 95, 3.0)
+  for _ in 0..3000 {
+    before = chain.ledger.in_jar
+    if chain.step(pose, 95, none) is some(given) {
+      local = pose.from_room(given.at)
+      expect chain.ledger.in_jar == before - 1
+      expect (local.y - chain.in_jar.surface(local.x)).abs() <= 0.5
+      kick_count += 1
+    }
+  }
+
+  expect kick_count > 200
+}
+
+test "a section isn't kicked if it's clear of the pile, or is only dragged along it" {
+  pose = Jar { tilt: 0.0 }.pose()
+  for (clearance, velocity, is_kicked) in [
+    (0.0, point(0, 90), true),
+    (0.6, point(0, 90), false),
+    (0.0, point(90, 0), false),
+    (0.0, point(0, -90), false),
+  ] {
+    var chain = Chain.new()
+    chain.lift(:jar, point(0, 0))
+    chain.flying[0] = Bead.new(pose.to_room(chain.in_jar.mouth() + point(0, clearance)), velocity)
+    expect (chain.kick(pose, 95) is not none) == is_kicked
+    expect (chain.flying[0].velocity != velocity) == is_kicked
+  }
+}
+
+// A stiff loop once held the end of the flight just off the pile, and nothing after it could land.
+test "the chain goes on landing when it falls slowly" {
+  stiffness = each(60, 100)
+  stand = Jar { height: 50.0, tilt: 0.1 }
+  var chain = tugged(stand, stiffness)
+  for _ in 0..30 {
+    run(edit chain, stand, stiffness, 1.0)
+    expect chain.ledger.in_flight < 200
+  }
+}
