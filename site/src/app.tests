@@ -22,12 +22,12 @@ fn look(tab: BrowserTab) {
 }
 
 // These tests work out for themselves where things belong, and don't ask the camera.
-fn in_window(at: Point) -> Point { point(400.0 + at.x * 3.0634, 435.0 - at.y * 3.0634) }
+fn pixel_of(at: Point) -> Point { point(400.0 + at.x * 3.0634, 435.0 - at.y * 3.0634) }
 
 data Color { r: Int, g: Int, b: Int }
 
 fn color_at(tab: BrowserTab, at: Point) -> Color {
-  pixel = in_window(at)
+  pixel = pixel_of(at)
   color = tab.color_at(css("canvas"), pixel.x, pixel.y)
   Color { r: color.r, g: color.g, b: color.b }
 }
@@ -51,4 +51,22 @@ test "a browser without WebGPU is told so" {
   tab = open_tab("/")
   wait(100ms)
   expect tab.is_visible("This page needs WebGPU.")
+}
+
+// Whether anything is lit along a level line.
+fn is_crossed(tab: BrowserTab, y: F64, left: Int, right: Int) -> Bool {
+  List
+    .filled_by((right - left) * 2, k => point(F64(left) + F64(k) / 2.0, y))
+    .any(at => is_lit(color_at(tab, at)))
+}
+
+test "a tug raises an arch above the rim, and a pile grows on the floor" {
+  set_time_limit(2m)
+  tab = open_room()
+  look(tab)
+  expect not is_crossed(tab, 118.0, -55, 15) and not is_crossed(tab, 1.0, 0, 40)
+  tab.click("Tug")
+  wait(8s)
+  look(tab)
+  expect is_crossed(tab, 118.0, -55, 15) and is_crossed(tab, 1.0, 0, 40)
 }

@@ -67,9 +67,26 @@ fn Chain.land(edit self, side: Side, pose: Pose) {
   @pile(side).lay(pose.from_room(bead.at).x)
 }
 
-// Picks up the end of the chain if it's lying on top of this pile.
-pub fn Chain.pick_up_end(edit self, side: Side, pose: Pose) {
-  if @ledger.in_pile(side) == bead_count { @lift(side, pose.to_room(@pile(side).mouth())) }
+// When the whole chain is in one pile, this is the end that lies on top.
+pub fn Chain.loose_end(self, jar_pose: Pose) -> Point? {
+  if @ledger.in_jar == bead_count { return jar_pose.to_room(@in_jar.mouth()) }
+  if @ledger.on_floor == bead_count { @on_floor.mouth() } else { none }
+}
+
+pub fn Chain.pick_up_end(edit self, jar_pose: Pose) {
+  end = @loose_end(jar_pose) else return
+  @lift(if @ledger.in_jar > 0 { :jar } else { :floor }, end)
+}
+
+// The index in `flying` of the nearest bead, unless it's out of reach.
+pub fn Chain.nearest_flying(self, at: Point, reach: F64) -> Int? {
+  var nearest: Int? = none, least = reach
+  for index, bead in @flying {
+    distance = (bead.at - at).length()
+    if distance < least { (nearest, least) = (index, distance) }
+  }
+
+  nearest
 }
 
 // A hand's hold on one bead, which it tries to move at `velocity`.

@@ -4,7 +4,7 @@ import ./jar { Jar }
 fn tugged(stand: Jar, stiffness: Stiffness) -> Chain {
   var chain = Chain.new()
   pose = stand.pose()
-  chain.pick_up_end(:jar, pose)
+  chain.pick_up_end(pose)
   for goal in [point(12, 48), point(38, 45), point(60, 0)] {
     for _ in 0..330 {
       head = chain.bead(0) else panic("the head was dropped")

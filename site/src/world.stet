@@ -1,8 +1,56 @@
 // Everything that's in the room. It knows nothing of the page or the GPU, so tests can run it.
 import ./camera { Camera }
 import ./chain { Chain }
+import ./flight { step_seconds }
+import ./hand { Hand }
 import ./jar { Jar }
+import ./kick { Stiffness }
+import ./units { Point }
 
-pub type World { pub readonly chain: Chain, pub readonly jar: Jar, pub camera: Camera }
+// Something that the viewer does. Its points run from (0, 0) to (1, 1) across the window.
+pub type Order = press(Point) | move(Point) | release | leave | tug
 
-pub fn World.new() -> World { World { chain: Chain.new(), jar: Jar {}, camera: Camera {} } }
+// A press catches things that are this far away.
+const reach = 6.0
+
+// `pointer` is a point of the window, and `unspent` is time that's too short for a step.
+pub type World {
+  pub readonly chain: Chain,
+  pub readonly jar: Jar = Jar {},
+  pub readonly hand: Hand = Hand.new(),
+  pub readonly stiffness: Stiffness = 95,
+  pub readonly time: F64 = 0.0,
+  pub camera: Camera = Camera {},
+  pointer: Point? = none,
+  unspent: F64 = 0.0,
+}
+
+pub fn World.new() -> World { World { chain: Chain.new() } }
+
+pub fn World.obey(edit self, order: Order) {
+  match order {
+    :press(at) => {
+      @pointer = at
+      _ = @hand.grab(edit @chain, @jar.pose(), @camera.to_room(at), reach)
+    }
+    :move(at) => @pointer = at
+    :release => if @hand.job is :hold(_) { @hand.let_go() }
+    :leave => @pointer = none
+    :tug => @hand.tug(edit @chain, @jar.pose())
+  }
+}
+
+pub fn World.advance(edit self, seconds: F64) {
+  @time += seconds
+  @unspent += seconds
+  while @unspent >= step_seconds {
+    @unspent -= step_seconds
+    @step()
+  }
+}
+
+fn World.step(edit self) {
+  pose = @jar.pose()
+  grip = @hand.step(@chain, pose, @pointer.map(at => @camera.to_room(at)))
+  _ = @chain.step(pose, @stiffness, grip)
+}

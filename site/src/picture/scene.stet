@@ -7,6 +7,7 @@ import shading as s { Camera2d, Rgb, Vec2, vec2 }
 import ../world { World }
 import ./apparatus
 import ./beads
+import ./marks
 import ./room
 
 const blur_samples = 24
@@ -36,6 +37,8 @@ pub fn draw(world: World, colors: [Rgb], canvas: HTMLCanvasElement) {
       behind = backdrop(pixel.position_2d(), camera, things, haze, pixel_size)
       behind * (1 - sharp.a) + sharp.rgb() + haze.sample(pixel.uv).rgb() * 0.16
     })
+
+    marks.draw(edit pass, world, pixel_size)
   })
 }
 
