@@ -59,7 +59,10 @@ view Page() {
       on.pointercancel={@orders.push(:release)}
       on.pointerleave={@orders.push(:leave)}
     ></canvas>
-    <button on.click={@orders.push(:tug)}>"Tug"</button>
+    <nav>
+      <button on.click={@orders.push(:tug)}>"Tug"</button>
+      <button on.click={@orders.push(:lay)}>"Lay it in"</button>
+    </nav>
     if @has_gpu == false { <p>"This page needs WebGPU."</p> }
   </main>
 }

@@ -9,15 +9,16 @@ fn open_room() -> BrowserTab {
   tab = open_blank_tab()
   tab.add_gpu()
   tab.resize(800, 500)
+  tab.set_frame_rate(16)
   tab.set_gpu_drawing(false)
   tab.visit("/")
-  wait(100ms)
+  wait(200ms)
   tab
 }
 
 fn look(tab: BrowserTab) {
   tab.set_gpu_drawing(true)
-  wait(40ms)
+  wait(130ms)
   tab.set_gpu_drawing(false)
 }
 

@@ -1,13 +1,20 @@
 // The whole chain: a pile on the floor, the beads in flight, and a pile in the jar. Beads pass
 // between them only by `lift` and `land`, which keep the ledger.
 import ./flight { Bead, Contact, step_seconds }
+import ./grip { Grip }
 import ./jar { Pose }
 import ./kick { Section, Stiffness }
 import ./ledger { BeadNumber, Ledger, Side, bead_count }
 import ./pile { Pile, Shape }
 import ./units { Point, approach, point }
 
-const jar_shape = Shape { half_width: jar.half_width - 1.5, layer: 0.3, fold: 5.0 }
+const jar_shape = Shape {
+  half_width: jar.half_width - 1.5,
+  layer: 0.31,
+  fold: 5.0,
+  brim: jar.depth - 4.0,
+}
+
 const floor_shape = Shape { half_width: units.room_half_width, layer: 0.5, fold: 8.0, topple: 27.0 }
 
 // `flying` runs from the floor's end to the jar's.
@@ -89,11 +96,6 @@ pub fn Chain.nearest_flying(self, at: Point, reach: F64) -> Int? {
   nearest
 }
 
-// A hand's hold on one bead, which it tries to move at `velocity`.
-pub data Grip { bead: Int, velocity: Point }
-
-const grip_force = 60_000.0
-
 // A bead that moves more slowly than this along a pile counts as lying still.
 const creeping_speed = 1.5
 
@@ -105,11 +107,16 @@ pub data Kick { at: Point, push: Point }
 
 // Moves the chain on by one step, and returns the kick that it got from the coil in the jar.
 pub fn Chain.step(edit self, jar_pose: Pose, stiffness: Stiffness, grip: Grip?) -> Kick? {
-  if grip is some(held) and edit @flying.get(held.bead - @ledger.on_floor) is some(bead) {
-    bead.velocity = approach(bead.velocity, held.velocity, grip_force * step_seconds)
+  var loose_link: Int? = none
+  if grip is some(held) {
+    index = held.bead - @ledger.on_floor
+    held.pull(edit @flying, index)
+
+    // The chain turns too sharply in a ring for that link to be treated like the others.
+    if held.ring is not none { loose_link = index }
   }
 
-  flight.fly(edit @flying)
+  flight.fly(edit @flying, loose_link)
   for edit bead in @flying { collide(edit bead, @on_floor, @in_jar, jar_pose) }
   flight.finish(edit @flying)
 
@@ -148,11 +155,15 @@ fn Chain.place_to_lift(self, side: Side, pose: Pose) -> Point? {
   approach(end.at, mouth, 1.0)
 }
 
+// If an end is held or caught while the rest pours on, slack heaps up that can't be laid in order.
+// The hand then lets go, and all that's ahead of the heap is counted in with it.
+pub fn Chain.is_snarled(self) -> Bool { @flying.size > 520 }
+
 // How many beads at one end of the flight have come down on its pile. One has if it touches the
 // pile and isn't being dragged away, and then so have any that are looped up between it and the
 // end.
 fn Chain.count_come_down(self, side: Side, pose: Pose, held: Int?) -> Size {
-  for distance in 0..min(longest_loop, @flying.size) {
+  for distance in 0..(if @is_snarled() { @flying.size } else { min(longest_loop, @flying.size) }) {
     index = @from_end(side, distance)
     if @ledger.on_floor + index == held { break }
     (bead, next) = (@flying[index], @flying[@from_end(side, distance + 1)])

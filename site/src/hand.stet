@@ -1,7 +1,10 @@
 // The hand that works the chain, whether it's the viewer's or one that a button has sent.
-import ./chain { Chain, Grip }
+import ./chain { Chain }
 import ./flight { step_seconds }
+import ./grip { Grip }
 import ./jar { Pose }
+import ./laying { Laying }
+import ./ledger
 import ./units { Point, approach, point }
 
 const tug_seconds = 1.25
@@ -12,7 +15,7 @@ const eagerness = 24.0
 
 // `bead` is the number of the bead that's held. A tug began at `from`, in the jar's own places, and
 // its `progress` runs from 0 to 1.
-pub type Job = open | hold(bead: Int) | tug(bead: Int, from: Point, progress: F64)
+pub type Job = open | hold(bead: Int) | tug(bead: Int, from: Point, progress: F64) | lay(Laying)
 
 pub type Hand { pub readonly job: Job = :open, pub readonly at: Point = point(0, 0) }
 
@@ -40,12 +43,28 @@ pub fn Hand.tug(edit self, edit chain: Chain, jar_pose: Pose) {
   (@job, @at) = (:tug(number, jar_pose.from_room(last.at), 0.0), last.at)
 }
 
+// Starts to lay the chain into the jar, from the bead that's nearest to the tail.
+pub fn Hand.lay(edit self, edit chain: Chain, jar_pose: Pose, sweep: F64) {
+  if chain.ledger.in_jar == ledger.bead_count { return }
+  chain.pick_up_end(jar_pose)
+  @job = :lay(Laying { bead: chain.ledger.on_floor + chain.flying.size - 1, sweep })
+}
+
+// Whether the viewer has carried the tail of the chain up over the jar.
+pub fn Hand.has_brought_tail(self, chain: Chain, jar_pose: Pose) -> Bool {
+  tail = chain.bead(ledger.bead_count - 1) else return false
+  at = jar_pose.from_room(tail.at)
+  is_over_jar = at.x.abs() < jar.half_width and at.y > jar.depth
+  @job is :hold(number) and number >= ledger.bead_count - 10 and is_over_jar
+}
+
 // Moves the hand on by one step, and returns its hold on the chain.
 pub fn Hand.step(edit self, chain: Chain, jar_pose: Pose, pointer: Point?) -> Grip? {
   match @job {
     :open => none
     :hold(number) => {
       @at = pointer else @at
+      if chain.is_snarled() { @job = :open }
       @draw_in(chain, number)
     }
     :tug(number, from, progress) => {
@@ -57,6 +76,13 @@ pub fn Hand.step(edit self, chain: Chain, jar_pose: Pose, pointer: Point?) -> Gr
       }
 
       @draw_in(chain, number)
+    }
+    :lay(before) => {
+      var work = before
+      grip = work.step(chain, jar_pose, pointer)
+      @at = jar_pose.to_room(work.ring)
+      @job = if work.is_done() { :open } else { :lay(work) }
+      grip
     }
   }
 }

@@ -1,5 +1,5 @@
-// The glass jar, which is clamped to a stand. Its own places are measured from the middle of its
-// bottom, and turn with it as it tilts.
+// The glass jar, which is clamped to a stand. Its own places are measured from the middle of the
+// floor inside it, and turn with it as it tilts.
 import ./flight { Contact }
 import ./units { Point, bead_radius, point }
 
@@ -38,8 +38,9 @@ pub inline fn Pose.from_room(self, at: Point) -> Point {
 // The glass that a bead at this place has sunk into, if any.
 pub fn glass_contact(pose: Pose, at: Point) -> Contact? {
   local = pose.from_room(at)
-  on_wall = point(half_width.copysign(local.x), local.y.clamp(0.0, depth))
-  on_bottom = point(local.x.clamp(-half_width, half_width), 0)
+  on_wall =
+    point(if local.x < 0.0 { -half_width } else { half_width }, local.y.clamp(-glass, depth))
+  on_bottom = point(local.x.clamp(-half_width, half_width), -glass)
   is_wall_nearer = (local - on_wall).length_squared() < (local - on_bottom).length_squared()
   away = local - (if is_wall_nearer { on_wall } else { on_bottom })
   reach = glass + bead_radius

@@ -6,8 +6,9 @@ import ./flight { Contact }
 import ./jar { Pose }
 import ./units { Point, approach, bead_radius, point }
 
-// A fold keeps going down any slope that's steeper than this.
-const steepest_slope = 0.62
+// A fold keeps going down any slope that's steeper than this. Most folds end near a pile's rounded
+// top, so its sides come out about a third steeper.
+const steepest_slope = 0.52
 
 // The strand that's being lifted follows the folds under it by this much for each bead. That's what
 // turns the way a chain was laid into wiggles.
@@ -22,7 +23,8 @@ const spread = 2
 // `layer` is how much one pass of the chain raises the pile. It's less than a bead, since a real
 // pile has room for several strands from front to back. `fold` is how far a fold usually runs past
 // the strand that feeds it, and `topple` is how far to one side of that strand the folds may fall.
-pub data Shape { half_width: F64, layer: F64, fold: F64, topple: F64 = 0.0 }
+// Above the `brim`, they run toward the lower wall.
+pub data Shape { half_width: F64, layer: F64, fold: F64, topple: F64 = 0.0, brim: F64 = 999.0 }
 
 // `heights` has the surface's height in columns that are one link wide. The mouth is where the
 // strand meets the pile.
@@ -37,14 +39,14 @@ pub type Pile {
 pub fn Pile.new(shape: Shape) -> Pile {
   claim result.spots.is_empty()
 
-  Pile { shape, heights: List.filled((shape.half_width * 2.0).to_int_clamped(1, 9999), 0.0) }
+  Pile { shape, heights: List.filled((shape.half_width * 2.0 - 1.0).to_int_clamped(1, 9999), 0.0) }
 }
 
 fn Pile.column(self, index: Int) -> Int { index.clamp(0, @heights.size - 1) }
 
 // The height of the center of a bead that rests on the pile at x.
 pub fn Pile.surface(self, x: F64) -> F64 {
-  across = x + @shape.half_width - 0.5
+  across = x + @shape.half_width - 1.0
   left = across.floor().to_int_clamped(-1, @heights.size)
   share = across - across.floor()
   @heights[@column(left)] * (1.0 - share) + @heights[@column(left + 1)] * share + bead_radius
@@ -111,10 +113,18 @@ fn Pile.next_spot(self) -> Point {
 // piles are alike.
 fn Pile.should_turn(self, x: F64, heading: F64) -> Bool {
   if (x + heading) * heading > @shape.half_width { return true }
+  if @surface(x) > @shape.brim {
+    near_wall = (@shape.half_width - 4.0) * heading
+    return @surface(near_wall) > @surface(-near_wall) + 1.0
+  }
+
   reach = @shape.fold * (0.4 + 1.2 * F64(shading.random(@ever_laid / 16)))
   topple =
     @shape.topple * (F64(shading.noise(shading.vec2(F32(@ever_laid) / 170, 0.5))) * 2.0 - 1.0)
-  (x - @mouth_x - topple) * heading > reach and @slope(x) * heading > -steepest_slope
+
+  // It looks well ahead too, so that a little ledge doesn't stop it on a steep side.
+  descent = max(-@slope(x) * heading, (@surface(x) - @surface(x + heading * 8.0)) / 8.0)
+  (x - @mouth_x - topple) * heading > reach and descent < steepest_slope
 }
 
 // How much a bead at this spot, on top of the others, adds to the pile. Beads are closer together
@@ -128,7 +138,7 @@ fn Pile.bulk(self, spot: Point) -> F64 {
 fn Pile.raise(edit self, x: F64, amount: F64) {
   claim identical(@spots, old @spots)
 
-  across = x + @shape.half_width - 0.5
+  across = x + @shape.half_width - 1.0
   left = across.floor().to_int_clamped(-1, @heights.size)
   for index in left - spread + 1..=left + spread {
     share = (F64(spread) - (F64(index) - across).abs()) / F64(spread * spread)

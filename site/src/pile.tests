@@ -24,7 +24,7 @@ test "however it's fed, a pile is one unbroken chain between its walls" (feeds: 
 test "a pile is highest under the strand that feeds it, and spreads out in place of towering" {
   pile = pile_of(1500, -15.0)
   expect pile.surface(-15.0) > pile.surface(15.0) + 5.0
-  expect pile.surface(-15.0) < 22.0
+  expect pile.surface(-15.0) - pile.surface(5.0) < 16.0 and pile.surface(-15.0) < 22.0
 }
 
 test "lifting beads leaves the pile as it was before they were laid" {

@@ -1,4 +1,5 @@
 // Everything that's in the room. It knows nothing of the page or the GPU, so tests can run it.
+import shading
 import ./camera { Camera }
 import ./chain { Chain }
 import ./flight { step_seconds }
@@ -8,7 +9,7 @@ import ./kick { Stiffness }
 import ./units { Point }
 
 // Something that the viewer does. Its points run from (0, 0) to (1, 1) across the window.
-pub type Order = press(Point) | move(Point) | release | leave | tug
+pub type Order = press(Point) | move(Point) | release | leave | tug | lay | let_go
 
 // A press catches things that are this far away.
 const reach = 6.0
@@ -31,16 +32,27 @@ pub fn World.obey(edit self, order: Order) {
   match order {
     :press(at) => {
       @pointer = at
-      _ = @hand.grab(edit @chain, @jar.pose(), @camera.to_room(at), reach)
+      if @hand.job is not :lay(_) {
+        _ = @hand.grab(edit @chain, @jar.pose(), @camera.to_room(at), reach)
+      }
     }
     :move(at) => @pointer = at
     :release => if @hand.job is :hold(_) { @hand.let_go() }
     :leave => @pointer = none
+    :lay => @start_laying()
+    :let_go => @hand.let_go()
     :tug => @hand.tug(edit @chain, @jar.pose())
   }
 }
 
+// A hand that's left to itself sweeps at a different pace each time.
+fn World.start_laying(edit self) {
+  sweep = 0.004 + F64(shading.random((@time * 60.0).to_int_clamped())) * 0.02
+  @hand.lay(edit @chain, @jar.pose(), sweep)
+}
+
 pub fn World.advance(edit self, seconds: F64) {
+  if @hand.has_brought_tail(@chain, @jar.pose()) { @start_laying() }
   @time += seconds
   @unspent += seconds
   while @unspent >= step_seconds {

@@ -58,3 +58,57 @@ test "a press far from the chain takes nothing" {
   drag(edit world, [point(60, 60), point(20, 40)])
   expect world.chain.ledger.in_jar == bead_count
 }
+
+fn poured() -> World {
+  var world = pouring()
+  run(edit world, 35.0)
+  expect world.chain.ledger.on_floor == bead_count
+  world
+}
+
+test "the chain can be laid back in the jar, and climbs again" {
+  var world = poured()
+  world.obey(:lay)
+  run(edit world, 24.0)
+  expect world.chain.ledger.in_jar == bead_count and world.hand.job is :open
+
+  world.obey(:tug)
+  run(edit world, 7.0)
+  expect top(world) > 125.0
+}
+
+test "it can be laid back in the middle of a pour" {
+  var world = pouring()
+  world.obey(:lay)
+  run(edit world, 10.0)
+  expect world.chain.ledger.in_jar == bead_count
+}
+
+test "carrying the tail over the jar starts laying, and the coil grows under the pointer" {
+  x = each(-15.0, 15.0)
+  var world = poured()
+  over_jar = world.jar.pose().to_room(point(x, 45))
+  drag(edit world, [loose_end(world), point(30, 70), point(0, 120), over_jar, over_jar])
+  run(edit world, 6.0)
+  expect world.chain.in_jar.surface(x) > world.chain.in_jar.surface(-x) + 6.0
+
+  // However lopsided it's laid, it all fits under the rim.
+  run(edit world, 18.0)
+  expect world.chain.ledger.in_jar == bead_count
+  expect world.chain.in_jar.spots.all(spot => spot.y < jar.depth)
+}
+
+test "holding the head while the rest pours out doesn't fill the air with slack" {
+  var world = World.new()
+  world.obey(:tug)
+  run(edit world, 1.8)
+  head = world.chain.bead(0) else panic("the head has landed")
+  world.obey(:press(in_window(world, head.at)))
+  world.obey(:move(in_window(world, point(70, 40))))
+  for _ in 0..20 {
+    run(edit world, 1.0)
+    expect world.chain.ledger.in_flight < 600
+  }
+
+  expect world.chain.ledger.on_floor > 600
+}

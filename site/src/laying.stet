@@ -1,0 +1,66 @@
+// Laying the chain back into the jar. It runs up from the floor, through a ring that the hand holds
+// over the jar, and straight down onto the coil.
+import ./chain { Chain }
+import ./flight { step_seconds }
+import ./grip { Grip, Ring }
+import ./jar { Pose }
+import ./units { Point, approach, point }
+
+const top_speed = 260.0
+const fetching_speed = 110.0
+const acceleration = 130.0
+const ring_speed = 70.0
+
+// `bead` is the next to go through the ring, and `ring` is one of the jar's own places. Left alone,
+// the ring sweeps from side to side by `sweep` radians for each bead.
+pub data Laying { bead: Int, sweep: F64, ring: Point = usual_place, speed: F64 = 0.0 }
+
+const usual_place: Point = point(0, jar.depth + 16.0)
+
+// Whether a hand at this place, which is one of the jar's own, is near enough to guide the chain
+// in.
+pub fn is_near_jar(at: Point) -> Bool { (at - usual_place).length() < 42.0 }
+
+// The nearest place to this one from which the chain would fall into the jar.
+fn over_jar(at: Point) -> Point {
+  edge = jar.half_width - 4.0
+  point(at.x.clamp(-edge, edge), at.y.clamp(jar.depth + 8.0, jar.depth + 26.0))
+}
+
+pub fn Laying.is_done(self) -> Bool { @bead < 0 }
+
+// Moves the ring toward the pointer, and returns the hold that draws the chain through it.
+pub fn Laying.step(edit self, chain: Chain, pose: Pose, pointer: Point?) -> Grip? {
+  goal = match pointer.map(at => pose.from_room(at)) {
+    some(at) if is_near_jar(at) => at
+    else => usual_place + point((F64(@bead) * @sweep).sin() * 14.0, 0)
+  }
+
+  @ring = approach(@ring, over_jar(goal), ring_speed * step_seconds)
+  bead = try chain.bead(@bead)
+  at = pose.from_room(bead.at)
+  if @speed == 0.0 and (at - @ring).length() > 1.0 {
+    heading = (pose.to_room(way_to(@ring, at)) - bead.at).normalize_or_zero()
+    speed = min(fetching_speed, 25.0 + (at - @ring).length() * 2.0)
+    return Grip { bead: @bead, velocity: heading * speed }
+  }
+
+  // It slows down at the last, so that the head of the chain doesn't crack like a whip.
+  @speed = min(@speed + acceleration * step_seconds, min(top_speed, 40.0 + F64(@bead) * 0.8))
+  if (at - @ring).length() < 0.5 { @bead -= 1 }
+  ring = Ring { at: pose.to_room(@ring), direction: pose.up * -1.0, speed: @speed }
+  heading = (ring.at - (try chain.bead(@bead)).at).normalize_or_zero()
+  Grip { bead: @bead, velocity: heading * (@speed + 20.0), ring }
+}
+
+// Where to head for next, to get to the ring without going through the glass.
+fn way_to(ring: Point, from: Point) -> Point {
+  is_inside = from.x.abs() < jar.half_width and from.y > 0.0
+  if is_inside or from.y > jar.depth + 4.0 { return ring }
+  beside = (jar.half_width + 18.0) * (if from.x < 0.0 { -1.0 } else { 1.0 })
+  if from.x.abs() < jar.half_width + 4.0 {
+    point(beside, min(from.y, -6.0))
+  } else {
+    point(beside, ring.y)
+  }
+}
