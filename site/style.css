@@ -1,4 +1,63 @@
-html, body { margin: 0; height: 100%; overflow: hidden; font: 16px/1.5 system-ui, sans-serif; color: white; background: black; }
-canvas { position: fixed; inset: 0; width: 100%; height: 100%; touch-action: none; }
-p { position: fixed; margin: 1rem; }
-nav { position: fixed; bottom: 1rem; left: 50%; }
+@import "stet/look";
+@palette { color: #f2b04e; gray: cool }
+
+:root {
+  --radius: 10px;
+  --font-size: 14px;
+  --font-heading: "Iowan Old Style", Palatino, Georgia, serif;
+}
+
+html, body { margin: 0; height: 100%; overflow: hidden; background: #0a0f1c; }
+canvas { position: fixed; inset: 0; width: 100%; height: 100%; max-width: none; touch-action: none; }
+.no-gpu { position: fixed; top: 50%; width: 100%; text-align: center; }
+
+/* The heading lets the pointer through, since the chain can pass behind it. */
+main > header {
+  position: fixed;
+  top: clamp(12px, 3.5vh, 36px);
+  left: clamp(14px, 2.4vw, 40px);
+  width: clamp(190px, 21vw, 330px);
+  font-size: clamp(11px, 1.05vw, 16px);
+  color: #a9b8d0;
+  pointer-events: none;
+  user-select: none;
+}
+
+h1 { margin: 0; font-size: 1.75em; font-weight: 500; line-height: 1.1; color: #fbeed5; }
+header p { margin: 0.6em 0; line-height: 1.35; }
+header [role="status"] { min-height: 2.7em; }
+.figures, .counts { font-variant-numeric: tabular-nums; }
+
+.jar { color: #8fd6f0; }
+.flight { color: #ffc861; }
+.floor { color: #e79bd0; }
+
+.tally { display: flex; height: 4px; overflow: hidden; border-radius: 2px; }
+.tally span { background: currentColor; }
+
+.counts { display: flex; margin: 0.5em 0 0; }
+.counts div { flex: 1; display: flex; flex-direction: column-reverse; }
+.counts .flight { text-align: center; }
+.counts .floor { text-align: right; }
+.counts dd { margin: 0; font-size: 1.35em; line-height: 1.2; }
+.counts dt { font-size: 0.87em; font-weight: 400; color: #a9b8d0; }
+
+.controls {
+  position: fixed;
+  inset: auto 0 clamp(6px, 2.2vh, 24px);
+  display: flex;
+  flex-wrap: wrap;
+  align-items: center;
+  justify-content: center;
+  gap: 6px;
+  width: fit-content;
+  margin: 0 auto;
+  padding: 0 8px;
+  user-select: none;
+}
+
+.controls > button[aria-pressed="true"] { color: #ffc861; }
+
+@media (max-aspect-ratio: 4/5) {
+  main > header { right: clamp(14px, 2.4vw, 40px); width: auto; font-size: 14px; }
+}

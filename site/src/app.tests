@@ -1,4 +1,4 @@
-import test_tabs { BrowserTab, css, open_blank_tab, open_tab, wait }
+import test_tabs { BrowserTab, becomes_true, css, open_blank_tab, open_tab, wait }
 import ./jar { Jar }
 import ./units { Point, point }
 
@@ -70,4 +70,61 @@ test "a tug raises an arch above the rim, and a pile grows on the floor" {
   wait(8s)
   look(tab)
   expect is_crossed(tab, 118.0, -55, 15) and is_crossed(tab, 1.0, 0, 40)
+}
+
+// The page runs without a GPU too, which is much quicker for tests that only read it.
+fn open_panels() -> BrowserTab {
+  tab = open_tab("/")
+  tab.set_frame_rate(16)
+  wait(200ms)
+  tab
+}
+
+// The beads in the jar, in flight and on the floor.
+fn counts(tab: BrowserTab) -> List<Int> {
+  tab.texts(css(".counts dd")).map(text => text.replace(",", "").to_int() else panic("not a count"))
+}
+
+test "the page counts every bead through a pour and back" {
+  set_time_limit(2m)
+  tab = open_panels()
+  expect tab.texts(css(".counts dt")) == ["in the jar", "in flight", "on the floor"]
+  expect counts(tab) == [3000, 0, 0] and tab.is_disabled("Lay it in")
+  expect tab.is_visible("Pull the glowing end over the rim, and let go.")
+
+  tab.click("Tug")
+  always(() => counts(tab).sum() == 3000, () => wait(8s))
+  expect 2000 < counts(tab)[0] < 2500 and 130 < counts(tab)[1] < 260
+  expect tab.is_disabled("Tug")
+
+  tab.click("Lay it in")
+  always(() => counts(tab).sum() == 3000, () => wait(2s))
+  expect tab.is_visible("Let go")
+  expect becomes_true(15s, () => counts(tab) == [3000, 0, 0])
+}
+
+test "the figures give a stiff chain's pace and climb, and say when a limp one only slides" {
+  set_time_limit(2m)
+  tab = open_panels()
+  tab.click("Tug")
+  wait(7s)
+  words = tab.texts(css(".figures"))[0].split(' ').list()
+  expect 70 < (words[0].to_int() else 0) < 120 and 25 < (words[4].to_int() else 0) < 55
+  expect words[1..4].join(" ") == "beads a second," and words[5..].join(" ") == "above the rim"
+
+  tab.click("More")
+  tab.type("Stiffness", "0")
+  wait(6s)
+  expect tab.has_text(css(".figures"), "sliding over the rim")
+}
+
+test "slow motion slows the pour" {
+  set_time_limit(2m)
+  tab = open_panels()
+  tab.click("Tug")
+  wait(4s)
+  tab.click("Slow")
+  before = counts(tab)[0]
+  wait(2s)
+  expect 20 < before - counts(tab)[0] < 50
 }

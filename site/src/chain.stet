@@ -39,6 +39,9 @@ pub fn Chain.places(self, jar_pose: Pose) -> List<Point> {
     + @in_jar.places().reversed().map(at => jar_pose.to_room(at))
 }
 
+// The height of the highest bead in flight.
+pub fn Chain.top(self) -> F64 { @flying.map(bead => bead.at.y).max() else 0.0 }
+
 // A bead by its number, if it's in flight.
 pub fn Chain.bead(self, number: Int) -> Bead? { @flying.get(number - @ledger.on_floor) }
 

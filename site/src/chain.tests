@@ -22,8 +22,6 @@ fn run(edit chain: Chain, stand: Jar, stiffness: Stiffness, seconds: F64) {
   }
 }
 
-fn top(chain: Chain) -> F64 { chain.flying.map(bead => bead.at.y).max() else 0.0 }
-
 // The rim of the usual jar is between 95 and 104 links above the floor.
 test "a stiff chain climbs well above the rim, and a limp one only slides over it" {
   var stiff = tugged(Jar {}, 95), limp = tugged(Jar {}, 0)
@@ -32,7 +30,7 @@ test "a stiff chain climbs well above the rim, and a limp one only slides over i
   for _ in 0..10 {
     run(edit stiff, Jar {}, 95, 1.0)
     run(edit limp, Jar {}, 0, 1.0)
-    expect top(stiff) > 120.0 and top(limp) < 100.0
+    expect stiff.top() > 120.0 and limp.top() < 100.0
   }
 
   expect limp.ledger.on_floor > 300
@@ -43,7 +41,7 @@ test "a higher jar makes a taller arch" {
   var from_low = tugged(low, 95), from_high = tugged(high, 95)
   run(edit from_low, low, 95, 8.0)
   run(edit from_high, high, 95, 8.0)
-  expect top(from_high) - high.height > top(from_low) - low.height + 15.0
+  expect from_high.top() - high.height > from_low.top() - low.height + 15.0
 }
 
 test "the whole chain pours out, and ends up on the floor" {

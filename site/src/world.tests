@@ -27,8 +27,6 @@ fn loose_end(world: World) -> Point {
   world.chain.loose_end(world.jar.pose()) else panic("part of the chain is in flight")
 }
 
-fn top(world: World) -> F64 { world.chain.flying.map(bead => bead.at.y).max() else 0.0 }
-
 fn pouring() -> World {
   var world = World.new()
   world.obey(:tug)
@@ -36,13 +34,13 @@ fn pouring() -> World {
   world
 }
 
-test "a tug starts the fountain" { expect top(pouring()) > 125.0 }
+test "a tug starts the fountain" { expect pouring().chain.top() > 125.0 }
 
 test "so does pulling the end over the rim by hand" {
   var world = World.new()
   drag(edit world, [loose_end(world), point(-25, 115), point(5, 100), point(12, 55)])
   run(edit world, 6.0)
-  expect top(world) > 120.0
+  expect world.chain.top() > 120.0
 }
 
 test "an end that's dropped back into the jar is counted there again" {
@@ -74,7 +72,7 @@ test "the chain can be laid back in the jar, and climbs again" {
 
   world.obey(:tug)
   run(edit world, 7.0)
-  expect top(world) > 125.0
+  expect world.chain.top() > 125.0
 }
 
 test "it can be laid back in the middle of a pour" {

@@ -1,0 +1,91 @@
+// The words and controls that lie over the picture.
+import icons { Icon }
+import widgets/floating
+import widgets/menus
+import ./readout
+import ./session { send }
+import ./threading { Threading }
+
+pub view Heading() {
+  live counts = session.latest.ledger
+
+  <header>
+    <h1>"The Chain That Climbs"</h1>
+    <p role="status">{readout.hint(session.latest.stage)}</p>
+    <div class="tally" aria-hidden="true">
+      <span class="jar" style.flex-grow="{@counts.in_jar}"></span>
+      <span class="flight" style.flex-grow="{@counts.in_flight}"></span>
+      <span class="floor" style.flex-grow="{@counts.on_floor}"></span>
+    </div>
+    <dl class="counts">
+      <div class="jar"><dt>"in the jar"</dt><dd>{@counts.in_jar.with_commas()}</dd></div>
+      <div class="flight"><dt>"in flight"</dt><dd>{@counts.in_flight.with_commas()}</dd></div>
+      <div class="floor"><dt>"on the floor"</dt><dd>{@counts.on_floor.with_commas()}</dd></div>
+    </dl>
+    if session.latest.stage == :pouring {
+      <p class="figures">
+        "{session.latest.pace} beads a second, "
+        if session.latest.climb > 2 {
+          "{session.latest.climb} above the rim"
+        } else {
+          "sliding over the rim"
+        }
+      </p>
+    }
+  </header>
+}
+
+pub view Controls() {
+  live stage = session.latest.stage
+
+  <div class="controls" role="group" aria-label="Controls">
+    <button
+      class.primary={@stage == :coiled}
+      disabled={@stage is not :coiled | :stalled or session.latest.ledger.in_jar == 0}
+      on.click={send(:tug)}
+    >
+      <Icon name={icons.hand_grab}/>"Tug"
+    </button>
+    <button
+      class.primary={@stage == :poured}
+      disabled={@stage == :coiled}
+      on.click={send(if @stage == :laying { :let_go } else { :lay })}
+    >
+      <Icon name={icons.undo_2}/>if @stage == :laying { "Let go" } else { "Lay it in" }
+    </button>
+    <button class="ghost" aria-pressed={session.is_slow} on.click={session.toggle_slow_motion()}>
+      <Icon name={icons.snail}/>"Slow"
+    </button>
+    <menus.Popover
+      class="ghost"
+      popup_label="More settings"
+      popup_class="dark"
+      placement={floating.Placement { side: :top, align: :end, gap: 14 }}
+    >
+      view label() { <Icon name={icons.sliders_horizontal}/>"More" }
+      <Settings/>
+    </menus.Popover>
+  </div>
+}
+
+view Settings() {
+  <div class="stack">
+    <label>
+      "Stiffness"
+      <input
+        type="range"
+        min="0"
+        max="100"
+        value={session.latest.stiffness}
+        on.input={send(:set_stiffness(value))}
+      />
+    </label>
+    <div class="segmented" role="group" aria-label="Colors">
+      for choice in Threading.all {
+        <button aria-pressed={session.threading == choice} on.click={session.thread(choice)}>
+          {choice.label}
+        </button>
+      }
+    </div>
+  </div>
+}

@@ -1,0 +1,61 @@
+// The running world. The page sends it orders, and reads back what it has to say.
+import browser
+import gpu
+import graphics
+import ./picture/scene
+import ./readout { Readout }
+import ./threading { Threading }
+import ./world { Order, World }
+
+const slow_motion_rate = 0.18
+
+pub var has_gpu: Bool? = none
+pub var latest = Readout.of(World.new())
+pub var threading = Threading.carnival
+pub var is_slow = false
+
+var screen: HTMLCanvasElement? = none
+var orders: List<Order> = []
+
+pub fn show_on(canvas: HTMLCanvasElement) { @screen = canvas }
+
+pub fn send(order: Order) { @orders.push(order) }
+
+pub fn thread(choice: Threading) { @threading = choice }
+
+pub fn toggle_slow_motion() { @is_slow = not @is_slow }
+
+// A browser may take its GPU away, as after a long sleep, and then have none for a while.
+task find_gpu {
+  loop {
+    @has_gpu = await gpu.start()
+    if @has_gpu == true {
+      await gpu.lost()
+      @has_gpu = none
+    }
+
+    await sleep(2s)
+  }
+}
+
+live colors = @threading.colors()
+
+// The world is kept by this task alone, and carries on if the GPU is lost.
+task play {
+  var world = World.new(), last_frame = await Window.next_frame()
+  loop {
+    now = await Window.next_frame()
+    for order in replace(edit @orders, []) { world.obey(order) }
+
+    // A hidden tab gets no frames, so the gap is limited.
+    seconds = (now - last_frame).clamp(0.0, 70.0) / 1000.0
+    last_frame = now
+    world.advance(if @is_slow { seconds * slow_motion_rate } else { seconds })
+    @latest = Readout.of(world)
+    if @has_gpu == true and @screen is some(canvas) {
+      graphics.resize_to_display(canvas)
+      world.camera.aspect = F64(max(canvas.width, 1)) / F64(max(canvas.height, 1))
+      scene.draw(world, @colors, canvas)
+    }
+  }
+}
