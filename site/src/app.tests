@@ -40,7 +40,7 @@ test "the first screen has a jar of colored beads on a stand" {
   set_time_limit(2m)
   tab = open_room()
   look(tab)
-  pose = Jar {}.pose()
+  pose = Jar.new().pose()
   strata = List.filled_by(12, k => color_at(tab, pose.to_room(point(2, F64(k) * 1.5 + 2.0))))
   expect strata.any(color => color.r > color.b + 40) and strata.any(color => color.b > color.r + 40)
   expect is_lit(color_at(tab, pose.to_room(point(jar.half_width, jar.depth))))
@@ -127,4 +127,14 @@ test "slow motion slows the pour" {
   before = counts(tab)[0]
   wait(2s)
   expect 20 < before - counts(tab)[0] < 50
+}
+
+test "the slider lowers the jar" {
+  set_time_limit(2m)
+  tab = open_room()
+  tab.type("Jar height", "40")
+  wait(2s)
+  look(tab)
+  expect is_lit(color_at(tab, point(-70.5, 37.5))) and is_crossed(tab, 46.0, -50, -30)
+  expect not is_crossed(tab, 80.0, -50, -30)
 }

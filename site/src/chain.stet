@@ -10,12 +10,17 @@ import ./units { Point, approach, point }
 
 const jar_shape = Shape {
   half_width: jar.half_width - 1.5,
-  layer: 0.31,
+  layer: 0.29,
   fold: 5.0,
   brim: jar.depth - 4.0,
 }
 
-const floor_shape = Shape { half_width: units.room_half_width, layer: 0.5, fold: 8.0, topple: 27.0 }
+const floor_shape = Shape {
+  half_width: units.room_half_width,
+  layer: 0.48,
+  fold: 8.0,
+  topple: 27.0,
+}
 
 // `flying` runs from the floor's end to the jar's.
 pub type Chain {
@@ -153,7 +158,7 @@ fn Chain.place_to_lift(self, side: Side, pose: Pose) -> Point? {
   if @ledger.in_pile(side) == 0 { return none }
   end = @flying[@from_end(side, 0)]
   mouth = pose.to_room(@pile(side).mouth())
-  is_leaving = (end.at - mouth).dot(end.velocity) > creeping_speed
+  is_leaving = (end.at - mouth).dot(end.velocity - pose.velocity) > creeping_speed
   if (end.at - mouth).length() <= (if is_leaving { 1.0 } else { 1.3 }) { return none }
   approach(end.at, mouth, 1.0)
 }
@@ -171,7 +176,7 @@ fn Chain.count_come_down(self, side: Side, pose: Pose, held: Int?) -> Size {
     if @ledger.on_floor + index == held { break }
     (bead, next) = (@flying[index], @flying[@from_end(side, distance + 1)])
     gap = @pile(side).gap(pose.from_room(bead.at)) else continue
-    if gap < 0.05 and (next.at - bead.at).dot(next.velocity) < creeping_speed {
+    if gap < 0.05 and (next.at - bead.at).dot(next.velocity - pose.velocity) < creeping_speed {
       return distance + 1
     }
   }
@@ -184,7 +189,11 @@ fn Chain.kick(edit self, pose: Pose, stiffness: Stiffness) -> Kick? {
   back = @flying[@from_end(:jar, 0)].at
   front = @flying[@from_end(:jar, kick.section_beads - 1)]
   gap = try @in_jar.gap(pose.from_room(back))
-  section = Section { gap: thousandths(gap), rise: thousandths(front.velocity.dot(pose.up)) }
+  section = Section {
+    gap: thousandths(gap),
+    rise: thousandths((front.velocity - pose.velocity).dot(pose.up)),
+  }
+
   strength = kick.strength(section, stiffness)
   if strength == 0 { return none }
 

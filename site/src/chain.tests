@@ -1,4 +1,4 @@
-import ./jar { Jar }
+import ./jar { Jar, Setting }
 
 // Hauls the head of the chain over the rim and lets go.
 fn tugged(stand: Jar, stiffness: Stiffness) -> Chain {
@@ -24,12 +24,12 @@ fn run(edit chain: Chain, stand: Jar, stiffness: Stiffness, seconds: F64) {
 
 // The rim of the usual jar is between 95 and 104 links above the floor.
 test "a stiff chain climbs well above the rim, and a limp one only slides over it" {
-  var stiff = tugged(Jar {}, 95), limp = tugged(Jar {}, 0)
-  run(edit stiff, Jar {}, 95, 5.0)
-  run(edit limp, Jar {}, 0, 5.0)
+  var stiff = tugged(Jar.new(), 95), limp = tugged(Jar.new(), 0)
+  run(edit stiff, Jar.new(), 95, 5.0)
+  run(edit limp, Jar.new(), 0, 5.0)
   for _ in 0..10 {
-    run(edit stiff, Jar {}, 95, 1.0)
-    run(edit limp, Jar {}, 0, 1.0)
+    run(edit stiff, Jar.new(), 95, 1.0)
+    run(edit limp, Jar.new(), 0, 1.0)
     expect stiff.top() > 120.0 and limp.top() < 100.0
   }
 
@@ -37,7 +37,7 @@ test "a stiff chain climbs well above the rim, and a limp one only slides over i
 }
 
 test "a higher jar makes a taller arch" {
-  (low, high) = (Jar { height: 45.0 }, Jar { height: 100.0 })
+  (low, high) = (Jar.new(Setting { height: 45.0 }), Jar.new(Setting { height: 100.0 }))
   var from_low = tugged(low, 95), from_high = tugged(high, 95)
   run(edit from_low, low, 95, 8.0)
   run(edit from_high, high, 95, 8.0)
@@ -45,15 +45,15 @@ test "a higher jar makes a taller arch" {
 }
 
 test "the whole chain pours out, and ends up on the floor" {
-  var chain = tugged(Jar {}, 95)
-  run(edit chain, Jar {}, 95, 45.0)
+  var chain = tugged(Jar.new(), 95)
+  run(edit chain, Jar.new(), 95, 45.0)
   expect chain.ledger.on_floor == bead_count
 }
 
 test "every kick is given at the coil's surface, on a step when a bead leaves it" {
-  pose = Jar {}.pose()
-  var chain = tugged(Jar {}, 95), kick_count = 0
-  run(edit chain, Jar {}, 95, 3.0)
+  pose = Jar.new().pose()
+  var chain = tugged(Jar.new(), 95), kick_count = 0
+  run(edit chain, Jar.new(), 95, 3.0)
   for _ in 0..3000 {
     before = chain.ledger.in_jar
     if chain.step(pose, 95, none) is some(given) {
@@ -68,7 +68,7 @@ test "every kick is given at the coil's surface, on a step when a bead leaves it
 }
 
 test "a section isn't kicked if it's clear of the pile, or is only dragged along it" {
-  pose = Jar { tilt: 0.0 }.pose()
+  pose = Jar.new(Setting { tilt: 0.0 }).pose()
   for (clearance, velocity, is_kicked) in [
     (0.0, point(0, 90), true),
     (0.6, point(0, 90), false),
@@ -86,7 +86,7 @@ test "a section isn't kicked if it's clear of the pile, or is only dragged along
 // A stiff loop once held the end of the flight just off the pile, and nothing after it could land.
 test "the chain goes on landing when it falls slowly" {
   stiffness = each(60, 100)
-  stand = Jar { height: 50.0, tilt: 0.1 }
+  stand = Jar.new(Setting { height: 50.0, tilt: 0.1 })
   var chain = tugged(stand, stiffness)
   for _ in 0..30 {
     run(edit chain, stand, stiffness, 1.0)

@@ -1,31 +1,61 @@
 // The glass jar, which is clamped to a stand. Its own places are measured from the middle of the
 // floor inside it, and turn with it as it tilts.
-import ./flight { Contact }
+import ./flight { Contact, step_seconds }
 import ./units { Point, bead_radius, point }
 
 pub const half_width = 20.5
-pub const depth = 28.0
+pub const depth = 26.0
 
 // The glass reaches this far on each side of the jar's outline.
 pub const glass = 0.7
 
 pub const center_x = -40.0
+pub const stand_x = -70.5
 pub const lowest = 36.0
 pub const highest = 100.0
 pub const most_tilt = 0.44
 
+const sliding_speed = 40.0
+const turning_speed = 0.35
+
 // `tilt` is in radians, toward the right.
-pub data Jar { height: F64 = 72.0, tilt: F64 = 0.2 }
+pub data Setting { height: F64 = 74.0, tilt: F64 = 0.2 }
+
+// The jar glides to its `goal`, so that it never jumps past a bead. `rising` is its upward speed.
+pub data Jar { height: F64, tilt: F64, goal: Setting, rising: F64 = 0.0 }
+
+pub fn Jar.new(goal: Setting = Setting {}) -> Jar {
+  Jar { height: goal.height, tilt: goal.tilt, goal }
+}
+
+pub fn Jar.set_height(edit self, height: F64) { @goal.height = height.clamp(lowest, highest) }
+
+pub fn Jar.set_tilt(edit self, tilt: F64) { @goal.tilt = tilt.clamp(0.0, most_tilt) }
+
+pub fn Jar.step(edit self) {
+  @rising = ((@goal.height - @height) * 9.0).clamp(-sliding_speed, sliding_speed)
+  @height += @rising * step_seconds
+  @tilt += ((@goal.tilt - @tilt) * 6.0).clamp(-turning_speed, turning_speed) * step_seconds
+}
+
+// Whether a place is on the jar, or on the arm that joins it to the stand.
+pub fn Jar.covers(self, at: Point) -> Bool {
+  local = @pose().from_room(at)
+  is_on_arm = stand_x - 5.0 < at.x < center_x and (at.y - @height + 2.5).abs() < 5.0
+  is_on_arm or (local.x.abs() < half_width + 2.0 and -5.0 < local.y < depth)
+}
 
 // The direction in which the jar's mouth points.
 pub fn Jar.up(self) -> Point { point(@tilt.sin(), @tilt.cos()) }
 
 // Where a pile is in the room: the middle of its base, and the direction in which it grows.
-pub data Pose { origin: Point, up: Point }
+pub data Pose { origin: Point, up: Point, velocity: Point = point(0, 0) }
 
 pub const floor_pose = Pose { origin: point(0, 0), up: point(0, 1) }
 
-pub fn Jar.pose(self) -> Pose { Pose { origin: point(center_x, @height), up: @up() } }
+pub fn Jar.pose(self) -> Pose {
+  Pose { origin: point(center_x, @height), up: @up(), velocity: point(0, @rising) }
+}
 
 pub inline fn Pose.right(self) -> Point { point(@up.y, -@up.x) }
 
@@ -46,12 +76,17 @@ pub fn glass_contact(pose: Pose, at: Point) -> Contact? {
   reach = glass + bead_radius
   if away.length_squared() >= reach * reach { return none }
   normal = pose.right() * away.x + pose.up * away.y
-  Contact { normal: normal.normalize_or_zero(), depth: reach - away.length(), friction: 0.04 }
+  Contact {
+    normal: normal.normalize_or_zero(),
+    depth: reach - away.length(),
+    friction: 0.04,
+    velocity: pose.velocity,
+  }
 }
 
 test "a tilted jar's mouth is to the right of its bottom" {
-  pose = Jar { height: 50.0, tilt: 0.3 }.pose()
+  pose = Jar.new(Setting { height: 50.0, tilt: 0.3 }).pose()
   mouth = pose.to_room(point(0, depth))
-  expect mouth.x.is_near(center_x + 8.27, 0.01) and mouth.y.is_near(76.75, 0.01)
+  expect mouth.x.is_near(center_x + 7.68, 0.01) and mouth.y.is_near(74.84, 0.01)
   expect (pose.from_room(pose.to_room(point(3, 4))) - point(3, 4)).length() < 1e-9
 }

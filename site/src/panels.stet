@@ -2,6 +2,7 @@
 import icons { Icon }
 import widgets/floating
 import widgets/menus
+import ./jar
 import ./readout
 import ./session { send }
 import ./threading { Threading }
@@ -53,6 +54,16 @@ pub view Controls() {
     >
       <Icon name={icons.undo_2}/>if @stage == :laying { "Let go" } else { "Lay it in" }
     </button>
+    <label>
+      "Jar height"
+      <input
+        type="range"
+        min={jar.lowest}
+        max={jar.highest}
+        value={session.latest.height}
+        on.input={send(:set_height(F64(value)))}
+      />
+    </label>
     <button class="ghost" aria-pressed={session.is_slow} on.click={session.toggle_slow_motion()}>
       <Icon name={icons.snail}/>"Slow"
     </button>
@@ -60,7 +71,7 @@ pub view Controls() {
       class="ghost"
       popup_label="More settings"
       popup_class="dark"
-      placement={floating.Placement { side: :top, align: :end, gap: 14 }}
+      placement={floating.Placement { side: :top, align: :start, gap: 14 }}
     >
       view label() { <Icon name={icons.sliders_horizontal}/>"More" }
       <Settings/>
@@ -78,6 +89,16 @@ view Settings() {
         max="100"
         value={session.latest.stiffness}
         on.input={send(:set_stiffness(value))}
+      />
+    </label>
+    <label>
+      "Tilt"
+      <input
+        type="range"
+        min="0"
+        max={jar.most_tilt.to_degrees().floor()}
+        value={session.latest.tilt_degrees}
+        on.input={send(:set_tilt(F64(value).to_radians()))}
       />
     </label>
     <div class="segmented" role="group" aria-label="Colors">

@@ -12,7 +12,7 @@ const steepest_slope = 0.52
 
 // The strand that's being lifted follows the folds under it by this much for each bead. That's what
 // turns the way a chain was laid into wiggles.
-const wander = 0.2
+const wander = 0.17
 
 // A strand that leans drags the mouth after it, by up to this much for each bead.
 const drag = 0.4
@@ -68,7 +68,7 @@ pub fn Pile.contact(self, pose: Pose, at: Point) -> Contact? {
   gap = try @gap(local)
   if gap >= 0.0 { return none }
   normal = (pose.up - pose.right() * @slope(local.x)).normalize_or_zero()
-  Contact { normal, depth: -gap * normal.dot(pose.up), friction: 0.7 }
+  Contact { normal, depth: -gap * normal.dot(pose.up), friction: 0.7, velocity: pose.velocity }
 }
 
 // Adds a bead that has come down at x.
@@ -105,7 +105,13 @@ fn Pile.next_spot(self) -> Point {
   last = @spots.last() else return @mouth()
   before = @spots.get(@spots.size - 2) else last
   heading = if last.x < before.x { -1.0 } else { 1.0 }
-  x = last.x + (if @should_turn(last.x, heading) { -heading } else { heading })
+
+  // A fold begins with a half step up and back, so that its beads nestle between those below.
+  if @should_turn(last.x, heading) and last.y < @surface(last.x) + 0.5 {
+    return last + point(-heading * 0.6, 0.8)
+  }
+
+  x = last.x + (if (last.x + heading) * heading > @shape.half_width { -heading } else { heading })
   last + (point(x, @surface(x)) - last).normalize_or_zero()
 }
 

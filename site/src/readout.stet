@@ -4,7 +4,15 @@ import ./ledger { Ledger }
 import ./world { Stage, World }
 
 // `climb` is how far the arch stands above the rim, in links, and `pace` is in beads a second.
-pub data Readout { ledger: Ledger, stage: Stage, climb: Int, pace: Int, stiffness: Stiffness }
+pub data Readout {
+  ledger: Ledger,
+  stage: Stage,
+  climb: Int,
+  pace: Int,
+  stiffness: Stiffness,
+  height: Int,
+  tilt_degrees: Int,
+}
 
 pub fn Readout.of(world: World) -> Readout {
   Readout {
@@ -13,6 +21,8 @@ pub fn Readout.of(world: World) -> Readout {
     climb: world.climb().round().to_int_clamped(),
     pace: world.pace.abs().round().to_int_clamped(),
     stiffness: world.stiffness,
+    height: world.jar.goal.height.round().to_int_clamped(),
+    tilt_degrees: world.jar.goal.tilt.to_degrees().round().to_int_clamped(),
   }
 }
 

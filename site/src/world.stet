@@ -18,9 +18,14 @@ pub type Order =
   | lay
   | let_go
   | set_stiffness(Stiffness)
+  | set_height(F64)
+  | set_tilt(F64)
 
 // How far along the show is.
 pub type Stage = coiled | held | pouring | stalled | poured | laying
+
+// What the pointer is dragging, other than the chain. `offset` is from the pointer to its middle.
+type Drag = nothing | jar(offset: F64)
 
 // A press catches things that are this far away.
 const reach = 6.0
@@ -29,13 +34,14 @@ const reach = 6.0
 // and `unspent` is time that's too short for a step.
 pub type World {
   pub readonly chain: Chain,
-  pub readonly jar: Jar = Jar {},
+  pub readonly jar: Jar = Jar.new(),
   pub readonly hand: Hand = Hand.new(),
-  pub readonly stiffness: Stiffness = 95,
+  pub readonly stiffness: Stiffness = 100,
   pub readonly time: F64 = 0.0,
   pub readonly pace: F64 = 0.0,
   pub camera: Camera = Camera {},
   pointer: Point? = none,
+  drag: Drag = :nothing,
   unspent: F64 = 0.0,
 }
 
@@ -45,18 +51,34 @@ pub fn World.obey(edit self, order: Order) {
   match order {
     :press(at) => {
       @pointer = at
-      if @hand.job is not :lay(_) {
-        _ = @hand.grab(edit @chain, @jar.pose(), @camera.to_room(at), reach)
-      }
+      @press(@camera.to_room(at))
     }
-    :move(at) => @pointer = at
-    :release => if @hand.job is :hold(_) { @hand.let_go() }
+    :move(at) => {
+      @pointer = at
+      @move(@camera.to_room(at))
+    }
+    :release => {
+      @drag = :nothing
+      if @hand.job is :hold(_) { @hand.let_go() }
+    }
+    :set_height(height) => @jar.set_height(height)
+    :set_tilt(tilt) => @jar.set_tilt(tilt)
     :leave => @pointer = none
     :lay => @start_laying()
     :let_go => @hand.let_go()
     :set_stiffness(stiffness) => @stiffness = stiffness
     :tug => @hand.tug(edit @chain, @jar.pose())
   }
+}
+
+fn World.press(edit self, at: Point) {
+  if @hand.job is :lay(_) { return }
+  if @hand.grab(edit @chain, @jar.pose(), at, reach) { return }
+  if @jar.covers(at) { @drag = :jar(@jar.height - at.y) }
+}
+
+fn World.move(edit self, at: Point) {
+  if @drag is :jar(offset) { @jar.set_height(at.y + offset) }
 }
 
 // A hand that's left to itself sweeps at a different pace each time.
@@ -73,9 +95,14 @@ pub fn World.advance(edit self, seconds: F64) {
     @unspent -= step_seconds
     @step()
   }
+
+  // A chain that's being held could otherwise be led up and up by the view that's following it.
+  arch = if @hand.job is :open { @chain.top() } else { 0.0 }
+  @camera.frame(max(arch, @jar.height + 58.0), seconds)
 }
 
 fn World.step(edit self) {
+  @jar.step()
   pose = @jar.pose()
   grip = @hand.step(@chain, pose, @pointer.map(at => @camera.to_room(at)))
   in_jar = @chain.ledger.in_jar

@@ -110,3 +110,25 @@ test "holding the head while the rest pours out doesn't fill the air with slack"
 
   expect world.chain.ledger.on_floor > 600
 }
+
+test "dragging the jar slides it along its stand, as far as that goes" {
+  var world = World.new()
+  drag(edit world, [point(-40, 78), point(-20, 58)])
+  run(edit world, 1.0)
+  expect world.jar.height.is_near(54.0, 0.1) and world.chain.ledger.in_jar == bead_count
+
+  drag(edit world, [point(-70, 52), point(-70, -10)])
+  run(edit world, 1.0)
+  expect world.jar.height.is_near(jar.lowest, 0.1)
+}
+
+test "the fountain outlasts a jar that's raised and tilted, and the view keeps all of it" {
+  var world = pouring()
+  world.obey(:set_height(jar.highest))
+  world.obey(:set_tilt(0.3))
+  run(edit world, 3.0)
+  for _ in 0..20 {
+    run(edit world, 0.25)
+    expect 150.0 < world.chain.top() < world.camera.to_room(point(0, 0)).y
+  }
+}

@@ -5,7 +5,7 @@ import shading as s { Rgba, Vec2, abs, smoothstep, vec2 }
 import ../jar { Pose }
 import ./lighting { brass, coverage, outside_box, paint, polished, steel }
 
-const stand_x = F32(jar.center_x - jar.half_width - 10.0)
+const stand_x = F32(jar.stand_x)
 const stand_height = F32(jar.highest + 4.0)
 const half_width = F32(jar.half_width)
 const depth = F32(jar.depth)
