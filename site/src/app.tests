@@ -25,6 +25,18 @@ fn look(tab: BrowserTab) {
 // These tests work out for themselves where things belong, and don't ask the camera.
 fn pixel_of(at: Point) -> Point { point(400.0 + at.x * 3.0634, 435.0 - at.y * 3.0634) }
 
+fn point_at(tab: BrowserTab, at: Point) {
+  tab.point_at(css("canvas"), pixel_of(at).x, pixel_of(at).y)
+}
+
+fn drag(tab: BrowserTab, from: Point, to: Point) {
+  point_at(tab, from)
+  tab.pointer_down()
+  point_at(tab, to)
+  wait(700ms)
+  tab.pointer_up()
+}
+
 data Color { r: Int, g: Int, b: Int }
 
 fn color_at(tab: BrowserTab, at: Point) -> Color {
@@ -137,4 +149,21 @@ test "the slider lowers the jar" {
   look(tab)
   expect is_lit(color_at(tab, point(-70.5, 37.5))) and is_crossed(tab, 46.0, -50, -30)
   expect not is_crossed(tab, 80.0, -50, -30)
+}
+
+test "pegs and pulleys are drawn where they are, and can be dragged, added and cleared" {
+  set_time_limit(2m)
+  tab = open_room()
+  drag(tab, point(80, 56), point(95, 110))
+  tab.click("Add a peg")
+  wait(1s)
+  look(tab)
+  expect is_lit(color_at(tab, point(95, 110))) and not is_lit(color_at(tab, point(80, 56)))
+  expect is_lit(color_at(tab, point(14, 84)))
+  expect is_lit(color_at(tab, point(68, 88.6))) and not is_lit(color_at(tab, point(68, 91)))
+
+  tab.click("More")
+  tab.click("Clear the pegs")
+  look(tab)
+  expect not is_lit(color_at(tab, point(68, 88.6))) and not is_lit(color_at(tab, point(95, 110)))
 }

@@ -5,6 +5,7 @@ import ./grip { Grip }
 import ./jar { Pose }
 import ./kick { Section, Stiffness }
 import ./ledger { BeadNumber, Ledger, Side, bead_count }
+import ./pegs { Peg }
 import ./pile { Pile, Shape }
 import ./units { Point, approach, point }
 
@@ -114,7 +115,13 @@ const longest_loop = 20
 pub data Kick { at: Point, push: Point }
 
 // Moves the chain on by one step, and returns the kick that it got from the coil in the jar.
-pub fn Chain.step(edit self, jar_pose: Pose, stiffness: Stiffness, grip: Grip?) -> Kick? {
+pub fn Chain.step(
+  edit self,
+  jar_pose: Pose,
+  stiffness: Stiffness,
+  grip: Grip?,
+  edit pegs: [Peg],
+) -> Kick? {
   var loose_link: Int? = none
   if grip is some(held) {
     index = held.bead - @ledger.on_floor
@@ -125,6 +132,7 @@ pub fn Chain.step(edit self, jar_pose: Pose, stiffness: Stiffness, grip: Grip?) 
   }
 
   flight.fly(edit @flying, loose_link)
+  for edit peg in pegs { peg.deflect(edit @flying) }
   for edit bead in @flying { collide(edit bead, @on_floor, @in_jar, jar_pose) }
   flight.finish(edit @flying)
 
@@ -146,9 +154,9 @@ fn Chain.trade(edit self, side: Side, pose: Pose, held: Int?) -> Bool {
 }
 
 fn collide(edit bead: Bead, on_floor: Pile, in_jar: Pile, jar_pose: Pose) {
-  if jar.glass_contact(jar_pose, bead.at) is some(glass) { _ = bead.press(glass) }
-  if in_jar.contact(jar_pose, bead.at) is some(coil) { _ = bead.press(coil) }
-  if on_floor.contact(jar.floor_pose, bead.at) is some(heap) { _ = bead.press(heap) }
+  if jar.glass_contact(jar_pose, bead.at) is some(glass) { bead.press(glass) }
+  if in_jar.contact(jar_pose, bead.at) is some(coil) { bead.press(coil) }
+  if on_floor.contact(jar.floor_pose, bead.at) is some(heap) { bead.press(heap) }
   bead.at.x = bead.at.x.clamp(-units.room_half_width, units.room_half_width)
   bead.at.y = max(bead.at.y, 0.0)
 }
@@ -161,6 +169,12 @@ fn Chain.place_to_lift(self, side: Side, pose: Pose) -> Point? {
   is_leaving = (end.at - mouth).dot(end.velocity - pose.velocity) > creeping_speed
   if (end.at - mouth).length() <= (if is_leaving { 1.0 } else { 1.3 }) { return none }
   approach(end.at, mouth, 1.0)
+}
+
+// How many beads are lying on the floor's pile, but can't be counted there since those ahead of
+// them haven't landed.
+pub fn Chain.slack(self) -> Size {
+  @flying.count(bead => bead.at.y < @on_floor.surface(bead.at.x) + 1.0)
 }
 
 // If an end is held or caught while the rest pours on, slack heaps up that can't be laid in order.

@@ -1,5 +1,11 @@
 import ./jar { Jar, Setting }
 
+// A step in a room that has no pegs.
+fn step(edit chain: Chain, pose: Pose, stiffness: Stiffness, grip: Grip?) -> Kick? {
+  var no_pegs = List<Peg>()
+  chain.step(pose, stiffness, grip, edit no_pegs)
+}
+
 // Hauls the head of the chain over the rim and lets go.
 fn tugged(stand: Jar, stiffness: Stiffness) -> Chain {
   var chain = Chain.new()
@@ -9,7 +15,7 @@ fn tugged(stand: Jar, stiffness: Stiffness) -> Chain {
     for _ in 0..330 {
       head = chain.bead(0) else panic("the head was dropped")
       velocity = approach(point(0, 0), (pose.to_room(goal) - head.at) * 20.0, 110.0)
-      _ = chain.step(pose, stiffness, Grip { bead: 0, velocity })
+      _ = step(edit chain, pose, stiffness, Grip { bead: 0, velocity })
     }
   }
 
@@ -18,7 +24,7 @@ fn tugged(stand: Jar, stiffness: Stiffness) -> Chain {
 
 fn run(edit chain: Chain, stand: Jar, stiffness: Stiffness, seconds: F64) {
   for _ in 0..(seconds / step_seconds).to_int_clamped() {
-    _ = chain.step(stand.pose(), stiffness, none)
+    _ = step(edit chain, stand.pose(), stiffness, none)
   }
 }
 
@@ -56,7 +62,7 @@ test "every kick is given at the coil's surface, on a step when a bead leaves it
   run(edit chain, Jar.new(), 95, 3.0)
   for _ in 0..3000 {
     before = chain.ledger.in_jar
-    if chain.step(pose, 95, none) is some(given) {
+    if step(edit chain, pose, 95, none) is some(given) {
       local = pose.from_room(given.at)
       expect chain.ledger.in_jar == before - 1
       expect (local.y - chain.in_jar.surface(local.x)).abs() <= 0.5

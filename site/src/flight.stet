@@ -99,13 +99,11 @@ pub data Contact { normal: Point, depth: F64, friction: F64, velocity: Point = p
 // A bead that's found deep inside something is eased out at this speed, and not shot out.
 const easing_speed = 20.0
 
-// Pushes a bead out of a surface, with no bounce. Returns how far friction moved it.
-pub fn Bead.press(edit self, contact: Contact) -> Point {
+// Pushes a bead out of a surface, with no bounce.
+pub fn Bead.press(edit self, contact: Contact) {
   moved = @at - @was - contact.velocity * step_seconds
   inward = -moved.dot(contact.normal)
   push = min(contact.depth, max(inward + easing_speed * step_seconds, 0.0))
   sliding = moved + contact.normal * inward
-  rubbed = units.approach(point(0, 0), sliding * -1.0, push * contact.friction)
-  @at += contact.normal * push + rubbed
-  rubbed
+  @at += contact.normal * push - units.approach(point(0, 0), sliding, push * contact.friction)
 }

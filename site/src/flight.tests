@@ -45,6 +45,6 @@ fn energy(bead: Bead) -> F64 { bead.velocity.length_squared() / 2.0 + bead.at.y 
 
 test "a bead that hits a surface stops sinking, and friction slows its slide" {
   var bead = Bead { at: point(0.1, -0.05), was: point(0, 0), velocity: point(0, 0) }
-  _ = bead.press(Contact { normal: point(0, 1), depth: 0.05, friction: 0.4 })
+  bead.press(Contact { normal: point(0, 1), depth: 0.05, friction: 0.4 })
   expect (bead.at - point(0.08, 0)).length() < 1e-9
 }

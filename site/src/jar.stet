@@ -65,6 +65,12 @@ pub inline fn Pose.from_room(self, at: Point) -> Point {
   point((at - @origin).dot(@right()), (at - @origin).dot(@up))
 }
 
+// How far a place is from the jar, or 0 if it's inside.
+pub fn distance(pose: Pose, at: Point) -> F64 {
+  local = pose.from_room(at)
+  (local - point(local.x.clamp(-half_width, half_width), local.y.clamp(0.0, depth))).length()
+}
+
 // The glass that a bead at this place has sunk into, if any.
 pub fn glass_contact(pose: Pose, at: Point) -> Contact? {
   local = pose.from_room(at)

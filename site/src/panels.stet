@@ -3,6 +3,7 @@ import icons { Icon }
 import widgets/floating
 import widgets/menus
 import ./jar
+import ./pegs
 import ./readout
 import ./session { send }
 import ./threading { Threading }
@@ -64,6 +65,8 @@ pub view Controls() {
         on.input={send(:set_height(F64(value)))}
       />
     </label>
+    <AddPeg kind={:peg} label="Peg"/>
+    <AddPeg kind={:pulley} label="Pulley"/>
     <button class="ghost" aria-pressed={session.is_slow} on.click={session.toggle_slow_motion()}>
       <Icon name={icons.snail}/>"Slow"
     </button>
@@ -77,6 +80,17 @@ pub view Controls() {
       <Settings/>
     </menus.Popover>
   </div>
+}
+
+view AddPeg(kind: pegs.Kind, label: Str) {
+  <button
+    class="ghost"
+    aria-label="Add a {kind.name}"
+    disabled={session.latest.peg_count >= pegs.most_pegs}
+    on.click={send(:add_peg(kind))}
+  >
+    <Icon name={icons.plus}/>{label}
+  </button>
 }
 
 view Settings() {
@@ -108,5 +122,8 @@ view Settings() {
         </button>
       }
     </div>
+    <button disabled={session.latest.peg_count == 0} on.click={send(:clear_pegs)}>
+      "Clear the pegs"
+    </button>
   </div>
 }

@@ -12,6 +12,7 @@ pub data Readout {
   stiffness: Stiffness,
   height: Int,
   tilt_degrees: Int,
+  peg_count: Int,
 }
 
 pub fn Readout.of(world: World) -> Readout {
@@ -21,6 +22,7 @@ pub fn Readout.of(world: World) -> Readout {
     climb: world.climb().round().to_int_clamped(),
     pace: world.pace.abs().round().to_int_clamped(),
     stiffness: world.stiffness,
+    peg_count: world.pegs.size,
     height: world.jar.goal.height.round().to_int_clamped(),
     tilt_degrees: world.jar.goal.tilt.to_degrees().round().to_int_clamped(),
   }

@@ -6,6 +6,7 @@ import ./flight { step_seconds }
 import ./hand { Hand }
 import ./jar { Jar }
 import ./kick { Stiffness }
+import ./pegs { Peg }
 import ./units { Point, point }
 
 // Something that the viewer does. Its points run from (0, 0) to (1, 1) across the window.
@@ -20,12 +21,14 @@ pub type Order =
   | set_stiffness(Stiffness)
   | set_height(F64)
   | set_tilt(F64)
+  | add_peg(pegs.Kind)
+  | clear_pegs
 
 // How far along the show is.
 pub type Stage = coiled | held | pouring | stalled | poured | laying
 
 // What the pointer is dragging, other than the chain. `offset` is from the pointer to its middle.
-type Drag = nothing | jar(offset: F64)
+type Drag = nothing | jar(offset: F64) | peg(index: Int, offset: Point)
 
 // A press catches things that are this far away.
 const reach = 6.0
@@ -36,6 +39,7 @@ pub type World {
   pub readonly chain: Chain,
   pub readonly jar: Jar = Jar.new(),
   pub readonly hand: Hand = Hand.new(),
+  pub readonly pegs: List<Peg> = pegs.first_few(),
   pub readonly stiffness: Stiffness = 100,
   pub readonly time: F64 = 0.0,
   pub readonly pace: F64 = 0.0,
@@ -57,10 +61,11 @@ pub fn World.obey(edit self, order: Order) {
       @pointer = at
       @move(@camera.to_room(at))
     }
-    :release => {
-      @drag = :nothing
-      if @hand.job is :hold(_) { @hand.let_go() }
+    :release => @release()
+    :add_peg(kind) => if @pegs.size < pegs.most_pegs {
+      @pegs.push(Peg.new(kind, pegs.free_place(@pegs)))
     }
+    :clear_pegs => (@pegs, @drag) = ([], :nothing)
     :set_height(height) => @jar.set_height(height)
     :set_tilt(tilt) => @jar.set_tilt(tilt)
     :leave => @pointer = none
@@ -72,13 +77,29 @@ pub fn World.obey(edit self, order: Order) {
 }
 
 fn World.press(edit self, at: Point) {
-  if @hand.job is :lay(_) { return }
-  if @hand.grab(edit @chain, @jar.pose(), at, reach) { return }
+  @release()
+  if pegs.find(@pegs, at) is some(index) {
+    @drag = :peg(index, @pegs[index].at - at)
+    return
+  }
+
+  if @hand.job is :lay(_) or @hand.grab(edit @chain, @jar.pose(), at, reach) { return }
   if @jar.covers(at) { @drag = :jar(@jar.height - at.y) }
 }
 
 fn World.move(edit self, at: Point) {
-  if @drag is :jar(offset) { @jar.set_height(at.y + offset) }
+  match @drag {
+    :nothing => {}
+    :jar(offset) => @jar.set_height(at.y + offset)
+    :peg(index, offset) => @pegs[index].goal = at + offset
+  }
+}
+
+// A peg that's let go below the floor's edge is put away.
+fn World.release(edit self) {
+  if @drag is :peg(index, _) and @pegs[index].goal.y < 0.0 { _ = @pegs.remove(index) }
+  @drag = :nothing
+  if @hand.job is :hold(_) { @hand.let_go() }
 }
 
 // A hand that's left to itself sweeps at a different pace each time.
@@ -89,6 +110,10 @@ fn World.start_laying(edit self) {
 
 pub fn World.advance(edit self, seconds: F64) {
   if @hand.has_brought_tail(@chain, @jar.pose()) { @start_laying() }
+  if @chain.slack() > 25 {
+    for edit peg in @pegs { peg.shrug_off(@chain.flying) }
+  }
+
   @time += seconds
   @unspent += seconds
   while @unspent >= step_seconds {
@@ -104,9 +129,12 @@ pub fn World.advance(edit self, seconds: F64) {
 fn World.step(edit self) {
   @jar.step()
   pose = @jar.pose()
+
+  // Pegs get out of the way while the chain is laid back in, so that it can't snag on them.
+  for edit peg in @pegs { peg.step(pose, should_hide: @hand.job is :lay(_)) }
   grip = @hand.step(@chain, pose, @pointer.map(at => @camera.to_room(at)))
   in_jar = @chain.ledger.in_jar
-  _ = @chain.step(pose, @stiffness, grip)
+  _ = @chain.step(pose, @stiffness, grip, edit @pegs)
   @pace += (F64(in_jar - @chain.ledger.in_jar) - @pace * step_seconds) * 2.0
 }
 

@@ -132,3 +132,33 @@ test "the fountain outlasts a jar that's raised and tilted, and the view keeps a
     expect 150.0 < world.chain.top() < world.camera.to_room(point(0, 0)).y
   }
 }
+
+fn nearest_bead(world: World, at: Point) -> F64 {
+  world.chain.flying.map(bead => (bead.at - at).length()).min() else 999.0
+}
+
+test "a peg or a pulley that's dragged into the stream pushes it aside, and never lets it through" {
+  index = each(0, 1)
+  var world = pouring(), touches = 0, fastest_spin = 0.0
+  drag(edit world, [world.pegs[index].at, point(30, 70), point(8, 70)])
+  for _ in 0..300 {
+    run(edit world, 1.0 / 60.0)
+    peg = world.pegs[index]
+    clearance = nearest_bead(world, peg.at) - peg.kind.radius
+    if peg.out == 1.0 { expect clearance > 0.2 }
+    if clearance < 0.7 { touches += 1 }
+    fastest_spin = max(fastest_spin, peg.spin.abs())
+  }
+
+  expect touches > 10 and (world.pegs[index].at - point(8, 70)).length() < 0.1
+  expect (fastest_spin > 30.0) == (world.pegs[index].kind == :pulley)
+}
+
+test "pegs are added up to a limit, and one that's dragged under the floor is put away" {
+  var world = World.new()
+  for _ in 0..20 { world.obey(:add_peg(:peg)) }
+  expect world.pegs.size == pegs.most_pegs
+
+  drag(edit world, [world.pegs[0].at, point(60, -8)])
+  expect world.pegs.size == pegs.most_pegs - 1 and world.pegs.all(peg => peg.kind == :peg)
+}

@@ -9,6 +9,7 @@ import ./apparatus
 import ./beads
 import ./marks
 import ./room
+import ./wheels
 
 const blur_samples = 24
 
@@ -25,6 +26,7 @@ pub fn draw(world: World, colors: [Rgb], canvas: HTMLCanvasElement) {
   things = frame.render_to_texture(frame.width, frame.height, s.transparent, (edit pass) => {
     pass.camera = camera
     apparatus.draw_stand(edit pass, world.jar.pose(), pixel_size)
+    wheels.draw(edit pass, world.pegs, pixel_size)
     beads.draw(edit pass, chain, pixel_size)
     apparatus.draw_jar(edit pass, world.jar.pose(), pixel_size)
   })

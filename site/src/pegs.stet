@@ -1,0 +1,103 @@
+// Pegs and pulleys, which stand out from the wall in the chain's way. The chain glances off a peg.
+// A pulley has a motor, which runs whichever way helps the chain along.
+import math
+import ./flight { Bead, Contact, step_seconds }
+import ./jar { Pose }
+import ./units { Point, approach, bead_radius, point }
+
+pub table Kind | radius: F64 {
+  peg          | 2.6
+  pulley       | 7.5
+}
+
+pub const most_pegs = 8
+
+const dragging_speed = 130.0
+const ducking_seconds = 1.2
+
+// A pulley draws the beads in its groove toward this speed, with this force on each.
+const motor_speed = 95.0
+const motor_force = 650.0
+const groove = 0.7
+
+// A peg glides to its `goal`. `out` runs from 0, when it's drawn into the wall, to 1, and it stays
+// in for `ducking` more seconds. `spin` is the speed of a pulley's edge, counterclockwise.
+pub data Peg {
+  kind: Kind,
+  at: Point,
+  goal: Point,
+  velocity: Point = point(0, 0),
+  out: F64 = 0.0,
+  ducking: F64 = 0.0,
+  angle: F64 = 0.0,
+  spin: F64 = 0.0,
+}
+
+pub fn Peg.new(kind: Kind, at: Point) -> Peg { Peg { kind, at, goal: at } }
+
+// The room begins with a few that are just out of the chain's way.
+pub fn first_few() -> List<Peg> {
+  [
+    Peg.new(:pulley, point(68, 82)), Peg.new(:peg, point(80, 56)), Peg.new(:peg, point(58, 108)),
+  ].map(peg => Peg { ..peg, out: 1.0 })
+}
+
+// A peg draws back into the wall while the jar is in front of it, or when it's told to.
+pub fn Peg.step(edit self, jar_pose: Pose, should_hide: Bool) {
+  @velocity = approach(point(0, 0), (@goal - @at) * 22.0, dragging_speed)
+  @at += @velocity * step_seconds
+  @ducking = max(@ducking - step_seconds, 0.0)
+  is_hidden = should_hide or @ducking > 0.0 or jar.distance(jar_pose, @at) < @kind.radius + 2.0
+  @out = (@out + (if is_hidden { -6.0 } else { 2.0 }) * step_seconds).clamp(0.0, 1.0)
+  @angle = (@angle + @spin / @kind.radius * step_seconds).floor_mod(math.tau)
+  @spin -= @spin * 0.4 * step_seconds
+}
+
+// Ducks into the wall for a moment, if the chain is hanging on it.
+pub fn Peg.shrug_off(edit self, beads: [Bead]) {
+  if @out == 1.0 and beads.any(bead => (bead.at - @at).length() < @reach() + groove) {
+    @ducking = ducking_seconds
+  }
+}
+
+fn Peg.reach(self) -> F64 { (@kind.radius + bead_radius) * @out }
+
+pub fn Peg.deflect(edit self, edit beads: [Bead]) {
+  if @out == 0.0 { return }
+  reach = @reach()
+  for k in 0..beads.size {
+    away = beads[k].at - @at
+    if away.length_squared() > (reach + groove) * (reach + groove) { continue }
+    normal = away.normalize() else point(0, 1)
+    onward = beads[max(k - 1, 0)].at - beads[k].at
+    if @kind == :pulley { @drive(edit beads[k], normal, onward) }
+    depth = reach - away.length()
+    if depth > 0.0 {
+      beads[k].press(Contact { normal, depth, friction: 0.02, velocity: @velocity })
+    }
+  }
+}
+
+// `onward` points along the chain, toward its head.
+fn Peg.drive(edit self, edit bead: Bead, normal: Point, onward: Point) {
+  turning = onward.dot(normal.perpendicular())
+  if bead.velocity.dot(onward) < motor_speed {
+    bead.at += normal.perpendicular() * (turning * motor_force * step_seconds * step_seconds)
+  }
+
+  @spin += (turning * motor_speed - @spin) * step_seconds
+}
+
+// The index of the topmost peg that a press at this place catches.
+pub fn find(pegs: [Peg], at: Point) -> Int? {
+  pegs.find_last_where(peg => (peg.at - at).length() < max(peg.kind.radius + 1.0, 5.0))
+}
+
+// Somewhere for a new peg that's clear of the others, and near where the chain usually falls.
+pub fn free_place(pegs: [Peg]) -> Point {
+  places = List.filled_by(
+    24,
+    k => point(14.0 + F64(k / 3) * 9.0 + F64(k % 3) * 7.0, 84.0 - F64(k % 3) * 22.0),
+  )
+  places.first_where(place => pegs.all(peg => (peg.goal - place).length() > 18.0)) else point(0, 40)
+}
