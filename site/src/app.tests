@@ -107,7 +107,7 @@ test "the page counts every bead through a pour and back" {
   tab.click("Tug")
   always(() => counts(tab).sum() == 3000, () => wait(8s))
   expect 2000 < counts(tab)[0] < 2500 and 130 < counts(tab)[1] < 260
-  expect tab.is_disabled("Tug")
+  expect tab.is_visible("Flick") and not tab.is_visible("Tug")
 
   tab.click("Lay it in")
   always(() => counts(tab).sum() == 3000, () => wait(2s))

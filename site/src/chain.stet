@@ -1,5 +1,6 @@
 // The whole chain: a pile on the floor, the beads in flight, and a pile in the jar. Beads pass
 // between them only by `lift` and `land`, which keep the ledger.
+import ./flick { Flick }
 import ./flight { Bead, Contact, step_seconds }
 import ./grip { Grip }
 import ./jar { Pose }
@@ -103,6 +104,10 @@ pub fn Chain.nearest_flying(self, at: Point, reach: F64) -> Int? {
   }
 
   nearest
+}
+
+pub fn Chain.feel(edit self, touch: Flick) {
+  if @nearest_flying(touch.at, 12.0) is some(middle) { touch.push(edit @flying, middle) }
 }
 
 // A bead that moves more slowly than this along a pile counts as lying still.

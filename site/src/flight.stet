@@ -12,7 +12,7 @@ const air_drag = 0.01
 // The joints resist being bent, which rounds off kinks. Their friction calms a rattle from bead to
 // bead at once, but lets a long wiggle last for seconds.
 const joint_spring = 1000.0
-const joint_friction = 20.0
+const joint_friction = 14.0
 
 // Without this bit of stretch, rounding errors would grow in a chain that's dead straight.
 const compliance = 1e-5
@@ -65,8 +65,10 @@ fn tighten(edit beads: [Bead]) {
   if beads.size < 2 { return }
   var links = List.filled_by(beads.size - 1, k => {
     span = beads[k + 1].at - beads[k].at
-    length = max(span.length(), 1e-9)
-    Link { direction: span / length, pull: length - 1.0, coupling: 0.0 }
+
+    // Pulling only along the new span would damp every wave, and only along the old would be shaky.
+    direction = span.mix(beads[k + 1].was - beads[k].was, 0.75).normalize_or_zero()
+    Link { direction, pull: span.length() - 1.0, coupling: 0.0 }
   })
 
   var before = Link { direction: point(0, 0), pull: 0.0, coupling: 0.0 }

@@ -41,13 +41,17 @@ pub view Controls() {
   live stage = session.latest.stage
 
   <div class="controls" role="group" aria-label="Controls">
-    <button
-      class.primary={@stage == :coiled}
-      disabled={@stage is not :coiled | :stalled or session.latest.ledger.in_jar == 0}
-      on.click={send(:tug)}
-    >
-      <Icon name={icons.hand_grab}/>"Tug"
-    </button>
+    if @stage == :pouring {
+      <button on.click={send(:flick)}><Icon name={icons.activity}/>"Flick"</button>
+    } else {
+      <button
+        class.primary={@stage == :coiled}
+        disabled={@stage is not :coiled | :stalled or session.latest.ledger.in_jar == 0}
+        on.click={send(:tug)}
+      >
+        <Icon name={icons.hand_grab}/>"Tug"
+      </button>
+    }
     <button
       class.primary={@stage == :poured}
       disabled={@stage == :coiled}

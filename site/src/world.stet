@@ -2,6 +2,7 @@
 import shading
 import ./camera { Camera }
 import ./chain { Chain }
+import ./flick { Flick }
 import ./flight { step_seconds }
 import ./hand { Hand }
 import ./jar { Jar }
@@ -16,6 +17,7 @@ pub type Order =
   | release
   | leave
   | tug
+  | flick
   | lay
   | let_go
   | set_stiffness(Stiffness)
@@ -40,6 +42,7 @@ pub type World {
   pub readonly jar: Jar = Jar.new(),
   pub readonly hand: Hand = Hand.new(),
   pub readonly pegs: List<Peg> = pegs.first_few(),
+  pub readonly flick: Flick? = none,
   pub readonly stiffness: Stiffness = 100,
   pub readonly time: F64 = 0.0,
   pub readonly pace: F64 = 0.0,
@@ -58,9 +61,10 @@ pub fn World.obey(edit self, order: Order) {
       @press(@camera.to_room(at))
     }
     :move(at) => {
+      @move(@camera.to_room(@pointer else at), @camera.to_room(at))
       @pointer = at
-      @move(@camera.to_room(at))
     }
+    :flick => @flick = flick.near_top(@chain)
     :release => @release()
     :add_peg(kind) => if @pegs.size < pegs.most_pegs {
       @pegs.push(Peg.new(kind, pegs.free_place(@pegs)))
@@ -87,9 +91,11 @@ fn World.press(edit self, at: Point) {
   if @jar.covers(at) { @drag = :jar(@jar.height - at.y) }
 }
 
-fn World.move(edit self, at: Point) {
+fn World.move(edit self, from: Point, at: Point) {
   match @drag {
-    :nothing => {}
+    :nothing => if @flick is none and @stage() == :pouring {
+      @flick = flick.by_brushing(@chain, from, at)
+    }
     :jar(offset) => @jar.set_height(at.y + offset)
     :peg(index, offset) => @pegs[index].goal = at + offset
   }
@@ -133,6 +139,12 @@ fn World.step(edit self) {
   // Pegs get out of the way while the chain is laid back in, so that it can't snag on them.
   for edit peg in @pegs { peg.step(pose, should_hide: @hand.job is :lay(_)) }
   grip = @hand.step(@chain, pose, @pointer.map(at => @camera.to_room(at)))
+  if edit @flick is some(touch) {
+    @chain.feel(touch)
+    touch.age += step_seconds
+    if touch.is_over() { @flick = none }
+  }
+
   in_jar = @chain.ledger.in_jar
   _ = @chain.step(pose, @stiffness, grip, edit @pegs)
   @pace += (F64(in_jar - @chain.ledger.in_jar) - @pace * step_seconds) * 2.0

@@ -1,7 +1,8 @@
-// Rings of light that show the hand, and the end of the chain that's waiting to be taken.
+// Rings of light that show the hand, a flick, and the end of the chain that's waiting to be taken.
 import gpu
 import graphics as g
 import shading as s { Rgb, Vec2 }
+import ../flick
 import ../world { World }
 import ./lighting { coverage }
 
@@ -12,6 +13,11 @@ data Ring { at: Vec2, radius: F32, color: Rgb }
 fn rings(world: World) -> List<Ring> {
   if world.hand.job is not :open {
     return [Ring { at: world.hand.at.to_f32(), radius: 2.4, color: gold }]
+  }
+
+  if world.flick is some(touch) {
+    spread = F32(touch.age / flick.lasts_seconds)
+    return [Ring { at: touch.at.to_f32(), radius: 2 + spread * 6, color: gold * (1 - spread) }]
   }
 
   end = world.chain.loose_end(world.jar.pose()) else return []
