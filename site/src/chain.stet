@@ -127,18 +127,25 @@ pub fn Chain.step(
   grip: Grip?,
   edit pegs: [Peg],
 ) -> Kick? {
-  var loose_link: Int? = none
-  if grip is some(held) {
-    index = held.bead - @ledger.on_floor
-    held.pull(edit @flying, index)
-
-    // The chain turns too sharply in a ring for that link to be treated like the others.
-    if held.ring is not none { loose_link = index }
+  loose_link = if grip is some(held) {
+    held.pull(edit @flying, held.bead - @ledger.on_floor)
+  } else {
+    none
   }
 
   flight.fly(edit @flying, loose_link)
   for edit peg in pegs { peg.deflect(edit @flying) }
   for edit bead in @flying { collide(edit bead, @on_floor, @in_jar, jar_pose) }
+
+  // The glass has the last word, so that nothing can push a bead through it. But the stream from a
+  // ring is held to its line, and would be torn apart if it caught on the rim.
+  stream_size = if grip is some(held) and held.ring is not none {
+    @ledger.on_floor + @flying.size - 1 - held.bead
+  } else {
+    0
+  }
+
+  jar.deflect(jar_pose, edit @flying[..(@flying.size - stream_size).clamp(0, @flying.size)])
   flight.finish(edit @flying)
 
   _ = @trade(:floor, jar.floor_pose, grip?.bead)
@@ -153,15 +160,17 @@ fn Chain.trade(edit self, side: Side, pose: Pose, held: Int?) -> Bool {
     return false
   }
 
-  at = @place_to_lift(side, pose) else return false
-  @lift(side, at, lean: (@flying[@from_end(side, 0)].at - at).dot(pose.right()))
-  true
+  in_pile = @ledger.in_pile(side)
+  while @place_to_lift(side, pose) is some(at) {
+    @lift(side, at, lean: (@flying[@from_end(side, 0)].at - at).dot(pose.right()))
+  }
+
+  @ledger.in_pile(side) < in_pile
 }
 
 fn collide(edit bead: Bead, on_floor: Pile, in_jar: Pile, jar_pose: Pose) {
-  if jar.glass_contact(jar_pose, bead.at) is some(glass) { bead.press(glass) }
-  if in_jar.contact(jar_pose, bead.at) is some(coil) { bead.press(coil) }
   if on_floor.contact(jar.floor_pose, bead.at) is some(heap) { bead.press(heap) }
+  if in_jar.contact(jar_pose, bead.at) is some(coil) { bead.press(coil) }
   bead.at.x = bead.at.x.clamp(-units.room_half_width, units.room_half_width)
   bead.at.y = max(bead.at.y, 0.0)
 }

@@ -46,14 +46,14 @@ fn fly_joined(edit beads: [Bead]) {
   }
 
   tighten(edit beads)
+  for edit bead in beads {
+    bead.at = units.approach(bead.was, bead.at, top_speed * step_seconds)
+  }
 }
 
 // Ends a step. Each bead's velocity is now the way that it really went.
 pub fn finish(edit beads: [Bead]) {
-  for edit bead in beads {
-    bead.at = units.approach(bead.was, bead.at, top_speed * step_seconds)
-    bead.velocity = (bead.at - bead.was) / step_seconds
-  }
+  for edit bead in beads { bead.velocity = (bead.at - bead.was) / step_seconds }
 }
 
 // A link's pull is `pull`, plus `coupling` times the pull of the link after it.

@@ -1,6 +1,6 @@
 // The glass jar, which is clamped to a stand. Its own places are measured from the middle of the
 // floor inside it, and turn with it as it tilts.
-import ./flight { Contact, step_seconds }
+import ./flight { Bead, Contact, step_seconds }
 import ./units { Point, bead_radius, point }
 
 pub const half_width = 20.5
@@ -8,6 +8,9 @@ pub const depth = 26.0
 
 // The glass reaches this far on each side of the jar's outline.
 pub const glass = 0.7
+
+// The rim is rolled into a thicker lip, for the chain to run over.
+pub const lip = 1.35
 
 pub const center_x = -40.0
 pub const stand_x = -70.5
@@ -72,14 +75,18 @@ pub fn distance(pose: Pose, at: Point) -> F64 {
 }
 
 // The glass that a bead at this place has sunk into, if any.
-pub fn glass_contact(pose: Pose, at: Point) -> Contact? {
+fn glass_contact(pose: Pose, at: Point) -> Contact? {
   local = pose.from_room(at)
-  on_wall =
-    point(if local.x < 0.0 { -half_width } else { half_width }, local.y.clamp(-glass, depth))
-  on_bottom = point(local.x.clamp(-half_width, half_width), -glass)
-  is_wall_nearer = (local - on_wall).length_squared() < (local - on_bottom).length_squared()
-  away = local - (if is_wall_nearer { on_wall } else { on_bottom })
-  reach = glass + bead_radius
+  wall_x = if local.x < 0.0 { -half_width } else { half_width }
+  from_wall = local - point(wall_x, local.y.clamp(-glass, depth))
+  from_bottom = local - point(local.x.clamp(-half_width, half_width), -glass)
+  away = if from_wall.length_squared() < from_bottom.length_squared() {
+    from_wall
+  } else {
+    from_bottom
+  }
+
+  reach = thickness(local.y) + bead_radius
   if away.length_squared() >= reach * reach { return none }
   normal = pose.right() * away.x + pose.up * away.y
   Contact {
@@ -87,6 +94,27 @@ pub fn glass_contact(pose: Pose, at: Point) -> Contact? {
     depth: reach - away.length(),
     friction: 0.04,
     velocity: pose.velocity,
+  }
+}
+
+// The wall swells gradually into the lip, so that there's no corner to catch a bead.
+fn thickness(y: F64) -> F64 {
+  glass + (lip - glass) * ((y - depth) / 5.0 + 1.0).clamp(0.0, 1.0)
+}
+
+// Keeps beads out of the glass. A hard pull could draw two of them down the two sides of the rim,
+// with their link slicing through it, so the middle of a link that's stretched is kept out too.
+pub fn deflect(pose: Pose, edit beads: [Bead]) {
+  for edit bead in beads {
+    if glass_contact(pose, bead.at) is some(contact) { bead.press(contact) }
+  }
+
+  for k in 1..beads.size {
+    (a, b) = (beads[k - 1].at, beads[k].at)
+    if (b - a).length_squared() < 1.1 { continue }
+    contact = glass_contact(pose, a.mix(b, 0.5)) else continue
+    beads[k - 1].at += contact.normal * contact.depth
+    beads[k].at += contact.normal * contact.depth
   }
 }
 

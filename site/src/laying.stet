@@ -6,7 +6,7 @@ import ./grip { Grip, Ring }
 import ./jar { Pose }
 import ./units { Point, approach, point }
 
-const top_speed = 260.0
+const top_speed = 240.0
 const fetching_speed = 110.0
 const acceleration = 130.0
 const ring_speed = 70.0
@@ -39,6 +39,9 @@ pub fn Laying.step(edit self, chain: Chain, pose: Pose, pointer: Point?) -> Grip
   @ring = approach(@ring, over_jar(goal), ring_speed * step_seconds)
   bead = try chain.bead(@bead)
   at = pose.from_room(bead.at)
+
+  // The bead is fetched to the ring at first, and again if it's ever torn away.
+  if (at - @ring).length() > 4.0 { @speed = 0.0 }
   if @speed == 0.0 and (at - @ring).length() > 1.0 {
     heading = (pose.to_room(way_to(@ring, at)) - bead.at).normalize_or_zero()
     speed = min(fetching_speed, 25.0 + (at - @ring).length() * 2.0)

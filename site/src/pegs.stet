@@ -14,6 +14,8 @@ pub const most_pegs = 8
 
 const dragging_speed = 130.0
 const ducking_seconds = 1.2
+const clearance = 3.5
+const hole_radius = 1.3
 
 // A pulley draws the beads in its groove toward this speed, with this force on each.
 const motor_speed = 95.0
@@ -27,6 +29,7 @@ pub data Peg {
   at: Point,
   goal: Point,
   velocity: Point = point(0, 0),
+  is_solid: Bool = false,
   out: F64 = 0.0,
   ducking: F64 = 0.0,
   angle: F64 = 0.0,
@@ -39,16 +42,42 @@ pub fn Peg.new(kind: Kind, at: Point) -> Peg { Peg { kind, at, goal: at } }
 pub fn first_few() -> List<Peg> {
   [
     Peg.new(:pulley, point(68, 82)), Peg.new(:peg, point(80, 56)), Peg.new(:peg, point(58, 108)),
-  ].map(peg => Peg { ..peg, out: 1.0 })
+  ].map(peg => Peg { ..peg, is_solid: true, out: 1.0 })
 }
 
-// A peg draws back into the wall while the jar is in front of it, or when it's told to.
-pub fn Peg.step(edit self, jar_pose: Pose, should_hide: Bool) {
+// Moves all the pegs on by one step. A peg draws back into the wall while it's near enough to the
+// jar or to another peg to pinch the chain, and all of them do when they're told to.
+pub fn step(edit pegs: [Peg], beads: [Bead], jar_pose: Pose, should_hide: Bool) {
+  for k in 0..pegs.size {
+    peg = pegs[k]
+    is_settled = peg.out == 1.0 and peg.velocity.length() < 1.0
+    is_crowded = jar.distance(jar_pose, peg.at) < peg.kind.radius + clearance
+      or (not is_settled
+        and pegs.count(other => other.crowds(peg)) > (if peg.is_solid { 1 } else { 0 }))
+    pegs[k].show(beads, should_hide or is_crowded)
+    pegs[k].glide()
+  }
+}
+
+fn Peg.crowds(self, other: Peg) -> Bool {
+  @is_solid and (@at - other.at).length() < @kind.radius + other.kind.radius + clearance
+}
+
+// A peg that has gone in waits to come out until the chain isn't right across its hole.
+fn Peg.show(edit self, beads: [Bead], should_hide: Bool) {
+  @ducking = max(@ducking - step_seconds, 0.0)
+  if should_hide or @ducking > 0.0 {
+    @is_solid = false
+  } else if @out == 0.0 {
+    @is_solid = beads.all(bead => (bead.at - @at).length() > hole_radius)
+  }
+
+  @out = (@out + (if @is_solid { 2.0 } else { -6.0 }) * step_seconds).clamp(0.0, 1.0)
+}
+
+fn Peg.glide(edit self) {
   @velocity = approach(point(0, 0), (@goal - @at) * 22.0, dragging_speed)
   @at += @velocity * step_seconds
-  @ducking = max(@ducking - step_seconds, 0.0)
-  is_hidden = should_hide or @ducking > 0.0 or jar.distance(jar_pose, @at) < @kind.radius + 2.0
-  @out = (@out + (if is_hidden { -6.0 } else { 2.0 }) * step_seconds).clamp(0.0, 1.0)
   @angle = (@angle + @spin / @kind.radius * step_seconds).floor_mod(math.tau)
   @spin -= @spin * 0.4 * step_seconds
 }
@@ -60,18 +89,21 @@ pub fn Peg.shrug_off(edit self, beads: [Bead]) {
   }
 }
 
-fn Peg.reach(self) -> F64 { (@kind.radius + bead_radius) * @out }
+fn Peg.reach(self) -> F64 {
+  hole_radius + (@kind.radius + bead_radius - hole_radius) * @out
+}
 
 pub fn Peg.deflect(edit self, edit beads: [Bead]) {
-  if @out == 0.0 { return }
+  if not @is_solid { return }
   reach = @reach()
   for k in 0..beads.size {
     away = beads[k].at - @at
     if away.length_squared() > (reach + groove) * (reach + groove) { continue }
-    normal = away.normalize() else point(0, 1)
-    onward = beads[max(k - 1, 0)].at - beads[k].at
-    if @kind == :pulley { @drive(edit beads[k], normal, onward) }
-    depth = reach - away.length()
+    (normal, depth) = (away.normalize_or_zero(), reach - away.length())
+    if @kind == :pulley {
+      @drive(edit beads[k], normal, beads[max(k - 1, 0)].at - beads[k].at)
+    }
+
     if depth > 0.0 {
       beads[k].press(Contact { normal, depth, friction: 0.02, velocity: @velocity })
     }

@@ -137,7 +137,7 @@ fn World.step(edit self) {
   pose = @jar.pose()
 
   // Pegs get out of the way while the chain is laid back in, so that it can't snag on them.
-  for edit peg in @pegs { peg.step(pose, should_hide: @hand.job is :lay(_)) }
+  pegs.step(edit @pegs, @chain.flying, pose, should_hide: @hand.job is :lay(_))
   grip = @hand.step(@chain, pose, @pointer.map(at => @camera.to_room(at)))
   if edit @flick is some(touch) {
     @chain.feel(touch)

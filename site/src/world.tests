@@ -1,3 +1,4 @@
+import random
 import ./ledger { bead_count }
 import ./units { point }
 
@@ -187,4 +188,61 @@ test "brushing the arch leaves a wiggle that hangs there while the beads race th
   run(edit calm, 1.0)
   expect brushed.chain.ledger.in_jar < in_jar - 80
   expect bending_near(brushed, at) > bending_near(calm, at) + 2.0
+}
+
+// A place near something that can be dragged, or else anywhere in the window.
+fn somewhere(world: World, edit dice: random.Rng) -> Point {
+  places = world.chain.flying.map(bead => bead.at)
+    + world.pegs.flat_map(peg => List.filled(20, peg.at))
+    + List.filled(40, world.chain.loose_end(world.jar.pose()) else world.jar.pose().origin)
+  anywhere = point(dice.float(), dice.float())
+  if dice.below(2) == 0 { anywhere } else { in_window(world, places[dice.below(places.size)]) }
+}
+
+fn any_order(world: World, edit dice: random.Rng) -> Order {
+  match dice.below(24) {
+    0..=3 => :press(somewhere(world, edit dice))
+    4..=11 => :move(somewhere(world, edit dice))
+    12..=13 => :release
+    14..=15 => :tug
+    16 => :lay
+    17 => :let_go
+    18 => :flick
+    19 => :set_height(dice.float() * 140.0)
+    20 => :set_tilt(dice.float() - 0.3)
+    21 => :set_stiffness(Stiffness.of(dice.below(200)) else 100)
+    else => :add_peg(if dice.below(2) == 0 { :peg } else { :pulley })
+  }
+}
+
+fn widest_gap(world: World) -> F64 {
+  places = world.chain.places(world.jar.pose())
+  List.filled_by(bead_count - 1, k => (places[k + 1] - places[k]).length()).max() else 0.0
+}
+
+// A link that's any longer than this could reach right through the jar's wall.
+const breaking_length = 2.3
+
+test "no amount of meddling breaks the chain, and it can always be laid back in" {
+  set_time_limit(2m)
+  var world = World.new(), dice = random.new(each(0, 1, 10, 15, 21, 50, 107, 149, 246, 322))
+  for _ in 0..80 {
+    world.obey(any_order(world, edit dice))
+    for _ in 0..1 + dice.below(12) {
+      run(edit world, 0.1)
+      expect widest_gap(world) < breaking_length
+    }
+  }
+
+  for order in [Order.release, Order.leave, Order.lay] { world.obey(order) }
+  run(edit world, 25.0)
+  expect world.chain.ledger.in_jar == bead_count
+}
+
+test "in a quiet pour, neighbors stay a link apart all along the chain" {
+  var world = pouring()
+  for _ in 0..200 {
+    run(edit world, 0.1)
+    expect widest_gap(world) < 1.31
+  }
 }

@@ -78,7 +78,7 @@ pub fn draw_jar(edit pass: g.RenderPass, pose: Pose, pixel_size: F32) {
 fn jar_color(at: Vec2, pixel_size: F32) -> Rgba {
   outline = outside_box(at - vec2(0, depth - glass), vec2(half_width, depth), 2)
   below_rim = coverage(at.y - depth, pixel_size)
-  lip = vec2(abs(at.x) - half_width, at.y - depth).length() - glass * 1.3
+  lip = vec2(abs(at.x) - half_width, at.y - depth).length() - F32(jar.lip)
   wall = min(max(abs(outline) - glass, at.y - depth), lip)
 
   // Glass shows mostly at its edges, and where it reflects the lamp.
