@@ -58,6 +58,7 @@ header [role="status"] { min-height: 2.7em; }
 
 .controls > label { display: flex; align-items: center; gap: 10px; margin: 0 10px; white-space: nowrap; }
 .controls > label input { width: clamp(70px, 10vw, 150px); }
+.controls > button:not(.primary, .ghost) { background: #ffffff14; }
 .controls > button[aria-pressed="true"] { color: #ffc861; }
 
 @media (max-aspect-ratio: 4/5) {

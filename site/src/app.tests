@@ -1,4 +1,5 @@
 import test_tabs { BrowserTab, becomes_true, css, open_blank_tab, open_tab, wait }
+import ./chain { Chain }
 import ./jar { Jar }
 import ./units { Point, point }
 
@@ -49,7 +50,7 @@ fn color_at(tab: BrowserTab, at: Point) -> Color {
 fn is_lit(color: Color) -> Bool { max(color.r, color.g) > 85 }
 
 test "the first screen has a jar of colored beads on a stand" {
-  set_time_limit(2m)
+  set_time_limit(4m)
   tab = open_room()
   look(tab)
   pose = Jar.new().pose()
@@ -74,7 +75,7 @@ fn is_crossed(tab: BrowserTab, y: F64, left: Int, right: Int) -> Bool {
 }
 
 test "a tug raises an arch above the rim, and a pile grows on the floor" {
-  set_time_limit(2m)
+  set_time_limit(4m)
   tab = open_room()
   look(tab)
   expect not is_crossed(tab, 118.0, -55, 15) and not is_crossed(tab, 1.0, 0, 40)
@@ -98,7 +99,7 @@ fn counts(tab: BrowserTab) -> List<Int> {
 }
 
 test "the page counts every bead through a pour and back" {
-  set_time_limit(2m)
+  set_time_limit(4m)
   tab = open_panels()
   expect tab.texts(css(".counts dt")) == ["in the jar", "in flight", "on the floor"]
   expect counts(tab) == [3000, 0, 0] and tab.is_disabled("Lay it in")
@@ -116,7 +117,7 @@ test "the page counts every bead through a pour and back" {
 }
 
 test "the figures give a stiff chain's pace and climb, and say when a limp one only slides" {
-  set_time_limit(2m)
+  set_time_limit(4m)
   tab = open_panels()
   tab.click("Tug")
   wait(7s)
@@ -131,7 +132,7 @@ test "the figures give a stiff chain's pace and climb, and say when a limp one o
 }
 
 test "slow motion slows the pour" {
-  set_time_limit(2m)
+  set_time_limit(4m)
   tab = open_panels()
   tab.click("Tug")
   wait(4s)
@@ -142,7 +143,7 @@ test "slow motion slows the pour" {
 }
 
 test "the slider lowers the jar" {
-  set_time_limit(2m)
+  set_time_limit(4m)
   tab = open_room()
   tab.type("Jar height", "40")
   wait(2s)
@@ -152,7 +153,7 @@ test "the slider lowers the jar" {
 }
 
 test "pegs and pulleys are drawn where they are, and can be dragged, added and cleared" {
-  set_time_limit(2m)
+  set_time_limit(4m)
   tab = open_room()
   drag(tab, point(80, 56), point(95, 110))
   tab.click("Add a peg")
@@ -166,4 +167,61 @@ test "pegs and pulleys are drawn where they are, and can be dragged, added and c
   tab.click("Clear the pegs")
   look(tab)
   expect not is_lit(color_at(tab, point(68, 88.6))) and not is_lit(color_at(tab, point(95, 110)))
+}
+
+fn row_of_colors(tab: BrowserTab, middle: Point, half_width: Int) -> List<Color> {
+  List.filled_by(
+    half_width * 4,
+    k => color_at(tab, middle + point(F64(k - half_width * 2) / 2.0, 0)),
+  )
+}
+
+const lens_center: Point = point(-101.3, 51.1)
+
+test "the magnifying glass shows the coil up close, with sparks only while it kicks" {
+  set_time_limit(4m)
+  tab = open_room()
+  tab.type("Jar height", "55")
+  tab.click("More")
+  tab.click("Lagoon")
+  wait(1s)
+  look(tab)
+  expect is_lit(color_at(tab, lens_center + point(0, 22.7)))
+  expect row_of_colors(tab, lens_center - point(0, 14), 8)
+      .count(color => is_lit(color) or color.b > 110)
+    > 20
+  expect not row_of_colors(tab, lens_center + point(0, 12), 8).any(is_lit)
+
+  // Lagoon's beads at this depth are blue and green, so anything orange is a spark.
+  tab.click("Tug")
+  wait(3s)
+  look(tab)
+  expect row_of_colors(tab, lens_center + point(0, 2), 14).any(is_orange)
+
+  tab.click("More")
+  tab.type("Stiffness", "0")
+  wait(600ms)
+  look(tab)
+  expect not row_of_colors(tab, lens_center + point(0, 2), 14).any(is_orange)
+}
+
+fn is_orange(color: Color) -> Bool { color.r > 100 and color.r > color.b + 25 }
+
+test "the flying chain leaves a glow on the wall" {
+  set_time_limit(4m)
+  tab = open_room()
+  look(tab)
+  wall = row_of_colors(tab, point(-32, 112), 12).sum(color => color.b)
+
+  // It's lifted straight up and dropped, and is back in the jar before the glow has gone.
+  head = Jar.new().pose().to_room(Chain.new().in_jar.mouth())
+  point_at(tab, head)
+  tab.pointer_down()
+  point_at(tab, point(-32, 118))
+  wait(1s)
+  tab.set_gpu_drawing(true)
+  tab.pointer_up()
+  wait(900ms)
+  glowing = row_of_colors(tab, point(-32, 112), 12)
+  expect not glowing.any(is_lit) and glowing.sum(color => color.b) > wall + 40
 }

@@ -8,8 +8,17 @@ const most_top = 230.0
 const headroom = 9.0
 
 // `aspect` is the window's width over its height. The view reaches at least up to `top`, which is
-// drawn toward `wanted_top`.
-pub data Camera { aspect: F64 = 1.6, top: F64 = least_top, wanted_top: F64 = least_top }
+// drawn toward `wanted_top`. `subject` is what the magnifying glass looks at.
+pub data Camera {
+  aspect: F64 = 1.6,
+  top: F64 = least_top,
+  wanted_top: F64 = least_top,
+  subject: Point? = none,
+}
+
+pub fn Camera.follow(edit self, at: Point, seconds: F64) {
+  @subject = (@subject else at).mix(at, min(seconds * 7.0, 1.0))
+}
 
 // Draws back soon to make room for something this high, and is slow to come in again.
 pub fn Camera.frame(edit self, height: F64, seconds: F64) {

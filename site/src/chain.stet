@@ -19,7 +19,7 @@ const jar_shape = Shape {
 
 const floor_shape = Shape {
   half_width: units.room_half_width,
-  layer: 0.48,
+  layer: 0.56,
   fold: 8.0,
   topple: 27.0,
 }
@@ -36,6 +36,7 @@ pub type Chain {
 pub fn Chain.new() -> Chain {
   var coil = Pile.new(jar_shape)
   for level in 0..bead_count { coil.lay((F64(level) * 0.011).sin() * 14.0) }
+  coil.relax(jar.half_width * 2.0)
   Chain { ledger: Ledger.new(), on_floor: Pile.new(floor_shape), in_jar: coil }
 }
 
@@ -84,10 +85,15 @@ fn Chain.land(edit self, side: Side, pose: Pose) {
   @pile(side).lay(pose.from_room(bead.at).x)
 }
 
+// Where the chain is leaving the jar's coil, or else the top of the floor's pile.
+pub fn Chain.source(self, jar_pose: Pose) -> Point {
+  if @ledger.in_jar > 0 { jar_pose.to_room(@in_jar.mouth()) } else { @on_floor.mouth() }
+}
+
 // When the whole chain is in one pile, this is the end that lies on top.
 pub fn Chain.loose_end(self, jar_pose: Pose) -> Point? {
-  if @ledger.in_jar == bead_count { return jar_pose.to_room(@in_jar.mouth()) }
-  if @ledger.on_floor == bead_count { @on_floor.mouth() } else { none }
+  is_piled = @ledger.in_jar == bead_count or @ledger.on_floor == bead_count
+  if is_piled { @source(jar_pose) } else { none }
 }
 
 pub fn Chain.pick_up_end(edit self, jar_pose: Pose) {

@@ -10,6 +10,10 @@ import ./units { Point, approach, point }
 const tug_seconds = 1.25
 const top_speed = 170.0
 
+// A press catches a bead from this far away. The chain's loose end is easier to catch.
+const reach = 6.0
+const end_reach = 9.0
+
 // A held bead closes the gap to the hand at this rate.
 const eagerness = 24.0
 
@@ -24,12 +28,13 @@ pub fn Hand.new() -> Hand { Hand {} }
 pub fn Hand.let_go(edit self) { @job = :open }
 
 // Takes hold of the nearest bead that's free to move, if there's one within reach.
-pub fn Hand.grab(edit self, edit chain: Chain, jar_pose: Pose, at: Point, reach: F64) -> Bool {
-  if chain.loose_end(jar_pose) is some(end) and (end - at).length() < reach {
+pub fn Hand.grab(edit self, edit chain: Chain, jar_pose: Pose, at: Point) -> Bool {
+  if chain.loose_end(jar_pose) is some(end) and (end - at).length() < end_reach {
     chain.pick_up_end(jar_pose)
   }
 
-  index = chain.nearest_flying(at, reach) else return false
+  index = chain.nearest_flying(at, if chain.flying.size == 1 { end_reach } else { reach })
+    else return false
   (@job, @at) = (:hold(chain.ledger.on_floor + index), at)
   true
 }

@@ -48,14 +48,15 @@ task play {
     for order in replace(edit @orders, []) { world.obey(order) }
 
     // A hidden tab gets no frames, so the gap is limited.
-    seconds = (now - last_frame).clamp(0.0, 70.0) / 1000.0
+    rate = if @is_slow { slow_motion_rate } else { 1.0 }
+    seconds = (now - last_frame).clamp(0.0, 70.0) / 1000.0 * rate
     last_frame = now
-    world.advance(if @is_slow { seconds * slow_motion_rate } else { seconds })
+    world.advance(seconds)
     @latest = Readout.of(world)
     if @has_gpu == true and @screen is some(canvas) {
       graphics.resize_to_display(canvas)
       world.camera.aspect = F64(max(canvas.width, 1)) / F64(max(canvas.height, 1))
-      scene.draw(world, @colors, canvas)
+      scene.draw(world, @colors, seconds, canvas)
     }
   }
 }

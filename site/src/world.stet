@@ -1,12 +1,13 @@
 // Everything that's in the room. It knows nothing of the page or the GPU, so tests can run it.
 import shading
 import ./camera { Camera }
-import ./chain { Chain }
+import ./chain { Chain, Kick }
 import ./flick { Flick }
 import ./flight { step_seconds }
 import ./hand { Hand }
 import ./jar { Jar }
 import ./kick { Stiffness }
+import ./ledger
 import ./pegs { Peg }
 import ./units { Point, point }
 
@@ -32,8 +33,10 @@ pub type Stage = coiled | held | pouring | stalled | poured | laying
 // What the pointer is dragging, other than the chain. `offset` is from the pointer to its middle.
 type Drag = nothing | jar(offset: F64) | peg(index: Int, offset: Point)
 
-// A press catches things that are this far away.
-const reach = 6.0
+// A kick that was given `age` seconds ago, as this bead was lifted.
+pub data Spark { kick: Kick, bead: Int, age: F64 = 0.0 }
+
+pub const spark_seconds = 0.32
 
 // `pace` is how many beads a second have lately left the jar. `pointer` is a point of the window,
 // and `unspent` is time that's too short for a step.
@@ -43,6 +46,7 @@ pub type World {
   pub readonly hand: Hand = Hand.new(),
   pub readonly pegs: List<Peg> = pegs.first_few(),
   pub readonly flick: Flick? = none,
+  pub readonly sparks: List<Spark> = [],
   pub readonly stiffness: Stiffness = 100,
   pub readonly time: F64 = 0.0,
   pub readonly pace: F64 = 0.0,
@@ -87,7 +91,7 @@ fn World.press(edit self, at: Point) {
     return
   }
 
-  if @hand.job is :lay(_) or @hand.grab(edit @chain, @jar.pose(), at, reach) { return }
+  if @hand.job is :lay(_) or @hand.grab(edit @chain, @jar.pose(), at) { return }
   if @jar.covers(at) { @drag = :jar(@jar.height - at.y) }
 }
 
@@ -120,6 +124,8 @@ pub fn World.advance(edit self, seconds: F64) {
     for edit peg in @pegs { peg.shrug_off(@chain.flying) }
   }
 
+  for edit spark in @sparks { spark.age += seconds }
+  @sparks.retain(spark => spark.age < spark_seconds)
   @time += seconds
   @unspent += seconds
   while @unspent >= step_seconds {
@@ -130,6 +136,7 @@ pub fn World.advance(edit self, seconds: F64) {
   // A chain that's being held could otherwise be led up and up by the view that's following it.
   arch = if @hand.job is :open { @chain.top() } else { 0.0 }
   @camera.frame(max(arch, @jar.height + 58.0), seconds)
+  @camera.follow(@chain.source(@jar.pose()), seconds)
 }
 
 fn World.step(edit self) {
@@ -146,7 +153,10 @@ fn World.step(edit self) {
   }
 
   in_jar = @chain.ledger.in_jar
-  _ = @chain.step(pose, @stiffness, grip, edit @pegs)
+  if @chain.step(pose, @stiffness, grip, edit @pegs) is some(given) {
+    @sparks.push(Spark { kick: given, bead: ledger.bead_count - in_jar })
+  }
+
   @pace += (F64(in_jar - @chain.ledger.in_jar) - @pace * step_seconds) * 2.0
 }
 

@@ -13,7 +13,8 @@ const radius = F32(units.bead_radius)
 // `link` reaches to the bead that's drawn next.
 pub data Bead { at: Vec2, link: Vec2, color: Rgb }
 
-// Each pile is listed from the bottom up, so that later folds cover earlier ones.
+// Each pile is listed from the bottom up, so that later folds cover earlier ones. The beads in
+// flight come last.
 pub fn list(chain: Chain, jar_pose: Pose, colors: [Rgb]) -> List<Bead> {
   places = chain.places(jar_pose).map(at => at.to_f32())
   var beads = List<Bead>()
@@ -43,8 +44,7 @@ pub fn draw(edit pass: g.RenderPass, beads: gpu.Buffer<Bead>, pixel_size: F32) {
 }
 
 fn Bead.color_at(self, offset: Vec2, pixel_size: F32) -> s.Rgba {
-  along = s.clamp(offset.dot(@link), 0, 0.6)
-  rod = coverage((offset - @link * along).length() - 0.08, pixel_size)
+  rod = coverage(lighting.from_line(offset, Vec2.zero(), @link * 0.6) - 0.08, pixel_size)
   ball = coverage(offset.length() - radius, pixel_size)
 
   // A little shade around each bead sets it off from the ones behind it.

@@ -17,6 +17,12 @@ pub fn outside_box(at: Vec2, half_size: Vec2, rounding: F32) -> F32 {
   corner.max(Vec2.zero()).length() + min(max(corner.x, corner.y), 0) - rounding
 }
 
+// How far a place is from the line between two others.
+pub fn from_line(at: Vec2, from: Vec2, to: Vec2) -> F32 {
+  along = saturate((at - from).dot(to - from) / max((to - from).length_squared(), 1e-6))
+  (at - from.mix(to, along)).length()
+}
+
 // A polished ball or rod. `offset` is 0 where it faces the viewer, and has length 1 at its edge.
 pub fn polished(color: Rgb, offset: Vec2) -> Rgb {
   normal = Vec3.of(offset, sqrt(saturate(1 - offset.length_squared())))

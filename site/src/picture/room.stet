@@ -3,7 +3,7 @@ import shading { Rgb, Vec2, exp, modulo, noise, rgb, smoothstep, vec2 }
 import ./lighting { coverage }
 
 const unlit_wall: Rgb = rgb(0.003, 0.004, 0.012)
-const lit_wall: Rgb = rgb(0.014, 0.034, 0.066)
+pub const lit_wall: Rgb = rgb(0.014, 0.034, 0.066)
 const hole_spacing: F32 = 10
 
 // The lamp throws a pool of light on the wall behind the arch.

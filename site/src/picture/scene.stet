@@ -5,10 +5,13 @@ import gpu
 import graphics as g
 import shading as s { Camera2d, Rgb, Vec2, vec2 }
 import ../world { World }
+import ./afterglow
 import ./apparatus
 import ./beads
+import ./lens { Lens }
 import ./marks
 import ./room
+import ./sparks
 import ./wheels
 
 const blur_samples = 24
@@ -18,30 +21,51 @@ const golden_angle: F32 = 2.4
 
 const shadow_offset: Vec2 = vec2(2.6, -3.2)
 
-pub fn draw(world: World, colors: [Rgb], canvas: HTMLCanvasElement) {
+pub fn draw(world: World, colors: [Rgb], seconds: F64, canvas: HTMLCanvasElement) {
   var frame = g.Frame.new(canvas)
   camera = world.camera.view()
   pixel_size = camera.size.x / F32(frame.width)
-  chain = gpu.Buffer.of(beads.list(world.chain, world.jar.pose(), colors))
+  all_beads = beads.list(world.chain, world.jar.pose(), colors)
+  flying = all_beads[all_beads.size - world.chain.flying.size..]
+  veil = afterglow.draw(edit frame, flying, camera, seconds)
+  chain = gpu.Buffer.of(all_beads)
   things = frame.render_to_texture(frame.width, frame.height, s.transparent, (edit pass) => {
-    pass.camera = camera
-    apparatus.draw_stand(edit pass, world.jar.pose(), pixel_size)
-    wheels.draw(edit pass, world.pegs, pixel_size)
-    beads.draw(edit pass, chain, pixel_size)
-    apparatus.draw_jar(edit pass, world.jar.pose(), pixel_size)
+    draw_things(edit pass, world, chain, camera, pixel_size)
   })
 
   haze = blurred(edit frame, things, camera)
+  lens = Lens.new(camera, (world.camera.subject else world.jar.pose().origin).to_f32() + vec2(0, 2))
+  across = (lens.radius * 2.4 / pixel_size).to_int_clamped(1, 2048)
+  close_up = frame.render_to_texture(across, across, room.lit_wall.opaque() * 0.6, (edit pass) => {
+    draw_things(edit pass, world, chain, lens.view(), lens.view().size.x / F32(across))
+  })
+
   frame.render_to_screen(s.black, (edit pass) => {
     pass.camera = camera
     pass.fill(pixel => {
-      sharp = things.sample(pixel.uv)
-      behind = backdrop(pixel.position_2d(), camera, things, haze, pixel_size)
-      behind * (1 - sharp.a) + sharp.rgb() + haze.sample(pixel.uv).rgb() * 0.16
+      (at, sharp) = (pixel.position_2d(), things.sample(pixel.uv))
+      behind = backdrop(at, camera, things, haze, pixel_size) + veil.sample(pixel.uv).rgb() * 0.17
+      framed = lens.over(behind, close_up.sample(lens.uv(at)).rgb(), at, pixel_size)
+      framed * (1 - sharp.a) + sharp.rgb() + haze.sample(pixel.uv).rgb() * 0.2
     })
 
     marks.draw(edit pass, world, pixel_size)
   })
+}
+
+fn draw_things(
+  edit pass: g.RenderPass,
+  world: World,
+  chain: gpu.Buffer<beads.Bead>,
+  camera: Camera2d,
+  pixel_size: F32,
+) {
+  pass.camera = camera
+  apparatus.draw_stand(edit pass, world.jar.pose(), pixel_size)
+  wheels.draw(edit pass, world.pegs, pixel_size)
+  beads.draw(edit pass, chain, pixel_size)
+  apparatus.draw_jar(edit pass, world.jar.pose(), pixel_size)
+  sparks.draw(edit pass, world.sparks, pixel_size)
 }
 
 fn blurred(edit frame: g.Frame, things: g.Texture, camera: Camera2d) -> g.Texture {
