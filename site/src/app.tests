@@ -225,3 +225,12 @@ test "the flying chain leaves a glow on the wall" {
   glowing = row_of_colors(tab, point(-32, 112), 12)
   expect not glowing.any(is_lit) and glowing.sum(color => color.b) > wall + 40
 }
+
+test "the show starts by itself, unless that's switched off" {
+  set_time_limit(4m)
+  (alone, switched_off) = (open_panels(), open_panels())
+  switched_off.click("More")
+  switched_off.click("Play by itself when left alone")
+  wait(7s)
+  expect counts(alone)[0] < 2900 and counts(switched_off) == [3000, 0, 0]
+}

@@ -126,6 +126,15 @@ view Settings() {
         </button>
       }
     </div>
+    <label>
+      <input
+        type="checkbox"
+        role="switch"
+        checked={session.plays_itself}
+        on.change={session.let_it_play_itself(checked)}
+      />
+      "Play by itself when left alone"
+    </label>
     <button disabled={session.latest.peg_count == 0} on.click={send(:clear_pegs)}>
       "Clear the pegs"
     </button>

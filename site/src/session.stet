@@ -2,6 +2,7 @@
 import browser
 import gpu
 import graphics
+import ./attendant { Attendant }
 import ./picture/scene
 import ./readout { Readout }
 import ./threading { Threading }
@@ -13,6 +14,7 @@ pub var has_gpu: Bool? = none
 pub var latest = Readout.of(World.new())
 pub var threading = Threading.carnival
 pub var is_slow = false
+pub var plays_itself = true
 
 var screen: HTMLCanvasElement? = none
 var orders: List<Order> = []
@@ -24,6 +26,8 @@ pub fn send(order: Order) { @orders.push(order) }
 pub fn thread(choice: Threading) { @threading = choice }
 
 pub fn toggle_slow_motion() { @is_slow = not @is_slow }
+
+pub fn let_it_play_itself(is_on: Bool) { @plays_itself = is_on }
 
 // A browser may take its GPU away, as after a long sleep, and then have none for a while.
 task find_gpu {
@@ -42,15 +46,22 @@ live colors = @threading.colors()
 
 // The world is kept by this task alone, and carries on if the GPU is lost.
 task play {
-  var world = World.new(), last_frame = await Window.next_frame()
+  var world = World.new(), attendant = Attendant.new(), last_frame = await Window.next_frame()
   loop {
     now = await Window.next_frame()
-    for order in replace(edit @orders, []) { world.obey(order) }
+    for order in replace(edit @orders, []) {
+      world.obey(order)
+      attendant.notice(order, world)
+    }
 
     // A hidden tab gets no frames, so the gap is limited.
     rate = if @is_slow { slow_motion_rate } else { 1.0 }
     seconds = (now - last_frame).clamp(0.0, 70.0) / 1000.0 * rate
     last_frame = now
+    if @plays_itself {
+      for order in attendant.orders(world, seconds) { world.obey(order) }
+    }
+
     world.advance(seconds)
     @latest = Readout.of(world)
     if @has_gpu == true and @screen is some(canvas) {

@@ -11,7 +11,8 @@ import ./ledger
 import ./pegs { Peg }
 import ./units { Point, point }
 
-// Something that the viewer does. Its points run from (0, 0) to (1, 1) across the window.
+// Something that the viewer does. A pointer's points run from (0, 0) to (1, 1) across the window,
+// and a peg's are in the room.
 pub type Order =
   | press(Point)
   | move(Point)
@@ -25,6 +26,7 @@ pub type Order =
   | set_height(F64)
   | set_tilt(F64)
   | add_peg(pegs.Kind)
+  | move_peg(Int, Point)
   | clear_pegs
 
 // How far along the show is.
@@ -73,6 +75,7 @@ pub fn World.obey(edit self, order: Order) {
     :add_peg(kind) => if @pegs.size < pegs.most_pegs {
       @pegs.push(Peg.new(kind, pegs.free_place(@pegs)))
     }
+    :move_peg(index, at) => if edit @pegs.get(index) is some(peg) { peg.goal = at }
     :clear_pegs => (@pegs, @drag) = ([], :nothing)
     :set_height(height) => @jar.set_height(height)
     :set_tilt(tilt) => @jar.set_tilt(tilt)
@@ -120,7 +123,9 @@ fn World.start_laying(edit self) {
 
 pub fn World.advance(edit self, seconds: F64) {
   if @hand.has_brought_tail(@chain, @jar.pose()) { @start_laying() }
-  if @chain.slack() > 25 {
+
+  // Chain that's left hanging on a peg would keep all that's behind it out of the pile.
+  if @chain.slack() > 25 or (@stage() == :poured and @pace < 1.0) {
     for edit peg in @pegs { peg.shrug_off(@chain.flying) }
   }
 
@@ -160,13 +165,14 @@ fn World.step(edit self) {
   @pace += (F64(in_jar - @chain.ledger.in_jar) - @pace * step_seconds) * 2.0
 }
 
+pub fn World.is_dragging(self) -> Bool { @drag is not :nothing }
+
 pub fn World.stage(self) -> Stage {
   if @hand.job is :lay(_) { return :laying }
   if @hand.job is not :open { return :held }
-  if @chain.loose_end(@jar.pose()) is not none {
-    return if @chain.ledger.in_jar > 0 { :coiled } else { :poured }
-  }
-
+  if @chain.ledger.in_jar == 0 { return :poured }
+  is_dropping_in = @chain.ledger.on_floor == 0 and @pace < -2.0
+  if is_dropping_in or @chain.ledger.in_jar == ledger.bead_count { return :coiled }
   if @pace > 2.0 { :pouring } else { :stalled }
 }
 

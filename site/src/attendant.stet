@@ -1,0 +1,89 @@
+// When nobody is playing, an attendant keeps the show going. It gives the same orders as a viewer.
+import ./jar { Setting }
+import ./units { Point, point }
+import ./world { Order, Stage, World }
+
+// It leaves the viewer this long to do something else.
+const patience = 20.0
+
+// `pegs` has places for the pulley and the two pegs that the room begins with.
+data Arrangement { jar: Setting, pegs: [Point; 3] }
+
+const arrangements = [
+  Arrangement {
+    jar: Setting { height: 74.0, tilt: 0.24 },
+    pegs: [point(22, 68), point(80, 56), point(58, 108)],
+  },
+  Arrangement {
+    jar: Setting { height: 98.0, tilt: 0.2 },
+    pegs: [point(80, 92), point(88, 60), point(70, 122)],
+  },
+  Arrangement {
+    jar: Setting { height: 80.0, tilt: 0.26 },
+    pegs: [point(74, 84), point(20, 78), point(38, 50)],
+  },
+  Arrangement {
+    jar: Setting { height: 66.0, tilt: 0.42 },
+    pegs: [point(78, 92), point(84, 62), point(56, 112)],
+  },
+  Arrangement {
+    jar: Setting { height: 84.0, tilt: 0.16 },
+    pegs: [point(4, 56), point(72, 56), point(34, 84)],
+  },
+]
+
+// It has been `waiting` since the stage last changed or it last acted, and keeps its hands off for
+// `holding_back` more seconds. Once the viewer has moved the jar or a peg, it leaves them all
+// alone.
+pub type Attendant {
+  stage: Stage = :coiled,
+  waiting: F64 = 0.0,
+  holding_back: F64 = 0.0,
+  rounds: Size = 0,
+  may_arrange: Bool = true,
+}
+
+pub fn Attendant.new() -> Attendant { Attendant {} }
+
+// Notes an order that the viewer has just given.
+pub fn Attendant.notice(edit self, order: Order, world: World) {
+  if order is not :move(_) | :leave { @holding_back = patience }
+  if world.is_dragging() or order is :set_height(_) | :set_tilt(_) | :add_peg(_) | :clear_pegs {
+    @may_arrange = false
+  }
+}
+
+table pause(stage: Stage) -> F64? {
+  :coiled          => 3.5
+  :pouring         => 8.0
+  :stalled         => 4.0
+  :poured          => 9.0
+  :held or :laying => none
+}
+
+pub fn Attendant.orders(edit self, world: World, seconds: F64) -> List<Order> {
+  @holding_back -= seconds
+  @waiting = if world.stage() == @stage { @waiting + seconds } else { 0.0 }
+  @stage = world.stage()
+  wanted = pause(@stage) else return []
+  if @waiting < wanted or @holding_back > 0.0 or world.is_dragging() { return [] }
+
+  @waiting = 0.0
+  match @stage {
+    :coiled => [:tug]
+    :pouring => [:flick]
+    else => @next_round()
+  }
+}
+
+fn Attendant.next_round(edit self) -> List<Order> {
+  var orders: List<Order> = [:lay]
+  if @may_arrange {
+    next = arrangements[@rounds % arrangements.size]
+    orders.extend([:set_height(next.jar.height), :set_tilt(next.jar.tilt)])
+    for index, at in next.pegs { orders.push(:move_peg(index, at)) }
+    @rounds += 1
+  }
+
+  orders
+}
