@@ -213,12 +213,17 @@ test "the flying chain leaves a glow on the wall" {
   look(tab)
   wall = row_of_colors(tab, point(-32, 112), 12).sum(color => color.b)
 
-  // It's lifted straight up and dropped, and is back in the jar before the glow has gone.
+  // The end is lifted gently, since a yank would throw it over the rim. Once it's dropped, it falls
+  // away before the glow has gone.
   head = Jar.new().pose().to_room(Chain.new().in_jar.mouth())
   point_at(tab, head)
   tab.pointer_down()
-  point_at(tab, point(-32, 118))
-  wait(1s)
+  for k in 1..=10 {
+    point_at(tab, head.mix(point(-32, 118), F64(k) / 10.0))
+    wait(100ms)
+  }
+
+  wait(500ms)
   tab.set_gpu_drawing(true)
   tab.pointer_up()
   wait(900ms)

@@ -1,14 +1,16 @@
 // The whole chain: a pile on the floor, the beads in flight, and a pile in the jar. Beads pass
 // between them only by `lift` and `land`, which keep the ledger.
+import ./ends
 import ./flick { Flick }
-import ./flight { Bead, Contact, step_seconds }
+import ./flight { Bead, step_seconds }
 import ./grip { Grip }
 import ./jar { Pose }
-import ./kick { Section, Stiffness }
-import ./ledger { BeadNumber, Ledger, Side, bead_count }
+import ./kick { Stiffness }
+import ./ledger { Ledger, Side, bead_count }
 import ./pegs { Peg }
 import ./pile { Pile, Shape }
-import ./units { Point, approach, point }
+import ./section { Kick }
+import ./units { Point, point }
 
 const jar_shape = Shape {
   half_width: jar.half_width - 1.5,
@@ -31,6 +33,9 @@ pub type Chain {
   pub readonly flying: List<Bead> = [],
   pub readonly in_jar: Pile,
 }
+  // The ledger counts the beads that are really there.
+  claim @on_floor.spots.size == @ledger.on_floor and @in_jar.spots.size == @ledger.in_jar
+  claim @flying.size == @ledger.in_flight
 
 // A chain that has been coiled into the jar by a hand that swept from side to side.
 pub fn Chain.new() -> Chain {
@@ -42,6 +47,9 @@ pub fn Chain.new() -> Chain {
 
 // Where each bead is in the room, from the head of the chain to its tail.
 pub fn Chain.places(self, jar_pose: Pose) -> List<Point> {
+  claim result.size == bead_count
+  claim every k, bead in @flying { identical(result[@ledger.on_floor + k], bead.at) }
+
   @on_floor.places()
     + @flying.map(bead => bead.at)
     + @in_jar.places().reversed().map(at => jar_pose.to_room(at))
@@ -60,17 +68,25 @@ fn Chain.pile(self, side: Side) -> edit Pile {
   }
 }
 
-// The index in `flying` of the bead that's this many from one end, or else of the far end.
-fn Chain.from_end(self, side: Side, distance: Size) -> Int {
-  match side {
-    :floor => min(distance, @flying.size - 1)
-    :jar => max(@flying.size - 1 - distance, 0)
-  }
+// Two chains differ only in that the top bead of one pile is now at that end of the flight. Every
+// other bead is where it was, so their order is kept.
+spec fn is_one_lifted(side: Side, before: Chain, after: Chain) -> Bool {
+  (floor, coil) = (after.on_floor.spots.size, after.in_jar.spots.size)
+  after.flying.size == before.flying.size + 1
+    and identical(after.on_floor.spots[..], before.on_floor.spots[..floor])
+    and identical(after.in_jar.spots[..], before.in_jar.spots[..coil])
+    and match side {
+      :floor =>
+        floor == before.on_floor.spots.size - 1 and identical(after.flying[1..], before.flying[..])
+      :jar => coil == before.in_jar.spots.size - 1
+        and identical(after.flying[..before.flying.size], before.flying[..])
+    }
 }
 
 // Takes a pile's top bead into the air. It starts at rest, so the chain has to jerk it along.
 fn Chain.lift(edit self, side: Side, at: Point, lean: F64 = 0.0) {
   require @ledger.in_pile(side) > 0
+  claim is_one_lifted(side, old self, self)
 
   _ = @ledger.lift(side)
   @pile(side).lift(lean)
@@ -79,9 +95,10 @@ fn Chain.lift(edit self, side: Side, at: Point, lean: F64 = 0.0) {
 
 fn Chain.land(edit self, side: Side, pose: Pose) {
   require not @flying.is_empty()
+  claim is_one_lifted(side, self, old self)
 
   _ = @ledger.land(side)
-  bead = @flying.remove(@from_end(side, 0))
+  bead = @flying.remove(ends.index_from(side, @flying, 0))
   @pile(side).lay(pose.from_room(bead.at).x)
 }
 
@@ -116,14 +133,11 @@ pub fn Chain.feel(edit self, touch: Flick) {
   if @nearest_flying(touch.at, 12.0) is some(middle) { touch.push(edit @flying, middle) }
 }
 
-// A bead that moves more slowly than this along a pile counts as lying still.
-const creeping_speed = 1.5
-
-// A loop of more beads than this is too heavy to stand up on a pile.
-const longest_loop = 20
-
-// Where a section was kicked, and the push that it got.
-pub data Kick { at: Point, push: Point }
+// How many beads are lying on the floor's pile, but can't be counted there since those ahead of
+// them haven't landed.
+pub fn Chain.slack(self) -> Size {
+  @flying.count(bead => bead.at.y < @on_floor.surface(bead.at.x) + 1.0)
+}
 
 // Moves the chain on by one step, and returns the kick that it got from the coil in the jar.
 pub fn Chain.step(
@@ -133,10 +147,22 @@ pub fn Chain.step(
   grip: Grip?,
   edit pegs: [Peg],
 ) -> Kick? {
-  loose_link = if grip is some(held) {
-    held.pull(edit @flying, held.bead - @ledger.on_floor)
-  } else {
-    none
+  // The coil kicks at most once, and only if a bead has just been lifted from it.
+  claim before section.push_off(_, _, _, _) { last Chain.trade(side: :jar) returned true }
+  claim section.push_off.calls.size <= 1
+
+  @fly(jar_pose, grip, edit pegs)
+  _ = @trade(:floor, jar.floor_pose, grip)
+  if not @trade(:jar, jar_pose, grip) { return none }
+  section.push_off(edit @flying, @in_jar, jar_pose, stiffness)
+}
+
+fn Chain.fly(edit self, jar_pose: Pose, grip: Grip?, edit pegs: [Peg]) {
+  var loose_link: Int? = none, stream_start = @flying.size
+  if grip is some(held) {
+    index = held.bead - @ledger.on_floor
+    loose_link = held.pull(edit @flying, index)
+    if held.ring is not none { stream_start = (index + 1).clamp(0, @flying.size) }
   }
 
   flight.fly(edit @flying, loose_link)
@@ -145,33 +171,8 @@ pub fn Chain.step(
 
   // The glass has the last word, so that nothing can push a bead through it. But the stream from a
   // ring is held to its line, and would be torn apart if it caught on the rim.
-  stream_size = if grip is some(held) and held.ring is not none {
-    @ledger.on_floor + @flying.size - 1 - held.bead
-  } else {
-    0
-  }
-
-  jar.deflect(jar_pose, edit @flying[..(@flying.size - stream_size).clamp(0, @flying.size)])
+  jar.deflect(jar_pose, edit @flying[..stream_start])
   flight.finish(edit @flying)
-
-  _ = @trade(:floor, jar.floor_pose, grip?.bead)
-  if @trade(:jar, jar_pose, grip?.bead) { @kick(jar_pose, stiffness) } else { none }
-}
-
-// Passes beads between a pile and its end of the flight. Returns whether one was lifted.
-fn Chain.trade(edit self, side: Side, pose: Pose, held: Int?) -> Bool {
-  for _ in 0..@count_come_down(side, pose, held) { @land(side, pose) }
-  if @flying.is_empty() {
-    @pile(side).relax(40.0 * step_seconds)
-    return false
-  }
-
-  in_pile = @ledger.in_pile(side)
-  while @place_to_lift(side, pose) is some(at) {
-    @lift(side, at, lean: (@flying[@from_end(side, 0)].at - at).dot(pose.right()))
-  }
-
-  @ledger.in_pile(side) < in_pile
 }
 
 fn collide(edit bead: Bead, on_floor: Pile, in_jar: Pile, jar_pose: Pose) {
@@ -181,62 +182,23 @@ fn collide(edit bead: Bead, on_floor: Pile, in_jar: Pile, jar_pose: Pose) {
   bead.at.y = max(bead.at.y, 0.0)
 }
 
-// Once the end of the flight has gone a link from a pile's mouth, the top bead has to follow it.
-fn Chain.place_to_lift(self, side: Side, pose: Pose) -> Point? {
-  if @ledger.in_pile(side) == 0 { return none }
-  end = @flying[@from_end(side, 0)]
-  mouth = pose.to_room(@pile(side).mouth())
-  is_leaving = (end.at - mouth).dot(end.velocity - pose.velocity) > creeping_speed
-  if (end.at - mouth).length() <= (if is_leaving { 1.0 } else { 1.3 }) { return none }
-  approach(end.at, mouth, 1.0)
-}
+// Passes beads between a pile and its end of the flight. Returns whether one was lifted.
+fn Chain.trade(edit self, side: Side, pose: Pose, grip: Grip?) -> Bool {
+  claim if result { not @flying.is_empty() }
 
-// How many beads are lying on the floor's pile, but can't be counted there since those ahead of
-// them haven't landed.
-pub fn Chain.slack(self) -> Size {
-  @flying.count(bead => bead.at.y < @on_floor.surface(bead.at.x) + 1.0)
-}
-
-// If an end is held or caught while the rest pours on, slack heaps up that can't be laid in order.
-// The hand then lets go, and all that's ahead of the heap is counted in with it.
-pub fn Chain.is_snarled(self) -> Bool { @flying.size > 520 }
-
-// How many beads at one end of the flight have come down on its pile. One has if it touches the
-// pile and isn't being dragged away, and then so have any that are looped up between it and the
-// end.
-fn Chain.count_come_down(self, side: Side, pose: Pose, held: Int?) -> Size {
-  for distance in 0..(if @is_snarled() { @flying.size } else { min(longest_loop, @flying.size) }) {
-    index = @from_end(side, distance)
-    if @ledger.on_floor + index == held { break }
-    (bead, next) = (@flying[index], @flying[@from_end(side, distance + 1)])
-    gap = @pile(side).gap(pose.from_room(bead.at)) else continue
-    if gap < 0.05 and (next.at - bead.at).dot(next.velocity - pose.velocity) < creeping_speed {
-      return distance + 1
-    }
+  held = grip.map(hold => hold.bead - @ledger.on_floor)
+  for _ in 0..ends.count_come_down(side, @flying, @pile(side), pose, held) { @land(side, pose) }
+  if @flying.is_empty() {
+    @pile(side).relax(40.0 * step_seconds)
+    return false
   }
 
-  0
-}
-
-// Measures the section at the jar's end of the flight, and gives it whatever kick it's owed.
-fn Chain.kick(edit self, pose: Pose, stiffness: Stiffness) -> Kick? {
-  back = @flying[@from_end(:jar, 0)].at
-  front = @flying[@from_end(:jar, kick.section_beads - 1)]
-  gap = try @in_jar.gap(pose.from_room(back))
-  section = Section {
-    gap: thousandths(gap),
-    rise: thousandths((front.velocity - pose.velocity).dot(pose.up)),
+  in_pile = @ledger.in_pile(side)
+  while @ledger.in_pile(side) > 0 {
+    end = @flying[ends.index_from(side, @flying, 0)]
+    at = ends.place_to_lift(end, @pile(side), pose) else break
+    @lift(side, at, lean: (end.at - at).dot(pose.right()))
   }
 
-  strength = kick.strength(section, stiffness)
-  if strength == 0 { return none }
-
-  push = pose.up * (F64(strength) / 1000.0)
-  for distance in 0..kick.section_beads {
-    @flying[@from_end(:jar, distance)].velocity += push / F64(kick.section_beads)
-  }
-
-  Kick { at: back, push }
+  @ledger.in_pile(side) < in_pile
 }
-
-fn thousandths(amount: F64) -> i32 { i32((amount * 1000.0).to_int_clamped(-1_000_000, 1_000_000)) }

@@ -14,7 +14,7 @@ fn tugged(stand: Jar, stiffness: Stiffness) -> Chain {
   for goal in [point(12, 48), point(38, 45), point(60, 0)] {
     for _ in 0..330 {
       head = chain.bead(0) else panic("the head was dropped")
-      velocity = approach(point(0, 0), (pose.to_room(goal) - head.at) * 20.0, 110.0)
+      velocity = units.approach(point(0, 0), (pose.to_room(goal) - head.at) * 20.0, 110.0)
       _ = step(edit chain, pose, stiffness, Grip { bead: 0, velocity })
     }
   }
@@ -84,7 +84,7 @@ test "a section isn't kicked if it's clear of the pile, or is only dragged along
     var chain = Chain.new()
     chain.lift(:jar, point(0, 0))
     chain.flying[0] = Bead.new(pose.to_room(chain.in_jar.mouth() + point(0, clearance)), velocity)
-    expect (chain.kick(pose, 95) is not none) == is_kicked
+    expect (section.push_off(edit chain.flying, chain.in_jar, pose, 95) is not none) == is_kicked
     expect (chain.flying[0].velocity != velocity) == is_kicked
   }
 }

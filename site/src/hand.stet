@@ -1,5 +1,6 @@
 // The hand that works the chain, whether it's the viewer's or one that a button has sent.
 import ./chain { Chain }
+import ./ends
 import ./flight { step_seconds }
 import ./grip { Grip }
 import ./jar { Pose }
@@ -69,7 +70,7 @@ pub fn Hand.step(edit self, chain: Chain, jar_pose: Pose, pointer: Point?) -> Gr
     :open => none
     :hold(number) => {
       @at = pointer else @at
-      if chain.is_snarled() { @job = :open }
+      if ends.is_snarled(chain.flying) { @job = :open }
       @draw_in(chain, number)
     }
     :tug(number, from, progress) => {

@@ -74,6 +74,7 @@ pub fn Pile.contact(self, pose: Pose, at: Point) -> Contact? {
 // Adds a bead that has come down at x.
 pub fn Pile.lay(edit self, x: F64) {
   claim @spots.size == old @spots.size + 1
+    and identical(@spots[..old @spots.size], (old @spots)[..])
 
   @mouth_x = x.clamp(-@shape.half_width, @shape.half_width)
   spot = @next_spot()
@@ -85,7 +86,7 @@ pub fn Pile.lay(edit self, x: F64) {
 // Takes away the top bead. `lean` is the sideways part of the strand's direction, from -1 to 1.
 pub fn Pile.lift(edit self, lean: F64 = 0.0) {
   require not @spots.is_empty()
-  claim @spots.size == old @spots.size - 1
+  claim @spots.size == old @spots.size - 1 and identical(@spots[..], (old @spots)[..@spots.size])
 
   spot = @spots.pop() else panic("the pile is empty")
   @raise(spot.x, -@bulk(spot))
@@ -95,7 +96,7 @@ pub fn Pile.lift(edit self, lean: F64 = 0.0) {
 
 // Slides the mouth toward the top bead's own spot.
 pub fn Pile.relax(edit self, distance: F64) {
-  claim @spots.size == old @spots.size
+  claim identical(@spots, old @spots)
 
   top = @spots.last() else return
   @mouth_x += (top.x - @mouth_x).clamp(-distance, distance)

@@ -1,7 +1,7 @@
 // Everything that's in the room. It knows nothing of the page or the GPU, so tests can run it.
 import shading
 import ./camera { Camera }
-import ./chain { Chain, Kick }
+import ./chain { Chain }
 import ./flick { Flick }
 import ./flight { step_seconds }
 import ./hand { Hand }
@@ -9,6 +9,7 @@ import ./jar { Jar }
 import ./kick { Stiffness }
 import ./ledger
 import ./pegs { Peg }
+import ./section { Kick }
 import ./units { Point, point }
 
 // Something that the viewer does. A pointer's points run from (0, 0) to (1, 1) across the window,

@@ -1,0 +1,52 @@
+// Where the flight meets a pile: when a bead has come down, and when one has to be lifted. The
+// beads in flight are listed from the floor's end to the jar's.
+import ./flight { Bead }
+import ./jar { Pose }
+import ./ledger { Side }
+import ./pile { Pile }
+import ./units { Point, approach }
+
+// A bead that moves more slowly than this along a pile counts as lying still.
+const creeping_speed = 1.5
+
+// A loop of more beads than this is too heavy to stand up on a pile.
+const longest_loop = 20
+
+// If an end is held or caught while the rest pours on, slack heaps up that can't be laid in order.
+// The hand then lets go, and all that's ahead of the heap is counted in with it.
+pub fn is_snarled(beads: [Bead]) -> Bool { beads.size > 520 }
+
+// The index of the bead that's this many from one end, or else of the far end.
+pub fn index_from(side: Side, beads: [Bead], distance: Size) -> Int {
+  match side {
+    :floor => min(distance, beads.size - 1)
+    :jar => max(beads.size - 1 - distance, 0)
+  }
+}
+
+// How many beads at one end have come down on its pile. One has if it touches the pile and isn't
+// being dragged away, and then so have any that are looped up between it and the end. The bead at
+// the index `held` stays in the air.
+pub fn count_come_down(side: Side, beads: [Bead], pile: Pile, pose: Pose, held: Int?) -> Size {
+  for distance in 0..(if is_snarled(beads) { beads.size } else { min(longest_loop, beads.size) }) {
+    index = index_from(side, beads, distance)
+    if index == held { break }
+    (bead, next) = (beads[index], beads[index_from(side, beads, distance + 1)])
+    gap = pile.gap(pose.from_room(bead.at)) else continue
+    if gap < 0.05 and (next.at - bead.at).dot(next.velocity - pose.velocity) < creeping_speed {
+      return distance + 1
+    }
+  }
+
+  0
+}
+
+// Once the end of the flight has gone a link from a pile's mouth, the top bead has to follow it to
+// this place. An end that's barely moving gets some leeway, so that a bead doesn't go back and
+// forth.
+pub fn place_to_lift(end: Bead, pile: Pile, pose: Pose) -> Point? {
+  mouth = pose.to_room(pile.mouth())
+  is_leaving = (end.at - mouth).dot(end.velocity - pose.velocity) > creeping_speed
+  if (end.at - mouth).length() <= (if is_leaving { 1.0 } else { 1.3 }) { return none }
+  approach(end.at, mouth, 1.0)
+}
