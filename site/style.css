@@ -9,6 +9,8 @@
 
 html, body { margin: 0; height: 100%; overflow: hidden; background: #0a0f1c; }
 canvas { position: fixed; inset: 0; width: 100%; height: 100%; max-width: none; touch-action: none; }
+canvas.can-grab { cursor: grab; }
+canvas.can-grab:active { cursor: grabbing; }
 .no-gpu { position: fixed; top: 50%; width: 100%; text-align: center; }
 
 /* The heading lets the pointer through, since the chain can pass behind it. */

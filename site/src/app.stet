@@ -4,8 +4,10 @@ import ./panels { Controls, Heading }
 import ./session { send }
 import ./units { Point, point }
 
+// A drag that leaves the window stays at its edge, so that nothing can be left out of reach.
 fn in_window(event: PointerEvent) -> Point {
   point(event.x / max(event.width, 1.0), event.y / max(event.height, 1.0))
+    .map(x => x.clamp(0.0, 1.0))
 }
 
 view Page() {
@@ -13,8 +15,9 @@ view Page() {
     <canvas
       role="img"
       aria-label="A bead chain in a jar on a stand. Pull its end over the rim, and it climbs into an arch."
+      class.can-grab={session.latest.can_grab}
       on.mount={session.show_on(element)}
-      on.pointerdown={send(:press(in_window(event)))}
+      on.pointerdown={if event.button == 0 { send(:press(in_window(event))) }}
       on.pointermove={send(:move(in_window(event)))}
       on.pointerup={send(:release)}
       on.pointercancel={send(:release)}

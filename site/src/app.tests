@@ -239,3 +239,37 @@ test "the show starts by itself, unless that's switched off" {
   wait(7s)
   expect counts(alone)[0] < 2900 and counts(switched_off) == [3000, 0, 0]
 }
+
+test "the pointer shows what it can grab" {
+  tab = open_room()
+  for (at, can_grab) in [(point(68, 82), 1), (point(20, 40), 0), (point(-40, 80), 1)] {
+    point_at(tab, at)
+    wait(130ms)
+    expect tab.count(css("canvas.can-grab")) == can_grab
+  }
+}
+
+test "on a phone, the controls fit below the floor, and a finger can pull the chain out" {
+  set_time_limit(4m)
+  tab = open_blank_tab()
+  tab.add_gpu()
+  tab.add_touch_screen()
+  tab.resize(390, 780)
+  tab.set_frame_rate(16)
+  tab.set_gpu_drawing(false)
+  tab.visit("/")
+  wait(200ms)
+  controls = tab.bounding_box(css(".controls"))
+  expect controls.x >= 0.0 and controls.x + controls.width <= 390.0 and controls.y > 610.0
+
+  // The floor's edge is 608 pixels down, and a link is 2.2 pixels long.
+  tab.finger_down(css("canvas"), 125.0, 405.0)
+  for (x, y) in [(140.0, 345.0), (200.0, 370.0), (220.0, 500.0)] {
+    tab.finger_move(css("canvas"), x, y)
+    wait(400ms)
+  }
+
+  tab.finger_up()
+  wait(3s)
+  expect counts(tab)[2] > 50
+}

@@ -28,14 +28,19 @@ pub fn Hand.new() -> Hand { Hand {} }
 
 pub fn Hand.let_go(edit self) { @job = :open }
 
+fn is_near_end(chain: Chain, jar_pose: Pose, at: Point) -> Bool {
+  chain.loose_end(jar_pose) is some(end) and (end - at).length() < end_reach
+}
+
+pub fn can_reach(chain: Chain, jar_pose: Pose, at: Point) -> Bool {
+  is_near_end(chain, jar_pose, at) or chain.nearest_flying(at, reach) is not none
+}
+
 // Takes hold of the nearest bead that's free to move, if there's one within reach.
 pub fn Hand.grab(edit self, edit chain: Chain, jar_pose: Pose, at: Point) -> Bool {
-  if chain.loose_end(jar_pose) is some(end) and (end - at).length() < end_reach {
-    chain.pick_up_end(jar_pose)
-  }
-
-  index = chain.nearest_flying(at, if chain.flying.size == 1 { end_reach } else { reach })
-    else return false
+  if not can_reach(chain, jar_pose, at) { return false }
+  chain.pick_up_end(jar_pose)
+  index = chain.nearest_flying(at, end_reach) else return false
   (@job, @at) = (:hold(chain.ledger.on_floor + index), at)
   true
 }

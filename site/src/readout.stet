@@ -13,6 +13,7 @@ pub data Readout {
   height: Int,
   tilt_degrees: Int,
   peg_count: Int,
+  can_grab: Bool,
 }
 
 pub fn Readout.of(world: World) -> Readout {
@@ -23,6 +24,7 @@ pub fn Readout.of(world: World) -> Readout {
     pace: world.pace.abs().round().to_int_clamped(),
     stiffness: world.stiffness,
     peg_count: world.pegs.size,
+    can_grab: world.has_something_to_grab(),
     height: world.jar.goal.height.round().to_int_clamped(),
     tilt_degrees: world.jar.goal.tilt.to_degrees().round().to_int_clamped(),
   }

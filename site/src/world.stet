@@ -168,10 +168,20 @@ fn World.step(edit self) {
 
 pub fn World.is_dragging(self) -> Bool { @drag is not :nothing }
 
+// Whether a press would catch something, or one already has.
+pub fn World.has_something_to_grab(self) -> Bool {
+  at = @camera.to_room(@pointer else return false)
+  @is_dragging()
+    or @hand.job is :hold(_)
+    or pegs.find(@pegs, at) is not none
+    or @jar.covers(at)
+    or hand.can_reach(@chain, @jar.pose(), at)
+}
+
 pub fn World.stage(self) -> Stage {
   if @hand.job is :lay(_) { return :laying }
-  if @hand.job is not :open { return :held }
   if @chain.ledger.in_jar == 0 { return :poured }
+  if @hand.job is not :open { return :held }
   is_dropping_in = @chain.ledger.on_floor == 0 and @pace < -2.0
   if is_dropping_in or @chain.ledger.in_jar == ledger.bead_count { return :coiled }
   if @pace > 2.0 { :pouring } else { :stalled }
