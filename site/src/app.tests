@@ -59,6 +59,10 @@ test "the first screen has a jar of colored beads on a stand" {
   expect is_lit(color_at(tab, pose.to_room(point(jar.half_width, jar.depth))))
   expect is_lit(color_at(tab, point(-71, 25)))
   expect not is_lit(color_at(tab, point(25, 95)))
+
+  // The loose end has a white ring around it.
+  ring = color_at(tab, pose.to_room(Chain.new().in_jar.mouth()) + point(0, 1.6))
+  expect min(ring.r, min(ring.g, ring.b)) > 170
 }
 
 test "a browser without WebGPU is told so" {
@@ -272,4 +276,16 @@ test "on a phone, the controls fit below the floor, and a finger can pull the ch
   tab.finger_up()
   wait(3s)
   expect counts(tab)[2] > 50
+}
+
+test "the pour goes on if the GPU is lost, and is drawn again when it's back" {
+  set_time_limit(4m)
+  tab = open_room()
+  tab.click("Tug")
+  wait(2s)
+  tab.lose_gpu(missing_for: 1s)
+  wait(3s)
+  tab.set_gpu_drawing(true)
+  wait(130ms)
+  expect counts(tab)[0] < 2700 and is_crossed(tab, 110.0, -55, 15)
 }

@@ -16,7 +16,7 @@ const arrangements = [
   },
   Arrangement {
     jar: Setting { height: 98.0, tilt: 0.2 },
-    pegs: [point(80, 92), point(88, 60), point(70, 122)],
+    pegs: [point(76, 92), point(82, 60), point(70, 122)],
   },
   Arrangement {
     jar: Setting { height: 80.0, tilt: 0.26 },
@@ -24,7 +24,7 @@ const arrangements = [
   },
   Arrangement {
     jar: Setting { height: 66.0, tilt: 0.42 },
-    pegs: [point(78, 92), point(84, 62), point(56, 112)],
+    pegs: [point(78, 92), point(82, 62), point(56, 112)],
   },
   Arrangement {
     jar: Setting { height: 84.0, tilt: 0.16 },

@@ -22,7 +22,8 @@ pub fn Camera.follow(edit self, at: Point, seconds: F64) {
 
 // Draws back soon to make room for something this high, and is slow to come in again.
 pub fn Camera.frame(edit self, height: F64, seconds: F64) {
-  @wanted_top = max(@wanted_top - seconds * 0.8, height + headroom).clamp(least_top, most_top)
+  sinking = 0.5 + max(@wanted_top - height - headroom, 0.0) * 0.12
+  @wanted_top = max(@wanted_top - sinking * seconds, height + headroom).clamp(least_top, most_top)
   @top += (@wanted_top - @top) * min(seconds * 1.6, 1.0)
 }
 

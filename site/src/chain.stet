@@ -24,6 +24,7 @@ const floor_shape = Shape {
   layer: 0.56,
   fold: 8.0,
   topple: 27.0,
+  brim: 27.0,
 }
 
 // `flying` runs from the floor's end to the jar's.

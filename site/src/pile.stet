@@ -24,7 +24,7 @@ const spread = 2
 // pile has room for several strands from front to back. `fold` is how far a fold usually runs past
 // the strand that feeds it, and `topple` is how far to one side of that strand the folds may fall.
 // Above the `brim`, they run toward the lower wall.
-pub data Shape { half_width: F64, layer: F64, fold: F64, topple: F64 = 0.0, brim: F64 = 999.0 }
+pub data Shape { half_width: F64, layer: F64, fold: F64, topple: F64 = 0.0, brim: F64 }
 
 // `heights` has the surface's height in columns that are one link wide. The mouth is where the
 // strand meets the pile.

@@ -1,4 +1,4 @@
-const tray = Shape { half_width: 25.0, layer: 0.4, fold: 6.0 }
+const tray = Shape { half_width: 25.0, layer: 0.4, fold: 6.0, brim: 999.0 }
 
 fn pile_of(count: Int, x: F64) -> Pile {
   var pile = Pile.new(tray)
