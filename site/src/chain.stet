@@ -185,7 +185,7 @@ fn collide(edit bead: Bead, on_floor: Pile, in_jar: Pile, jar_pose: Pose) {
 
 // Passes beads between a pile and its end of the flight. Returns whether one was lifted.
 fn Chain.trade(edit self, side: Side, pose: Pose, grip: Grip?) -> Bool {
-  claim if result { not @flying.is_empty() }
+  claim if result { Chain.lift(side: side) called }
 
   held = grip.map(hold => hold.bead - @ledger.on_floor)
   for _ in 0..ends.count_come_down(side, @flying, @pile(side), pose, held) { @land(side, pose) }
