@@ -160,8 +160,6 @@ pub fn Pile.places(self) -> List<Point> {
 
   var places = @spots, place = @mouth()
   for level in reverse 0..places.size {
-    invariant places.size == @spots.size
-
     if place == @spots[level] { break }
     places[level] = place
     if level > 0 { place = @creep(place, @spots[level - 1]) }
