@@ -1,9 +1,11 @@
+import ./helpers { next_frame }
+
 // Runs the show, and returns the stages that it went through.
 fn watch(edit world: World, edit attendant: Attendant, seconds: Int) -> List<Stage> {
   var stages = List<Stage>()
-  for _ in 0..seconds * 20 {
-    for order in attendant.orders(world, 0.05) { world.obey(order) }
-    world.advance(0.05)
+  for _ in 0..seconds * 60 {
+    for order in attendant.orders(world, 1.0 / 60.0) { world.obey(order) }
+    next_frame(edit world)
     if stages.last() != world.stage() { stages.push(world.stage()) }
   }
 

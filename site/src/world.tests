@@ -1,9 +1,10 @@
 import random
+import ./helpers { next_frame }
 import ./ledger { bead_count }
 import ./units { point }
 
 fn run(edit world: World, seconds: F64) {
-  for _ in 0..(seconds * 60.0).round().to_int_clamped() { world.advance(1.0 / 60.0) }
+  for _ in 0..(seconds * 60.0).round().to_int_clamped() { next_frame(edit world) }
 }
 
 fn in_window(world: World, at: Point) -> Point {
@@ -12,15 +13,18 @@ fn in_window(world: World, at: Point) -> Point {
 }
 
 // Presses at the first place, and moves on to each of the others in half a second.
-fn drag(edit world: World, path: [Point]) {
+fn carry(edit world: World, path: [Point]) {
   world.obey(:press(in_window(world, path[0])))
   for leg in 1..path.size {
     for k in 1..=30 {
       world.obey(:move(in_window(world, path[leg - 1].mix(path[leg], F64(k) / 30.0))))
-      world.advance(1.0 / 60.0)
+      next_frame(edit world)
     }
   }
+}
 
+fn drag(edit world: World, path: [Point]) {
+  carry(edit world, path)
   world.obey(:release)
 }
 
@@ -110,6 +114,65 @@ test "holding the head while the rest pours out doesn't fill the air with slack"
   }
 
   expect world.chain.ledger.on_floor > 600
+}
+
+test "a plain pour is over within 45 seconds" {
+  var world = World.new()
+  world.obey(:tug)
+  run(edit world, 45.0)
+  expect world.chain.ledger.on_floor == bead_count
+}
+
+test "a strand that runs over a new pulley spins it, and comes down in sight" {
+  var world = World.new(), fastest_spin = 0.0
+  world.obey(:add_peg(:pulley))
+  run(edit world, 1.0)
+  world.obey(:tug)
+  for _ in 0..60 {
+    run(edit world, 1.0)
+    fastest_spin = max(fastest_spin, world.pegs[3].spin.abs())
+  }
+
+  expect fastest_spin > 30.0 and world.chain.ledger.on_floor == bead_count
+}
+
+test "so does one that the highest, most tilted jar throws over the room's pegs" {
+  var world = World.new()
+  world.obey(:set_height(100.0))
+  world.obey(:set_tilt(jar.most_tilt))
+  run(edit world, 2.0)
+  world.obey(:tug)
+  run(edit world, 60.0)
+  expect world.chain.ledger.on_floor == bead_count
+}
+
+test "a head that's held high is seen to fall when the hand lets go" {
+  var world = World.new()
+  world.obey(:tug)
+  run(edit world, 1.8)
+  head = world.chain.bead(0) else panic("the head has landed")
+  carry(edit world, [head.at, point(60, 120)])
+  run(edit world, 1.0)
+  expect world.chain.bead(0) is some(held) and held.at.y > 110.0
+
+  run(edit world, 11.0)
+  world.obey(:release)
+  run(edit world, 60.0)
+  expect world.chain.ledger.on_floor == bead_count
+}
+
+test "a pulley that's dragged into the arch makes no bead vanish, into either pile" {
+  var world = World.new()
+  world.obey(:tug)
+  run(edit world, 6.0)
+  (from, to) = (world.pegs[0].at, point(-10, 125))
+  drag(edit world, [from, from.mix(to, 0.5), to])
+  run(edit world, 63.0)
+  expect world.chain.ledger.on_floor == bead_count
+
+  world.obey(:lay)
+  run(edit world, 30.0)
+  expect world.chain.ledger.in_jar == bead_count
 }
 
 test "dragging the jar slides it along its stand, as far as that goes" {
