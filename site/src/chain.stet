@@ -69,17 +69,17 @@ fn Chain.pile(self, side: Side) -> edit Pile {
   }
 }
 
-// Two chains differ only in that the top bead of one pile is now at that end of the flight. Every
-// other bead is where it was, so their order is kept.
-spec fn is_one_lifted(side: Side, before: Chain, after: Chain) -> Bool {
+// Two chains differ only in that the top `count` beads of one pile are now at that end of the
+// flight. Every other bead is where it was, so their order is kept.
+spec fn are_lifted(count: Size, side: Side, before: Chain, after: Chain) -> Bool {
   (floor, coil) = (after.on_floor.spots.size, after.in_jar.spots.size)
-  after.flying.size == before.flying.size + 1
+  after.flying.size == before.flying.size + count
     and identical(after.on_floor.spots[..], before.on_floor.spots[..floor])
     and identical(after.in_jar.spots[..], before.in_jar.spots[..coil])
     and match side {
-      :floor =>
-        floor == before.on_floor.spots.size - 1 and identical(after.flying[1..], before.flying[..])
-      :jar => coil == before.in_jar.spots.size - 1
+      :floor => floor == before.on_floor.spots.size - count
+        and identical(after.flying[count..], before.flying[..])
+      :jar => coil == before.in_jar.spots.size - count
         and identical(after.flying[..before.flying.size], before.flying[..])
     }
 }
@@ -87,20 +87,31 @@ spec fn is_one_lifted(side: Side, before: Chain, after: Chain) -> Bool {
 // Takes a pile's top bead into the air. It starts at rest, so the chain has to jerk it along.
 fn Chain.lift(edit self, side: Side, at: Point, lean: F64 = 0.0) {
   require @ledger.in_pile(side) > 0
-  claim is_one_lifted(side, old self, self)
+  claim are_lifted(1, side, old self, self)
 
   _ = @ledger.lift(side)
   @pile(side).lift(lean)
   @flying.insert(if side == :floor { 0 } else { @flying.size }, Bead.new(at, point(0, 0)))
 }
 
-fn Chain.land(edit self, side: Side, pose: Pose) {
-  require not @flying.is_empty()
-  claim is_one_lifted(side, self, old self)
+// Lays `count` beads from one end of the flight on the pile at that end.
+fn Chain.land(edit self, side: Side, pose: Pose, count: Size) {
+  require count <= @flying.size
 
-  _ = @ledger.land(side)
-  bead = @flying.remove(ends.index_from(side, @flying, 0))
-  @pile(side).lay(pose.from_room(bead.at).x)
+  // No bead vanishes from the air.
+  proved require every distance in 0..count {
+    ends.may_join(@flying[ends.index_from(side, @flying, distance)], @pile(side), pose)
+  }
+
+  claim are_lifted(count, side, self, old self)
+
+  for landed in 0..count {
+    invariant are_lifted(landed, side, self, old self)
+
+    _ = @ledger.land(side)
+    bead = @flying.remove(ends.index_from(side, @flying, 0))
+    @pile(side).lay(pose.from_room(bead.at).x)
+  }
 }
 
 // Where the chain is leaving the jar's coil, or else the top of the floor's pile.
@@ -188,7 +199,7 @@ fn Chain.trade(edit self, side: Side, pose: Pose, grip: Grip?) -> Bool {
   claim if result { Chain.lift(side: side) called }
 
   held = grip.map(hold => hold.bead - @ledger.on_floor)
-  for _ in 0..ends.count_come_down(side, @flying, @pile(side), pose, held) { @land(side, pose) }
+  @land(side, pose, ends.count_come_down(side, @flying, @pile(side), pose, held))
   if @flying.is_empty() {
     @pile(side).relax(40.0 * step_seconds)
     return false

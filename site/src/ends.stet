@@ -24,6 +24,12 @@ pub fn index_from(side: Side, beads: [Bead], distance: Size) -> Int {
   }
 }
 
+// A bead may join a pile only from over it, and from no more than 12 links up. It can move 7 links
+// in a sixtieth of a second, so it was last seen less than 20 up.
+pub spec fn may_join(bead: Bead, pile: Pile, pose: Pose) -> Bool {
+  pile.gap(pose.from_room(bead.at)) is some(gap) and gap <= 12.0
+}
+
 // How many beads at one end have come down on its pile. One has if it touches the pile and isn't
 // being dragged away, and then so have any that are looped up between it and the end. The bead at
 // the index `held` stays in the air.

@@ -309,3 +309,47 @@ test "in a quiet pour, neighbors stay a link apart all along the chain" {
     expect widest_gap(world) < 1.31
   }
 }
+
+// Sets the jar and a few pegs and pulleys anywhere, from the floor up.
+fn arrange(edit world: World, edit dice: random.Rng) {
+  world.obey(:set_height(jar.lowest + dice.float() * (jar.highest - jar.lowest)))
+  world.obey(:set_tilt(dice.float() * jar.most_tilt))
+  for _ in 0..dice.below(6) {
+    world.obey(:add_peg(if dice.below(3) == 0 { :peg } else { :pulley }))
+  }
+
+  for index in 0..world.pegs.size {
+    world.obey(:move_peg(index, point(dice.float() * 140.0 - 60.0, dice.float() * 135.0)))
+  }
+
+  run(edit world, 2.5)
+}
+
+// Runs until the whole chain is on the floor, which it has to be within this many seconds.
+fn pour_out(edit world: World, seconds: Int) {
+  for _ in 0..seconds * 10 {
+    if world.chain.ledger.on_floor == bead_count { break }
+    run(edit world, 0.1)
+    expect widest_gap(world) < breaking_length
+  }
+
+  expect world.chain.ledger.on_floor == bead_count
+}
+
+test "wherever things stand and the strand is carried, it all comes down in sight" {
+  set_time_limit(2m)
+  var world = World.new(), dice = random.new(each(0..16))
+  arrange(edit world, edit dice)
+  world.obey(:tug)
+  run(edit world, 2.0 + dice.float() * 15.0)
+
+  var path: List<Point> = [world.chain.flying[dice.below(world.chain.flying.size)].at]
+  for _ in 0..3 {
+    path.push(point(dice.float() * 220.0 - 120.0, dice.float() * 140.0))
+  }
+
+  carry(edit world, path)
+  run(edit world, dice.float() * 4.0)
+  world.obey(:release)
+  pour_out(edit world, 90)
+}
