@@ -12,8 +12,11 @@ const creeping_speed = 1.5
 // A loop of more beads than this is too heavy to stand up on a pile.
 const longest_loop = 20
 
+// A loop that reaches any higher than this above a pile is still in the air.
+const tallest_loop = 12.0
+
 // If an end is held or caught while the rest pours on, slack heaps up that can't be laid in order.
-// The hand then lets go, and all that's ahead of the heap is counted in with it.
+// The hand and the pegs then let go, so that all that's ahead of the heap can fall.
 pub fn is_snarled(beads: [Bead]) -> Bool { beads.size > 520 }
 
 // The index of the bead that's this many from one end, or else of the far end.
@@ -31,14 +34,15 @@ pub spec fn may_join(bead: Bead, pile: Pile, pose: Pose) -> Bool {
 }
 
 // How many beads at one end have come down on its pile. One has if it touches the pile and isn't
-// being dragged away, and then so have any that are looped up between it and the end. The bead at
+// being dragged away, and then so have any in a low loop between it and the end. The bead at
 // the index `held` stays in the air.
 pub fn count_come_down(side: Side, beads: [Bead], pile: Pile, pose: Pose, held: Int?) -> Size {
-  for distance in 0..(if is_snarled(beads) { beads.size } else { min(longest_loop, beads.size) }) {
+  for distance in 0..min(longest_loop, beads.size) {
     index = index_from(side, beads, distance)
     if index == held { break }
     (bead, next) = (beads[index], beads[index_from(side, beads, distance + 1)])
-    gap = pile.gap(pose.from_room(bead.at)) else continue
+    gap = pile.gap(pose.from_room(bead.at)) else break
+    if not (gap <= tallest_loop) { break }
     if gap < 0.05 and (next.at - bead.at).dot(next.velocity - pose.velocity) < creeping_speed {
       return distance + 1
     }

@@ -2,6 +2,7 @@
 import shading
 import ./camera { Camera }
 import ./chain { Chain }
+import ./ends
 import ./flick { Flick }
 import ./flight { step_seconds }
 import ./hand { Hand }
@@ -149,8 +150,10 @@ fn World.step(edit self) {
   @jar.step()
   pose = @jar.pose()
 
-  // Pegs get out of the way while the chain is laid back in, so that it can't snag on them.
-  pegs.step(edit @pegs, @chain.flying, pose, should_hide: @hand.job is :lay(_))
+  // Pegs get out of the way while the chain is laid back in or a snarl clears, so that it can't
+  // snag on them.
+  should_hide = @hand.job is :lay(_) or ends.is_snarled(@chain.flying)
+  pegs.step(edit @pegs, @chain.flying, pose, should_hide)
   grip = @hand.step(@chain, pose, @pointer.map(at => @camera.to_room(at)))
   if edit @flick is some(touch) {
     @chain.feel(touch)
