@@ -27,12 +27,14 @@ const floor_shape = Shape {
   brim: 27.0,
 }
 
-// `flying` runs from the floor's end to the jar's.
+// `flying` runs from the floor's end to the jar's. The beads that are numbered below `shed_until`
+// are being shed.
 pub type Chain {
   pub readonly ledger: Ledger,
   pub readonly on_floor: Pile,
   pub readonly flying: List<Bead> = [],
   pub readonly in_jar: Pile,
+  shed_until: Int = 0,
 }
   // The ledger counts the beads that are really there.
   claim @on_floor.spots.size == @ledger.on_floor and @in_jar.spots.size == @ledger.in_jar
@@ -147,9 +149,19 @@ pub fn Chain.feel(edit self, touch: Flick) {
 
 // How many beads are lying on the floor's pile, but can't be counted there since those ahead of
 // them haven't landed.
-pub fn Chain.slack(self) -> Size {
-  @flying.count(bead => bead.at.y < @on_floor.surface(bead.at.x) + 1.0)
+pub fn Chain.slack(self) -> Size { @flying.count(bead => @is_lying(bead)) }
+
+fn Chain.is_lying(self, bead: Bead) -> Bool { bead.at.y < @on_floor.surface(bead.at.x) + 1.0 }
+
+// Clears a snarl, by shedding all that's ahead of the last bead of slack. Those beads slip off the
+// front of the jar if they're on it, and land as soon as they're down, even if they're sliding.
+pub fn Chain.shed(edit self) {
+  last = @flying.find_last_where(bead => @is_lying(bead)) else return
+  @shed_until = max(@shed_until, @ledger.on_floor + last)
 }
+
+// How many beads at the floor's end of the flight are being shed.
+pub fn Chain.shedding(self) -> Size { (@shed_until - @ledger.on_floor).clamp(0, @flying.size) }
 
 // Moves the chain on by one step, and returns the kick that it got from the coil in the jar.
 pub fn Chain.step(
@@ -177,19 +189,27 @@ fn Chain.fly(edit self, jar_pose: Pose, grip: Grip?, edit pegs: [Peg]) {
     if held.ring is not none { stream_start = (index + 1).clamp(0, @flying.size) }
   }
 
+  // A hand puts an end to shedding, but not while that would leave a strand through the glass.
+  var shed = min(@shedding(), stream_start)
+  if grip is not none and not jar.is_touched(jar_pose, @flying[..shed]) { shed = 0 }
+  @shed_until = if shed > 0 { @ledger.on_floor + shed } else { 0 }
+
   flight.fly(edit @flying, loose_link)
   for edit peg in pegs { peg.deflect(edit @flying) }
-  for edit bead in @flying { collide(edit bead, @on_floor, @in_jar, jar_pose) }
+  for index, edit bead in @flying {
+    collide(edit bead, @on_floor, @in_jar, jar_pose, is_shed: index < shed)
+  }
 
-  // The glass has the last word, so that nothing can push a bead through it. But the stream from a
-  // ring is held to its line, and would be torn apart if it caught on the rim.
-  jar.deflect(jar_pose, edit @flying[..stream_start])
+  // The glass has the last word, so that nothing can push a bead through it. But what's shed passes
+  // in front of it, and the stream from a ring is held to its line, and would be torn apart if it
+  // caught on the rim.
+  jar.deflect(jar_pose, edit @flying[shed..stream_start])
   flight.finish(edit @flying)
 }
 
-fn collide(edit bead: Bead, on_floor: Pile, in_jar: Pile, jar_pose: Pose) {
+fn collide(edit bead: Bead, on_floor: Pile, in_jar: Pile, jar_pose: Pose, is_shed: Bool) {
   if on_floor.contact(jar.floor_pose, bead.at) is some(heap) { bead.press(heap) }
-  if in_jar.contact(jar_pose, bead.at) is some(coil) { bead.press(coil) }
+  if not is_shed and in_jar.contact(jar_pose, bead.at) is some(coil) { bead.press(coil) }
   bead.at.x = bead.at.x.clamp(-units.room_half_width, units.room_half_width)
   bead.at.y = max(bead.at.y, 0.0)
 }
@@ -199,7 +219,7 @@ fn Chain.trade(edit self, side: Side, pose: Pose, grip: Grip?) -> Bool {
   claim if result { Chain.lift(side: side) called }
 
   held = grip.map(hold => hold.bead - @ledger.on_floor)
-  @land(side, pose, ends.count_come_down(side, @flying, @pile(side), pose, held))
+  @land(side, pose, ends.count_come_down(side, @flying, @pile(side), pose, held, @shedding()))
   if @flying.is_empty() {
     @pile(side).relax(40.0 * step_seconds)
     return false

@@ -99,3 +99,18 @@ test "the chain goes on landing when it falls slowly" {
     expect chain.ledger.in_flight < 200
   }
 }
+
+test "slack that's being dragged along the floor is folded in only if it's shed" {
+  is_shed = each(false, true)
+  var chain = Chain.new()
+  for k in 0..100 {
+    chain.lift(:jar, point(0, 0))
+    chain.flying[k] = Bead.new(point(F64(k), units.bead_radius), point(30, 0))
+  }
+
+  if is_shed { chain.shed() }
+
+  // A step may lift again the bead that it has just landed, so this takes over a step for each.
+  for _ in 0..200 { _ = chain.trade(:floor, jar.floor_pose, none) }
+  expect chain.ledger.on_floor == if is_shed { 100 } else { 0 }
+}

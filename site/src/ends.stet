@@ -34,18 +34,24 @@ pub spec fn may_join(bead: Bead, pile: Pile, pose: Pose) -> Bool {
 }
 
 // How many beads at one end have come down on its pile. One has if it touches the pile and isn't
-// being dragged away, and then so have any in a low loop between it and the end. The bead at
-// the index `held` stays in the air.
-pub fn count_come_down(side: Side, beads: [Bead], pile: Pile, pose: Pose, held: Int?) -> Size {
+// being dragged away, and then so have any in a low loop between it and the end. The bead at the
+// index `held` stays in the air, and the first `shed` beads come down even if they're dragged.
+pub fn count_come_down(
+  side: Side,
+  beads: [Bead],
+  pile: Pile,
+  pose: Pose,
+  held: Int?,
+  shed: Size,
+) -> Size {
   for distance in 0..min(longest_loop, beads.size) {
     index = index_from(side, beads, distance)
     if index == held { break }
     (bead, next) = (beads[index], beads[index_from(side, beads, distance + 1)])
     gap = pile.gap(pose.from_room(bead.at)) else break
     if not (gap <= tallest_loop) { break }
-    if gap < 0.05 and (next.at - bead.at).dot(next.velocity - pose.velocity) < creeping_speed {
-      return distance + 1
-    }
+    is_still = (next.at - bead.at).dot(next.velocity - pose.velocity) < creeping_speed
+    if gap < 0.05 and (is_still or index < shed) { return distance + 1 }
   }
 
   0

@@ -10,12 +10,16 @@ fn distance_to(pile: Pile, pose: Pose, at: Point) -> F64 {
   (local - point(x, local.y.clamp(0.0, pile.surface(x)))).length()
 }
 
-data Sighting { from_floor: F64, from_coil: F64 }
+// How far a bead may be moved as it's folded into the floor's pile.
+const farthest_shift = 100.0
+
+data Sighting { at: Point, from_floor: F64, from_coil: F64 }
 
 // Moves the world on by a sixtieth of a second, in which no bead may vanish from the air.
 pub fn next_frame(edit world: World) {
   (first, pose) = (world.chain.ledger.on_floor, world.jar.pose())
   sightings = world.chain.flying.map(bead => Sighting {
+    at: bead.at,
     from_floor: distance_to(world.chain.on_floor, jar.floor_pose, bead.at),
     from_coil: distance_to(world.chain.in_jar, pose, bead.at),
   })
@@ -23,7 +27,10 @@ pub fn next_frame(edit world: World) {
   world.advance(1.0 / 60.0)
   for k, seen in sightings {
     place = world.chain.ledger.place_of(first + k)
-    if place == :floor { expect seen.from_floor <= 20.0 }
     if place == :jar { expect seen.from_coil <= 20.0 }
+    if place == :floor {
+      expect seen.from_floor <= 20.0
+      expect (world.chain.on_floor.spots[first + k] - seen.at).length() < farthest_shift
+    }
   }
 }

@@ -74,6 +74,11 @@ pub fn distance(pose: Pose, at: Point) -> F64 {
   (local - point(local.x.clamp(-half_width, half_width), local.y.clamp(0.0, depth))).length()
 }
 
+// Whether any of these beads is in the jar, or up against its glass.
+pub fn is_touched(pose: Pose, beads: [Bead]) -> Bool {
+  beads.any(bead => distance(pose, bead.at) < lip + 1.0)
+}
+
 // The glass that a bead at this place has sunk into, if any.
 fn glass_contact(pose: Pose, at: Point) -> Contact? {
   local = pose.from_room(at)

@@ -127,9 +127,14 @@ pub fn World.advance(edit self, seconds: F64) {
   if @hand.has_brought_tail(@chain, @jar.pose()) { @start_laying() }
 
   // Chain that's left hanging on a peg would keep all that's behind it out of the pile.
-  if @chain.slack() > 25 or (@stage() == :poured and @pace < 1.0) {
+  is_over = @stage() == :poured and @pace < 1.0
+  if @chain.slack() > 25 or is_over {
     for edit peg in @pegs { peg.shrug_off(@chain.flying) }
   }
+
+  // So would chain that's draped over the jar, which can't draw into the wall.
+  is_left_draped = is_over and jar.is_touched(@jar.pose(), @chain.flying)
+  if @hand.job is :open and (ends.is_snarled(@chain.flying) or is_left_draped) { @chain.shed() }
 
   for edit spark in @sparks { spark.age += seconds }
   @sparks.retain(spark => spark.age < spark_seconds)
@@ -152,7 +157,7 @@ fn World.step(edit self) {
 
   // Pegs get out of the way while the chain is laid back in or a snarl clears, so that it can't
   // snag on them.
-  should_hide = @hand.job is :lay(_) or ends.is_snarled(@chain.flying)
+  should_hide = @hand.job is :lay(_) or ends.is_snarled(@chain.flying) or @chain.shedding() > 0
   pegs.step(edit @pegs, @chain.flying, pose, should_hide)
   grip = @hand.step(@chain, pose, @pointer.map(at => @camera.to_room(at)))
   if edit @flick is some(touch) {

@@ -327,9 +327,12 @@ fn arrange(edit world: World, edit dice: random.Rng) {
 
 // Runs until the whole chain is on the floor, which it has to be within this many seconds.
 fn pour_out(edit world: World, seconds: Int) {
+  var snarled_for = 0.0
   for _ in 0..seconds * 10 {
     if world.chain.ledger.on_floor == bead_count { break }
     run(edit world, 0.1)
+    snarled_for = if world.chain.ledger.in_flight > 520 { snarled_for + 0.1 } else { 0.0 }
+    expect snarled_for < 10.0 and world.chain.ledger.in_flight < 1200
     expect widest_gap(world) < breaking_length
   }
 
@@ -352,4 +355,64 @@ test "wherever things stand and the strand is carried, it all comes down in sigh
   run(edit world, dice.float() * 4.0)
   world.obey(:release)
   pour_out(edit world, 90)
+}
+
+// Carries the falling strand over the jar, once this many beads are on the floor, and drops it on
+// the far side.
+fn draped(on_floor: Int) -> World {
+  var world = pouring()
+  while world.chain.ledger.on_floor < on_floor { next_frame(edit world) }
+  strand = world.chain.flying[60].at
+  drag(edit world, [strand, point(-10, 120), point(-75, 115), point(-75, 70)])
+  world
+}
+
+// The last of these comes too late to put 520 beads in flight.
+test "a strand that's draped over the jar slips off it, and the pour finishes" {
+  var world = draped(each(400, 1200, 2000, 2750))
+  pour_out(edit world, 45)
+  run(edit world, 2.0)
+  expect world.pegs.all(peg => peg.out == 1.0)
+}
+
+// Whether any bead in flight is passing the glass of the jar's bottom.
+fn is_through_glass(world: World) -> Bool {
+  world.chain.flying.any(bead => {
+    at = world.jar.pose().from_room(bead.at)
+    at.x.abs() < jar.half_width and -2.0 * jar.glass < at.y < 0.0
+  })
+}
+
+fn run_until_slipping(edit world: World) {
+  for _ in 0..600 {
+    if not is_through_glass(world) { next_frame(edit world) }
+  }
+
+  expect is_through_glass(world)
+}
+
+test "with no snarl, the glass holds a draped strand until the pour is over" {
+  var world = draped(2750)
+  run_until_slipping(edit world)
+  expect world.chain.ledger.in_jar == 0 and world.pace < 1.0
+  expect world.chain.ledger.in_flight < 520
+}
+
+test "a strand can be laid in while it's slipping off the jar, and the glass then holds it again" {
+  var world = draped(400)
+  run_until_slipping(edit world)
+  world.obey(:lay)
+  for _ in 0..150 {
+    run(edit world, 0.1)
+    expect widest_gap(world) < breaking_length
+  }
+
+  expect world.chain.ledger.in_jar == bead_count
+  world.obey(:tug)
+  for _ in 0..420 {
+    next_frame(edit world)
+    expect not is_through_glass(world)
+  }
+
+  expect world.chain.top() > 125.0
 }
