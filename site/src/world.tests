@@ -416,3 +416,16 @@ test "a strand can be laid in while it's slipping off the jar, and the glass the
 
   expect world.chain.top() > 125.0
 }
+
+test "pulleys that the pile grows up around don't pull the chain apart" {
+  set_time_limit(2m)
+  var world = World.new(), dice = random.new(each(0, 1, 2, 3, 25, 105))
+  for index in 3..pegs.most_pegs {
+    world.obey(:add_peg(:pulley))
+    world.obey(:move_peg(index, point(dice.float() * 70.0 - 10.0, dice.float() * 30.0)))
+  }
+
+  run(edit world, 2.0)
+  world.obey(:tug)
+  pour_out(edit world, 60)
+}
