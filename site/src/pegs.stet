@@ -17,6 +17,9 @@ const ducking_seconds = 1.2
 const clearance = 3.5
 const hole_radius = 1.3
 
+// A link on a peg is only stretched this long if it's being pinched, as against the floor's pile.
+const pinched_length = 1.7
+
 // A pulley draws the beads in its groove toward this speed, with this force on each.
 const motor_speed = 95.0
 const motor_force = 650.0
@@ -100,10 +103,9 @@ pub fn Peg.deflect(edit self, edit beads: [Bead]) {
     away = beads[k].at - @at
     if away.length_squared() > (reach + groove) * (reach + groove) { continue }
     (normal, depth) = (away.normalize_or_zero(), reach - away.length())
-    if @kind == :pulley {
-      @drive(edit beads[k], normal, beads[max(k - 1, 0)].at - beads[k].at)
-    }
-
+    onward = beads[max(k - 1, 0)].at - beads[k].at
+    if onward.length() > pinched_length { @ducking = ducking_seconds }
+    if @kind == :pulley { @drive(edit beads[k], normal, onward) }
     if depth > 0.0 {
       beads[k].press(Contact { normal, depth, friction: 0.02, velocity: @velocity })
     }
