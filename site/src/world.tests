@@ -429,3 +429,29 @@ test "pulleys that the pile grows up around don't pull the chain apart" {
   world.obey(:tug)
   pour_out(edit world, 60)
 }
+
+test "the tail can be fetched from anywhere under the jar, however that's set" {
+  set_time_limit(2m)
+
+  // A limper chain from an upright jar piles up right under it.
+  var piled = World.new()
+  for order in [Order.set_height(60.0), Order.set_tilt(0.0), Order.set_stiffness(70)] {
+    piled.obey(order)
+  }
+
+  run(edit piled, 1.0)
+  piled.obey(:tug)
+  pour_out(edit piled, 90)
+  for (height, tilt) in [(40.0, 0.0), (40.0, jar.most_tilt), (74.0, 0.2), (74.0, jar.most_tilt)] {
+    for x in -80..=0 by 10 {
+      var world = copy piled
+      world.obey(:set_height(height))
+      world.obey(:set_tilt(tilt))
+      drag(edit world, [loose_end(world), point(F64(x), 8), point(F64(x), 8)])
+      run(edit world, 4.0)
+      world.obey(:lay)
+      run(edit world, 5.0)
+      expect world.chain.ledger.in_jar > 50
+    }
+  }
+}
