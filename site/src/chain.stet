@@ -151,7 +151,7 @@ pub fn Chain.feel(edit self, touch: Flick) {
 // them haven't landed.
 pub fn Chain.slack(self) -> Size { @flying.count(bead => @is_lying(bead)) }
 
-fn Chain.is_lying(self, bead: Bead) -> Bool { bead.at.y < @on_floor.surface(bead.at.x) + 1.0 }
+pub fn Chain.is_lying(self, bead: Bead) -> Bool { bead.at.y < @on_floor.surface(bead.at.x) + 1.0 }
 
 // Clears a snarl, by shedding all that's ahead of the last bead of slack. Those beads slip off the
 // front of the jar if they're on it, and land as soon as they're down, even if they're sliding.

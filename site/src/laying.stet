@@ -43,9 +43,12 @@ pub fn Laying.step(edit self, chain: Chain, pose: Pose, pointer: Point?) -> Grip
   // The bead is fetched to the ring at first, and again if it's ever torn away.
   if (at - @ring).length() > 4.0 { @speed = 0.0 }
   if @speed == 0.0 and (at - @ring).length() > 1.0 {
-    heading = (pose.to_room(way_to(@ring, at)) - bead.at).normalize_or_zero()
+    var way = pose.to_room(way_to(@ring, at)) - bead.at
+
+    // The way out from under a tilted jar runs downhill, and would jam the bead into the pile.
+    if chain.is_lying(bead) { way.y = max(way.y, 0.0) }
     speed = min(fetching_speed, 25.0 + (at - @ring).length() * 2.0)
-    return Grip { bead: @bead, velocity: heading * speed }
+    return Grip { bead: @bead, velocity: way.normalize_or_zero() * speed }
   }
 
   // It slows down at the last, so that the head of the chain doesn't crack like a whip.
