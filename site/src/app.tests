@@ -173,6 +173,21 @@ test "pegs and pulleys are drawn where they are, and can be dragged, added and c
   expect not is_lit(color_at(tab, point(68, 88.6))) and not is_lit(color_at(tab, point(95, 110)))
 }
 
+test "a strand that snarls on a new pulley is still drawn, and counted in flight, as it falls" {
+  set_time_limit(4m)
+  tab = open_room()
+  tab.click("Add a pulley")
+  wait(1s)
+  tab.click("Tug")
+  expect becomes_true(20s, () => counts(tab)[1] > 500)
+  wait(1300ms)
+  look(tab)
+
+  // The view has drawn back by now, so this line is below the pulley and left of the arch.
+  expect counts(tab)[1] > 520 and is_crossed(tab, 34.0, -10, 25)
+  expect becomes_true(5s, () => counts(tab)[1] < 400)
+}
+
 fn row_of_colors(tab: BrowserTab, middle: Point, half_width: Int) -> List<Color> {
   List.filled_by(
     half_width * 4,
