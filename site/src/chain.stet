@@ -102,7 +102,10 @@ fn Chain.land(edit self, side: Side, pose: Pose, count: Size) {
 
   // No bead vanishes from the air.
   proved require every distance in 0..count {
-    ends.may_join(@flying[ends.index_from(side, @flying, distance)], @pile(side), pose)
+    match side {
+      :floor => ends.may_join(@flying[distance], @on_floor, pose)
+      :jar => ends.may_join(@flying[@flying.size - 1 - distance], @in_jar, pose)
+    }
   }
 
   claim are_lifted(count, side, self, old self)

@@ -77,6 +77,8 @@ test "a section isn't kicked if it's clear of the pile, or is only dragged along
   pose = Jar.new(Setting { tilt: 0.0 }).pose()
   for (clearance, velocity, is_kicked) in [
     (0.0, point(0, 90), true),
+    (0.4995, point(0, 90), true),
+    (0.5005, point(0, 90), false),
     (0.6, point(0, 90), false),
     (0.0, point(90, 0), false),
     (0.0, point(0, -90), false),

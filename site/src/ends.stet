@@ -5,6 +5,7 @@ import ./jar { Pose }
 import ./ledger { Side }
 import ./pile { Pile }
 import ./units { Point, approach }
+import ./yardstick
 
 // A bead that moves more slowly than this along a pile counts as lying still.
 const creeping_speed = 1.5
@@ -30,7 +31,7 @@ pub fn index_from(side: Side, beads: [Bead], distance: Size) -> Int {
 // A bead may join a pile only from over it, and from no more than 12 links up. It can move 7 links
 // in a sixtieth of a second, so it was last seen less than 20 up.
 pub spec fn may_join(bead: Bead, pile: Pile, pose: Pose) -> Bool {
-  pile.gap(pose.from_room(bead.at)) is some(gap) and gap <= 12.0
+  yardstick.is_within(12.0, bead, pile, pose)
 }
 
 // How many beads at one end have come down on its pile. One has if it touches the pile and isn't
@@ -44,7 +45,16 @@ pub fn count_come_down(
   held: Int?,
   shed: Size,
 ) -> Size {
+  claim result <= beads.size
+  claim every distance in 0..result {
+    may_join(beads[index_from(side, beads, distance)], pile, pose)
+  }
+
   for distance in 0..min(longest_loop, beads.size) {
+    invariant every done in 0..distance {
+      may_join(beads[index_from(side, beads, done)], pile, pose)
+    }
+
     index = index_from(side, beads, distance)
     if index == held { break }
     (bead, next) = (beads[index], beads[index_from(side, beads, distance + 1)])

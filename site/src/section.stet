@@ -5,32 +5,45 @@ import ./jar { Pose }
 import ./kick { Section, Stiffness, section_beads }
 import ./pile { Pile }
 import ./units { Point }
+import ./yardstick
 
 // Where a section was kicked, and the push that it got.
 pub data Kick { at: Point, push: Point }
 
-spec fn is_touching_while_lifted(beads: [Bead], coil: Pile, pose: Pose) -> Bool {
-  back = beads.last() else return false
-  front = beads[max(beads.size - section_beads, 0)]
-  gap = coil.gap(pose.from_room(back.at)) else return false
-  thousandths(gap) <= kick.touching_gap
-    and thousandths((front.velocity - pose.velocity).dot(pose.up)) > 0
+// The section is the last three beads in flight, or as many as there are.
+spec fn front_index(beads: [Bead]) -> Int { max(beads.size - 3, 0) }
+
+spec fn is_touching(beads: [Bead], coil: Pile, pose: Pose) -> Bool {
+  beads.last() is some(back) and yardstick.is_within(0.5, back, coil, pose)
+}
+
+spec fn front_rise(beads: [Bead], pose: Pose) -> F64 {
+  if beads.is_empty() { 0.0 } else { yardstick.rise(beads[front_index(beads)], pose) }
 }
 
 // `beads` are all those in flight, and the last of them has just been lifted from the coil.
 pub fn push_off(edit beads: [Bead], coil: Pile, pose: Pose, stiffness: Stiffness) -> Kick? {
   // A kick is given only if the section's back end is touching the coil and its front is rising.
-  claim if result is not none { is_touching_while_lifted(old beads, coil, pose) }
+  claim if result is not none {
+    is_touching(old beads, coil, pose) and front_rise(old beads, pose) > 0.0
+  }
+
+  // Such a section always gets one, unless the chain is limp or all but still.
+  claim if is_touching(old beads, coil, pose) and front_rise(old beads, pose) >= 0.25 {
+    result is not none or stiffness == 0
+  }
 
   // Otherwise no bead is changed, and a kick changes none but the section's.
   claim every k in 0..beads.size {
-    identical(beads[k], (old beads)[k]) or (result is not none and k >= beads.size - section_beads)
+    identical(beads[k], (old beads)[k]) or (result is not none and k >= front_index(beads))
   }
 
   back = (try beads.last()).at
   first = max(beads.size - section_beads, 0)
+
+  // The gap is rounded up and the rise down, so that rounding never earns a kick.
   section = Section {
-    gap: thousandths(try coil.gap(pose.from_room(back))),
+    gap: -thousandths(-(try coil.gap(pose.from_room(back)))),
     rise: thousandths((beads[first].velocity - pose.velocity).dot(pose.up)),
   }
 
@@ -42,4 +55,11 @@ pub fn push_off(edit beads: [Bead], coil: Pile, pose: Pose, stiffness: Stiffness
   Kick { at: back, push }
 }
 
-fn thousandths(amount: F64) -> i32 { i32((amount * 1000.0).to_int_clamped(-1_000_000, 1_000_000)) }
+// An amount in whole thousandths, rounded down.
+fn thousandths(amount: F64) -> i32 {
+  claim (result >= -500) == (amount >= -0.5)
+  claim if result > 0 { amount > 0.0 }
+  claim if amount >= 0.25 { result >= 200 }
+
+  i32((amount * 1000.0).floor().to_int_clamped(-1_000_000, 1_000_000))
+}
