@@ -5,7 +5,7 @@ import ./jar { Pose }
 import ./kick { Section, Stiffness, section_beads }
 import ./pile { Pile }
 import ./units { Point }
-import ./yardstick
+import ./yardstick { is_direction }
 
 // Where a section was kicked, and the push that it got.
 pub data Kick { at: Point, push: Point }
@@ -19,6 +19,14 @@ spec fn is_touching(beads: [Bead], coil: Pile, pose: Pose) -> Bool {
 
 spec fn front_rise(beads: [Bead], pose: Pose) -> F64 {
   if beads.is_empty() { 0.0 } else { yardstick.rise(beads[front_index(beads)], pose) }
+}
+
+// A push points out of the jar, along its axis, and is no more than half of the speed at which the
+// section is rising. The small numbers allow for rounding.
+spec fn is_fair(push: Point, up: Point, rise: F64) -> Bool {
+  along = push.x * up.x + push.y * up.y
+  across = push.x * up.y - push.y * up.x
+  0.0 < along <= rise * 0.5 + 1e-6 and across.abs() <= 1e-6
 }
 
 // `beads` are all those in flight, and the last of them has just been lifted from the coil.
@@ -38,6 +46,20 @@ pub fn push_off(edit beads: [Bead], coil: Pile, pose: Pose, stiffness: Stiffness
     identical(beads[k], (old beads)[k]) or (result is not none and k >= front_index(beads))
   }
 
+  // The section's beads share the push evenly, and none is moved.
+  claim if result is some(given) {
+    every k in front_index(beads)..beads.size {
+      was = (old beads)[k]
+      share = given.push / F64(beads.size - front_index(beads))
+      identical(beads[k], Bead { ..was, velocity: was.velocity + share })
+    }
+  }
+
+  // So this is all the speed that a kick adds.
+  claim if result is some(given) and is_direction(pose.up) {
+    is_fair(given.push, pose.up, front_rise(old beads, pose))
+  }
+
   back = (try beads.last()).at
   first = max(beads.size - section_beads, 0)
 
@@ -50,7 +72,10 @@ pub fn push_off(edit beads: [Bead], coil: Pile, pose: Pose, stiffness: Stiffness
   strength = kick.strength(section, stiffness)
   if strength == 0 { return none }
 
-  push = pose.up * (F64(strength) / 1000.0)
+  speed = F64(strength) / 1000.0
+  push = pose.up * speed
+  proof is_at_most_half(strength, section.rise, front_rise(beads, pose))
+  proof is_fair_along(pose.up, speed, front_rise(beads, pose))
   for k in first..beads.size { beads[k].velocity += push / F64(beads.size - first) }
   Kick { at: back, push }
 }
@@ -60,6 +85,25 @@ fn thousandths(amount: F64) -> i32 {
   claim (result >= -500) == (amount >= -0.5)
   claim if result > 0 { amount > 0.0 }
   claim if amount >= 0.25 { result >= 200 }
+  claim if amount > 0.0 { F64(result) <= amount * 1000.0 }
 
   i32((amount * 1000.0).floor().to_int_clamped(-1_000_000, 1_000_000))
+}
+
+proof fn is_at_most_half(strength: Int, rounded: i32, rise: F64) {
+  require 1 <= strength <= 500_000, 2 * strength <= rounded <= 1_000_000
+  require F64(rounded) <= rise * 1000.0
+  claim 0.0009 <= F64(strength) / 1000.0 <= 501.0
+  claim F64(strength) / 1000.0 <= min(rise, 2000.0) * 0.5 + 1e-9
+
+  prove if rise <= 2000.0 { rise >= 0.0 }
+}
+
+proof fn is_fair_along(up: Point, speed: F64, rise: F64) {
+  require 0.0009 <= speed <= 501.0, rise > 0.0, speed <= min(rise, 2000.0) * 0.5 + 1e-9
+  claim if is_direction(up) { is_fair(up * speed, up, rise) }
+
+  prove if is_direction(up) {
+    (up.x * speed * up.x + up.y * speed * up.y - speed).abs() <= 1e-8
+  }
 }

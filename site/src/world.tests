@@ -455,3 +455,36 @@ test "the tail can be fetched from anywhere under the jar, however that's set" {
     }
   }
 }
+
+// A limp twin takes the same step without the kick, so any difference between them is the kick.
+test "a kick adds up to half of the section's rising speed, along a jar that's on the move" {
+  (stiffness, height, tilt) = each((100, 36.0, 0.44), (100, 100.0, 0.0), (40, 100.0, 0.44))
+  var world = pouring(), kick_count = 0
+  world.obey(:set_stiffness(Stiffness.of(stiffness) else panic("not a stiffness")))
+  world.obey(:set_height(height))
+  world.obey(:set_tilt(tilt))
+  for _ in 0..1500 {
+    var limp = copy world
+    limp.obey(:set_stiffness(0))
+    spark_count = world.sparks.size
+    world.step()
+    limp.step()
+
+    (kicked, plain) = (world.chain.flying, limp.chain.flying)
+    front = plain.size - 3
+    expect kicked[..front] == plain[..front] and limp.sparks.size == spark_count
+    var added = point(0, 0)
+    for k in front..plain.size { added += kicked[k].velocity - plain[k].velocity }
+    expect world.sparks.size == spark_count + (if added == point(0, 0) { 0 } else { 1 })
+    spark = world.sparks.get(spark_count) else continue
+
+    axis = point(world.jar.tilt.sin(), world.jar.tilt.cos())
+    rise = (plain[front].velocity - point(0, world.jar.rising)).dot(axis)
+    expect added.length() <= rise / 2.0 + 1e-9
+    expect (added - axis * (rise * F64(stiffness) / 200.0)).length() < 0.002
+    expect (spark.kick.push - added).length() < 1e-9
+    kick_count += 1
+  }
+
+  expect kick_count > 50
+}

@@ -3,6 +3,7 @@
 import ./flight { Bead }
 import ./jar { Pose }
 import ./pile { Pile }
+import ./units { Point }
 
 // Whether a bead is over a pile's base, give or take a link, and no more than `height` links above
 // its surface.
@@ -17,4 +18,9 @@ pub spec fn is_within(height: F64, bead: Bead, pile: Pile, pose: Pose) -> Bool {
 // How fast a bead is moving away from a pile's base, in links a second.
 pub spec fn rise(bead: Bead, pose: Pose) -> F64 {
   (bead.velocity.x - pose.velocity.x) * pose.up.x + (bead.velocity.y - pose.velocity.y) * pose.up.y
+}
+
+// Whether a vector's length is 1, but for rounding.
+pub spec fn is_direction(up: Point) -> Bool {
+  up.x.abs() <= 1.0 and up.y.abs() <= 1.0 and (up.x * up.x + up.y * up.y - 1.0).abs() <= 1e-12
 }
