@@ -1,8 +1,19 @@
 // The page: a canvas that passes the pointer to the world, with a heading and controls over it.
 import browser
+import ./chain { Chain }
+import ./ledger { Ledger }
 import ./panels { Controls, Heading }
+import ./section
 import ./session { send }
 import ./units { Point, point }
+import ./world { World }
+
+// Nothing goes around the claims on a step of the world, to give a kick or to land a bead.
+claim never uses section.push_off except [Chain.step]
+claim never uses Chain.land except [Chain.step]
+claim never uses Chain.step except [World.step]
+claim never uses Ledger.land except [Chain.land]
+claim never uses Ledger.lift except [Chain.lift]
 
 // A drag that leaves the window stays at its edge, so that nothing can be left out of reach.
 fn in_window(event: PointerEvent) -> Point {

@@ -2,6 +2,7 @@
 // floor inside it, and turn with it as it tilts.
 import ./flight { Bead, Contact, step_seconds }
 import ./units { Point, bead_radius, point }
+import ./yardstick
 
 pub const half_width = 20.5
 pub const depth = 26.0
@@ -56,7 +57,17 @@ pub data Pose { origin: Point, up: Point, velocity: Point = point(0, 0) }
 
 pub const floor_pose = Pose { origin: point(0, 0), up: point(0, 1) }
 
+// Whether a pose has the jar's own height, tilt and speed.
+pub spec fn Jar.is_at(self, pose: Pose) -> Bool {
+  identical(pose.origin, point(center_x, @height))
+    and identical(pose.up, point(@tilt.sin(), @tilt.cos()))
+    and identical(pose.velocity, point(0, @rising))
+}
+
 pub fn Jar.pose(self) -> Pose {
+  claim @is_at(result)
+  tested claim if @tilt.abs() <= 7.0 { yardstick.is_direction(result.up) }
+
   Pose { origin: point(center_x, @height), up: @up(), velocity: point(0, @rising) }
 }
 

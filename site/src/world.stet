@@ -6,7 +6,7 @@ import ./ends
 import ./flick { Flick }
 import ./flight { step_seconds }
 import ./hand { Hand }
-import ./jar { Jar }
+import ./jar { Jar, Pose }
 import ./kick { Stiffness }
 import ./ledger
 import ./pegs { Peg }
@@ -152,6 +152,23 @@ pub fn World.advance(edit self, seconds: F64) {
 }
 
 fn World.step(edit self) {
+  // A kick is given to the beads in flight, and is measured against the jar's own coil, where the
+  // jar has now got to.
+  claim every section.push_off(beads, coil, measured_at, stiffness) returned _ {
+    identical(beads[..], @chain.flying[..])
+      and identical(coil, @chain.in_jar)
+      and @jar.is_at(measured_at)
+      and stiffness == @stiffness
+  }
+
+  // So is a landing in the jar, and one on the floor is measured from the middle of the room.
+  claim every Chain.land(_, side, measured_at, _) returned _ {
+    match side {
+      :floor => identical(measured_at, Pose { origin: point(0, 0), up: point(0, 1) })
+      :jar => @jar.is_at(measured_at)
+    }
+  }
+
   @jar.step()
   pose = @jar.pose()
 
