@@ -51,7 +51,13 @@ pub fn Chain.new() -> Chain {
 // Where each bead is in the room, from the head of the chain to its tail.
 pub fn Chain.places(self, jar_pose: Pose) -> List<Point> {
   claim result.size == bead_count
+  claim identical(result[..@ledger.on_floor], @on_floor.places()[..])
   claim every k, bead in @flying { identical(result[@ledger.on_floor + k], bead.at) }
+
+  // The tail is at the bottom of the coil.
+  claim every level, at in @in_jar.places() {
+    identical(result[bead_count - 1 - level], jar_pose.to_room(at))
+  }
 
   @on_floor.places()
     + @flying.map(bead => bead.at)

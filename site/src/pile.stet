@@ -153,13 +153,31 @@ fn Pile.raise(edit self, x: F64, amount: F64) {
   }
 }
 
+// Whether a bead is the top one, at the mouth, or else follows the one above it, which is off its
+// spot too.
+spec fn Pile.is_drawn_off(self, places: [Point], level: Int) -> Bool {
+  require 0 <= level < places.size, places.size == @spots.size
+
+  if level == places.size - 1 { return identical(places[level], @mouth()) }
+  places[level + 1] != @spots[level + 1]
+    and identical(places[level], @creep(places[level + 1], @spots[level]))
+}
+
 // Where each bead is, from the bottom up. The top one is at the mouth, and it draws the next few
 // off their spots, as far as their links make them follow.
 pub fn Pile.places(self) -> List<Point> {
   claim result.size == @spots.size
+  claim every level in 0..result.size {
+    identical(result[level], @spots[level]) or @is_drawn_off(result, level)
+  }
 
   var places = @spots, place = @mouth()
   for level in reverse 0..places.size {
+    invariant if level == places.size { identical(place, @mouth()) }
+    invariant if 0 < level < places.size {
+      places[level] != @spots[level] and identical(place, @creep(places[level], @spots[level - 1]))
+    }
+
     if place == @spots[level] { break }
     places[level] = place
     if level > 0 { place = @creep(place, @spots[level - 1]) }

@@ -16,6 +16,14 @@ pub data Bead { at: Vec2, link: Vec2, color: Rgb }
 // Each pile is listed from the bottom up, so that later folds cover earlier ones. The beads in
 // flight come last.
 pub fn list(chain: Chain, jar_pose: Pose, colors: [Rgb]) -> List<Bead> {
+  // Each bead is drawn once, at its own place and in its own color.
+  claim result.size == bead_count
+  claim every k, bead in result {
+    number = if k < chain.ledger.in_jar { bead_count - 1 - k } else { k - chain.ledger.in_jar }
+    identical(bead.at, chain.places(jar_pose)[number].to_f32())
+      and identical(some(bead.color), colors.get(number))
+  }
+
   places = chain.places(jar_pose).map(at => at.to_f32())
   var beads = List<Bead>()
   for level in 0..chain.ledger.in_jar {
