@@ -209,10 +209,9 @@ fn Chain.fly(edit self, jar_pose: Pose, grip: Grip?, edit pegs: [Peg]) {
     collide(edit bead, @on_floor, @in_jar, jar_pose, is_shed: index < shed)
   }
 
-  // The glass has the last word, so that nothing can push a bead through it. But what's shed passes
-  // in front of it, and the stream from a ring is held to its line, and would be torn apart if it
-  // caught on the rim.
-  jar.deflect(jar_pose, edit @flying[shed..stream_start])
+  // The glass has the last word, so that nothing can push a bead through it. Only what's shed passes
+  // in front of it.
+  jar.deflect(jar_pose, edit @flying[shed..])
   flight.finish(edit @flying)
 }
 

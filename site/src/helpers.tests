@@ -1,7 +1,16 @@
+// The world's tests all move it on by `next_frame`, so what's expected here holds through them all.
 import ./jar { Pose }
 import ./pile { Pile }
 import ./units { Point, point }
 import ./world { World }
+
+// Moves the world on by a sixtieth of a second.
+pub fn next_frame(edit world: World) {
+  before = copy world
+  world.advance(1.0 / 60.0)
+  expect_no_bead_vanished(before, world)
+  expect_glass_held(before, world)
+}
 
 // For a place that's over a pile, this is its height above the surface.
 fn distance_to(pile: Pile, pose: Pose, at: Point) -> F64 {
@@ -13,24 +22,52 @@ fn distance_to(pile: Pile, pose: Pose, at: Point) -> F64 {
 // How far a bead may be moved as it's folded into the floor's pile.
 const farthest_shift = 100.0
 
-data Sighting { at: Point, from_floor: F64, from_coil: F64 }
+fn expect_no_bead_vanished(before: World, after: World) {
+  for k, seen in before.chain.flying {
+    number = before.chain.ledger.on_floor + k
+    match after.chain.ledger.place_of(number) {
+      :flight => continue
+      :jar => expect distance_to(before.chain.in_jar, before.jar.pose(), seen.at) <= 20.0
+      :floor => {
+        expect distance_to(before.chain.on_floor, jar.floor_pose, seen.at) <= 20.0
+        expect (after.chain.on_floor.spots[number] - seen.at).length() < farthest_shift
+      }
+    }
+  }
+}
 
-// Moves the world on by a sixtieth of a second, in which no bead may vanish from the air.
-pub fn next_frame(edit world: World) {
-  (first, pose) = (world.chain.ledger.on_floor, world.jar.pose())
-  sightings = world.chain.flying.map(bead => Sighting {
-    at: bead.at,
-    from_floor: distance_to(world.chain.on_floor, jar.floor_pose, bead.at),
-    from_coil: distance_to(world.chain.in_jar, pose, bead.at),
-  })
+// The beads in flight that are numbered below this are slipping off the jar.
+fn slipping_until(world: World) -> Int {
+  if world.chain.shedding() == 0 { 0 } else { world.chain.ledger.on_floor + world.chain.shedding() }
+}
 
-  world.advance(1.0 / 60.0)
-  for k, seen in sightings {
-    place = world.chain.ledger.place_of(first + k)
-    if place == :jar { expect seen.from_coil <= 20.0 }
-    if place == :floor {
-      expect seen.from_floor <= 20.0
-      expect (world.chain.on_floor.spots[first + k] - seen.at).length() < farthest_shift
+// Whether two of the jar's own places are both below a height, with a wall or the bottom between
+// them.
+fn is_glass_between(a: Point, b: Point, below: F64) -> Bool {
+  a.y < below and b.y < below and is_within_walls(a) != is_within_walls(b)
+}
+
+fn is_within_walls(at: Point) -> Bool { at.x.abs() < jar.half_width and at.y > -jar.glass }
+
+fn expect_glass_held(before: World, after: World) {
+  if slipping_until(after) > slipping_until(before) {
+    is_pour_over = before.chain.ledger.in_jar == 0 and before.pace < 1.0
+    expect before.chain.ledger.in_flight > 520 or is_pour_over
+  }
+
+  // No link of the rest reaches through the glass.
+  (pose_before, pose) = (before.jar.pose(), after.jar.pose())
+  places = after.chain.flying.map(bead => pose.from_room(bead.at))
+  for k in after.chain.shedding() + 1..places.size {
+    expect not is_glass_between(places[k - 1], places[k], jar.depth)
+  }
+
+  // Nor has a bead gone through it. Only one that's near the rim had time to go over that.
+  first_held = max(slipping_until(before), slipping_until(after))
+  for k, at in places {
+    number = after.chain.ledger.on_floor + k
+    if number >= first_held and before.chain.bead(number) is some(seen) {
+      expect not is_glass_between(pose_before.from_room(seen.at), at, jar.depth - 2.0)
     }
   }
 }

@@ -37,6 +37,12 @@ pub fn Laying.step(edit self, chain: Chain, pose: Pose, pointer: Point?) -> Grip
   }
 
   @ring = approach(@ring, over_jar(goal), ring_speed * step_seconds)
+
+  // A stream that hung over the rim would be torn apart, so the hand starts again from the coil.
+  if @has_spilled(chain, pose) {
+    (@bead, @speed) = (chain.ledger.on_floor + chain.flying.size - 1, 0.0)
+  }
+
   bead = try chain.bead(@bead)
   at = pose.from_room(bead.at)
 
@@ -57,6 +63,12 @@ pub fn Laying.step(edit self, chain: Chain, pose: Pose, pointer: Point?) -> Grip
   ring = Ring { at: pose.to_room(@ring), direction: pose.up * -1.0, speed: @speed }
   heading = (ring.at - (try chain.bead(@bead)).at).normalize_or_zero()
   Grip { bead: @bead, velocity: heading * (@speed + 20.0), ring }
+}
+
+// Whether any of the chain between the hand and the coil has swung out past the jar's walls.
+fn Laying.has_spilled(self, chain: Chain, pose: Pose) -> Bool {
+  stream_start = (@bead + 1 - chain.ledger.on_floor).clamp(0, chain.flying.size)
+  chain.flying[stream_start..].any(bead => pose.from_room(bead.at).x.abs() > jar.half_width)
 }
 
 // Where to head for next, to get to the ring without going through the glass.

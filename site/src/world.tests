@@ -302,6 +302,40 @@ test "no amount of meddling breaks the chain, and it can always be laid back in"
   expect world.chain.ledger.in_jar == bead_count
 }
 
+// Lays the chain in from partway through a pour, while the pointer and the jar are jerked about.
+fn laid_roughly(seed: Int) -> World {
+  var world = World.new(), dice = random.new(seed)
+  world.obey(:set_height(jar.lowest + dice.float() * (jar.highest - jar.lowest)))
+  world.obey(:set_tilt(dice.float() * 0.6))
+  run(edit world, 2.0)
+  world.obey(:tug)
+  run(edit world, 2.0 + dice.float() * 20.0)
+  world.obey(:lay)
+  deadline = world.time + 40.0
+  while world.hand.job is :lay(_) {
+    over_jar =
+      world.jar.pose().to_room(point(dice.float() * 60.0 - 30.0, dice.float() * 50.0 + 20.0))
+    world.obey(match dice.below(6) {
+      0 => :set_height(dice.float() * 140.0)
+      1 => :set_tilt(dice.float() - 0.3)
+      else => :move(in_window(world, over_jar))
+    })
+
+    for _ in 0..1 + dice.below(10) {
+      run(edit world, 0.1)
+      expect widest_gap(world) < breaking_length and world.time < deadline
+    }
+  }
+
+  run(edit world, 3.0)
+  world
+}
+
+test "however roughly it's laid in, the chain goes over the rim and not through the wall" {
+  set_time_limit(2m)
+  expect laid_roughly(each(0..12)).chain.ledger.in_jar == bead_count
+}
+
 test "in a quiet pour, neighbors stay a link apart all along the chain" {
   var world = pouring()
   for _ in 0..200 {
