@@ -8,10 +8,11 @@ import ./session { send }
 import ./units { Point, point }
 import ./world { World }
 
-// Nothing goes around the claims on a step of the world, to give a kick or to land a bead.
+// Nothing goes around the world's claims, to give a kick, to land a bead or to let one slip.
 claim never uses section.push_off except [Chain.step]
 claim never uses Chain.land except [Chain.step]
 claim never uses Chain.step except [World.step]
+claim never uses Chain.shed except [World.advance]
 claim never uses Ledger.land except [Chain.land]
 claim never uses Ledger.lift except [Chain.lift]
 

@@ -40,6 +40,9 @@ pub type Chain {
   claim @on_floor.spots.size == @ledger.on_floor and @in_jar.spots.size == @ledger.in_jar
   claim @flying.size == @ledger.in_flight
 
+  // Only `shed` lets more beads slip past the glass.
+  claim every pub method except [shed] { @shed_until <= max(old @shed_until, 0) }
+
 // A chain that has been coiled into the jar by a hand that swept from side to side.
 pub fn Chain.new() -> Chain {
   var coil = Pile.new(jar_shape)
@@ -191,6 +194,15 @@ pub fn Chain.step(
 }
 
 fn Chain.fly(edit self, jar_pose: Pose, grip: Grip?, edit pegs: [Peg]) {
+  // The glass acts on every bead that isn't being shed, and nothing moves one after that.
+  claim jar.deflect called
+  claim every jar.deflect(pose, held_out) returned _ {
+    first = @flying.size - held_out.size
+    identical(pose, jar_pose)
+      and 0 <= first <= max(old @shed_until - @ledger.on_floor, 0)
+      and every k, bead in held_out { identical(@flying[first + k].at, bead.at) }
+  }
+
   var loose_link: Int? = none, stream_start = @flying.size
   if grip is some(held) {
     index = held.bead - @ledger.on_floor
@@ -209,8 +221,8 @@ fn Chain.fly(edit self, jar_pose: Pose, grip: Grip?, edit pegs: [Peg]) {
     collide(edit bead, @on_floor, @in_jar, jar_pose, is_shed: index < shed)
   }
 
-  // The glass has the last word, so that nothing can push a bead through it. Only what's shed passes
-  // in front of it.
+  // The glass has the last word, so that nothing can push a bead through it. Only what's shed
+  // passes in front of it.
   jar.deflect(jar_pose, edit @flying[shed..])
   flight.finish(edit @flying)
 }

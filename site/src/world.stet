@@ -124,6 +124,11 @@ fn World.start_laying(edit self) {
 }
 
 pub fn World.advance(edit self, seconds: F64) {
+  // A strand begins to slip past the glass only in a snarl, or once the pour is over.
+  claim before Chain.shed(chain) {
+    chain.ledger.in_flight > 520 or (chain.ledger.in_jar == 0 and old @pace < 1.0)
+  }
+
   if @hand.has_brought_tail(@chain, @jar.pose()) { @start_laying() }
 
   // Chain that's left hanging on a peg would keep all that's behind it out of the pile.
@@ -168,6 +173,10 @@ fn World.step(edit self) {
       :jar => @jar.is_at(measured_at)
     }
   }
+
+  // The glass that holds the chain is there too.
+  claim jar.deflect called
+  claim every jar.deflect(glass_at, _) returned _ { @jar.is_at(glass_at) }
 
   @jar.step()
   pose = @jar.pose()

@@ -283,17 +283,24 @@ fn widest_gap(world: World) -> F64 {
   List.filled_by(bead_count - 1, k => (places[k + 1] - places[k]).length()).max() else 0.0
 }
 
+// A snarl isn't over until the glass holds every bead again.
+fn is_in_snarl(world: World) -> Bool {
+  world.chain.ledger.in_flight > 520 or world.chain.shedding() > 0
+}
+
 // A link that's any longer than this could reach right through the jar's wall.
 const breaking_length = 2.3
 
 test "no amount of meddling breaks the chain, and it can always be laid back in" {
   set_time_limit(2m)
   var world = World.new(), dice = random.new(each(0, 1, 10, 15, 21, 50, 107, 149, 246, 322))
+  var slipping_for = 0.0
   for _ in 0..80 {
     world.obey(any_order(world, edit dice))
     for _ in 0..1 + dice.below(12) {
       run(edit world, 0.1)
-      expect widest_gap(world) < breaking_length
+      slipping_for = if world.chain.shedding() > 0 { slipping_for + 0.1 } else { 0.0 }
+      expect widest_gap(world) < breaking_length and slipping_for < 10.0
     }
   }
 
@@ -365,7 +372,7 @@ fn pour_out(edit world: World, seconds: Int) {
   for _ in 0..seconds * 10 {
     if world.chain.ledger.on_floor == bead_count { break }
     run(edit world, 0.1)
-    snarled_for = if world.chain.ledger.in_flight > 520 { snarled_for + 0.1 } else { 0.0 }
+    snarled_for = if is_in_snarl(world) { snarled_for + 0.1 } else { 0.0 }
     expect snarled_for < 10.0 and world.chain.ledger.in_flight < 1200
     expect widest_gap(world) < breaking_length
   }
