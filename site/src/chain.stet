@@ -12,11 +12,13 @@ import ./pile { Pile, Shape }
 import ./section { Kick }
 import ./units { Point, point }
 
+// A fold can put a bead 1.3 links above the surface, so this ceiling keeps it all under the rim.
 const jar_shape = Shape {
   half_width: jar.half_width - 1.5,
   layer: 0.29,
   fold: 5.0,
   brim: jar.depth - 4.0,
+  ceiling: jar.depth - 1.8,
 }
 
 const floor_shape = Shape {

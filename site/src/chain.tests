@@ -1,3 +1,5 @@
+import random
+import ./helpers
 import ./jar { Jar, Setting }
 
 // A step in a room that has no pegs.
@@ -115,4 +117,28 @@ test "slack that's being dragged along the floor is folded in only if it's shed"
   // A step may lift again the bead that it has just landed, so this takes over a step for each.
   for _ in 0..200 { _ = chain.trade(:floor, jar.floor_pose, none) }
   expect chain.ledger.on_floor == if is_shed { 100 } else { 0 }
+}
+
+// Feeds the whole chain onto a pile, in runs that come down anywhere, and lifts some off between.
+fn piled_at_random(shape: Shape, seed: Int) -> Pile {
+  var pile = Pile.new(shape), dice = random.new(seed)
+  longest_run = [50, 400, 1500, 3000][seed % 4]
+  while pile.spots.size < bead_count {
+    x = (dice.float() * 2.0 - 1.0) * (shape.half_width + 1.0)
+    for _ in 0..min(1 + dice.below(longest_run), bead_count - pile.spots.size) { pile.lay(x) }
+    if longest_run > 50 and pile.spots.size < bead_count and dice.below(6) == 0 {
+      for _ in 0..dice.below(min(pile.spots.size, 500)) { pile.lift() }
+    }
+  }
+
+  pile
+}
+
+test "however the chain is fed in, the coil fits in the jar" (seed: u32) {
+  expect piled_at_random(jar_shape, seed).places().all(helpers.is_in_jar)
+}
+
+// These once stood from 4 to 11 links above the rim.
+test "so does a coil that's heaped against both walls" {
+  expect piled_at_random(jar_shape, each(138, 694, 2274)).places().all(helpers.is_in_jar)
 }

@@ -1,7 +1,7 @@
 // The world's tests all move it on by `next_frame`, so what's expected here holds through them all.
 import ./jar { Pose }
 import ./pile { Pile }
-import ./units { Point, point }
+import ./units { Point, bead_radius, point }
 import ./world { World }
 
 // Moves the world on by a sixtieth of a second.
@@ -10,6 +10,9 @@ pub fn next_frame(edit world: World) {
   world.advance(1.0 / 60.0)
   expect_no_bead_vanished(before, world)
   expect_glass_held(before, world)
+
+  // This goes through every bead, so it's done only four times a second.
+  if (world.time * 4.0).floor() > (before.time * 4.0).floor() { expect_coil_in_jar(world) }
 }
 
 // For a place that's over a pile, this is its height above the surface.
@@ -70,4 +73,17 @@ fn expect_glass_held(before: World, after: World) {
       expect not is_glass_between(pose_before.from_room(seen.at), at, jar.depth - 2.0)
     }
   }
+}
+
+// Whether a bead at one of the jar's own places is inside the glass, and wholly under the rim.
+pub fn is_in_jar(at: Point) -> Bool {
+  at.x.abs() < jar.half_width - jar.glass and 0.0 < at.y < jar.depth - bead_radius
+}
+
+// The beads that are counted in the jar are drawn inside it.
+fn expect_coil_in_jar(world: World) {
+  (stand, places) = (world.jar, world.chain.places(world.jar.pose()))
+  (origin, upright) = (point(jar.center_x, stand.height), point(stand.tilt.cos(), stand.tilt.sin()))
+  coil = places[places.size - world.chain.ledger.in_jar..]
+  expect coil.all(at => is_in_jar((at - origin).rotate(upright)))
 }

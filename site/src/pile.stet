@@ -23,8 +23,16 @@ const spread = 2
 // `layer` is how much one pass of the chain raises the pile. It's less than a bead, since a real
 // pile has room for several strands from front to back. `fold` is how far a fold usually runs past
 // the strand that feeds it, and `topple` is how far to one side of that strand the folds may fall.
-// Above the `brim`, they run toward the lower wall.
-pub data Shape { half_width: F64, layer: F64, fold: F64, topple: F64 = 0.0, brim: F64 }
+// Above the `brim`, they run toward the lower wall, and any that reach the `ceiling` are packed
+// in beside each other.
+pub data Shape {
+  half_width: F64,
+  layer: F64,
+  fold: F64,
+  topple: F64 = 0.0,
+  brim: F64,
+  ceiling: F64 = F64.infinity(),
+}
 
 // `heights` has the surface's height in columns that are one link wide. The mouth is where the
 // strand meets the pile.
@@ -49,7 +57,8 @@ pub fn Pile.surface(self, x: F64) -> F64 {
   across = x + @shape.half_width - 1.0
   left = across.floor().to_int_clamped(-1, @heights.size)
   share = across - across.floor()
-  @heights[@column(left)] * (1.0 - share) + @heights[@column(left + 1)] * share + bead_radius
+  height = @heights[@column(left)] * (1.0 - share) + @heights[@column(left + 1)] * share
+  min(height + bead_radius, @shape.ceiling)
 }
 
 pub fn Pile.slope(self, x: F64) -> F64 { (@surface(x + 2.0) - @surface(x - 2.0)) / 4.0 }
