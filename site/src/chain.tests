@@ -142,3 +142,8 @@ test "however the chain is fed in, the coil fits in the jar" (seed: u32) {
 test "so does a coil that's heaped against both walls" {
   expect piled_at_random(jar_shape, each(138, 694, 2274)).places().all(helpers.is_in_jar)
 }
+
+test "however a pile is fed, its surface is where its beads are" (seed: u32) {
+  helpers.expect_surface_on_beads(piled_at_random(jar_shape, seed))
+  helpers.expect_surface_on_beads(piled_at_random(floor_shape, seed))
+}

@@ -10,16 +10,25 @@ pub fn next_frame(edit world: World) {
   world.advance(1.0 / 60.0)
   expect_no_bead_vanished(before, world)
   expect_glass_held(before, world)
+  for spark in world.sparks {
+    if spark.age == 0.0 { expect is_near(world.chain.in_jar, world.jar.pose(), spark.kick.at, 3.0) }
+  }
 
-  // This goes through every bead, so it's done only four times a second.
-  if (world.time * 4.0).floor() > (before.time * 4.0).floor() { expect_coil_in_jar(world) }
+  // These go through every bead, so they're done only four times a second.
+  if (world.time * 4.0).floor() > (before.time * 4.0).floor() {
+    expect_coil_in_jar(world)
+    expect_surface_on_beads(world.chain.in_jar)
+    expect_surface_on_beads(world.chain.on_floor)
+  }
 }
 
-// For a place that's over a pile, this is its height above the surface.
-fn distance_to(pile: Pile, pose: Pose, at: Point) -> F64 {
+// Whether a place is within reach of a bead that lies in a pile, or of the bare base. This doesn't
+// ask the pile where its surface is.
+fn is_near(pile: Pile, pose: Pose, at: Point, reach: F64) -> Bool {
   local = pose.from_room(at)
-  x = local.x.clamp(-pile.shape.half_width, pile.shape.half_width)
-  (local - point(x, local.y.clamp(0.0, pile.surface(x)))).length()
+  on_base = point(local.x.clamp(-pile.shape.half_width, pile.shape.half_width), bead_radius)
+  (local - on_base).length() <= reach
+    or pile.spots.last_where(spot => (local - spot).length() <= reach) is not none
 }
 
 // How far a bead may be moved as it's folded into the floor's pile.
@@ -30,9 +39,9 @@ fn expect_no_bead_vanished(before: World, after: World) {
     number = before.chain.ledger.on_floor + k
     match after.chain.ledger.place_of(number) {
       :flight => continue
-      :jar => expect distance_to(before.chain.in_jar, before.jar.pose(), seen.at) <= 20.0
+      :jar => expect is_near(before.chain.in_jar, before.jar.pose(), seen.at, 20.0)
       :floor => {
-        expect distance_to(before.chain.on_floor, jar.floor_pose, seen.at) <= 20.0
+        expect is_near(before.chain.on_floor, jar.floor_pose, seen.at, 20.0)
         expect (after.chain.on_floor.spots[number] - seen.at).length() < farthest_shift
       }
     }
@@ -86,4 +95,28 @@ fn expect_coil_in_jar(world: World) {
   (origin, upright) = (point(jar.center_x, stand.height), point(stand.tilt.cos(), stand.tilt.sin()))
   coil = places[places.size - world.chain.ledger.in_jar..]
   expect coil.all(at => is_in_jar((at - origin).rotate(upright)))
+}
+
+// From wall to wall, a pile's surface is compared with the highest bead that's within a link and a
+// half to either side, or with a bead on the bare base. Folds make it differ more in some places
+// than it may on average.
+pub fn expect_surface_on_beads(pile: Pile) {
+  wall = pile.shape.half_width.to_int_clamped(1, 999)
+  var tops = List.filled(2 * wall + 1, 0.0)
+  for spot in pile.spots {
+    expect spot.y - pile.surface(spot.x) < 3.0
+    column = spot.x.round().to_int_clamped(-wall, wall) + wall
+    for k in max(column - 1, 0)..=min(column + 1, 2 * wall) { tops[k] = max(tops[k], spot.y) }
+  }
+
+  var total = 0.0, covered = 0
+  for k, top in tops {
+    excess = pile.surface(F64(k - wall)) - max(top, bead_radius)
+    is_bare = tops[max(k - 2, 0)..=min(k + 2, 2 * wall)].all(near => near == 0.0)
+    if is_bare { expect excess.abs() < 1e-6 } else { expect excess < 2.0 }
+    if top > 0.0 { (total, covered) = (total + excess, covered + 1) }
+  }
+
+  // The surface is where the next bead would rest, a layer up, and the turn of a fold sticks out.
+  if covered >= 20 { expect -1.2 < total / F64(covered) < 0.6 }
 }
