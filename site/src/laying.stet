@@ -11,6 +11,9 @@ const fetching_speed = 110.0
 const acceleration = 130.0
 const ring_speed = 70.0
 
+// This many beads at the head are laid in the middle, since from one side it could fall past the rim.
+const last_few = 50
+
 // `bead` is the next to go through the ring, and `ring` is one of the jar's own places. Left alone,
 // the ring sweeps from side to side by `sweep` radians for each bead.
 pub data Laying { bead: Int, sweep: F64, ring: Point = usual_place, speed: F64 = 0.0 }
@@ -32,6 +35,7 @@ pub fn Laying.is_done(self) -> Bool { @bead < 0 }
 // Moves the ring toward the pointer, and returns the hold that draws the chain through it.
 pub fn Laying.step(edit self, chain: Chain, pose: Pose, pointer: Point?) -> Grip? {
   goal = match pointer.map(at => pose.from_room(at)) {
+    _ if @bead < last_few => usual_place
     some(at) if is_near_jar(at) => at
     else => usual_place + point((F64(@bead) * @sweep).sin() * 14.0, 0)
   }

@@ -293,7 +293,7 @@ const breaking_length = 2.3
 
 test "no amount of meddling breaks the chain, and it can always be laid back in" {
   set_time_limit(2m)
-  var world = World.new(), dice = random.new(each(0, 1, 10, 15, 21, 50, 107, 149, 246, 322))
+  var world = World.new(), dice = random.new(each(0, 1, 10, 15, 21, 50, 107, 149, 207, 246, 322))
   var slipping_for = 0.0
   for _ in 0..80 {
     world.obey(any_order(world, edit dice))
@@ -341,6 +341,18 @@ fn laid_roughly(seed: Int) -> World {
 test "however roughly it's laid in, the chain goes over the rim and not through the wall" {
   set_time_limit(2m)
   expect laid_roughly(each(0..12)).chain.ledger.in_jar == bead_count
+}
+
+test "the head falls back inside the jar, even if the pointer is off to one side" {
+  var world = World.new()
+  world.obey(:set_tilt(each(0.0, jar.most_tilt)))
+  run(edit world, 1.5)
+  world.obey(:tug)
+  run(edit world, 0.08)
+  world.obey(:lay)
+  world.obey(:move(in_window(world, world.jar.pose().to_room(point(each(-20.0, 20.0), 55)))))
+  run(edit world, 6.0)
+  expect world.chain.ledger.in_jar == bead_count
 }
 
 test "in a quiet pour, neighbors stay a link apart all along the chain" {
