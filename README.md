@@ -24,12 +24,12 @@ These are proved:
 
 - **The beads keep their number.** Each is counted in exactly one place: the jar, the air or the floor. The three counts add up to 3,000, and are the numbers of beads that the two piles and the flight really hold.
 - **They keep their order.** No bead is on the floor before one that's ahead of it, or out of the jar before one that's ahead of it. Lifting takes only a pile's top bead to that end of the flight, landing does only the reverse, and neither changes another bead's spot or its place in the line.
-- **They're drawn in that order.** The list that goes to the GPU has each bead once, in its own color and at its own place, in both piles and in flight. In a pile that's its own spot, except for a run at the top, where each bead trails the one above it. That neighbors come out about a link apart is only tested.
+- **They're drawn in that order.** The list of beads to draw has each bead once, in its own color and at its own place, in both piles and in flight. In a pile that's its own spot, except for a run at the top, where each bead trails the one above it. Working out that trail, turning the coil with the jar, and that neighbors come out about a link apart, are only tested.
 - **A bead joins a pile only from just above it.** At the moment when it's counted on the floor or in the jar, it's over that pile, give or take a link, and no more than 12 links above its surface or the bare floor. That beads do land is only tested.
 - **The coil kicks a section only if it's touching the coil while being lifted.** The section is the last three beads in flight. Its back end has to be no more than half a link above the surface, and its front has to be rising. A step gives at most one kick, right after a bead is lifted from the jar, and the kick changes no bead outside the section. Once such a section is measured it does get its kick, unless the chain is limp or it's rising at under a quarter of a link a second. That each lift leads to a measurement is only tested.
 - **A kick adds no more than half the section's speed,** beyond which the chain would get energy from nowhere. Its beads share one push, out along the jar's axis, and their gains add up to at most half of the speed at which its front is rising, but for rounding. The kick moves none of them. That rests on the axis being one link long, which is only tested, since the prover can't follow a sine.
 - **Kicks and landings go by the real jar.** Each is measured against the height, tilt and sliding speed that the jar has in that step, or else against the floor, and a kick against the jar's own coil. The compiler checks that nothing on the page goes around that step.
-- **A strand begins to slip past the glass only in a snarl, or once the jar is empty and the pour has stopped.** In every step, all the other beads in flight are checked against the glass where the jar really is, and nothing moves them after that. That the glass then stops them, and that the slipping ends, is only tested.
+- **A strand begins to slip past the glass only in a snarl, or once the jar is empty and the pour has stopped.** In every step, all the other beads in flight are checked against the glass where the jar really is. That the glass then stops them, and that the slipping ends, is only tested.
 
 The claims about kicks and landings have their own arithmetic and limits. All that they share with the code is `Pile.surface`, which says how high a pile is, and is only tested. A claim says nothing about a step that panics, and indexes and `require` lines that aren't proved are checked at run time.
 

@@ -11,7 +11,9 @@ pub fn next_frame(edit world: World) {
   expect_no_bead_vanished(before, world)
   expect_glass_held(before, world)
   for spark in world.sparks {
-    if spark.age == 0.0 { expect is_near(world.chain.in_jar, world.jar.pose(), spark.kick.at, 3.0) }
+    if spark.age == 0.0 {
+      expect is_near(world.chain.in_jar, world.jar.pose(), spark.kick.at, 3.0)
+    }
   }
 
   // These go through every bead, so they're done only four times a second.

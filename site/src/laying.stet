@@ -11,7 +11,8 @@ const fetching_speed = 110.0
 const acceleration = 130.0
 const ring_speed = 70.0
 
-// This many beads at the head are laid in the middle, since from one side it could fall past the rim.
+// This many beads at the head are laid in the middle, since from one side it could fall past the
+// rim.
 const last_few = 50
 
 // `bead` is the next to go through the ring, and `ring` is one of the jar's own places. Left alone,
