@@ -1,3 +1,4 @@
+import math
 import random
 import ./helpers { next_frame }
 import ./ledger { bead_count }
@@ -341,6 +342,98 @@ fn laid_roughly(seed: Int) -> World {
 test "however roughly it's laid in, the chain goes over the rim and not through the wall" {
   set_time_limit(2m)
   expect laid_roughly(each(0..12)).chain.ledger.in_jar == bead_count
+}
+
+// Fifty seconds after a tug, with everything as it is on a fresh page.
+fn long_poured() -> World {
+  var world = poured()
+  run(edit world, 8.0)
+  world
+}
+
+// Where a smooth sweep over the jar has got to, in the jar's own places. It goes `reach` links to
+// each side, 16 above the rim, and takes `each_way` seconds to cross. There's none until it begins.
+fn sweep(seconds: F64, reach: F64 = 20.0, each_way: F64 = 0.5) -> Point? {
+  if seconds < 0.0 { return none }
+  point((seconds / each_way * math.pi).sin() * reach, jar.depth + 16.0)
+}
+
+// How many seconds a laying took until there were 100 beads in the jar, and until all were.
+data LayingTimes { to_hundred: F64, to_all: F64 }
+
+// Sees through a laying that has just started. `pointer_at` gives the pointer, in the jar's own
+// places, for each time since the start.
+fn time_laying(edit world: World, pointer_at: fn(F64) -> Point?) -> LayingTimes {
+  expect world.stage() == :laying
+  var seconds = 0.0, to_hundred = 0.0
+  while world.chain.ledger.in_jar < bead_count and seconds < 40.0 {
+    if pointer_at(seconds) is some(at) {
+      world.obey(:move(in_window(world, world.jar.pose().to_room(at))))
+    }
+
+    is_short = world.chain.ledger.in_jar < 100
+    next_frame(edit world)
+    seconds += 1.0 / 60.0
+    if is_short { to_hundred = seconds }
+    expect widest_gap(world) < breaking_length
+  }
+
+  LayingTimes { to_hundred, to_all: seconds }
+}
+
+fn expect_prompt_laying(edit world: World, pointer_at: fn(F64) -> Point?) {
+  times = time_laying(edit world, pointer_at)
+  expect times.to_hundred <= 6.0 and times.to_all <= 35.0
+}
+
+test "the chain goes in while the pointer sweeps over the jar" {
+  (reach, each_way) = each((20.0, 0.5), (10.0, 0.3))
+  var world = long_poured()
+  world.obey(:lay)
+  expect_prompt_laying(
+    edit world,
+    seconds => sweep(seconds - 1.0, reach: reach, each_way: each_way),
+  )
+}
+
+test "it goes in under a sweep that starts as soon as the end is carried over the jar" {
+  var world = long_poured()
+  over_jar = world.jar.pose().to_room(point(0, jar.depth + 16.0))
+  carry(edit world, [loose_end(world), point(30, 70), point(0, 120), over_jar])
+  for _ in 0..120 {
+    if world.stage() != :laying { next_frame(edit world) }
+  }
+
+  world.obey(:release)
+  expect_prompt_laying(edit world, seconds => sweep(seconds))
+}
+
+test "it goes in under a sweep from partway through a pour" {
+  var world = pouring()
+  run(edit world, 8.0)
+  expect 1400 < world.chain.ledger.in_jar < 1600
+  world.obey(:lay)
+  expect time_laying(edit world, seconds => sweep(seconds - 1.0)).to_all <= 35.0
+}
+
+test "it goes in under a sweep with the jar at its highest and most tilted, or at its lowest" {
+  (height, tilt) = each((100.0, jar.most_tilt), (jar.lowest, 0.0))
+  var world = long_poured()
+  world.obey(:set_height(height))
+  world.obey(:set_tilt(tilt))
+  run(edit world, 3.0)
+  world.obey(:lay)
+  expect_prompt_laying(edit world, seconds => sweep(seconds - 1.0))
+}
+
+test "a pointer that's held to one side of the jar draws the first 500 beads to that side" {
+  side = each(-1.0, 1.0)
+  var world = long_poured()
+  world.obey(:lay)
+  aside = point(side * 20.0, jar.depth + 16.0)
+  times = time_laying(edit world, seconds => if seconds < 1.0 { none } else { aside })
+  expect world.chain.in_jar.spots[..500].sum(spot => spot.x * side) / 500.0 >= 8.0
+  expect times.to_all <= 25.0
 }
 
 test "the head falls back inside the jar, even if the pointer is off to one side" {
