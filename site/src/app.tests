@@ -120,6 +120,23 @@ test "the page counts every bead through a pour and back" {
   expect becomes_true(15s, () => counts(tab) == [3000, 0, 0])
 }
 
+test "the page counts the chain back in while the pointer goes to and fro over the jar" {
+  set_time_limit(4m)
+  tab = open_room()
+  tab.click("Tug")
+  wait(4s)
+  tab.click("Lay it in")
+  wait(130ms)
+  expect tab.has_text(css("header p"), "Move over the jar to shape the coil")
+  for crossing in 0..20 {
+    x = if crossing % 2 == 0 { 20.0 } else { -20.0 }
+    point_at(tab, Jar.new().pose().to_room(point(x, jar.depth + 16.0)))
+    wait(440ms)
+  }
+
+  expect counts(tab) == [3000, 0, 0]
+}
+
 test "the figures give a stiff chain's pace and climb, and say when a limp one only slides" {
   set_time_limit(4m)
   tab = open_panels()

@@ -358,6 +358,13 @@ fn sweep(seconds: F64, reach: F64 = 20.0, each_way: F64 = 0.5) -> Point? {
   point((seconds / each_way * math.pi).sin() * reach, jar.depth + 16.0)
 }
 
+// Moves the pointer to one of the jar's own places, if there is one.
+fn point_at(edit world: World, place: Point?) {
+  if place is some(at) {
+    world.obey(:move(in_window(world, world.jar.pose().to_room(at))))
+  }
+}
+
 // How many seconds a laying took until there were 100 beads in the jar, and until all were.
 data LayingTimes { to_hundred: F64, to_all: F64 }
 
@@ -367,10 +374,7 @@ fn time_laying(edit world: World, pointer_at: fn(F64) -> Point?) -> LayingTimes 
   expect world.stage() == :laying
   var seconds = 0.0, to_hundred = 0.0
   while world.chain.ledger.in_jar < bead_count and seconds < 40.0 {
-    if pointer_at(seconds) is some(at) {
-      world.obey(:move(in_window(world, world.jar.pose().to_room(at))))
-    }
-
+    point_at(edit world, pointer_at(seconds))
     is_short = world.chain.ledger.in_jar < 100
     next_frame(edit world)
     seconds += 1.0 / 60.0
@@ -434,6 +438,78 @@ test "a pointer that's held to one side of the jar draws the first 500 beads to 
   times = time_laying(edit world, seconds => if seconds < 1.0 { none } else { aside })
   expect world.chain.in_jar.spots[..500].sum(spot => spot.x * side) / 500.0 >= 8.0
   expect times.to_all <= 25.0
+}
+
+// One part of a pointer's motion, from side to side or up and down. It swings `reach` links each
+// way from its `middle`, either smoothly or in jumps.
+data Swing { middle: F64, reach: F64, each_way: F64, head_start: F64, is_jumpy: Bool }
+
+// It may be anything from a tremor to a slow wave, and may take the pointer right away from the
+// jar.
+fn any_swing(edit dice: random.Rng, middle: F64, most_reach: F64) -> Swing {
+  Swing {
+    middle: middle + dice.float() * 20.0 - 10.0,
+    reach: dice.float() * most_reach,
+    each_way: 0.05 + dice.float().powi(2),
+    head_start: dice.float() * 2.0,
+    is_jumpy: dice.below(3) == 0,
+  }
+}
+
+fn Swing.at(self, seconds: F64) -> F64 {
+  wave = ((seconds / @each_way + @head_start) * math.pi).sin()
+  @middle + @reach * (if @is_jumpy { wave.sign() } else { wave })
+}
+
+// Each end of the jar's height and of its tilt comes up one time in six.
+fn set_jar_anywhere(edit world: World, edit dice: random.Rng) {
+  world.obey(:set_height(jar.lowest + (dice.float() * 1.5 - 0.25) * (jar.highest - jar.lowest)))
+  world.obey(:set_tilt((dice.float() * 1.5 - 0.25) * jar.most_tilt))
+  run(edit world, 3.0)
+}
+
+fn time_restless_laying(edit world: World, edit dice: random.Rng) -> LayingTimes {
+  across = any_swing(edit dice, 0.0, 45.0)
+  upward = any_swing(edit dice, jar.depth + 16.0, 20.0)
+  world.obey(:lay)
+  time_laying(edit world, seconds => point(across.at(seconds), upward.at(seconds)))
+}
+
+test "however the pointer moves and the jar stands, a poured chain goes in promptly" {
+  set_time_limit(3m)
+  var world = long_poured(), dice = random.new(each(0..16))
+  set_jar_anywhere(edit world, edit dice)
+  times = time_restless_laying(edit world, edit dice)
+  expect times.to_hundred <= 6.0 and times.to_all <= 35.0
+}
+
+test "however the pointer moves, laying from any point of any jar's pour finishes promptly" {
+  set_time_limit(3m)
+  var world = World.new(), dice = random.new(each(100..116))
+  set_jar_anywhere(edit world, edit dice)
+  world.obey(:tug)
+  run(edit world, 0.1 + dice.float() * 35.0)
+  expect time_restless_laying(edit world, edit dice).to_all <= 35.0
+}
+
+// A hand that just ignored a moving pointer would pass the tests above.
+test "once the chain is running in, the hand keeps up with a sweep" {
+  (each_way, least_reach) = each((0.5, 12.0), (2.0, 16.0))
+  var world = long_poured()
+  world.obey(:lay)
+  run(edit world, 5.0)
+  for crossing in 0..6 {
+    var reached = 0.0
+    side = if crossing % 2 == 0 { 1.0 } else { -1.0 }
+    for frame in 0..(each_way * 60.0).to_int_clamped() {
+      seconds = F64(crossing) * each_way + F64(frame) / 60.0
+      point_at(edit world, sweep(seconds, each_way: each_way))
+      next_frame(edit world)
+      reached = max(reached, world.jar.pose().from_room(world.hand.at).x * side)
+    }
+
+    expect reached > least_reach
+  }
 }
 
 test "the head falls back inside the jar, even if the pointer is off to one side" {
