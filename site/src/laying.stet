@@ -11,6 +11,10 @@ const fetching_speed = 110.0
 const acceleration = 130.0
 const ring_speed = 70.0
 
+// The pointer moves the ring only as a bead goes through it, and by no more than this. So it can't
+// lead the ring away from the bead that's on its way there, however it moves.
+const stride = 0.45
+
 // This many beads at the head are laid in the middle, since from one side it could fall past the
 // rim.
 const last_few = 50
@@ -35,13 +39,15 @@ pub fn Laying.is_done(self) -> Bool { @bead < 0 }
 
 // Moves the ring toward the pointer, and returns the hold that draws the chain through it.
 pub fn Laying.step(edit self, chain: Chain, pose: Pose, pointer: Point?) -> Grip? {
-  goal = match pointer.map(at => pose.from_room(at)) {
-    _ if @bead < last_few => usual_place
-    some(at) if is_near_jar(at) => at
-    else => usual_place + point((F64(@bead) * @sweep).sin() * 14.0, 0)
+  steering = match pointer.map(at => pose.from_room(at)) {
+    some(at) if is_near_jar(at) and @bead >= last_few => over_jar(at)
+    else => none
   }
 
-  @ring = approach(@ring, over_jar(goal), ring_speed * step_seconds)
+  if steering is none {
+    sway = if @bead < last_few { 0.0 } else { (F64(@bead) * @sweep).sin() * 14.0 }
+    @ring = approach(@ring, usual_place + point(sway, 0), ring_speed * step_seconds)
+  }
 
   // A stream that hung over the rim would be torn apart, so the hand starts again from the coil.
   if @has_spilled(chain, pose) {
@@ -64,7 +70,11 @@ pub fn Laying.step(edit self, chain: Chain, pose: Pose, pointer: Point?) -> Grip
 
   // It slows down at the last, so that the head of the chain doesn't crack like a whip.
   @speed = min(@speed + acceleration * step_seconds, min(top_speed, 40.0 + F64(@bead) * 0.8))
-  if (at - @ring).length() < 0.5 { @bead -= 1 }
+  if (at - @ring).length() < 0.5 {
+    @bead -= 1
+    if steering is some(goal) { @ring = approach(@ring, goal, stride) }
+  }
+
   ring = Ring { at: pose.to_room(@ring), direction: pose.up * -1.0, speed: @speed }
   heading = (ring.at - (try chain.bead(@bead)).at).normalize_or_zero()
   Grip { bead: @bead, velocity: heading * (@speed + 20.0), ring }
