@@ -11,10 +11,10 @@ Nothing draws the arch. The beads in the air only fall, hold on to their neighbo
 ## What you can do
 
 - **Start it.** Pull the glowing end over the rim and let go, or press Tug.
-- **Set the jar.** Drag it up or down its stand, even while it pours. A higher jar makes a taller arch. Its tilt, under More, aims the stream.
+- **Set the jar.** Drag it up or down its stand, even while it pours. A higher jar makes a taller arch. Near its lowest there's no standing arch, since what climbs at first sinks back to the rim, and the pour may slow to a trickle. Its tilt, under More, aims the stream.
 - **Make a wiggle.** Brush across the arch, or press Flick. Near the top, the wiggle hangs almost still while the beads race through it. Slow shows it best.
 - **Bend the chain.** Drag pegs and pulleys into its way. A pulley has a motor, and can fling the chain across the room. You can have eight in all, and one that's dropped below the floor's edge is put away.
-- **Lay it back in.** Carry the end from the floor up over the jar, or press Lay it in, and move over the jar to shape the coil. The next arch sways as it follows those folds. If the chain swings out past a wall, the hand starts again from the coil. It lays the last 50 beads in the middle, though a jar that's jerked just then can still throw the head out.
+- **Lay it back in.** Carry the end from the floor up over the jar, or press Lay it in, and move over the jar to shape the coil. The hand follows you only as beads go through it, by under half a link for each, so it keeps still until the chain is running in. The next arch sways as it follows those folds. If the chain swings out past a wall, the hand starts again from the coil. It lays the last 50 beads in the middle, though a jar that's jerked just then can still throw the head out.
 
 Left alone, it plays by itself, with a new arrangement each round. It waits 20 seconds after anything that you do, and stops rearranging once you've moved the jar or a peg. More has a switch for that, and three sets of colors.
 
@@ -43,6 +43,8 @@ These are only tested. The first five are checked all through the world's tests,
 - A kick adds just the push that its spark shows, in proportion to the stiffness, even while the jar slides and tilts.
 - A snarl clears by itself, and the pour finishes. With the jar, the pegs and the hand put at random, and with the strand draped over the jar, it lasts under 10 seconds, slipping and all, and puts under 1,200 beads in flight.
 - The chain stays in one piece. Neighbors are about a link apart in a quiet pour, and under 2.3 links apart through eleven sessions of random meddling, after each of which it can all be laid back in, and twelve of rough laying.
+- Laying gets going and keeps going, however the pointer moves. After a plain pour, with the jar standing still at any height and tilt, at least 100 beads are in the jar within 6 seconds of its start, and all 3,000 within 35. Laying that starts partway through a pour also finishes within 35 seconds. That's tried with brisk sweeps, and in 32 sessions with the jar set and the pointer moving at random.
+- Once the chain is running in, the pointer shapes the coil. The hand keeps up with a sweep, and the beads pile up on the side where the pointer is held.
 - A stiff chain climbs, a limp one doesn't, and a higher jar makes a taller arch. A wiggle is still there after 80 beads have run through it.
 - Pegs and pulleys push the chain aside, and each round's pile differs from the last.
 - The picture has the jar, its stand, the arch, the piles, the pegs, the glowing end, the sparks, the magnifying glass and the afterglow, and the page's counts and figures follow the world. Nothing about the shaders or the controls is proved.
