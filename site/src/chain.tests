@@ -93,6 +93,19 @@ test "a section isn't kicked if it's clear of the pile, or is only dragged along
   }
 }
 
+test "a section that's sinking into the coil isn't kicked, even as a tilting jar carries it up" {
+  var stand = Jar.new(Setting { tilt: 0.0 })
+  before = stand.pose()
+  stand.set_tilt(jar.most_tilt)
+  stand.step()
+
+  (pose, coil) = (stand.pose(), Chain.new().in_jar)
+  spot = point(-15, coil.surface(-15.0))
+  carried = (pose.to_room(spot) - before.to_room(spot)) / step_seconds
+  var beads = [Bead.new(pose.to_room(spot), carried - pose.up)]
+  expect section.push_off(edit beads, coil, pose, 100) is none
+}
+
 // A stiff loop once held the end of the flight just off the pile, and nothing after it could land.
 test "the chain goes on landing when it falls slowly" {
   stiffness = each(60, 100)
