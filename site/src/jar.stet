@@ -25,8 +25,9 @@ const turning_speed = 0.35
 // `tilt` is in radians, toward the right.
 pub data Setting { height: F64 = 74.0, tilt: F64 = 0.2 }
 
-// The jar glides to its `goal`, so that it never jumps past a bead. `rising` is its upward speed.
-pub data Jar { height: F64, tilt: F64, goal: Setting, rising: F64 = 0.0 }
+// The jar glides to its `goal`, so that it never jumps past a bead. `rising` and `turning` are how
+// fast its height and its tilt are growing.
+pub data Jar { height: F64, tilt: F64, goal: Setting, rising: F64 = 0.0, turning: F64 = 0.0 }
 
 pub fn Jar.new(goal: Setting = Setting {}) -> Jar {
   Jar { height: goal.height, tilt: goal.tilt, goal }
@@ -37,9 +38,14 @@ pub fn Jar.set_height(edit self, height: F64) { @goal.height = height.clamp(lowe
 pub fn Jar.set_tilt(edit self, tilt: F64) { @goal.tilt = tilt.clamp(0.0, most_tilt) }
 
 pub fn Jar.step(edit self) {
+  // Those two speeds account for all of its motion.
+  claim identical(@height, old @height + @rising * step_seconds)
+  claim identical(@tilt, old @tilt + @turning * step_seconds)
+
   @rising = ((@goal.height - @height) * 9.0).clamp(-sliding_speed, sliding_speed)
   @height += @rising * step_seconds
-  @tilt += ((@goal.tilt - @tilt) * 6.0).clamp(-turning_speed, turning_speed) * step_seconds
+  @turning = ((@goal.tilt - @tilt) * 6.0).clamp(-turning_speed, turning_speed)
+  @tilt += @turning * step_seconds
 }
 
 // Whether a place is on the jar, or on the arm that joins it to the stand.
@@ -52,23 +58,25 @@ pub fn Jar.covers(self, at: Point) -> Bool {
 // The direction in which the jar's mouth points.
 pub fn Jar.up(self) -> Point { point(@tilt.sin(), @tilt.cos()) }
 
-// Where a pile is in the room: the middle of its base, and the direction in which it grows.
-pub data Pose { origin: Point, up: Point, velocity: Point = point(0, 0) }
+// Where a pile is in the room: the middle of its base, and the direction in which it grows. The
+// base slides at `velocity`, and tilts to the right at `turning` radians a second.
+pub data Pose { origin: Point, up: Point, velocity: Point = point(0, 0), turning: F64 = 0.0 }
 
 pub const floor_pose = Pose { origin: point(0, 0), up: point(0, 1) }
 
-// Whether a pose has the jar's own height, tilt and speed.
+// Whether a pose has the jar's own height and tilt, and the speed of each.
 pub spec fn Jar.is_at(self, pose: Pose) -> Bool {
   identical(pose.origin, point(center_x, @height))
     and identical(pose.up, point(@tilt.sin(), @tilt.cos()))
     and identical(pose.velocity, point(0, @rising))
+    and identical(pose.turning, @turning)
 }
 
 pub fn Jar.pose(self) -> Pose {
   claim @is_at(result)
   tested claim if @tilt.abs() <= 7.0 { yardstick.is_direction(result.up) }
 
-  Pose { origin: point(center_x, @height), up: @up(), velocity: point(0, @rising) }
+  Pose { origin: point(center_x, @height), up: @up(), velocity: point(0, @rising), turning: @turning }
 }
 
 pub inline fn Pose.right(self) -> Point { point(@up.y, -@up.x) }

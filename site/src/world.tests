@@ -678,6 +678,12 @@ test "the tail can be fetched from anywhere under the jar, however that's set" {
   }
 }
 
+// How fast a place was carried along the jar's axis in a step, going by how the jar really moved.
+fn carried_up(at: Point, before: Jar, after: Jar) -> F64 {
+  slid = (after.height - before.height) * after.tilt.cos()
+  (slid - (after.tilt - before.tilt) * after.pose().from_room(at).x) / step_seconds
+}
+
 // A limp twin takes the same step without the kick, so any difference between them is the kick.
 test "a kick adds up to half of the section's rising speed, along a jar that's on the move" {
   (stiffness, height, tilt) = each((100, 36.0, 0.44), (100, 100.0, 0.0), (40, 100.0, 0.44))
@@ -688,7 +694,7 @@ test "a kick adds up to half of the section's rising speed, along a jar that's o
   for _ in 0..1500 {
     var limp = copy world
     limp.obey(:set_stiffness(0))
-    spark_count = world.sparks.size
+    (spark_count, was) = (world.sparks.size, copy world.jar)
     world.step()
     limp.step()
 
@@ -701,7 +707,7 @@ test "a kick adds up to half of the section's rising speed, along a jar that's o
     spark = world.sparks.get(spark_count) else continue
 
     axis = point(world.jar.tilt.sin(), world.jar.tilt.cos())
-    rise = (plain[front].velocity - point(0, world.jar.rising)).dot(axis)
+    rise = plain[front].velocity.dot(axis) - carried_up(plain[front].at, was, world.jar)
     expect added.length() <= rise / 2.0 + 1e-9
     expect (added - axis * (rise * F64(stiffness) / 200.0)).length() < 0.002
     expect (spark.kick.push - added).length() < 1e-9

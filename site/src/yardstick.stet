@@ -15,9 +15,12 @@ pub spec fn is_within(height: F64, bead: Bead, pile: Pile, pose: Pose) -> Bool {
     and along - pile.surface(across) <= height
 }
 
-// How fast a bead is moving away from a pile's base, in links a second.
+// How fast a bead is moving away from a pile's base, in links a second. One that's only carried
+// along as the base slides and turns isn't rising.
 pub spec fn rise(bead: Bead, pose: Pose) -> F64 {
-  (bead.velocity.x - pose.velocity.x) * pose.up.x + (bead.velocity.y - pose.velocity.y) * pose.up.y
+  (x, y) = (bead.at.x - pose.origin.x, bead.at.y - pose.origin.y)
+  (bead.velocity.x - (pose.velocity.x + y * pose.turning)) * pose.up.x
+    + (bead.velocity.y - (pose.velocity.y + -x * pose.turning)) * pose.up.y
 }
 
 // Whether a vector's length is 1, but for rounding.
