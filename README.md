@@ -28,7 +28,7 @@ These are proved:
 - **A bead joins a pile only from just above it.** At the moment when it's counted on the floor or in the jar, it's over that pile, give or take a link, and no more than 12 links above its surface or the bare floor. That beads do land is only tested.
 - **The coil kicks a section only if it's touching the coil while being lifted.** The section is the last three beads in flight. Its back end has to be no more than half a link above the surface, and its front has to be rising. A step gives at most one kick, right after a bead is lifted from the jar, and the kick changes no bead outside the section. Once such a section is measured it does get its kick, unless the chain is limp or it's rising at under a quarter of a link a second. That each lift leads to a measurement is only tested.
 - **A kick adds no more than half the section's speed,** beyond which the chain would get energy from nowhere. Its beads share one push, out along the jar's axis, and their gains add up to at most half of the speed at which its front is rising, but for rounding. The kick moves none of them. That rests on the axis being one link long, which is only tested, since the prover can't follow a sine.
-- **Kicks and landings go by the real jar.** Each is measured against the height, tilt and sliding speed that the jar has in that step, or else against the floor, and a kick against the jar's own coil. The compiler checks that nothing on the page goes around that step.
+- **Kicks and landings go by the real jar.** Each is measured against the height and tilt that the jar has in that step, and how fast each is changing, or else against the floor, and a kick against the jar's own coil. The compiler checks that nothing on the page goes around that step.
 - **A strand begins to slip past the glass only in a snarl, or once the jar is empty and the pour has stopped.** In every step, all the other beads in flight are checked against the glass where the jar really is. That the glass then stops them, and that the slipping ends, is only tested.
 
 The claims about kicks and landings have their own arithmetic and limits. All that they share with the code is `Pile.surface`, which says how high a pile is, and is only tested. A claim says nothing about a step that panics, and indexes and `require` lines that aren't proved are checked at run time.
@@ -52,7 +52,7 @@ These are only tested. The first five are checked all through the world's tests,
 ## Where it isn't physics
 
 - Only the beads in flight are simulated. A pile is laid by a rule, in folds under the strand that feeds it, and its beads then keep their spots, even in a tilted jar. They overlap, as if the pile were a few strands deep, and a coil that would rise above the rim is packed flat just under it. The chain can pass in front of itself.
-- The kick is given as a push along the jar's axis, and isn't worked out from the joints. Rising is measured against the jar's slide, and ignores how fast it's tilting. Once the coil has worn through, the bare bottom kicks too. The loose pile on the floor gives none.
+- The kick is given as a push along the jar's axis, and isn't worked out from the joints. Once the coil has worn through, the bare bottom kicks too. The loose pile on the floor gives none.
 - A peg draws back into the wall while the chain is laid in, when it pinches the chain or could, when chain is left hanging on it, and in a snarl.
 - Beads land in order, so slack that reaches the floor early is counted as in flight until those ahead of it land.
 - More than 520 beads in flight is a snarl. The hand lets go, all the pegs draw into the wall, and what they held falls in sight. The slack is then folded into the pile, in order, in a second or two, and the pegs come back out.

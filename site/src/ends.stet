@@ -60,7 +60,7 @@ pub fn count_come_down(
     (bead, next) = (beads[index], beads[index_from(side, beads, distance + 1)])
     gap = pile.gap(pose.from_room(bead.at)) else break
     if not (gap <= tallest_loop) { break }
-    is_still = (next.at - bead.at).dot(next.velocity - pose.velocity) < creeping_speed
+    is_still = (next.at - bead.at).dot(next.velocity - pose.velocity_at(next.at)) < creeping_speed
     if gap < 0.05 and (is_still or index < shed) { return distance + 1 }
   }
 
@@ -72,7 +72,7 @@ pub fn count_come_down(
 // forth.
 pub fn place_to_lift(end: Bead, pile: Pile, pose: Pose) -> Point? {
   mouth = pose.to_room(pile.mouth())
-  is_leaving = (end.at - mouth).dot(end.velocity - pose.velocity) > creeping_speed
+  is_leaving = (end.at - mouth).dot(end.velocity - pose.velocity_at(end.at)) > creeping_speed
   if (end.at - mouth).length() <= (if is_leaving { 1.0 } else { 1.3 }) { return none }
   approach(end.at, mouth, 1.0)
 }

@@ -76,7 +76,12 @@ pub fn Jar.pose(self) -> Pose {
   claim @is_at(result)
   tested claim if @tilt.abs() <= 7.0 { yardstick.is_direction(result.up) }
 
-  Pose { origin: point(center_x, @height), up: @up(), velocity: point(0, @rising), turning: @turning }
+  Pose {
+    origin: point(center_x, @height),
+    up: @up(),
+    velocity: point(0, @rising),
+    turning: @turning,
+  }
 }
 
 pub inline fn Pose.right(self) -> Point { point(@up.y, -@up.x) }
@@ -85,6 +90,12 @@ pub inline fn Pose.to_room(self, at: Point) -> Point { @origin + @right() * at.x
 
 pub inline fn Pose.from_room(self, at: Point) -> Point {
   point((at - @origin).dot(@right()), (at - @origin).dot(@up))
+}
+
+// The velocity of something that's at this place in the room, and is fixed to the base.
+pub inline fn Pose.velocity_at(self, at: Point) -> Point {
+  arm = at - @origin
+  @velocity + point(arm.y, -arm.x) * @turning
 }
 
 // How far a place is from the jar, or 0 if it's inside.
@@ -117,7 +128,7 @@ fn glass_contact(pose: Pose, at: Point) -> Contact? {
     normal: normal.normalize_or_zero(),
     depth: reach - away.length(),
     friction: 0.04,
-    velocity: pose.velocity,
+    velocity: pose.velocity_at(at),
   }
 }
 

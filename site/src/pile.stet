@@ -77,7 +77,12 @@ pub fn Pile.contact(self, pose: Pose, at: Point) -> Contact? {
   gap = try @gap(local)
   if gap >= 0.0 { return none }
   normal = (pose.up - pose.right() * @slope(local.x)).normalize_or_zero()
-  Contact { normal, depth: -gap * normal.dot(pose.up), friction: 0.7, velocity: pose.velocity }
+  Contact {
+    normal,
+    depth: -gap * normal.dot(pose.up),
+    friction: 0.7,
+    velocity: pose.velocity_at(at),
+  }
 }
 
 // Adds a bead that has come down at x.

@@ -66,7 +66,7 @@ pub fn push_off(edit beads: [Bead], coil: Pile, pose: Pose, stiffness: Stiffness
   // The gap is rounded up and the rise down, so that rounding never earns a kick.
   section = Section {
     gap: -thousandths(-(try coil.gap(pose.from_room(back)))),
-    rise: thousandths((beads[first].velocity - pose.velocity).dot(pose.up)),
+    rise: thousandths((beads[first].velocity - pose.velocity_at(beads[first].at)).dot(pose.up)),
   }
 
   strength = kick.strength(section, stiffness)
