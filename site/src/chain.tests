@@ -75,6 +75,15 @@ test "every kick is given at the coil's surface, on a step when a bead leaves it
   expect kick_count > 200
 }
 
+test "the tail isn't kicked as it leaves, since no pile is left" {
+  var chain = tugged(Jar.new(), 95), last_kick: Kick? = none
+  for _ in 0..45 * 960 {
+    if chain.ledger.in_jar > 0 { last_kick = step(edit chain, Jar.new().pose(), 95, none) }
+  }
+
+  expect chain.ledger.in_jar == 0 and last_kick is none
+}
+
 test "a section isn't kicked if it's clear of the pile, or is only dragged along it" {
   pose = Jar.new(Setting { tilt: 0.0 }).pose()
   for (clearance, velocity, is_kicked) in [
