@@ -13,8 +13,9 @@ pub data Kick { at: Point, push: Point }
 // The section is the last three beads in flight, or as many as there are.
 spec fn front_index(beads: [Bead]) -> Int { max(beads.size - 3, 0) }
 
+// An empty coil still has a surface, which is the jar's bare bottom, but there's nothing to touch.
 spec fn is_touching(beads: [Bead], coil: Pile, pose: Pose) -> Bool {
-  beads.last() is some(back) and yardstick.is_within(0.5, back, coil, pose)
+  not coil.spots.is_empty() and beads.last() is some(back) and yardstick.is_within(0.5, back, coil, pose)
 }
 
 spec fn front_rise(beads: [Bead], pose: Pose) -> F64 {

@@ -716,3 +716,22 @@ test "a kick adds up to half of the section's rising speed, along a jar that's o
 
   expect kick_count > 50
 }
+
+// This goes by the beads that are drawn, and doesn't ask the coil where its surface is.
+test "to the very end of any jar's pour, each kick is within a link of a bead of the coil" {
+  set_time_limit(2m)
+  var world = World.new(), dice = random.new(each(0..6)), kick_count = 0
+  set_jar_anywhere(edit world, edit dice)
+  world.obey(:tug)
+  for _ in 0..120 * 960 {
+    if world.chain.ledger.in_jar == 0 { break }
+    world.advance(step_seconds)
+    spark = world.sparks.last() else continue
+    if spark.age > 0.0 { continue }
+    at = world.jar.pose().from_room(spark.kick.at)
+    expect world.chain.in_jar.places().last_where(bead => (bead - at).length() < 1.0) is not none
+    kick_count += 1
+  }
+
+  expect world.chain.ledger.in_jar == 0 and kick_count > 2000
+}
