@@ -26,7 +26,7 @@ These are proved:
 - **They keep their order.** No bead is on the floor before one that's ahead of it, or out of the jar before one that's ahead of it. Lifting takes only a pile's top bead to that end of the flight, landing does only the reverse, and neither changes another bead's spot or its place in the line.
 - **They're drawn in that order.** The list of beads to draw has each bead once, in its own color and at its own place, in both piles and in flight. In a pile that's its own spot, except for a run at the top, where each bead trails the one above it. Working out that trail, turning the coil with the jar, and that neighbors come out about a link apart, are only tested.
 - **A bead joins a pile only from just above it.** At the moment when it's counted on the floor or in the jar, it's over that pile, give or take a link, and no more than 12 links above its surface or the bare floor. That beads do land is only tested.
-- **The coil kicks a section only if it's touching the coil while being lifted.** The section is the last three beads in flight. Its back end has to be no more than half a link above the surface, and its front has to be rising. A step gives at most one kick, right after a bead is lifted from the jar, and the kick changes no bead outside the section. Once such a section is measured it does get its kick, unless the chain is limp or it's rising at under a quarter of a link a second. That each lift leads to a measurement is only tested.
+- **The coil kicks a section only if it's touching the coil while being lifted.** The section is the last three beads in flight. Its back end has to be no more than half a link above the surface, and its front has to be rising. An empty jar gives none. A step gives at most one kick, right after a bead is lifted from the jar, and the kick changes no bead outside the section. Once such a section is measured it does get its kick, unless the chain is limp or it's rising at under a quarter of a link a second. That each lift leads to a measurement is only tested.
 - **A kick adds no more than half the section's speed,** beyond which the chain would get energy from nowhere. Its beads share one push, out along the jar's axis, and their gains add up to at most half of the speed at which its front is rising, but for rounding. The kick moves none of them. That rests on the axis being one link long, which is only tested, since the prover can't follow a sine.
 - **Kicks and landings go by the real jar.** Each is measured against the height and tilt that the jar has in that step, and how fast each is changing, or else against the floor, and a kick against the jar's own coil. The compiler checks that nothing on the page goes around that step.
 - **A strand begins to slip past the glass only in a snarl, or once the jar is empty and the pour has stopped.** In every step, all the other beads in flight are checked against the glass where the jar really is. That the glass then stops them, and that the slipping ends, is only tested.
@@ -37,7 +37,7 @@ These are only tested. The first five are checked all through the world's tests,
 
 - No bead vanishes from the air. In any sixtieth of a second, none joins a pile from more than 20 links away from a bead that lies there, or from the bare base.
 - The walls and the bottom hold. On every frame, no link reaches through them and no bead has crossed them, unless it's slipping.
-- Every kick is given within 3 links of a bead in the coil, or of the jar's bare bottom.
+- Every kick is given within 3 links of a bead's spot in the coil, or of the jar's bare bottom. In six whole pours, it's also within a link of a bead of the coil as that's drawn.
 - The beads that are counted in the jar are drawn inside it, and under the rim. That's checked four times a second, and on coils that are fed at random.
 - So is each pile's surface, from wall to wall. It's under 2 links above the highest bead nearby, and no bead is 3 above it. On average it's from 1.2 below those beads to 0.6 above, and where there are none it's the bare base.
 - A kick adds just the push that its spark shows, in proportion to the stiffness, even while the jar slides and tilts.
@@ -52,7 +52,7 @@ These are only tested. The first five are checked all through the world's tests,
 ## Where it isn't physics
 
 - Only the beads in flight are simulated. A pile is laid by a rule, in folds under the strand that feeds it, and its beads then keep their spots, even in a tilted jar. They overlap, as if the pile were a few strands deep, and a coil that would rise above the rim is packed flat just under it. The chain can pass in front of itself.
-- The kick is given as a push along the jar's axis, and isn't worked out from the joints. Once the coil has worn through, the bare bottom kicks too. The loose pile on the floor gives none.
+- The kick is given as a push along the jar's axis, and isn't worked out from the joints. Where the coil has worn down to the one strand that trails across the bottom, that strand kicks as hard as a deep coil does. The loose pile on the floor gives none.
 - A peg draws back into the wall while the chain is laid in, when it pinches the chain or could, when chain is left hanging on it, and in a snarl.
 - Beads land in order, so slack that reaches the floor early is counted as in flight until those ahead of it land.
 - More than 520 beads in flight is a snarl. The hand lets go, all the pegs draw into the wall, and what they held falls in sight. The slack is then folded into the pile, in order, in a second or two, and the pegs come back out.

@@ -61,6 +61,7 @@ pub fn push_off(edit beads: [Bead], coil: Pile, pose: Pose, stiffness: Stiffness
     is_fair(given.push, pose.up, front_rise(old beads, pose))
   }
 
+  if coil.spots.is_empty() { return none }
   back = (try beads.last()).at
   first = max(beads.size - section_beads, 0)
 
