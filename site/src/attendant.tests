@@ -1,4 +1,4 @@
-import ./helpers { next_frame }
+import ./helpers { in_window, next_frame }
 
 // Runs the show, and returns the stages that it went through.
 fn watch(edit world: World, edit attendant: Attendant, seconds: Int) -> List<Stage> {
@@ -39,4 +39,26 @@ test "it holds back after the viewer acts, and keeps the viewer's jar where it w
   expect watch(edit world, edit attendant, 19) == [Stage.coiled]
   expect watch(edit world, edit attendant, 55).has(:laying)
   expect world.jar.goal.height == 90.0
+}
+
+test "it doesn't take the end from a viewer who's still holding it" {
+  var world = World.new(), attendant = Attendant.new()
+  _ = watch(edit world, edit attendant, 42)
+  end = world.chain.loose_end(world.jar.pose()) else panic("the pour isn't over")
+  give(edit world, edit attendant, :press(in_window(world, end)))
+  give(edit world, edit attendant, :move(in_window(world, end + point(0, 30))))
+  expect watch(edit world, edit attendant, 30) == [Stage.poured] and world.hand.job is :hold(_)
+}
+
+test "it doesn't pour away a coil that the viewer has just shaped" {
+  var world = World.new(), attendant = Attendant.new()
+  _ = watch(edit world, edit attendant, 50)
+  expect world.stage() == :laying
+  while world.stage() == :laying {
+    over_jar = world.jar.pose().to_room(point(world.time.sin() * 15.0, 42))
+    give(edit world, edit attendant, :move(in_window(world, over_jar)))
+    _ = watch(edit world, edit attendant, 1)
+  }
+
+  expect watch(edit world, edit attendant, 17) == [Stage.coiled]
 }

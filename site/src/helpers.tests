@@ -4,6 +4,12 @@ import ./pile { Pile }
 import ./units { Point, bead_radius, point }
 import ./world { World }
 
+// The point of the window that shows a place in the room.
+pub fn in_window(world: World, at: Point) -> Point {
+  corner = world.camera.to_room(point(0, 0))
+  (at - corner) / (world.camera.to_room(point(1, 1)) - corner)
+}
+
 // Moves the world on by a sixtieth of a second.
 pub fn next_frame(edit world: World) {
   before = copy world

@@ -1,16 +1,11 @@
 import math
 import random
-import ./helpers { next_frame }
+import ./helpers { in_window, next_frame }
 import ./ledger { bead_count }
 import ./units { point }
 
 fn run(edit world: World, seconds: F64) {
   for _ in 0..(seconds * 60.0).round().to_int_clamped() { next_frame(edit world) }
-}
-
-fn in_window(world: World, at: Point) -> Point {
-  corner = world.camera.to_room(point(0, 0))
-  (at - corner) / (world.camera.to_room(point(1, 1)) - corner)
 }
 
 // Presses at the first place, and moves on to each of the others in half a second.
