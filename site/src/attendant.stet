@@ -62,6 +62,9 @@ table pause(stage: Stage) -> F64? {
 }
 
 pub fn Attendant.orders(edit self, world: World, seconds: F64) -> List<Order> {
+  // It never acts while the viewer has hold of anything.
+  claim if world.is_dragging() or world.hand.job is :hold(_) { result.is_empty() }
+
   @holding_back -= seconds
   @waiting = if world.stage() == @stage { @waiting + seconds } else { 0.0 }
   @stage = world.stage()

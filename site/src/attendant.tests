@@ -1,3 +1,4 @@
+import random
 import ./helpers { in_window, next_frame }
 
 // Runs the show, and returns the stages that it went through.
@@ -61,4 +62,49 @@ test "it doesn't pour away a coil that the viewer has just shaped" {
   }
 
   expect watch(edit world, edit attendant, 17) == [Stage.coiled]
+}
+
+// Whether the next frame would be any different with no pointer at all, in place of this order.
+fn has_effect(world: World, order: Order) -> Bool {
+  var ordered = copy world, alone = copy world
+  ordered.obey(order)
+  alone.obey(:leave)
+  next_frame(edit ordered)
+  next_frame(edit alone)
+  ordered.chain != alone.chain or ordered.hand != alone.hand
+}
+
+test "it waits 20 seconds after any move of the pointer that has had an effect" {
+  set_time_limit(2m)
+  var world = World.new(), attendant = Attendant.new(), dice = random.new(each(0..6))
+  var last_effect: F64? = none, acted_since = false
+  while world.time < 200.0 {
+    order = Order.move(point(dice.float(), dice.float()))
+    if has_effect(world, order) { last_effect = world.time }
+    give(edit world, edit attendant, order)
+    for _ in 0..1 + dice.below(600) {
+      for step in attendant.orders(world, 1.0 / 60.0) {
+        if last_effect is some(time) {
+          expect world.time - time > 19.9
+          acted_since = true
+        }
+
+        world.obey(step)
+      }
+
+      next_frame(edit world)
+    }
+  }
+
+  expect acted_since
+}
+
+test "a pointer that only wanders about the room doesn't hold up the show" {
+  var world = World.new(), attendant = Attendant.new()
+  for second in 0..50 {
+    give(edit world, edit attendant, :move(in_window(world, point(90, 40.0 + F64(second)))))
+    _ = watch(edit world, edit attendant, 1)
+  }
+
+  expect world.stage() == :laying
 }
