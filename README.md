@@ -16,7 +16,7 @@ Nothing draws the arch. The beads in the air only fall, hold on to their neighbo
 - **Bend the chain.** Drag pegs and pulleys into its way. A pulley has a motor, and can fling the chain across the room. You can have eight in all, and one that's dropped below the floor's edge is put away.
 - **Lay it back in.** Carry the end from the floor up over the jar, or press Lay it in, and move over the jar to shape the coil. The hand follows you only as beads go through it, by under half a link for each, so you can't steer until the chain is running in. The next arch sways as it follows those folds. If the chain swings out past a wall, the hand starts again from the coil. It lays the last 50 beads in the middle, though a jar that's jerked just then can still throw the head out.
 
-Left alone, it plays by itself, with a new arrangement each round. It waits 20 seconds after anything that you do, and stops rearranging once you've moved the jar or a peg. More has a switch for that, and three sets of colors.
+Left alone, it plays by itself, with a new arrangement each round. It waits while you hold anything, and for 20 seconds after whatever you do to the chain, the jar or the pegs. Slow stretches that wait, as it does everything. It stops rearranging once you've moved the jar or a peg. More has a switch for that, and three sets of colors.
 
 ## The rules
 
@@ -30,6 +30,7 @@ These are proved:
 - **A kick adds no more than half the section's speed,** beyond which the chain would get energy from nowhere. Its beads share one push, out along the jar's axis, and their gains add up to at most half of the speed at which its front is rising, but for rounding. The kick moves none of them. That rests on the axis being one link long, which is only tested, since the prover can't follow a sine.
 - **Kicks and landings go by the real jar.** Each is measured against the height and tilt that the jar has in that step, and how fast each is changing, or else against the floor, and a kick against the jar's own coil. The compiler checks that nothing on the page goes around that step.
 - **A strand begins to slip past the glass only in a snarl, or once the jar is empty and the pour has stopped.** In every step, all the other beads in flight are checked against the glass where the jar really is. That the glass then stops them, and that the slipping ends, is only tested.
+- **The show never acts while you have hold of the chain, the jar or a peg.** That it then waits 20 seconds is only tested.
 
 The claims about kicks and landings have their own arithmetic and limits. All that they share with the code is `Pile.surface`, which says how high a pile is, and is only tested. A claim says nothing about a step that panics, and indexes and `require` lines that aren't proved are checked at run time.
 

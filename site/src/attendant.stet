@@ -47,7 +47,7 @@ pub fn Attendant.new() -> Attendant { Attendant {} }
 
 // Notes an order that the viewer has just given.
 pub fn Attendant.notice(edit self, order: Order, world: World) {
-  if order is not :move(_) | :leave { @holding_back = patience }
+  if order is not :move(_) | :leave or world.is_pointer_at_work() { @holding_back = patience }
   if world.is_dragging() or order is :set_height(_) | :set_tilt(_) | :add_peg(_) | :clear_pegs {
     @may_arrange = false
   }
@@ -69,7 +69,7 @@ pub fn Attendant.orders(edit self, world: World, seconds: F64) -> List<Order> {
   @waiting = if world.stage() == @stage { @waiting + seconds } else { 0.0 }
   @stage = world.stage()
   wanted = pause(@stage) else return []
-  if @waiting < wanted or @holding_back > 0.0 or world.is_dragging() { return [] }
+  if @waiting < wanted or @holding_back > 0.0 or world.is_holding() { return [] }
 
   @waiting = 0.0
   match @stage {

@@ -8,6 +8,7 @@ import ./flight { step_seconds }
 import ./hand { Hand }
 import ./jar { Jar, Pose }
 import ./kick { Stiffness }
+import ./laying
 import ./ledger
 import ./pegs { Peg }
 import ./section { Kick }
@@ -202,11 +203,21 @@ fn World.step(edit self) {
 
 pub fn World.is_dragging(self) -> Bool { @drag is not :nothing }
 
+// Whether the viewer has hold of the jar, a peg or the chain.
+pub fn World.is_holding(self) -> Bool { @is_dragging() or @hand.job is :hold(_) }
+
+// Whether the pointer is holding something or shaping the coil, or has just flicked the chain.
+pub fn World.is_pointer_at_work(self) -> Bool {
+  at = @jar.pose().from_room(@camera.to_room(@pointer else return false))
+  @is_holding()
+    or (@hand.job is :lay(_) and laying.is_near_jar(at))
+    or (@flick is some(touch) and touch.age == 0.0)
+}
+
 // Whether a press would catch something, or one already has.
 pub fn World.has_something_to_grab(self) -> Bool {
   at = @camera.to_room(@pointer else return false)
-  @is_dragging()
-    or @hand.job is :hold(_)
+  @is_holding()
     or pegs.find(@pegs, at) is not none
     or @jar.covers(at)
     or hand.can_reach(@chain, @jar.pose(), at)
