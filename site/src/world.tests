@@ -289,7 +289,8 @@ const breaking_length = 2.3
 
 test "no amount of meddling breaks the chain, and it can always be laid back in" {
   set_time_limit(2m)
-  var world = World.new(), dice = random.new(each(0, 1, 10, 15, 21, 50, 107, 149, 207, 246, 322))
+  var world = World.new()
+  var dice = random.new(each(0, 1, 10, 15, 21, 50, 65, 107, 149, 207, 246, 307, 322))
   var slipping_for = 0.0
   for _ in 0..80 {
     world.obey(any_order(world, edit dice))
