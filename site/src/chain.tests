@@ -169,3 +169,20 @@ test "however a pile is fed, its surface is where its beads are" (seed: u32) {
   helpers.expect_surface_on_beads(piled_at_random(jar_shape, seed))
   helpers.expect_surface_on_beads(piled_at_random(floor_shape, seed))
 }
+
+// The strand comes down a link away at most from where it last did, and is sometimes hauled off.
+test "however the strand wanders, the floor's pile grows near where it comes down" {
+  var pile = Pile.new(floor_shape), dice = random.new(each(0..100))
+  while pile.spots.size < bead_count {
+    drift = if dice.below(2) == 0 { 0.0 } else { dice.float() * 2.0 - 1.0 }
+    for _ in 0..min(1 + dice.below(400), bead_count - pile.spots.size) {
+      pile.lay(pile.mouth().x + drift)
+      expect (pile.spots[pile.spots.size - 1] - pile.mouth()).length() < helpers.farthest_shift
+    }
+
+    if pile.spots.size < bead_count and dice.below(3) == 0 {
+      lean = dice.float() * 2.0 - 1.0
+      for _ in 0..dice.below(min(pile.spots.size, 600)) { pile.lift(lean) }
+    }
+  }
+}

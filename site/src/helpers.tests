@@ -40,7 +40,7 @@ fn is_near(pile: Pile, pose: Pose, at: Point, reach: F64) -> Bool {
 }
 
 // How far a bead may be moved as it's folded into the floor's pile.
-const farthest_shift = 100.0
+pub const farthest_shift = 80.0
 
 fn expect_no_bead_vanished(before: World, after: World) {
   for k, seen in before.chain.flying {
