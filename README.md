@@ -43,7 +43,7 @@ These are only tested. The first five are checked all through the world's tests,
 - So is each pile's surface, from wall to wall. It's under 2 links above the highest bead nearby, and no bead is 3 above it. On average it's from 1.2 below those beads to 0.6 above, and where there are none it's the bare base.
 - A kick adds just the push that its spark shows, in proportion to the stiffness, even while the jar slides and tilts.
 - A snarl clears by itself, and the pour finishes. With the jar, the pegs and the hand put at random, and with the strand draped over the jar, it lasts under 10 seconds, slipping and all, and puts under 1,200 beads in flight.
-- The chain stays in one piece. Neighbors are about a link apart in a quiet pour, and under 2.3 links apart through eleven sessions of random meddling, after each of which it can all be laid back in, and twelve of rough laying.
+- The chain stays in one piece. Neighbors are about a link apart in a quiet pour, and under 2.3 links apart through thirteen sessions of random meddling, after each of which it can all be laid back in, and twelve of rough laying.
 - Laying gets going and keeps going, however the pointer moves. After a plain pour, with the jar standing still at any height and tilt, at least 100 beads are in the jar within 6 seconds of its start, and all 3,000 within 35. Laying that starts partway through a pour also finishes within 35 seconds. That's tried with brisk sweeps, and in 32 sessions with the jar set and the pointer moving at random.
 - Once the chain is running in, the pointer shapes the coil. The hand keeps up with a sweep, and the beads pile up on the side where the pointer is held.
 - A stiff chain climbs, a limp one doesn't, and a higher jar makes a taller arch. A wiggle is still there after 80 beads have run through it.
@@ -58,7 +58,7 @@ These are only tested. The first five are checked all through the world's tests,
 - Beads land in order, so slack that reaches the floor early is counted as in flight until those ahead of it land.
 - More than 520 beads in flight is a snarl. The hand lets go, all the pegs draw into the wall, and what they held falls in sight. The slack is then folded into the pile, in order, in a second or two, and the pegs come back out.
 - A strand that's draped over the jar, with slack on the floor behind it, slips off the jar's front and falls past the glass. That begins only in a snarl, or once the jar is empty and the pour has stopped, and takes a few seconds.
-- Lying slack shifts along the pile as it's folded in, since each bead goes to the next spot in the folds, and not to where it lay. Even in a plain pour that can be 60 links away. It's under 100 in the tests, but about one session of random meddling in 40 goes over that, and the most in 400 was 134. The only firm limit is the walls, which are 260 links apart in the room and 41 in the jar.
+- Lying slack shifts along the pile as it's folded in, since each bead goes to the next spot in the folds, and not to where it lay. Even in a plain pour that can be 60 links away. The folds turn back once they're 50 links to one side of the strand, and on every frame the tests check that no bead is sent 80. When a loop lands at once, beads can be seen to jump as much as 46 links along the pile.
 
 ## The code
 

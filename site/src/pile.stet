@@ -17,6 +17,10 @@ const wander = 0.17
 // A strand that leans drags the mouth after it, by up to this much for each bead.
 const drag = 0.4
 
+// A bead shifts from the mouth to its spot as it lands, so the two are kept close. Any farther
+// apart than this, the folds head for the mouth, and lifting draws the mouth in a link at a time.
+const leash = 50.0
+
 // Each bead raises the surface over this many columns on each side of it.
 const spread = 2
 
@@ -104,6 +108,11 @@ pub fn Pile.lift(edit self, lean: F64 = 0.0) {
 
   spot = @spots.pop() else panic("the pile is empty")
   @raise(spot.x, -@bulk(spot))
+  if (@mouth_x - spot.x).abs() > leash {
+    @relax(1.0)
+    return
+  }
+
   @relax(wander)
   @mouth_x = (@mouth_x + lean.powi(3) * drag).clamp(-@shape.half_width, @shape.half_width)
 }
@@ -134,6 +143,7 @@ fn Pile.next_spot(self) -> Point {
 // piles are alike.
 fn Pile.should_turn(self, x: F64, heading: F64) -> Bool {
   if (x + heading) * heading > @shape.half_width { return true }
+  if (x - @mouth_x).abs() > leash { return (x - @mouth_x) * heading > 0.0 }
   if @surface(x) > @shape.brim {
     near_wall = (@shape.half_width - 4.0) * heading
     return @surface(near_wall) > @surface(-near_wall) + 1.0

@@ -15,7 +15,9 @@ spec fn front_index(beads: [Bead]) -> Int { max(beads.size - 3, 0) }
 
 // An empty coil still has a surface, which is the jar's bare bottom, but there's nothing to touch.
 spec fn is_touching(beads: [Bead], coil: Pile, pose: Pose) -> Bool {
-  not coil.spots.is_empty() and beads.last() is some(back) and yardstick.is_within(0.5, back, coil, pose)
+  not coil.spots.is_empty()
+    and beads.last() is some(back)
+    and yardstick.is_within(0.5, back, coil, pose)
 }
 
 spec fn front_rise(beads: [Bead], pose: Pose) -> F64 {
