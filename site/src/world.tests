@@ -193,6 +193,32 @@ test "the fountain outlasts a jar that's raised and tilted, and the view keeps a
   }
 }
 
+fn is_in_view(world: World, at: Point) -> Bool {
+  seen = in_window(world, at)
+  0.0 < seen.x < 1.0 and 0.0 < seen.y < 1.0
+}
+
+test "in a phone's window, the pile and its glowing end can be seen after a tilted jar's pour" {
+  var world = World.new()
+  world.camera.aspect = 0.5
+  world.obey(:set_height(90.0))
+  world.obey(:set_tilt(jar.most_tilt))
+  run(edit world, 2.0)
+  world.obey(:tug)
+  run(edit world, 60.0)
+  expect is_in_view(world, loose_end(world))
+  expect world.chain.on_floor.spots.all(spot => is_in_view(world, spot))
+}
+
+test "a peg that's put over a tall arch can still be reached when the pour is over" {
+  var world = pouring()
+  world.obey(:set_height(jar.highest))
+  run(edit world, 8.0)
+  drag(edit world, [world.pegs[2].at, point(60, 185)])
+  run(edit world, 60.0)
+  expect world.pegs[2].at.y > 170.0 and is_in_view(world, world.pegs[2].at)
+}
+
 fn nearest_bead(world: World, at: Point) -> F64 {
   world.chain.flying.map(bead => (bead.at - at).length()).min() else 999.0
 }
