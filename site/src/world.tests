@@ -219,6 +219,15 @@ test "a peg that's put over a tall arch can still be reached when the pour is ov
   expect world.pegs[2].at.y > 170.0 and is_in_view(world, world.pegs[2].at)
 }
 
+// A view that always showed the whole room would pass the two tests above.
+test "a phone's view stays close while everything fits in it" {
+  var world = World.new()
+  world.camera.aspect = 0.5
+  world.obey(:tug)
+  run(edit world, 45.0)
+  expect not is_in_view(world, point(95, 10))
+}
+
 fn nearest_bead(world: World, at: Point) -> F64 {
   world.chain.flying.map(bead => (bead.at - at).length()).min() else 999.0
 }
@@ -756,4 +765,25 @@ test "to the very end of any jar's pour, each kick is within a link of a bead of
   }
 
   expect world.chain.ledger.in_jar == 0 and kick_count > 2000
+}
+
+test "in any window, once things have settled, every bead and every peg is in view" {
+  set_time_limit(2m)
+  var world = World.new(), dice = random.new(each(0..8))
+  world.camera.aspect = 0.4 + dice.float() * 2.2
+  arrange(edit world, edit dice)
+  world.obey(:tug)
+  for index in 0..3 {
+    run(edit world, 3.0)
+    anywhere = point(dice.float() * 1.4 - 0.2, dice.float() - 0.3).map(x => x.clamp(0.0, 1.0))
+    drag(edit world, [world.pegs[index].at, world.camera.to_room(anywhere)])
+  }
+
+  pour_out(edit world, 90)
+  for aspect in [world.camera.aspect, 0.4 + dice.float() * 2.2] {
+    world.camera.aspect = aspect
+    run(edit world, 15.0)
+    expect world.chain.places(world.jar.pose()).all(at => is_in_view(world, at))
+    expect world.pegs.all(peg => is_in_view(world, peg.at))
+  }
 }
