@@ -13,7 +13,7 @@ Nothing draws the arch. The beads in the air only fall, hold on to their neighbo
 - **Start it.** Pull the glowing end over the rim and let go, or press Tug.
 - **Set the jar.** Drag it up or down its stand, even while it pours. A higher jar makes a taller arch. Near its lowest there's no standing arch, since what climbs at first sinks back to the rim, and the pour may slow to a trickle. Its tilt, under More, aims the stream.
 - **Make a wiggle.** Brush across the arch, or press Flick. Near the top, the wiggle hangs almost still while the beads race through it. Slow shows it best.
-- **Bend the chain.** Drag pegs and pulleys into its way. A pulley has a motor, and can fling the chain across the room. You can have eight in all, and one that's dropped below the floor's edge is put away.
+- **Bend the chain.** Drag pegs and pulleys into its way. A pulley has a motor, and can fling the chain across the room. You can have eight in all. They stay inside the room, and one that's dropped below the floor's edge is put away.
 - **Lay it back in.** Carry the end from the floor up over the jar, or press Lay it in, and move over the jar to shape the coil. The hand follows you only as beads go through it, by under half a link for each, so you can't steer until the chain is running in. The next arch sways as it follows those folds. If the chain swings out past a wall, the hand starts again from the coil. It lays the last 50 beads in the middle, though a jar that's jerked just then can still throw the head out.
 
 Left alone, it plays by itself, with a new arrangement each round. It waits while you hold anything, and for 20 seconds after whatever you do to the chain, the jar or the pegs. Slow stretches that wait, as it does everything. It stops rearranging once you've moved the jar or a peg. More has a switch for that, and three sets of colors.
@@ -48,6 +48,7 @@ These are only tested. The first five are checked all through the world's tests,
 - Once the chain is running in, the pointer shapes the coil. The hand keeps up with a sweep, and the beads pile up on the side where the pointer is held.
 - A stiff chain climbs, a limp one doesn't, and a higher jar makes a taller arch. A wiggle is still there after 80 beads have run through it.
 - Pegs and pulleys push the chain aside, and each round's pile differs from the last.
+- In any shape of window, the view draws back until every bead and peg is in sight. That's checked once a pour is over.
 - The picture has the jar, its stand, the arch, the piles, the pegs, the glowing end, the sparks, the magnifying glass and the afterglow, and the page's counts and figures follow the world. Nothing about the shaders or the controls is proved.
 
 ## Where it isn't physics

@@ -2,17 +2,17 @@
 import shading { Camera2d, vec2 }
 import ./units { Point, point }
 
-const least_width = 176.0
-const least_top = 142.0
-const most_top = 230.0
-const headroom = 9.0
+// A reach is how far something goes from the middle of the floor, to either side and upward.
+const least_reach: Point = point(88, 142)
+const most_reach: Point = point(units.room_half_width + 0.5, units.room_height + 10.0)
+const margin: Point = point(2, 9)
 
-// `aspect` is the window's width over its height. The view reaches at least up to `top`, which is
-// drawn toward `wanted_top`. `subject` is what the magnifying glass looks at.
+// `aspect` is the window's width over its height. The view has at least this `reach`, which is
+// drawn toward `wanted`. `subject` is what the magnifying glass looks at.
 pub data Camera {
   aspect: F64 = 1.6,
-  top: F64 = least_top,
-  wanted_top: F64 = least_top,
+  reach: Point = least_reach,
+  wanted: Point = least_reach,
   subject: Point? = none,
 }
 
@@ -20,11 +20,12 @@ pub fn Camera.follow(edit self, at: Point, seconds: F64) {
   @subject = (@subject else at).mix(at, min(seconds * 7.0, 1.0))
 }
 
-// Draws back soon to make room for something this high, and is slow to come in again.
-pub fn Camera.frame(edit self, height: F64, seconds: F64) {
-  sinking = 0.5 + max(@wanted_top - height - headroom, 0.0) * 0.12
-  @wanted_top = max(@wanted_top - sinking * seconds, height + headroom).clamp(least_top, most_top)
-  @top += (@wanted_top - @top) * min(seconds * 1.6, 1.0)
+// Draws back soon to make room for things with this reach, and is slow to come in again.
+pub fn Camera.frame(edit self, reach: Point, seconds: F64) {
+  needed = reach + margin
+  sinking = (@wanted - needed).map(spare => 0.5 + max(spare, 0.0) * 0.12)
+  @wanted = (@wanted - sinking * seconds).max(needed).max(least_reach).min(most_reach)
+  @reach = @reach.mix(@wanted, min(seconds * 1.6, 1.0))
 }
 
 // This share of the window is below the floor's edge. The controls are there, and they take more
@@ -32,7 +33,7 @@ pub fn Camera.frame(edit self, height: F64, seconds: F64) {
 fn Camera.floor_share(self) -> F64 { 0.13 + (1.0 - @aspect).clamp(0.0, 0.5) * 0.18 }
 
 fn Camera.size(self) -> Point {
-  height = max(@top / (1.0 - @floor_share()), least_width / @aspect)
+  height = max(@reach.y / (1.0 - @floor_share()), @reach.x * 2.0 / @aspect)
   point(height * @aspect, height)
 }
 

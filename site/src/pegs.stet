@@ -41,6 +41,12 @@ pub data Peg {
 
 pub fn Peg.new(kind: Kind, at: Point) -> Peg { Peg { kind, at, goal: at } }
 
+// A peg stays in the room, where the view can find it, unless it goes under the floor.
+pub fn Peg.send_to(edit self, at: Point) {
+  side = units.room_half_width - @kind.radius
+  @goal = point(at.x.clamp(-side, side), min(at.y, units.room_height))
+}
+
 // The room begins with a few that are just out of the chain's way.
 pub fn first_few() -> List<Peg> {
   [

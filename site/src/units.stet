@@ -9,6 +9,10 @@ pub inline fn point(x: F64, y: F64) -> Point { vectors.vec2(x, y) }
 pub const bead_radius = 0.48
 pub const room_half_width = 130.0
 
+// The view can draw back to show this much. The chain may be thrown higher, but no peg can go
+// there.
+pub const room_height = 220.0
+
 // Gravity is weak, so that the chain moves as it would in a slow-motion film.
 pub const gravity = 70.0
 

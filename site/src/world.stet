@@ -78,7 +78,7 @@ pub fn World.obey(edit self, order: Order) {
     :add_peg(kind) => if @pegs.size < pegs.most_pegs {
       @pegs.push(Peg.new(kind, pegs.free_place(@pegs)))
     }
-    :move_peg(index, at) => if edit @pegs.get(index) is some(peg) { peg.goal = at }
+    :move_peg(index, at) => if edit @pegs.get(index) is some(peg) { peg.send_to(at) }
     :clear_pegs => (@pegs, @drag) = ([], :nothing)
     :set_height(height) => @jar.set_height(height)
     :set_tilt(tilt) => @jar.set_tilt(tilt)
@@ -107,7 +107,7 @@ fn World.move(edit self, from: Point, at: Point) {
       @flick = flick.by_brushing(@chain, from, at)
     }
     :jar(offset) => @jar.set_height(at.y + offset)
-    :peg(index, offset) => @pegs[index].goal = at + offset
+    :peg(index, offset) => @pegs[index].send_to(at + offset)
   }
 }
 
@@ -151,10 +151,25 @@ pub fn World.advance(edit self, seconds: F64) {
     @step()
   }
 
-  // A chain that's being held could otherwise be led up and up by the view that's following it.
-  arch = if @hand.job is :open { @chain.top() } else { 0.0 }
-  @camera.frame(max(arch, @jar.height + 58.0), seconds)
+  @camera.frame(@reach(), seconds)
   @camera.follow(@chain.source(@jar.pose()), seconds)
+}
+
+// How far things go from the middle of the floor, to either side and upward. What's being held is
+// left out, or it could be led on and on by the view that's following it.
+fn World.reach(self) -> Point {
+  var reach = point(@chain.on_floor.mouth().x.abs(), @jar.height + 58.0)
+  for spot in @chain.on_floor.spots { reach.x = max(reach.x, spot.x.abs()) }
+  if @hand.job is :open {
+    for bead in @chain.flying { reach = reach.max(bead.at.abs()) }
+  }
+
+  for index, peg in @pegs {
+    if @drag is :peg(dragged, _) and dragged == index { continue }
+    reach = reach.max(point(peg.at.x.abs() + peg.kind.radius, peg.at.y))
+  }
+
+  reach
 }
 
 fn World.step(edit self) {
