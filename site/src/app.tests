@@ -310,6 +310,26 @@ test "on a phone, the controls fit below the floor, and a finger can pull the ch
   expect counts(tab)[2] > 50
 }
 
+fn finger_down(tab: BrowserTab, finger: Int, at: Point) {
+  tab.finger_down(css("canvas"), pixel_of(at).x, pixel_of(at).y, finger: finger)
+}
+
+fn finger_move(tab: BrowserTab, finger: Int, at: Point) {
+  tab.finger_move(css("canvas"), pixel_of(at).x, pixel_of(at).y, finger: finger)
+}
+
+fn jar_height(tab: BrowserTab) -> Int { tab.value("Jar height").to_int() else panic("no height") }
+
+test "a thumb that rests on the screen doesn't move the jar that a finger is holding" {
+  set_time_limit(4m)
+  tab = open_room()
+  finger_down(tab, 1, point(100, 10))
+  finger_down(tab, 2, point(-40, 78))
+  finger_move(tab, 1, point(101, 10))
+  wait(200ms)
+  expect jar_height(tab) == 74
+}
+
 test "the pour goes on if the GPU is lost, and is drawn again when it's back" {
   set_time_limit(4m)
   tab = open_room()
