@@ -1,3 +1,4 @@
+import random
 import test_tabs { BrowserTab, becomes_true, css, open_blank_tab, open_tab, wait }
 import ./chain { Chain }
 import ./jar { Jar }
@@ -328,6 +329,40 @@ test "a thumb that rests on the screen doesn't move the jar that a finger is hol
   finger_move(tab, 1, point(101, 10))
   wait(200ms)
   expect jar_height(tab) == 74
+}
+
+// Has a finger other than the first touch, slide or lift, low down on the right.
+fn fidget(tab: BrowserTab, edit fingers_down: Set<Int>, edit dice: random.Rng) {
+  (finger, at) = (2 + dice.below(2), point(20.0 + dice.float() * 100.0, dice.float() * 40.0))
+  if not fingers_down.has(finger) {
+    finger_down(tab, finger, at)
+    fingers_down.add(finger)
+  } else if dice.below(2) == 0 {
+    finger_move(tab, finger, at)
+  } else {
+    tab.finger_up(finger: finger)
+    _ = fingers_down.swap_remove(finger)
+  }
+}
+
+test "whatever other fingers do, the jar follows the one that took hold of it until that lifts" {
+  set_time_limit(4m)
+  tab = open_room()
+  var fingers_down = Set<Int>(), dice = random.new(each(0..3))
+  for _ in 0..dice.below(3) { fidget(tab, edit fingers_down, edit dice) }
+  finger_down(tab, 1, point(-40, 78))
+  wait(130ms)
+  for lowered in 1..=8 {
+    finger_move(tab, 1, point(-40, F64(78 - lowered * 3)))
+    fidget(tab, edit fingers_down, edit dice)
+    wait(130ms)
+    expect jar_height(tab) == 74 - lowered * 3
+  }
+
+  tab.finger_up()
+  for _ in 0..4 { fidget(tab, edit fingers_down, edit dice) }
+  wait(130ms)
+  expect jar_height(tab) == 50
 }
 
 test "the pour goes on if the GPU is lost, and is drawn again when it's back" {
