@@ -49,6 +49,7 @@ These are only tested. The first five are checked all through the world's tests,
 - A stiff chain climbs, a limp one doesn't, and a higher jar makes a taller arch. A wiggle is still there after 80 beads have run through it.
 - Pegs and pulleys push the chain aside, and each round's pile differs from the last.
 - In any shape of window, the view draws back until every bead and peg is in sight. That's checked once a pour is over.
+- Whatever a finger has hold of follows that finger alone, and other fingers are ignored until it lifts.
 - The picture has the jar, its stand, the arch, the piles, the pegs, the glowing end, the sparks, the magnifying glass and the afterglow, and the page's counts and figures follow the world. Nothing about the shaders or the controls is proved.
 
 ## Where it isn't physics

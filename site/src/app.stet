@@ -4,7 +4,7 @@ import ./chain { Chain }
 import ./ledger { Ledger }
 import ./panels { Controls, Heading }
 import ./section
-import ./session { send }
+import ./session { send_from }
 import ./units { Point, point }
 import ./world { World }
 
@@ -29,11 +29,11 @@ view Page() {
       aria-label="A bead chain in a jar on a stand. Pull its end over the rim, and it climbs into an arch."
       class.can-grab={session.latest.can_grab}
       on.mount={session.show_on(element)}
-      on.pointerdown={if event.button == 0 { send(:press(in_window(event))) }}
-      on.pointermove={send(:move(in_window(event)))}
-      on.pointerup={send(:release)}
-      on.pointercancel={send(:release)}
-      on.pointerleave={send(:leave)}
+      on.pointerdown={if event.button == 0 { send_from(event.id, :press(in_window(event))) }}
+      on.pointermove={send_from(event.id, :move(in_window(event)))}
+      on.pointerup={send_from(event.id, :release)}
+      on.pointercancel={send_from(event.id, :release)}
+      on.pointerleave={send_from(event.id, :leave)}
     ></canvas>
     <Heading/>
     <Controls/>

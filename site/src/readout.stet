@@ -14,6 +14,7 @@ pub data Readout {
   tilt_degrees: Int,
   peg_count: Int,
   can_grab: Bool,
+  is_holding: Bool,
 }
 
 pub fn Readout.of(world: World) -> Readout {
@@ -25,6 +26,7 @@ pub fn Readout.of(world: World) -> Readout {
     stiffness: world.stiffness,
     peg_count: world.pegs.size,
     can_grab: world.has_something_to_grab(),
+    is_holding: world.is_holding(),
     height: world.jar.goal.height.round().to_int_clamped(),
     tilt_degrees: world.jar.goal.tilt.to_degrees().round().to_int_clamped(),
   }

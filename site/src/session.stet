@@ -19,9 +19,22 @@ pub var plays_itself = true
 var screen: HTMLCanvasElement? = none
 var orders: List<Order> = []
 
+// The id of the pointer that's in charge, from when it presses until it lets go.
+var pressing: Int? = none
+
 pub fn show_on(canvas: HTMLCanvasElement) { @screen = canvas }
 
 pub fn send(order: Order) { @orders.push(order) }
+
+// The world has one pointer, but a screen can have many fingers on it. The others are ignored while
+// one is pressing, except that they may take over from one that has caught nothing.
+pub fn send_from(pointer: Int, order: Order) {
+  may_take_over = order is :press(_) and not @latest.is_holding
+  if @pressing is some(id) and id != pointer and not may_take_over { return }
+  if order is :press(_) { @pressing = pointer }
+  if order is :release { @pressing = none }
+  send(order)
+}
 
 pub fn thread(choice: Threading) { @threading = choice }
 
