@@ -258,6 +258,15 @@ test "pegs are added up to a limit, and one that's dragged under the floor is pu
   expect world.pegs.size == pegs.most_pegs - 1 and world.pegs.all(peg => peg.kind == :peg)
 }
 
+test "pulleys that are added in the show's fifth round come out of the wall" {
+  var world = World.new()
+  world.obey(:move_peg(0, point(4, 56)))
+  run(edit world, 2.0)
+  for _ in 0..2 { world.obey(:add_peg(:pulley)) }
+  run(edit world, 2.0)
+  expect world.pegs.all(peg => peg.out == 1.0)
+}
+
 // How much the chain bends, in radians, within 22 links of a place.
 fn bending_near(world: World, at: Point) -> F64 {
   beads = world.chain.flying
