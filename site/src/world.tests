@@ -267,6 +267,21 @@ test "pulleys that are added in the show's fifth round come out of the wall" {
   expect world.pegs.all(peg => peg.out == 1.0)
 }
 
+// The others are put just where new ones go, so that there's often little room left.
+test "wherever the jar and the others stand, a new peg or pulley comes out of the wall" {
+  var world = World.new(), dice = random.new(each(0..300))
+  world.obey(:clear_pegs)
+  world.obey(:set_height(jar.lowest + dice.float() * (jar.highest - jar.lowest)))
+  world.obey(:set_tilt(dice.float() * jar.most_tilt))
+  for index in 0..pegs.most_pegs {
+    world.obey(:add_peg(if dice.below(4) == 0 { :peg } else { :pulley }))
+    world.advance(1.0)
+    expect world.pegs[index].out == 1.0
+    world.obey(:move_peg(index, point(10.0 + dice.float() * 80.0, 40.0 + dice.float() * 44.0)))
+    world.advance(1.0)
+  }
+}
+
 // How much the chain bends, in radians, within 22 links of a place.
 fn bending_near(world: World, at: Point) -> F64 {
   beads = world.chain.flying
