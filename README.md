@@ -47,7 +47,7 @@ These are only tested. The first five are checked all through the world's tests,
 - Laying gets going and keeps going, however the pointer moves. After a plain pour, with the jar standing still at any height and tilt, at least 100 beads are in the jar within 6 seconds of its start, and all 3,000 within 35. Laying that starts partway through a pour also finishes within 35 seconds. That's tried with brisk sweeps, and in 32 sessions with the jar set and the pointer moving at random.
 - Once the chain is running in, the pointer shapes the coil. The hand keeps up with a sweep, and the beads pile up on the side where the pointer is held.
 - A stiff chain climbs, a limp one doesn't, and a higher jar makes a taller arch. A wiggle is still there after 80 beads have run through it.
-- Pegs and pulleys push the chain aside, and each round's pile differs from the last.
+- A new peg or pulley is put where it has room to come out. They push the chain aside, and each round's pile differs from the last.
 - In any shape of window, the view draws back until every bead and peg is in sight. That's checked once a pour is over.
 - Whatever a finger has hold of follows that finger alone, and other fingers are ignored until it lifts.
 - The picture has the jar, its stand, the arch, the piles, the pegs, the glowing end, the sparks, the magnifying glass and the afterglow, and the page's counts and figures follow the world. Nothing about the shaders or the controls is proved.

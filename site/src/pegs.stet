@@ -139,5 +139,10 @@ pub fn free_place(pegs: [Peg]) -> Point {
     24,
     k => point(14.0 + F64(k / 3) * 9.0 + F64(k % 3) * 7.0, 84.0 - F64(k % 3) * 22.0),
   )
-  places.first_where(place => pegs.all(peg => (peg.goal - place).length() > 18.0)) else point(0, 40)
+
+  // These are too far apart for a peg to crowd two, and there are more of them than of pegs.
+  spares = List.filled_by(9, k => point(14.0 + F64(k / 3) * 40.0, 40.0 + F64(k % 3) * 40.0))
+  room = Kind.pulley.radius * 2.0 + clearance
+  (places + spares).first_where(place => pegs.all(peg => (peg.goal - place).length() > room))
+    else panic("there are as many pegs as spare places")
 }
