@@ -333,6 +333,13 @@ fn any_order(world: World, edit dice: random.Rng) -> Order {
   }
 }
 
+test "the pointer doesn't offer to grab the jar while the chain is being laid in" {
+  var world = pouring()
+  world.obey(:lay)
+  world.obey(:move(in_window(world, point(-40, 80))))
+  expect not world.has_something_to_grab()
+}
+
 fn widest_gap(world: World) -> F64 {
   places = world.chain.places(world.jar.pose())
   List.filled_by(bead_count - 1, k => (places[k + 1] - places[k]).length()).max() else 0.0
