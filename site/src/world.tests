@@ -340,6 +340,23 @@ test "the pointer doesn't offer to grab the jar while the chain is being laid in
   expect not world.has_something_to_grab()
 }
 
+test "at any point of a session, the pointer offers a grab just where a press would make one" {
+  var world = World.new(), dice = random.new(each(0..4))
+  for _ in 0..60 {
+    world.obey(any_order(world, edit dice))
+    run(edit world, 0.3)
+    for _ in 0..10 {
+      var tried = copy world
+      at = somewhere(world, edit dice)
+      tried.obey(:release)
+      tried.obey(:move(at))
+      is_offered = tried.has_something_to_grab()
+      tried.obey(:press(at))
+      expect tried.is_holding() == is_offered
+    }
+  }
+}
+
 fn widest_gap(world: World) -> F64 {
   places = world.chain.places(world.jar.pose())
   List.filled_by(bead_count - 1, k => (places[k + 1] - places[k]).length()).max() else 0.0
