@@ -11,7 +11,7 @@ Nothing draws the arch. The beads in the air only fall, hold on to their neighbo
 ## What you can do
 
 - **Start it.** Pull the glowing end over the rim and let go, or press Tug.
-- **Set the jar.** Drag it up or down its stand, even while it pours. A higher jar makes a taller arch. Near its lowest there's no standing arch, since what climbs at first sinks back to the rim, and the pour may slow to a trickle. Its tilt, under More, aims the stream.
+- **Set the jar.** Drag it up or down its stand, even while it pours. While the chain is laid in, only the slider moves it. A higher jar makes a taller arch. Near its lowest there's no standing arch, since what climbs at first sinks back to the rim, and the pour may slow to a trickle. Its tilt, under More, aims the stream.
 - **Make a wiggle.** Brush across the arch, or press Flick. Near the top, the wiggle hangs almost still while the beads race through it. Slow shows it best.
 - **Bend the chain.** Drag pegs and pulleys into its way. A pulley has a motor, and can fling the chain across the room. You can have eight in all. They stay inside the room, and one that's dropped below the floor's edge is put away.
 - **Lay it back in.** Carry the end from the floor up over the jar, or press Lay it in, and move over the jar to shape the coil. The hand follows you only as beads go through it, by under half a link for each, so you can't steer until the chain is running in. The next arch sways as it follows those folds. If the chain swings out past a wall, the hand starts again from the coil. It lays the last 50 beads in the middle, though a jar that's jerked just then can still throw the head out.

@@ -232,10 +232,8 @@ pub fn World.is_pointer_at_work(self) -> Bool {
 // Whether a press would catch something, or one already has.
 pub fn World.has_something_to_grab(self) -> Bool {
   at = @camera.to_room(@pointer else return false)
-  @is_holding()
-    or pegs.find(@pegs, at) is not none
-    or @jar.covers(at)
-    or hand.can_reach(@chain, @jar.pose(), at)
+  if @is_holding() or pegs.find(@pegs, at) is not none { return true }
+  @hand.job is not :lay(_) and (@jar.covers(at) or hand.can_reach(@chain, @jar.pose(), at))
 }
 
 pub fn World.stage(self) -> Stage {
