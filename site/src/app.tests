@@ -365,6 +365,46 @@ test "whatever other fingers do, the jar follows the one that took hold of it un
   expect jar_height(tab) == 50
 }
 
+// The keyboard's pointer starts in the middle of the window, and a key moves it by a fiftieth.
+const middle_pixel: Point = point(400, 250)
+
+const arrows: List<(Text, Point)> = [
+  ("left", point(-16, 0)), ("right", point(16, 0)), ("up", point(0, -10)), ("down", point(0, 10)),
+]
+
+// The arrow that takes it nearer to a place in the room, until it's as near as it can get.
+fn arrow_toward(from_pixel: Point, at: Point) -> (Text, Point)? {
+  way = pixel_of(at) - from_pixel
+  arrows.first_where(((_, step)) => (way - step).length() < way.length())
+}
+
+fn arrow_to(tab: BrowserTab, edit pixel: Point, at: Point) {
+  while arrow_toward(pixel, at) is some((key, step)) {
+    tab.press(key)
+    pixel += step
+  }
+}
+
+test "one peg can be put away with the keyboard alone" {
+  tab = open_panels()
+  tab.press("tab")
+  var pixel = middle_pixel
+  arrow_to(tab, edit pixel, point(80, 56))
+  tab.key_down("space")
+  arrow_to(tab, edit pixel, point(80, -8))
+  tab.key_up("space")
+
+  // Two are left, so there's room for just six more.
+  for _ in 0..6 {
+    wait(130ms)
+    expect not tab.is_disabled("Add a peg")
+    tab.press_in("Add a peg", "enter")
+  }
+
+  wait(130ms)
+  expect tab.is_disabled("Add a peg")
+}
+
 test "the pour goes on if the GPU is lost, and is drawn again when it's back" {
   set_time_limit(4m)
   tab = open_room()
