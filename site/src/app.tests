@@ -405,6 +405,56 @@ test "one peg can be put away with the keyboard alone" {
   expect tab.is_disabled("Add a peg")
 }
 
+data Sight { counts: List<Int>, jar_height: Int, can_grab: Bool }
+
+fn sight_of(tab: BrowserTab) -> Sight {
+  can_grab = tab.count(css("canvas.can-grab")) == 1
+  Sight { counts: counts(tab), jar_height: jar_height(tab), can_grab }
+}
+
+// Presses at the first place of a path and lets go at the last, with the mouse or with the keys.
+// Returns what the page says at each place, and a little later.
+fn follow(path: [Point], uses_keys: Bool) -> List<Sight> {
+  tab = open_panels()
+  tab.resize(800, 500)
+  var pixel = middle_pixel, seen = List<Sight>()
+  if uses_keys { tab.press("tab") }
+  for leg, at in path {
+    while arrow_toward(pixel, at) is some((key, step)) {
+      pixel += step
+      if uses_keys { tab.press(key) }
+    }
+
+    if not uses_keys { tab.point_at(css("canvas"), pixel.x, pixel.y) }
+    if leg == 0 {
+      if uses_keys { tab.key_down("space") } else { tab.pointer_down() }
+    }
+
+    wait(500ms)
+    seen.push(sight_of(tab))
+  }
+
+  if uses_keys { tab.key_up("space") } else { tab.pointer_up() }
+  wait(2s)
+  seen.push(sight_of(tab))
+  tab.close()
+  seen
+}
+
+test "the keys do just what the mouse does, to the jar, a pulley or the chain" {
+  set_time_limit(4m)
+  paths: List<List<Point>> = [
+    [point(-40, 78), point(-40, 60)],
+    [point(68, 82), point(40, 90)],
+    [Jar.new().pose().to_room(Chain.new().in_jar.mouth()), point(-30, 120), point(10, 100)],
+  ]
+
+  path = paths[each(0..3)]
+  by_mouse = follow(path, uses_keys: false)
+  expect by_mouse[..path.size].all(sight => sight.can_grab)
+  expect follow(path, uses_keys: true) == by_mouse
+}
+
 test "the pour goes on if the GPU is lost, and is drawn again when it's back" {
   set_time_limit(4m)
   tab = open_room()
