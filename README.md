@@ -15,6 +15,7 @@ Nothing draws the arch. The beads in the air only fall, hold on to their neighbo
 - **Make a wiggle.** Brush across the arch, or press Flick. Near the top, the wiggle hangs almost still while the beads race through it. Slow shows it best.
 - **Bend the chain.** Drag pegs and pulleys into its way. A pulley has a motor, and can fling the chain across the room. You can have eight in all. They stay inside the room, and one that's dropped below the floor's edge is put away.
 - **Lay it back in.** Carry the end from the floor up over the jar, or press Lay it in, and move over the jar to shape the coil. The hand follows you only as beads go through it, by under half a link for each, so you can't steer until the chain is running in. The next arch sways as it follows those folds. If the chain swings out past a wall, the hand starts again from the coil. It lays the last 50 beads in the middle, though a jar that's jerked just then can still throw the head out.
+- **Use the keyboard.** Tab to the picture, and a ring appears. The arrow keys move it as a mouse would, and holding Space holds the button down.
 
 Left alone, it plays by itself, with a new arrangement each round. It waits while you hold anything, and for 20 seconds after whatever you do to the chain, the jar or the pegs. Slow stretches that wait, as it does everything. It stops rearranging once you've moved the jar or a peg. More has a switch for that, and three sets of colors.
 
@@ -49,7 +50,7 @@ These are only tested. The first five are checked all through the world's tests,
 - A stiff chain climbs, a limp one doesn't, and a higher jar makes a taller arch. A wiggle is still there after 80 beads have run through it.
 - A new peg or pulley is put where it has room to come out. They push the chain aside, and each round's pile differs from the last.
 - In any shape of window, the view draws back until every bead and peg is in sight. That's checked once a pour is over.
-- Whatever a finger has hold of follows that finger alone, and other fingers are ignored until it lifts.
+- Whatever a finger has hold of follows that finger alone, and other fingers are ignored until it lifts. The keys do the same as the mouse.
 - The picture has the jar, its stand, the arch, the piles, the pegs, the glowing end, the sparks, the magnifying glass and the afterglow, and the page's counts and figures follow the world. Nothing about the shaders or the controls is proved.
 
 ## Where it isn't physics
@@ -75,6 +76,6 @@ It's all in site/src.
 | jar, pegs, hand, grip, laying, flick | The things that act on the chain |
 | world, camera, attendant | The room, the view of it, and playing by itself |
 | picture/, threading | The shaders and the colors. Start with picture/scene.stet |
-| app, session, panels, readout | The page |
+| app, session, panels, readout, keys | The page |
 
 The page uses Stet's look, its icons and the popover from widgets/menus. It leaves out extra/zoomable and extra/gestures, since the view frames itself and every drag belongs to something in the room. It also leaves out widgets/tooltips and widgets/shortcuts, since each of its few controls has a visible label and can be reached by Tab.

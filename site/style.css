@@ -11,6 +11,24 @@ html, body { margin: 0; height: 100%; overflow: hidden; background: #0a0f1c; }
 canvas { position: fixed; inset: 0; width: 100%; height: 100%; max-width: none; touch-action: none; }
 canvas.can-grab { cursor: grab; }
 canvas.can-grab:active { cursor: grabbing; }
+
+/* The keyboard's pointer stands in for the canvas's focus ring. It fills in where it can grab. */
+canvas:focus-visible { outline: none; }
+canvas:not(:focus-visible) + .key-pointer { display: none; }
+canvas.can-grab + .key-pointer { background: #ffc86180; }
+
+.key-pointer {
+  position: fixed;
+  width: 22px;
+  height: 22px;
+  border: 2px solid #fbeed5;
+  border-radius: 50%;
+  translate: -50% -50%;
+  pointer-events: none;
+}
+
+.key-pointer small { position: absolute; top: 24px; left: 50%; translate: -50%; white-space: nowrap; }
+
 .no-gpu { position: fixed; top: 50%; width: 100%; text-align: center; }
 
 /* The heading lets the pointer through, since the chain can pass behind it. */

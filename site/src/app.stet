@@ -1,6 +1,8 @@
-// The page: a canvas that passes the pointer to the world, with a heading and controls over it.
+// The page: a canvas that passes the pointer and the keys to the world, with a heading and controls
+// over it.
 import browser
 import ./chain { Chain }
+import ./keys
 import ./ledger { Ledger }
 import ./panels { Controls, Heading }
 import ./section
@@ -25,7 +27,9 @@ fn in_window(event: PointerEvent) -> Point {
 view Page() {
   <main class="dark">
     <canvas
-      role="img"
+      role="application"
+      tabindex="0"
+      aria-describedby="key-help"
       aria-label="A bead chain in a jar on a stand. Pull its end over the rim, and it climbs into an arch."
       class.can-grab={session.latest.can_grab}
       on.mount={session.show_on(element)}
@@ -34,7 +38,13 @@ view Page() {
       on.pointerup={send_from(event.id, :release)}
       on.pointercancel={send_from(event.id, :release)}
       on.pointerleave={send_from(event.id, :leave)}
+      on.keydown={keys.key_down(event)}
+      on.keyup={if event.key == " " { keys.let_go() }}
+      on.blur={keys.leave()}
     ></canvas>
+    <div class="key-pointer" style.left="{keys.at.x * 100.0}%" style.top="{keys.at.y * 100.0}%">
+      <small id="key-help">"Arrow keys move. Hold Space to grab."</small>
+    </div>
     <Heading/>
     <Controls/>
     if session.has_gpu == false { <p class="no-gpu">"This page needs WebGPU."</p> }

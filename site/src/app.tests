@@ -444,7 +444,7 @@ fn follow(path: [Point], uses_keys: Bool) -> List<Sight> {
 test "the keys do just what the mouse does, to the jar, a pulley or the chain" {
   set_time_limit(4m)
   paths: List<List<Point>> = [
-    [point(-40, 78), point(-40, 60)],
+    [point(-40, 78), point(-40, 48)],
     [point(68, 82), point(40, 90)],
     [Jar.new().pose().to_room(Chain.new().in_jar.mouth()), point(-30, 120), point(10, 100)],
   ]
@@ -453,6 +453,23 @@ test "the keys do just what the mouse does, to the jar, a pulley or the chain" {
   by_mouse = follow(path, uses_keys: false)
   expect by_mouse[..path.size].all(sight => sight.can_grab)
   expect follow(path, uses_keys: true) == by_mouse
+}
+
+test "the keyboard's pointer shows only with the focus, and lets go when that leaves" {
+  tab = open_panels()
+  help = "Arrow keys move. Hold Space to grab."
+  expect not tab.is_visible(help)
+  tab.press("tab")
+  expect tab.is_visible(help)
+
+  var pixel = middle_pixel
+  arrow_to(tab, edit pixel, Jar.new().pose().to_room(Chain.new().in_jar.mouth()))
+  tab.key_down("space")
+  wait(130ms)
+  expect tab.is_visible("Bring it down outside the jar, and let go.")
+  tab.press("tab")
+  wait(1s)
+  expect not tab.is_visible(help) and counts(tab) == [3000, 0, 0]
 }
 
 test "the pour goes on if the GPU is lost, and is drawn again when it's back" {
