@@ -8,6 +8,15 @@ Nothing draws the arch. The beads in the air only fall, hold on to their neighbo
     stet test    # runs the tests
     stet prove   # proves the claims
 
+## Questions for the owner
+
+The spec doesn't settle these. Each says what happens today.
+
+1. **Should beads that lie on the floor always be counted there?** Beads land in order, so while the strand ahead of them is held up, some 200 can lie on the floor and be counted in flight. The page could count them by where they lie, but the three counts would then no longer be the three parts of the chain.
+2. **May a strand pass through the glass?** One that's draped over the jar slips off its front, so that the pour can finish. If you catch it on the way, it stays free of the glass, and the pegs stay in the wall, for as long as you hold it against the jar. It could be left hanging instead, until you move it or lay it in.
+3. **Should the jar stop when it meets the floor's pile?** At its lowest and most tilted, its corner can dip into a tall pile, and a few beads that are counted on the floor then show inside the glass. That happened after 3 of 300 pours from a low, upright jar. The jar could stop short, or its stand could end five links higher.
+4. **Should the coil and the pegs outlast a reload?** Nothing is saved.
+
 ## What you can do
 
 - **Start it.** Pull the glowing end over the rim and let go, or press Tug.
@@ -24,13 +33,13 @@ Left alone, it plays by itself, with a new arrangement each round. It waits whil
 These are proved:
 
 - **The beads keep their number.** Each is counted in exactly one place: the jar, the air or the floor. The three counts add up to 3,000, and are the numbers of beads that the two piles and the flight really hold.
-- **They keep their order.** No bead is on the floor before one that's ahead of it, or out of the jar before one that's ahead of it. Lifting takes only a pile's top bead to that end of the flight, landing does only the reverse, and neither changes another bead's spot or its place in the line.
+- **They keep their order.** No bead is counted on the floor before one that's ahead of it, or out of the jar before one that's ahead of it. Lifting takes only a pile's top bead to that end of the flight, landing does only the reverse, and neither changes another bead's spot or its place in the line.
 - **They're drawn in that order.** The list of beads to draw has each bead once, in its own color and at its own place, in both piles and in flight. In a pile that's its own spot, except for a run at the top, where each bead trails the one above it. Working out that trail, turning the coil with the jar, and that neighbors come out about a link apart, are only tested.
-- **A bead joins a pile only from just above it.** At the moment when it's counted on the floor or in the jar, it's over that pile, give or take a link, and no more than 12 links above its surface or the bare floor. That beads do land is only tested.
+- **A bead joins a pile only from just above it.** At the moment when it's counted on the floor or in the jar, it's over that pile, give or take a link, and no more than 12 links above its surface or the bare floor. It may have sunk to any depth in the pile. That beads do land is only tested.
 - **The coil kicks a section only if it's touching the coil while being lifted.** The section is the last three beads in flight. Its back end has to be no more than half a link above the surface, and its front has to be rising. An empty jar gives none. A step gives at most one kick, right after a bead is lifted from the jar, and the kick changes no bead outside the section. Once such a section is measured it does get its kick, unless the chain is limp or it's rising at under a quarter of a link a second. That each lift leads to a measurement is only tested.
 - **A kick adds no more than half the section's speed,** beyond which the chain would get energy from nowhere. Its beads share one push, out along the jar's axis, and their gains add up to at most half of the speed at which its front is rising, but for rounding. The kick moves none of them. That rests on the axis being one link long, which is only tested, since the prover can't follow a sine.
 - **Kicks and landings go by the real jar.** Each is measured against the height and tilt that the jar has in that step, and how fast each is changing, or else against the floor, and a kick against the jar's own coil. The compiler checks that nothing on the page goes around that step.
-- **A strand begins to slip past the glass only in a snarl, or once the jar is empty and the pour has stopped.** In every step, all the other beads in flight are checked against the glass where the jar really is. That the glass then stops them, and that the slipping ends, is only tested.
+- **A strand begins to slip past the glass only in a snarl, or once the jar is empty and the pour has stopped.** Stopped means that under a bead a second has lately left the jar. The strand is all of the chain ahead of a certain bead, so it includes any that's then pulled up from the floor. In every step, all the other beads in flight are checked against the glass where the jar really is. That the glass then stops them, and that the slipping ends, is only tested.
 - **The show never acts while you have hold of the chain, the jar or a peg.** That it then waits 20 seconds is only tested.
 
 The claims about kicks and landings have their own arithmetic and limits. All that they share with the code is `Pile.surface`, which says how high a pile is, and is only tested. A claim says nothing about a step that panics, and indexes and `require` lines that aren't proved are checked at run time.
@@ -60,7 +69,7 @@ These are only tested. The first five are checked all through the world's tests,
 - A peg draws back into the wall while the chain is laid in, when it pinches the chain or could, when chain is left hanging on it, and in a snarl.
 - Beads land in order, so slack that reaches the floor early is counted as in flight until those ahead of it land.
 - More than 520 beads in flight is a snarl. The hand lets go, all the pegs draw into the wall, and what they held falls in sight. The slack is then folded into the pile, in order, in a second or two, and the pegs come back out.
-- A strand that's draped over the jar, with slack on the floor behind it, slips off the jar's front and falls past the glass. That begins only in a snarl, or once the jar is empty and the pour has stopped, and takes a few seconds.
+- A strand that's draped over the jar, with slack on the floor behind it, slips off the jar's front and falls past the glass. That begins only in a snarl, or once the jar is empty and the pour has stopped, and takes a few seconds unless you hold it there. If it has no slack on the floor it just hangs, with no glowing end, until it's moved or laid in.
 - Lying slack shifts along the pile as it's folded in, since each bead goes to the next spot in the folds, and not to where it lay. Even in a plain pour that can be 60 links away. The folds turn back once they're 50 links to one side of the strand, and on every frame the tests check that no bead is sent 80. When a loop lands at once, beads can be seen to jump as much as 46 links along the pile.
 
 ## The code
@@ -78,4 +87,4 @@ It's all in site/src.
 | picture/, threading | The shaders and the colors. Start with picture/scene.stet |
 | app, session, panels, readout, keys | The page |
 
-The page uses Stet's look, its icons and the popover from widgets/menus. It leaves out extra/zoomable and extra/gestures, since the view frames itself and every drag belongs to something in the room. It also leaves out widgets/tooltips and widgets/shortcuts, since each of its few controls has a visible label and can be reached by Tab.
+The page uses Stet's look, its icons and the popover from widgets/menus. It leaves out extra/zoomable and extra/gestures, since the view frames itself and every drag belongs to something in the room. It also leaves out widgets/tooltips and widgets/shortcuts, since each of its few controls has a visible label and can be reached by Tab, and the picture's keys are held down as a mouse is, which a shortcut can't be.
