@@ -8,15 +8,6 @@ Nothing draws the arch. The beads in the air only fall, hold on to their neighbo
     stet test    # runs the tests
     stet prove   # proves the claims
 
-## Questions for the owner
-
-The spec doesn't settle these. Each says what happens today.
-
-1. **Should beads that lie on the floor always be counted there?** Beads land in order, so while the strand ahead of them is held up, some 200 can lie on the floor and be counted in flight. The page could count them by where they lie, but the three counts would then no longer be the three parts of the chain.
-2. **May a strand pass through the glass?** One that's draped over the jar slips off its front, so that the pour can finish. If you catch it on the way, it stays free of the glass, and the pegs stay in the wall, for as long as you hold it against the jar. It could be left hanging instead, until you move it or lay it in.
-3. **Should the jar stop when it meets the floor's pile?** At its lowest and most tilted, its corner can dip into a tall pile, and a few beads that are counted on the floor then show inside the glass. That happened after 3 of 300 pours from a low, upright jar. The jar could stop short, or its stand could end five links higher.
-4. **Should the coil and the pegs outlast a reload?** Nothing is saved.
-
 ## What you can do
 
 - **Start it.** Pull the glowing end over the rim and let go, or press Tug.
@@ -25,8 +16,35 @@ The spec doesn't settle these. Each says what happens today.
 - **Bend the chain.** Drag pegs and pulleys into its way. A pulley has a motor, and can fling the chain across the room. You can have eight in all. They stay inside the room, and one that's dropped below the floor's edge is put away.
 - **Lay it back in.** Carry the end from the floor up over the jar, or press Lay it in, and move over the jar to shape the coil. The hand follows you only as beads go through it, by under half a link for each, so you can't steer until the chain is running in. The next arch sways as it follows those folds. If the chain swings out past a wall, the hand starts again from the coil. It lays the last 50 beads in the middle, though a jar that's jerked just then can still throw the head out.
 - **Use the keyboard.** Tab to the picture, and a ring appears. The arrow keys move it as a mouse would, and holding Space holds the button down.
+- **Keep your pours.** Each whole pour leaves a card on the shelf, under Pours.
 
-Left alone, it plays by itself, with a new arrangement each round. It waits while you hold anything, and for 20 seconds after whatever you do to the chain, the jar or the pegs. Slow stretches that wait, as it does everything. It stops rearranging once you've moved the jar or a peg. More has a switch for that, and three sets of colors.
+Left alone, it plays by itself, with a new arrangement each round. It waits while you hold anything, and for 20 seconds after whatever you do to the chain, the jar, the pegs or the shelf. Slow stretches that wait, as it does everything. It stops rearranging once you've moved the jar or a peg, or used Set up like this. More has a switch for that, and three sets of colors.
+
+## The shelf of pours
+
+**A pour** starts when a bead leaves a full jar, and ends when all 3,000 are on the floor. It then gets one card, whether you started it or the show did. If laying begins first, or the jar is full again, it gets none. Cards are numbered from 1, and no number is used twice.
+
+**A card** never changes, but for its star. It shows:
+
+- The finished pile, with each bead on its own spot and in the color that it had when the pour ended.
+- The usual arch and the best. The climb above the rim is measured as each of beads 501 to 2,500 first leaves the jar. The usual is the 1,000th lowest of those, and the best is the highest, in whole links.
+- The time from start to end, in the world's seconds, which Slow doesn't stretch.
+- The jar's height and tilt, the stiffness, and how many pegs and pulleys there were as bead 501 left. It says "changed on the way" if, between then and bead 2,500, the jar or a peg moved, a peg was added or put away, the stiffness changed or you held the chain. Flicks, the Tug button and pegs that draw into the wall don't count. Nor does a move of under a twentieth of a link, since a glide never quite ends.
+
+**The shelf** has the newest first, and the world runs on behind it. You can delete a card, and star up to eight. It holds ten, and an eleventh pushes out the oldest that's neither starred nor being compared. So a starred card goes only when you delete it.
+
+**Compare** works on one card at a time, until you switch it off, delete that card or reload. It draws a dashed outline of that pour's jar and flying strand, where they were at a measurement that rounds to its usual arch. The view draws back to keep it in sight, and the heading adds what that pour usually had. Recording and comparing never affect the chain, and the outline is never counted, grabbed, bumped or kicked.
+
+**Set up like this** restores a card's height, tilt, stiffness, pegs and pulleys, at any stage, as if you'd made those changes yourself. The jar glides there. A peg that's already in its place stays, the others are put away, and the missing ones come out of the wall. It leaves the colors alone, and starts no pour.
+
+**Cards outlast a reload,** with their stars and their numbering. If the browser can't save them, the shelf says so, and works for this visit. A saved card that's damaged is left out, and the others are kept.
+
+## Limits
+
+- **Only the cards outlast a reload.** The coil, the pegs and an unfinished pour don't.
+- **A bead that lies on the floor isn't always counted there.** Beads land in order, so while the strand ahead of them is held up, some 200 can lie on the floor and be counted in flight.
+- **A strand can pass through the glass.** One that's draped over the jar slips off its front, so that the pour can finish. If you catch it on the way, it stays free of the glass, and the pegs stay in the wall, for as long as you hold it against the jar.
+- **The jar doesn't stop when it meets the floor's pile.** At its lowest and most tilted, its corner can dip into a tall pile, and a few beads that are counted on the floor then show inside the glass. That happened after 3 of 300 pours from a low, upright jar.
 
 ## The rules
 
