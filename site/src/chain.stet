@@ -72,6 +72,11 @@ pub fn Chain.places(self, jar_pose: Pose) -> List<Point> {
 // The height of the highest bead in flight.
 pub fn Chain.top(self) -> F64 { @flying.map(bead => bead.at.y).max() else 0.0 }
 
+// How far that is above the middle of the jar's rim.
+pub fn Chain.climb(self, jar_pose: Pose) -> F64 {
+  max(@top() - jar_pose.to_room(point(0, jar.depth)).y, 0.0)
+}
+
 // A bead by its number, if it's in flight.
 pub fn Chain.bead(self, number: Int) -> Bead? { @flying.get(number - @ledger.on_floor) }
 

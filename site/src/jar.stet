@@ -33,6 +33,9 @@ pub fn Jar.new(goal: Setting = Setting {}) -> Jar {
   Jar { height: goal.height, tilt: goal.tilt, goal }
 }
 
+// Where it has got to.
+pub fn Jar.setting(self) -> Setting { Setting { height: @height, tilt: @tilt } }
+
 pub fn Jar.set_height(edit self, height: F64) { @goal.height = height.clamp(lowest, highest) }
 
 pub fn Jar.set_tilt(edit self, tilt: F64) { @goal.tilt = tilt.clamp(0.0, most_tilt) }

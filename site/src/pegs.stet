@@ -41,6 +41,11 @@ pub data Peg {
 
 pub fn Peg.new(kind: Kind, at: Point) -> Peg { Peg { kind, at, goal: at } }
 
+// Where one kind of peg stands.
+pub data Placing { kind: Kind, at: Point }
+
+pub fn Placing.is_at(self, at: Point) -> Bool { (at - @at).length() < units.unseen_distance }
+
 // A peg stays in the room, where the view can find it, unless it goes under the floor.
 pub fn Peg.send_to(edit self, at: Point) {
   side = units.room_half_width - @kind.radius

@@ -9,6 +9,9 @@ pub inline fn point(x: F64, y: F64) -> Point { vectors.vec2(x, y) }
 pub const bead_radius = 0.48
 pub const room_half_width = 130.0
 
+// A glide never quite ends, so a move of less than this is taken to be none.
+pub const unseen_distance = 0.05
+
 // The view can draw back to show this much. The chain may be thrown higher, but no peg can go
 // there.
 pub const room_height = 220.0

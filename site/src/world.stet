@@ -11,6 +11,8 @@ import ./kick { Stiffness }
 import ./laying
 import ./ledger
 import ./pegs { Peg }
+import ./pour { Pour }
+import ./recorder { Recorder, Sight }
 import ./section { Kick }
 import ./units { Point, point }
 
@@ -59,6 +61,7 @@ pub type World {
   pointer: Point? = none,
   drag: Drag = :nothing,
   unspent: F64 = 0.0,
+  recorder: Recorder = Recorder.new(),
 }
 
 pub fn World.new() -> World { World { chain: Chain.new() } }
@@ -88,7 +91,18 @@ pub fn World.obey(edit self, order: Order) {
     :set_stiffness(stiffness) => @stiffness = stiffness
     :tug => @hand.tug(edit @chain, @jar.pose())
   }
+
+  @record(steps: 0)
 }
+
+// The recorder looks after every order and every step, so that nothing is too brief for it to see.
+fn World.record(edit self, steps: Size) {
+  sight = Sight { chain: @chain, jar: @jar, pegs: @pegs, hand: @hand, stiffness: @stiffness }
+  @recorder.watch(sight, steps)
+}
+
+// The pour that has just ended, if it was a whole one. It's given out only once.
+pub fn World.take_pour(edit self) -> Pour? { @recorder.take_pour() }
 
 fn World.press(edit self, at: Point) {
   @release()
@@ -122,6 +136,7 @@ fn World.release(edit self) {
 fn World.start_laying(edit self) {
   sweep = 0.004 + F64(shading.random((@time * 60.0).to_int_clamped())) * 0.02
   @hand.lay(edit @chain, @jar.pose(), sweep)
+  @record(steps: 0)
 }
 
 pub fn World.advance(edit self, seconds: F64) {
@@ -149,6 +164,7 @@ pub fn World.advance(edit self, seconds: F64) {
   while @unspent >= step_seconds {
     @unspent -= step_seconds
     @step()
+    @record(steps: 1)
   }
 
   @camera.frame(@reach(), seconds)
@@ -246,7 +262,4 @@ pub fn World.stage(self) -> Stage {
 }
 
 // How far the top of the chain is above the middle of the jar's rim.
-pub fn World.climb(self) -> F64 {
-  rim = @jar.pose().to_room(point(0, jar.depth))
-  max(@chain.top() - rim.y, 0.0)
-}
+pub fn World.climb(self) -> F64 { @chain.climb(@jar.pose()) }

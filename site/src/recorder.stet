@@ -1,0 +1,109 @@
+// Watches each pour, and makes a record of one that runs from a full jar to the floor. It can read
+// the things in the room, but not change them.
+import ./chain { Chain }
+import ./dot
+import ./flight { step_seconds }
+import ./hand { Hand }
+import ./jar { Jar }
+import ./kick { Stiffness }
+import ./ledger { bead_count }
+import ./pegs { Peg }
+import ./pour { Outline, Pour }
+import ./setup { Setup }
+
+// The arch is measured as each of beads 501 to 2,500 first leaves the jar, counting from 1.
+const skipped_beads = 500
+const measured_beads = 2000
+
+// The things in the room, as they are now.
+pub data Sight {
+  chain: read Chain,
+  jar: read Jar,
+  pegs: [Peg],
+  hand: read Hand,
+  stiffness: Stiffness,
+}
+
+// The `setup` is the one at the first measurement. Which climb is the usual one isn't known until
+// the last, so there's an outline for each.
+type Measurements {
+  setup: Setup,
+  has_changed: Bool = false,
+  climbs: List<Int> = [],
+  outlines: Map<Int, Frozen<Outline>> = Map(),
+}
+
+type Recording { steps: Size = 0, measurements: Measurements? = none }
+
+// It's `ready` while the jar is full, and `idle` from a pour's end, or from laying, until then.
+type State = ready | recording(Recording) | idle
+
+pub type Recorder { state: State = :ready, finished: Pour? = none }
+
+pub fn Recorder.new() -> Recorder { Recorder {} }
+
+// Has a look at the room, `steps` after the last look.
+pub fn Recorder.watch(edit self, sight: Sight, steps: Size) {
+  if sight.chain.ledger.in_jar == bead_count {
+    @state = :ready
+  } else if sight.hand.job is :lay(_) {
+    @state = :idle
+  } else if @state is :ready {
+    @state = :recording(Recording {})
+  }
+
+  if edit @state is :recording(recording) {
+    recording.watch(sight, steps)
+    if sight.chain.ledger.on_floor == bead_count {
+      @finished = recording.finish(sight.chain)
+      @state = :idle
+    }
+  }
+}
+
+// The pour that has just ended, which is given out only once.
+pub fn Recorder.take_pour(edit self) -> Pour? { @finished.take() }
+
+fn Recording.watch(edit self, sight: Sight, steps: Size) {
+  @steps += steps
+  due = min(bead_count - sight.chain.ledger.in_jar - skipped_beads, measured_beads)
+  if due > 0 and @measurements is none {
+    @measurements = Measurements { setup: Setup.of(sight.jar, sight.stiffness, sight.pegs) }
+  }
+
+  if edit @measurements is some(so_far) and so_far.climbs.size < measured_beads {
+    so_far.note_changes(sight)
+
+    // Several beads can leave in one step, and one that falls back isn't measured again.
+    while so_far.climbs.size < due { so_far.measure(sight) }
+  }
+}
+
+fn Measurements.note_changes(edit self, sight: Sight) {
+  now = Setup.of(sight.jar, sight.stiffness, sight.pegs)
+  if sight.hand.job is :hold(_) or not now.is_like(@setup) { @has_changed = true }
+}
+
+fn Measurements.measure(edit self, sight: Sight) {
+  climb = sight.chain.climb(sight.jar.pose()).round().to_int_clamped()
+  @climbs.push(climb)
+  if not @outlines.has(climb) {
+    strand = sight.chain.flying.map(bead => dot.of(bead.at))
+    @outlines[climb] = Frozen.of(Outline { jar: sight.jar.setting(), strand })
+  }
+}
+
+fn Recording.finish(self, chain: Chain) -> Pour {
+  measured = @measurements else panic("the beads left the jar unseen")
+  climbs = measured.climbs.sorted()
+  usual_arch = climbs[measured_beads / 2 - 1]
+  Pour {
+    pile: chain.on_floor.spots.map(dot.of),
+    usual_arch,
+    best_arch: climbs[measured_beads - 1],
+    seconds: (F64(@steps) * step_seconds).round().to_int_clamped(),
+    setup: measured.setup,
+    has_changed: measured.has_changed,
+    outline: (measured.outlines.get(usual_arch) else panic("a climb has no outline")).value,
+  }
+}
