@@ -1,6 +1,10 @@
 // The world's tests all move it on by `next_frame`, so what's expected here holds through them all.
-import ./jar { Pose }
+import ./dot
+import ./jar { Pose, Setting }
+import ./pegs { Placing }
 import ./pile { Pile }
+import ./pour { Outline, Pour }
+import ./setup { Setup }
 import ./units { Point, bead_radius, point }
 import ./world { World }
 
@@ -127,4 +131,18 @@ pub fn expect_surface_on_beads(pile: Pile) {
 
   // The surface is where the next bead would rest, a layer up, and the turn of a fold sticks out.
   if covered >= 20 { expect -1.2 < total / F64(covered) < 0.6 }
+}
+
+// A made-up pour, whose figures and pile are told from any other's by `mark`.
+pub fn sample_pour(mark: Int) -> Pour {
+  setting = Setting { height: 60.0 + F64(mark), tilt: 0.2 }
+  Pour {
+    pile: List.filled_by(3000, k => dot.of(point(F64(k % 100 + mark), F64(k / 100) + 0.48))),
+    usual_arch: 20 + mark,
+    best_arch: 40 + mark,
+    seconds: 30 + mark,
+    setup: Setup { jar: setting, stiffness: 80, pegs: [Placing { kind: :peg, at: point(30, 50) }] },
+    has_changed: mark % 2 == 0,
+    outline: Outline { jar: setting, strand: [dot.of(point(-30, 100)), dot.of(point(-30, 99))] },
+  }
 }

@@ -1,0 +1,93 @@
+// The shelf of cards, each of which keeps one pour. Other modules can only change a Shelf through
+// these methods, so its rules hold whatever they do.
+import ./pour { Pour }
+import ./threading { Threading }
+
+pub const most_cards = 10
+pub const most_stars = 8
+
+// `threading` has the colors that the beads had when the pour ended.
+pub data Card { key number: Int, pour: Pour, threading: Threading, is_starred: Bool = false }
+
+// `made` is how many cards there have ever been.
+pub type Shelf { pub readonly cards: List<Card> = [], pub readonly made: Int = 0 }
+  claim @cards.size <= 10 and @cards.count(card => card.is_starred) <= 8
+
+  // The newest comes first, and no two have the same number.
+  claim @made >= 0 and every card in @cards { 1 <= card.number <= @made }
+  claim every older in 0..@cards.size {
+    every newer in 0..older { @cards[newer].number > @cards[older].number }
+  }
+
+  // No number is used twice, and what a card records never changes.
+  claim every method {
+    @made >= old @made
+      and every card in @cards { card.number > old @made or (old self).has_record_of(card) }
+  }
+
+  // A starred card goes only when it's deleted.
+  claim every method except [delete] {
+    every card in old @cards { not card.is_starred or @has_record_of(card) }
+  }
+
+// Whether this card is on the shelf, with or without a star.
+spec fn Shelf.has_record_of(self, card: Card) -> Bool {
+  any kept in @cards {
+    kept.number == card.number
+      and identical(kept.pour, card.pour)
+      and kept.threading == card.threading
+  }
+}
+
+pub fn Shelf.new() -> Shelf { Shelf {} }
+
+pub fn Shelf.find(self, number: Int) -> read Card? {
+  @cards.first_where(card => card.number == number)
+}
+
+// Makes a card for a pour. `compared` is the number of the card that's being compared.
+pub fn Shelf.add(edit self, take pour: Pour, threading: Threading, compared: Int?) {
+  claim @made == old @made + 1 and @cards.size == min(old @cards.size + 1, 10)
+  claim identical(@cards[0], Card { number: @made, pour: old pour, threading })
+
+  // A card is pushed out only if it's the oldest that's neither starred nor being compared.
+  claim every card in old @cards {
+    (any kept in @cards { identical(kept, card) })
+      or (old @cards.size == 10 and every other in old @cards {
+        if other.number <= card.number {
+          (other.is_starred or other.number == compared) == (other.number != card.number)
+        }
+      })
+  }
+
+  if @cards.size == most_cards {
+    oldest = @cards.find_last_where(card => not card.is_starred and card.number != compared)
+      else panic("more than nine cards are starred or compared")
+    _ = @cards.remove(oldest)
+  }
+
+  @made += 1
+  @cards.insert(0, Card { number: @made, pour, threading })
+}
+
+pub fn Shelf.has_star_to_spare(self) -> Bool { @cards.count(card => card.is_starred) < most_stars }
+
+// Gives a card a star, unless there's none to spare, or takes its star away.
+pub fn Shelf.set_star(edit self, number: Int, is_starred: Bool) {
+  claim @cards.size == old @cards.size
+  claim every k, card in old @cards {
+    is_refused = is_starred and old @cards.count(other => other.is_starred) == 8
+    has_star = if card.number == number and not is_refused { is_starred } else { card.is_starred }
+    identical(@cards[k], Card { ..card, is_starred: has_star })
+  }
+
+  if is_starred and not @has_star_to_spare() { return }
+  index = @cards.find_where(card => card.number == number) else return
+  @cards[index].is_starred = is_starred
+}
+
+pub fn Shelf.delete(edit self, number: Int) {
+  claim identical(@cards[..], (old @cards).filter(card => card.number != number)[..])
+
+  @cards.retain(card => card.number != number)
+}
