@@ -8,7 +8,7 @@
 }
 
 html, body { margin: 0; height: 100%; overflow: hidden; background: #0a0f1c; }
-canvas { position: fixed; inset: 0; width: 100%; height: 100%; max-width: none; touch-action: none; }
+main > canvas { position: fixed; inset: 0; width: 100%; height: 100%; max-width: none; touch-action: none; }
 canvas.can-grab { cursor: grab; }
 canvas.can-grab:active { cursor: grabbing; }
 
@@ -83,4 +83,9 @@ header [role="status"] { min-height: 2.7em; }
 
 @media (max-aspect-ratio: 4/5) {
   main > header { right: clamp(14px, 2.4vw, 40px); width: auto; font-size: 14px; }
+}
+
+/* These five share a row on a phone. */
+@media (max-width: 480px) {
+  .controls > .ghost { gap: 4px; padding-inline: 5px; }
 }

@@ -1,6 +1,7 @@
 // The page: a canvas that passes the pointer and the keys to the world, with a heading and controls
 // over it.
 import browser
+import ./cards { ShelfSheet }
 import ./chain { Chain }
 import ./keys
 import ./ledger { Ledger }
@@ -47,6 +48,7 @@ view Page() {
     </div>
     <Heading/>
     <Controls/>
+    <ShelfSheet/>
     if session.has_gpu == false { <p class="no-gpu">"This page needs WebGPU."</p> }
   </main>
 }

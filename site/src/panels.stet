@@ -2,6 +2,7 @@
 import icons { Icon }
 import widgets/floating
 import widgets/menus
+import ./cards { PoursButton }
 import ./jar
 import ./pegs
 import ./readout
@@ -74,6 +75,7 @@ pub view Controls() {
     <button class="ghost" aria-pressed={session.is_slow} on.click={session.toggle_slow_motion()}>
       <Icon name={icons.snail}/>"Slow"
     </button>
+    <PoursButton/>
     <menus.Popover
       class="ghost"
       popup_label="More settings"

@@ -4,6 +4,7 @@ import gpu
 import graphics
 import ./attendant { Attendant }
 import ./picture/scene
+import ./pours
 import ./readout { Readout }
 import ./threading { Threading }
 import ./world { Order, World }
@@ -76,6 +77,7 @@ task play {
     }
 
     world.advance(seconds)
+    if world.take_pour() is some(pour) { pours.keep(pour, @threading) }
     @latest = Readout.of(world)
     if @has_gpu == true and @screen is some(canvas) {
       graphics.resize_to_display(canvas)

@@ -17,7 +17,7 @@ import ./section { Kick }
 import ./units { Point, point }
 
 // Something that the viewer does. A pointer's points run from (0, 0) to (1, 1) across the window,
-// and a peg's are in the room.
+// and a peg's are in the room. To `browse` is to use the shelf, which only the attendant minds.
 pub type Order =
   | press(Point)
   | move(Point)
@@ -33,6 +33,7 @@ pub type Order =
   | add_peg(pegs.Kind)
   | move_peg(Int, Point)
   | clear_pegs
+  | browse
 
 // How far along the show is.
 pub type Stage = coiled | held | pouring | stalled | poured | laying
@@ -90,6 +91,7 @@ pub fn World.obey(edit self, order: Order) {
     :let_go => @hand.let_go()
     :set_stiffness(stiffness) => @stiffness = stiffness
     :tug => @hand.tug(edit @chain, @jar.pose())
+    :browse => {}
   }
 
   @record(steps: 0)

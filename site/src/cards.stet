@@ -1,0 +1,152 @@
+// The Pours button, and the shelf of cards that it opens.
+import browser
+import icons { Icon }
+import widgets/dialog
+import ./picture/miniature
+import ./pours
+import ./session { send }
+import ./setup { Setup }
+import ./shelf { Card }
+
+var is_open = false
+
+fn set_open(should_open: Bool) {
+  send(:browse)
+  @is_open = should_open
+}
+
+pub view PoursButton() {
+  <button class="ghost" aria-haspopup="dialog" on.click={set_open(true)}>
+    <Icon name={icons.library_big}/>"Pours"
+  </button>
+}
+
+pub view ShelfSheet() {
+  if @is_open {
+    <dialog.Sheet
+      side={:bottom}
+      class="shelf dark"
+      aria-label="Shelf of pours"
+      on.close={set_open(false)}
+    >
+      <div
+        role="presentation"
+        on.click={send(:browse)}
+        on.keydown={send(:browse)}
+        on.pointerdown={send(:browse)}
+        on.wheel={send(:browse)}
+      >
+        <Contents/>
+      </div>
+    </dialog.Sheet>
+  }
+}
+
+view Contents() {
+  <div class="shelf-top">
+    <h2>"Pours"</h2>
+    <p>
+      if pours.shelf.has_star_to_spare() {
+        "The shelf holds ten. Star up to eight to keep them."
+      } else {
+        "Eight are starred. To star another, take a star off."
+      }
+    </p>
+    <button
+      id="close-shelf"
+      class="ghost icon"
+      aria-label="Close the shelf"
+      autofocus
+      on.click={set_open(false)}
+    >
+      <Icon name={icons.x}/>
+    </button>
+  </div>
+  if pours.shelf.cards.is_empty() {
+    <p class="no-cards">
+      "No pours yet. Start with a full jar, give the chain a tug, and let all 3,000 beads reach the floor."
+    </p>
+  } else {
+    <ol class="pours">
+      for card in pours.shelf.cards { <PourCard card={card}/> }
+    </ol>
+  }
+}
+
+view PourCard(card: Card) {
+  <li
+    id="pour-{card.number}"
+    tabindex="-1"
+    class="pour"
+    class.starred={card.is_starred}
+    aria-label="Pour {card.number}"
+  >
+    <div class="pour-top">
+      <h3>"Pour {card.number}"</h3>
+      <button
+        class="ghost icon star"
+        aria-label="Star pour {card.number}"
+        aria-pressed={card.is_starred}
+        disabled={not card.is_starred and not pours.shelf.has_star_to_spare()}
+        on.click={pours.set_star(card.number, not card.is_starred)}
+      >
+        <Icon name={icons.star}/>
+      </button>
+      <button
+        class="ghost icon"
+        aria-label="Delete pour {card.number}"
+        on.click={delete(card.number, event)}
+      >
+        <Icon name={icons.trash_2}/>
+      </button>
+    </div>
+    <canvas
+      width={miniature.width}
+      height={miniature.height}
+      role="img"
+      aria-label="The pile that pour {card.number} left, in {card.threading.label}'s colors"
+      on.mount={miniature.draw(card, element)}
+    ></canvas>
+    <dl>
+      <Figure name="usual arch" amount={card.pour.usual_arch} unit="link"/>
+      <Figure name="best arch" amount={card.pour.best_arch} unit="link"/>
+      <Figure name="time" amount={card.pour.seconds} unit="second"/>
+    </dl>
+    <p class="setup">
+      <span>{settings(card.pour.setup)}</span>
+      <span>{peg_counts(card.pour.setup)}</span>
+      if card.pour.has_changed { <em>"changed on the way"</em> }
+    </p>
+  </li>
+}
+
+view Figure(name: Str, amount: Int, unit: Str) {
+  <div>
+    <dt>{name}</dt>
+    <dd>
+      "{amount} "
+      <small>
+        {if amount == 1 { "{unit}" } else { "{unit}s" }}
+      </small>
+    </dd>
+  </div>
+}
+
+// The next card slides into this one's place, and mustn't go too at a double click.
+fn delete(number: Int, event: PointerEvent) {
+  if event.click_count > 1 { return }
+  pours.delete(number)
+  nearest = pours.shelf.cards.map(card => card.number).min_by(other => (other - number).abs())
+  Window.focus(if nearest is some(other) { "pour-{other}" } else { "close-shelf" })
+}
+
+fn settings(setup: Setup) -> Text {
+  (height, tilt) = (setup.jar.height.to_fixed(0), setup.jar.tilt.to_degrees().to_fixed(0))
+  "Height {height}, tilt {tilt}°, stiffness {setup.stiffness}"
+}
+
+fn peg_counts(setup: Setup) -> Text {
+  plain = setup.pegs.count(peg => peg.kind == :peg)
+  pulleys = setup.pegs.size - plain
+  "{plain.with_noun("peg", "pegs")} and {pulleys.with_noun("pulley", "pulleys")}"
+}
