@@ -22,6 +22,8 @@ h2, h3 { margin: 0; font-family: var(--font-heading); font-weight: 500; color: #
 h2 { font-size: 22px; }
 h3 { flex: 1; font-size: 17px; }
 
+.unsaved { margin: 0; padding: 0 var(--edge) 6px; font-size: 13px; color: #ffb199; }
+
 .no-cards {
   max-width: 28em;
   margin: 0 auto;

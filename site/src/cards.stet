@@ -62,6 +62,11 @@ view Contents() {
       <Icon name={icons.x}/>
     </button>
   </div>
+  if pours.is_unsaved {
+    <p class="unsaved" role="alert">
+      "This browser won't save the shelf, so new cards and changes won't be kept after this visit."
+    </p>
+  }
   if pours.shelf.cards.is_empty() {
     <p class="no-cards">
       "No pours yet. Start with a full jar, give the chain a tug, and let all 3,000 beads reach the floor."
@@ -95,7 +100,7 @@ view PourCard(card: Card) {
       <button
         class="ghost icon"
         aria-label="Delete pour {card.number}"
-        on.click={delete(card.number, event)}
+        on.click={delete(card.number)}
       >
         <Icon name={icons.trash_2}/>
       </button>
@@ -132,9 +137,8 @@ view Figure(name: Str, amount: Int, unit: Str) {
   </div>
 }
 
-// The next card slides into this one's place, and mustn't go too at a double click.
-fn delete(number: Int, event: PointerEvent) {
-  if event.click_count > 1 { return }
+// The focus goes to a neighbor, so that the keys don't have to start again from the first card.
+fn delete(number: Int) {
   pours.delete(number)
   nearest = pours.shelf.cards.map(card => card.number).min_by(other => (other - number).abs())
   Window.focus(if nearest is some(other) { "pour-{other}" } else { "close-shelf" })

@@ -1,4 +1,7 @@
 import test_tabs { BrowserTab, becomes_true, css, open_blank_tab, wait }
+import ./archive
+import ./helpers { sample_pour }
+import ./shelf { Shelf }
 
 with test_tabs
 
@@ -102,4 +105,144 @@ test "the show waits 20 seconds after any use of the shelf, and then goes on beh
   wait(19500ms)
   expect in_jar(tab) == "3,000"
   expect becomes_true(2s, () => in_jar(tab) != "3,000") and tab.is_visible(how_to_get_one)
+}
+
+fn saved_samples(count: Int) -> Text {
+  var samples = Shelf.new()
+  for mark in 1..=count { samples.add(sample_pour(mark), :carnival, none) }
+  archive.write(samples)
+}
+
+fn open_with(saved: Str) -> BrowserTab {
+  tab = open_blank_tab()
+  tab.store(:local, "pours", saved)
+  load(tab)
+  toggle_show(tab)
+  tab
+}
+
+fn numbers(tab: BrowserTab, selector: Str = ".pour h3") -> List<Int> {
+  tab.texts(css(selector)).map(title => title.replace("Pour ", "").to_int() else panic("no number"))
+}
+
+// Makes a whole pour, and opens the shelf.
+fn pour(tab: BrowserTab) {
+  tab.press("escape")
+  if in_jar(tab) != "3,000" {
+    tab.click("Lay it in")
+    wait(22s)
+  }
+
+  tab.click("Tug")
+  wait(1s)
+  wait_for_pile(tab)
+  tab.click("Pours")
+}
+
+test "ten cards are kept, with up to eight stars, and they and their numbering outlast a reload" {
+  set_time_limit(4m)
+  tab = open_with(saved_samples(10))
+  tab.click("Pours")
+  tab.click("Star pour 1")
+  tab.click("Star pour 3")
+  pour(tab)
+  pour(tab)
+  expect numbers(tab) == [12, 11, 10, 9, 8, 7, 6, 5, 3, 1]
+
+  for number in 5..=10 { tab.click("Star pour {number}") }
+  expect tab.is_disabled("Star pour 11") and not tab.is_disabled("Star pour 10")
+  expect tab.is_visible("Eight are starred. To star another, take a star off.")
+
+  tab.click("Delete pour 12")
+  (words, colors) = (tab.texts(css(".pour")), picture(tab))
+  tab.reload()
+  toggle_show(tab)
+  tab.click("Pours")
+  expect tab.texts(css(".pour")) == words and picture(tab) == colors and in_jar(tab) == "3,000"
+  expect numbers(tab, selector: ".starred h3") == [10, 9, 8, 7, 6, 5, 3, 1]
+  pour(tab)
+  expect numbers(tab) == [13, 11, 10, 9, 8, 7, 6, 5, 3, 1]
+}
+
+const wont_be_kept =
+  "This browser won't save the shelf, so new cards and changes won't be kept after this visit."
+
+test "with nonsense saved, a pour gets a card, which is saved in its place" {
+  set_time_limit(4m)
+  tab = open_with(`{"cards": [nonsense`)
+  pour(tab)
+  expect numbers(tab) == [1] and not tab.is_visible(wont_be_kept)
+  tab.reload()
+  tab.click("Pours")
+  expect numbers(tab) == [1]
+}
+
+test "if saving is refused, the shelf says so and goes on working, and saves it all when it can" {
+  set_time_limit(4m)
+  tab = open_with(saved_samples(2))
+  tab.set_storage_full(true)
+  pour(tab)
+  expect numbers(tab) == [3, 2, 1] and tab.is_visible(wont_be_kept)
+  tab.click("Star pour 3")
+  expect numbers(tab, selector: ".starred h3") == [3] and tab.is_visible(wont_be_kept)
+
+  tab.set_storage_full(false)
+  tab.click("Delete pour 1")
+  expect not tab.is_visible(wont_be_kept)
+  tab.reload()
+  tab.click("Pours")
+  expect numbers(tab) == [3, 2] and numbers(tab, selector: ".starred h3") == [3]
+}
+
+test "two tabs that pour at once share one shelf, and lose no card or star" {
+  set_time_limit(4m)
+  (one, other) = (open_with(saved_samples(2)), open_quiet_page())
+  for tab in [one, other] {
+    tab.click("Tug")
+    tab.click("Pours")
+  }
+
+  one.click("Star pour 1")
+  other.click("Star pour 2")
+  wait(40s)
+  for tab in [one, other] {
+    expect numbers(tab) == [4, 3, 2, 1] and numbers(tab, selector: ".starred h3") == [2, 1]
+  }
+}
+
+test "the shelf can be worked by the keys, which stay near a card that's deleted" {
+  tab = open_with(saved_samples(3))
+  tab.press_in("Pours", "enter")
+  for key in ["tab", "space", "tab"] { tab.press(key) }
+  expect numbers(tab, selector: ".starred h3") == [3] and tab.is_focused("Delete pour 3")
+  for key in ["enter", "tab"] { tab.press(key) }
+  expect numbers(tab) == [2, 1] and tab.is_focused("Star pour 2")
+  tab.press("escape")
+  expect numbers(tab).is_empty() and tab.is_focused("Pours")
+}
+
+test "a double click deletes one card, and not the starred one that slides under it too" {
+  tab = open_with(saved_samples(2))
+  tab.click("Pours")
+  tab.click("Star pour 1")
+  tab.double_click(css(".pour:first-child button[aria-label^=Delete]"))
+  expect numbers(tab) == [1]
+}
+
+test "on a phone, the controls take two rows, and a finger can reach every card" {
+  tab = open_blank_tab()
+  tab.add_touch_screen()
+  tab.resize(390, 780)
+  tab.store(:local, "pours", saved_samples(10))
+  load(tab)
+  expect tab.bounding_box("More").y == tab.bounding_box("Add a peg").y
+  tab.tap("Pours")
+  wait(500ms)
+  for number in [10, 1] {
+    tab.tap("Star pour {number}")
+    box = tab.bounding_box("Star pour {number}")
+    expect box.x >= 0.0 and box.x + box.width <= 390.0 and box.y > 390.0 and box.height >= 40.0
+  }
+
+  expect numbers(tab, selector: ".starred h3") == [10, 1]
 }

@@ -1,5 +1,6 @@
 // The shelf of cards, each of which keeps one pour. Other modules can only change a Shelf through
 // these methods, so its rules hold whatever they do.
+import json { Json }
 import ./pour { Pour }
 import ./threading { Threading }
 
@@ -30,6 +31,8 @@ pub type Shelf { pub readonly cards: List<Card> = [], pub readonly made: Int = 0
     every card in old @cards { not card.is_starred or @has_record_of(card) }
   }
 
+pub Shelf is Json
+
 // Whether this card is on the shelf, with or without a star.
 spec fn Shelf.has_record_of(self, card: Card) -> Bool {
   any kept in @cards {
@@ -40,6 +43,21 @@ spec fn Shelf.has_record_of(self, card: Card) -> Bool {
 }
 
 pub fn Shelf.new() -> Shelf { Shelf {} }
+
+// A shelf of saved cards, which are given newest first. Any that would break its rules are left out.
+pub fn Shelf.restored(take saved: List<Card>, made: Int) -> Shelf {
+  var shelf = Shelf { made: max(made, 0) }
+  for card in take saved {
+    is_in_order = card.number >= 1 and shelf.cards.all(newer => newer.number > card.number)
+    has_room = shelf.cards.size < most_cards and (not card.is_starred or shelf.has_star_to_spare())
+    if is_in_order and has_room {
+      shelf.made = max(shelf.made, card.number)
+      shelf.cards.push(card)
+    }
+  }
+
+  shelf
+}
 
 pub fn Shelf.find(self, number: Int) -> read Card? {
   @cards.first_where(card => card.number == number)
