@@ -1,7 +1,10 @@
 import random
 import test_tabs { BrowserTab, becomes_true, css, open_blank_tab, open_tab, wait }
 import ./chain { Chain }
+import ./dot
+import ./helpers { plain_pour, sample_pour, saved_card }
 import ./jar { Jar }
+import ./pour { Pour }
 import ./units { Point, point }
 
 with test_tabs
@@ -145,7 +148,8 @@ test "the figures give a stiff chain's pace and climb, and say when a limp one o
   wait(7s)
   words = tab.texts(css(".figures"))[0].split(' ').list()
   expect 70 < (words[0].to_int() else 0) < 120 and 25 < (words[4].to_int() else 0) < 55
-  expect words[1..4].join(" ") == "beads a second," and words[5..].join(" ") == "above the rim"
+  expect words[1..4].join(" ") == "beads a second,"
+    and words[5..].join(" ") == "links above the rim"
 
   tab.click("More")
   tab.type("Stiffness", "0")
@@ -482,4 +486,73 @@ test "the pour goes on if the GPU is lost, and is drawn again when it's back" {
   tab.set_gpu_drawing(true)
   wait(130ms)
   expect counts(tab)[0] < 2700 and is_crossed(tab, 110.0, -55, 15)
+}
+
+// Puts a card for this pour on the shelf, as if from another tab, and compares with it.
+fn compare_with(tab: BrowserTab, kept: Pour) {
+  tab.store(:local, "pours", saved_card(kept))
+  tab.click("Pours")
+  tab.click("Compare with pour 1")
+  tab.press("escape")
+}
+
+// The view shows `reach` links above the floor, where it usually shows 142.
+fn drawn_back(at: Point, reach: F64) -> Point { at * (142.0 / reach) }
+
+// The share of these places that have the outline's gray on them. None may be as bright as a bead.
+fn share_outlined(tab: BrowserTab, places: [Point], reach: F64) -> F64 {
+  colors = places.map(at => color_at(tab, drawn_back(at, reach)))
+  expect colors.all(color => color.r < 135 and color.r <= color.g <= color.b)
+  F64(colors.count(is_lit)) / F64(colors.size)
+}
+
+test "a comparison draws that pour's jar and usual arch in faint dashes, which can't be grabbed" {
+  set_time_limit(4m)
+  kept = plain_pour()
+  strand = kept.outline.strand.map(dot.place)
+  top = strand.max_by(at => (at.y * 100.0).to_int_clamped()) else panic("there's no strand")
+  pose = Jar.new().pose()
+  expect kept.outline.jar.height == 74.0 and (top.y - pose.to_room(point(0, 26)).y).round() == 38.0
+
+  // These parts are clear of the real jar, once that's at 100.
+  arch = strand.filter(at => at.y > 134.0)
+  fall = strand.filter(at => 30.0 < at.y < 90.0 and at.x > -15.0)
+  walls =
+    List.filled_by(24, k => pose.to_room(point(if k < 12 { -20.5 } else { 20.5 }, F64(k % 12))))
+
+  tab = open_room()
+  tab.type("Jar height", "100")
+  compare_with(tab, kept)
+  wait(6s)
+  look(tab)
+  for part in [arch, fall, walls] { expect 0.3 < share_outlined(tab, part, 167.0) < 0.85 }
+
+  for at in [top, fall[0], walls[0]] {
+    point_at(tab, drawn_back(at, 167.0))
+    tab.pointer_down()
+    wait(130ms)
+    expect tab.count(css("canvas.can-grab")) == 0 and counts(tab) == [3000, 0, 0]
+    tab.pointer_up()
+  }
+
+  tab.click("Pours")
+  tab.click("Compare with pour 1")
+  tab.press("escape")
+  look(tab)
+  for part in [arch, fall, walls] { expect share_outlined(tab, part, 167.0) == 0.0 }
+}
+
+test "the view draws back for a tall outline, and the pointer still catches what's under it" {
+  set_time_limit(4m)
+  tall = List.filled_by(60, k => point(10, 200.0 - F64(k)))
+  var kept = sample_pour(1)
+  kept.outline.strand = tall.map(dot.of)
+  tab = open_room()
+  compare_with(tab, kept)
+  wait(6s)
+  look(tab)
+  expect 0.3 < share_outlined(tab, tall, 209.0) < 0.85
+
+  drag(tab, drawn_back(point(-40, 78), 209.0), drawn_back(point(-40, 54), 209.0))
+  expect jar_height(tab) == 50
 }

@@ -3,9 +3,9 @@ import shading { Camera2d, vec2 }
 import ./units { Point, point }
 
 // A reach is how far something goes from the middle of the floor, to either side and upward.
-const least_reach: Point = point(88, 142)
+pub const least_reach: Point = point(88, 142)
 const most_reach: Point = point(units.room_half_width + 0.5, units.room_height + 10.0)
-const margin: Point = point(2, 9)
+pub const margin: Point = point(2, 9)
 
 // `aspect` is the window's width over its height. The view has at least this `reach`, which is
 // drawn toward `wanted`. `subject` is what the magnifying glass looks at.
@@ -41,6 +41,11 @@ fn Camera.size(self) -> Point {
 // 1).
 pub fn Camera.to_room(self, in_window: Point) -> Point {
   point(in_window.x - 0.5, 1.0 - @floor_share() - in_window.y) * @size()
+}
+
+pub fn Camera.from_room(self, at: Point) -> Point {
+  share = at / @size()
+  point(share.x + 0.5, 1.0 - @floor_share() - share.y)
 }
 
 // Its height is negative, since the room's y runs up and a picture's runs down.

@@ -58,6 +58,7 @@ h3 { flex: 1; font-size: 17px; }
 
 .pour:focus-visible { outline-offset: -2px; }
 .pour.starred { border-color: #f2b04e8c; }
+.pour.compared { border-style: dashed; border-color: #c9d6e8; }
 .pour-top { display: flex; align-items: center; padding: 4px 4px 4px 12px; }
 .starred .star { color: #ffc861; background: none; }
 .starred .star :global(svg) { fill: currentColor; }
@@ -71,6 +72,11 @@ dt { font-size: 12px; font-weight: 400; color: inherit; }
 dd { margin: 0; font-size: 20px; line-height: 1.2; white-space: nowrap; color: #fbeed5; }
 dd small { font-size: 12px; color: inherit; }
 
-.setup { display: flex; flex-wrap: wrap; gap: 0 8px; margin: 6px 12px 10px; font-size: 12.5px; }
+.setup { display: flex; flex-wrap: wrap; gap: 0 8px; margin: 6px 12px 8px; font-size: 12.5px; }
 .setup span:first-child { width: 100%; }
 .setup em { color: #e79bd0; }
+
+.uses { display: flex; gap: 6px; margin: auto 8px 8px; }
+.uses button { flex: auto; gap: 5px; padding-inline: 6px; font-size: 13px; background: #ffffff12; }
+.uses button:hover { background: #ffffff24; }
+.uses button[aria-pressed="true"] { background: #c9d6e8; color: #0a0f1c; }

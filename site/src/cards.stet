@@ -79,11 +79,14 @@ view Contents() {
 }
 
 view PourCard(card: Card) {
+  live is_compared = pours.compared?.number == card.number
+
   <li
     id="pour-{card.number}"
     tabindex="-1"
     class="pour"
     class.starred={card.is_starred}
+    class.compared={@is_compared}
     aria-label="Pour {card.number}"
   >
     <div class="pour-top">
@@ -122,6 +125,15 @@ view PourCard(card: Card) {
       <span>{peg_counts(card.pour.setup)}</span>
       if card.pour.has_changed { <em>"changed on the way"</em> }
     </p>
+    <div class="uses">
+      <button
+        aria-label="Compare with pour {card.number}"
+        aria-pressed={@is_compared}
+        on.click={pours.toggle_comparison(card.number)}
+      >
+        <Icon name={icons.square_dashed}/>"Compare"
+      </button>
+    </div>
   </li>
 }
 

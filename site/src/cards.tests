@@ -1,6 +1,6 @@
 import test_tabs { BrowserTab, becomes_true, css, open_blank_tab, wait }
 import ./archive
-import ./helpers { sample_pour }
+import ./helpers { plain_pour, sample_pour, saved_card }
 import ./shelf { Shelf }
 
 with test_tabs
@@ -145,7 +145,10 @@ test "ten cards are kept, with up to eight stars, and they and their numbering o
   tab.click("Pours")
   tab.click("Star pour 1")
   tab.click("Star pour 3")
+  tab.click("Compare with pour 2")
   pour(tab)
+  expect numbers(tab) == [11, 10, 9, 8, 7, 6, 5, 3, 2, 1]
+  tab.click("Compare with pour 2")
   pour(tab)
   expect numbers(tab) == [12, 11, 10, 9, 8, 7, 6, 5, 3, 1]
 
@@ -245,4 +248,64 @@ test "on a phone, the controls take two rows, and a finger can reach every card"
   }
 
   expect numbers(tab, selector: ".starred h3") == [10, 1]
+}
+
+fn figures(tab: BrowserTab) -> List<Text> { tab.texts(css(".figures")) }
+
+test "one card is compared at a time, until that's switched off, it's deleted or the page reloads" {
+  tab = open_with(saved_samples(3))
+  tab.click("Pours")
+  tab.click("Compare with pour 1")
+  tab.click("Compare with pour 3")
+  expect numbers(tab, selector: ".compared h3") == [3]
+  expect tab.attribute("Compare with pour 3", "aria-pressed") == "true"
+  tab.click("Delete pour 1")
+  expect figures(tab) == ["Dashed outline: pour 3 usually had 23"]
+
+  match each("switch off", "delete", "reload") {
+    "switch off" => tab.click("Compare with pour 3")
+    "delete" => tab.click("Delete pour 3")
+    else => tab.reload()
+  }
+
+  expect figures(tab).is_empty() and tab.count(css(".compared")) == 0
+}
+
+test "a comparison doesn't pass to another card that has its number after the storage is cleared" {
+  tab = open_with(saved_samples(1))
+  tab.click("Pours")
+  tab.click("Compare with pour 1")
+  tab.store(:local, "pours", none)
+  tab.store(:local, "pours", saved_samples(2))
+  expect numbers(tab) == [2, 1] and figures(tab).is_empty()
+}
+
+fn saved_in(tab: BrowserTab) -> Shelf {
+  archive.read(tab.stored(:local, "pours") else panic("nothing was saved"))
+}
+
+// A pour depends a little on when its frames come, so these two run side by side.
+test "the heading compares the next pour with a card, and that pour goes just as it would have" {
+  set_time_limit(6m)
+  tabs = [open_blank_tab(browser: "plain"), open_blank_tab(browser: "comparing")]
+  for tab in tabs {
+    tab.store(:local, "pours", saved_card(plain_pour()))
+    tab.set_frame_rate(15)
+    tab.visit("/")
+    toggle_show(tab)
+    tab.type("Jar height", "100")
+  }
+
+  tabs[1].click("Pours")
+  tabs[1].click("Compare with pour 1")
+  tabs[1].press("escape")
+  wait(3s)
+  for tab in tabs { tab.click("Tug") }
+  wait(9s)
+  alone = figures(tabs[0])[0]
+  expect alone.ends_with(" links above the rim")
+  expect figures(tabs[1]) == ["{alone}; pour 1 usually had 38"]
+
+  wait_for_pile(tabs[0])
+  expect saved_in(tabs[0]).cards.size == 2 and saved_in(tabs[1]) == saved_in(tabs[0])
 }

@@ -1,10 +1,12 @@
 // The world's tests all move it on by `next_frame`, so what's expected here holds through them all.
+import ./archive
 import ./dot
 import ./jar { Pose, Setting }
 import ./pegs { Placing }
 import ./pile { Pile }
 import ./pour { Outline, Pour }
 import ./setup { Setup }
+import ./shelf { Shelf }
 import ./units { Point, bead_radius, point }
 import ./world { World }
 
@@ -145,4 +147,19 @@ pub fn sample_pour(mark: Int) -> Pour {
     has_changed: mark % 2 == 0,
     outline: Outline { jar: setting, strand: [dot.of(point(-30, 100)), dot.of(point(-30, 99))] },
   }
+}
+
+// The pour that a tug gives on a fresh page.
+pub fn plain_pour() -> Pour {
+  var world = World.new()
+  world.obey(:tug)
+  for _ in 0..45 * 60 { world.advance(1.0 / 60.0) }
+  world.take_pour() else panic("the pour isn't over")
+}
+
+// What the browser keeps for a shelf that has just this pour, as card 1.
+pub fn saved_card(kept: Pour) -> Text {
+  var cards = Shelf.new()
+  cards.add(kept, :carnival, none)
+  archive.write(cards)
 }

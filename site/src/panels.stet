@@ -5,12 +5,15 @@ import widgets/menus
 import ./cards { PoursButton }
 import ./jar
 import ./pegs
+import ./pours
 import ./readout
 import ./session { send }
 import ./threading { Threading }
 
 pub view Heading() {
   live counts = session.latest.ledger
+  live comparison =
+    pours.compared.map(card => "pour {card.number} usually had {card.pour.usual_arch}")
 
   <header>
     <h1>"The Chain That Climbs"</h1>
@@ -29,11 +32,14 @@ pub view Heading() {
       <p class="figures">
         "{session.latest.pace} beads a second, "
         if session.latest.climb > 2 {
-          "{session.latest.climb} above the rim"
+          "{session.latest.climb} links above the rim"
         } else {
           "sliding over the rim"
         }
+        if @comparison is some(words) { "; {words}" }
       </p>
+    } else if @comparison is some(words) {
+      <p class="figures">"Dashed outline: {words}"</p>
     }
   </header>
 }

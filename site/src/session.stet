@@ -4,9 +4,11 @@ import gpu
 import graphics
 import ./attendant { Attendant }
 import ./picture/scene
+import ./pour { Outline }
 import ./pours
 import ./readout { Readout }
 import ./threading { Threading }
+import ./viewpoint { Viewpoint }
 import ./world { Order, World }
 
 const slow_motion_rate = 0.18
@@ -60,17 +62,19 @@ live colors = @threading.colors()
 
 // The world is kept by this task alone, and carries on if the GPU is lost.
 task play {
-  var world = World.new(), attendant = Attendant.new(), last_frame = await Window.next_frame()
+  var world = World.new(), attendant = Attendant.new(), viewpoint = Viewpoint.new()
+  var last_frame = await Window.next_frame()
   loop {
     now = await Window.next_frame()
-    for order in replace(edit @orders, []) {
+    for sent in replace(edit @orders, []) {
+      order = viewpoint.translate(sent, world.camera)
       world.obey(order)
       attendant.notice(order, world)
     }
 
     // A hidden tab gets no frames, so the gap is limited.
-    rate = if @is_slow { slow_motion_rate } else { 1.0 }
-    seconds = (now - last_frame).clamp(0.0, 70.0) / 1000.0 * rate
+    real_seconds = (now - last_frame).clamp(0.0, 70.0) / 1000.0
+    seconds = real_seconds * (if @is_slow { slow_motion_rate } else { 1.0 })
     last_frame = now
     if @plays_itself {
       for order in attendant.orders(world, seconds) { world.obey(order) }
@@ -79,10 +83,12 @@ task play {
     world.advance(seconds)
     if world.take_pour() is some(pour) { pours.keep(pour, @threading) }
     @latest = Readout.of(world)
+    outline: read Outline? = pours.compared?.pour.outline
+    viewpoint.frame(outline, real_seconds)
     if @has_gpu == true and @screen is some(canvas) {
       graphics.resize_to_display(canvas)
       world.camera.aspect = F64(max(canvas.width, 1)) / F64(max(canvas.height, 1))
-      scene.draw(world, @colors, seconds, canvas)
+      scene.draw(world, viewpoint.shown(world.camera), outline, @colors, seconds, canvas)
     }
   }
 }

@@ -16,6 +16,7 @@ pub type Shelf { pub readonly cards: List<Card> = [], pub readonly made: Int = 0
 
   // The newest comes first, and no two have the same number.
   claim @made >= 0 and every card in @cards { 1 <= card.number <= @made }
+  // allow(slow-guard): there are at most ten.
   claim every older in 0..@cards.size {
     every newer in 0..older { @cards[newer].number > @cards[older].number }
   }
@@ -44,7 +45,8 @@ spec fn Shelf.has_record_of(self, card: Card) -> Bool {
 
 pub fn Shelf.new() -> Shelf { Shelf {} }
 
-// A shelf of saved cards, which are given newest first. Any that would break its rules are left out.
+// A shelf of saved cards, which are given newest first. Any that would break its rules are left
+// out.
 pub fn Shelf.restored(take saved: List<Card>, made: Int) -> Shelf {
   var shelf = Shelf { made: max(made, 0) }
   for card in take saved {

@@ -4,10 +4,13 @@ import browser
 import gpu
 import graphics as g
 import shading as s { Camera2d, Rgb, Vec2, vec2 }
+import ../camera { Camera }
+import ../pour { Outline }
 import ../world { World }
 import ./afterglow
 import ./apparatus
 import ./beads
+import ./dashes
 import ./lens { Lens }
 import ./marks
 import ./room
@@ -21,9 +24,16 @@ const golden_angle: F32 = 2.4
 
 const shadow_offset: Vec2 = vec2(2.6, -3.2)
 
-pub fn draw(world: World, colors: [Rgb], seconds: F64, canvas: HTMLCanvasElement) {
+pub fn draw(
+  world: World,
+  shown: Camera,
+  compared: read Outline?,
+  colors: [Rgb],
+  seconds: F64,
+  canvas: HTMLCanvasElement,
+) {
   var frame = g.Frame.new(canvas)
-  camera = world.camera.view()
+  camera = shown.view()
   pixel_size = camera.size.x / F32(frame.width)
   all_beads = beads.list(world.chain, world.jar.pose(), colors)
   flying = all_beads[all_beads.size - world.chain.flying.size..]
@@ -49,6 +59,7 @@ pub fn draw(world: World, colors: [Rgb], seconds: F64, canvas: HTMLCanvasElement
       framed * (1 - sharp.a) + sharp.rgb() + haze.sample(pixel.uv).rgb() * 0.2
     })
 
+    if compared is some(outline) { dashes.draw(edit pass, outline, pixel_size) }
     marks.draw(edit pass, world, pixel_size)
   })
 }
