@@ -48,7 +48,8 @@ pub fn Attendant.new() -> Attendant { Attendant {} }
 // Notes an order that the viewer has just given.
 pub fn Attendant.notice(edit self, order: Order, world: World) {
   if order is not :move(_) | :leave or world.is_pointer_at_work() { @holding_back = patience }
-  if world.is_dragging() or order is :set_height(_) | :set_tilt(_) | :add_peg(_) | :clear_pegs {
+  if world.is_dragging()
+      or order is :set_height(_) | :set_tilt(_) | :add_peg(_) | :clear_pegs | :set_up(_) {
     @may_arrange = false
   }
 }

@@ -1,5 +1,5 @@
 import random
-import ./helpers { in_window, next_frame }
+import ./helpers { in_window, next_frame, plain_pour }
 
 // Runs the show, and returns the stages that it went through.
 fn watch(edit world: World, edit attendant: Attendant, seconds: Int) -> List<Stage> {
@@ -107,4 +107,28 @@ test "a pointer that only wanders about the room doesn't hold up the show" {
   }
 
   expect world.stage() == :laying
+}
+
+test "after Set up like this it waits 20 seconds, and keeps that setup for rounds that are all recorded" {
+  set_time_limit(2m)
+  var world = World.new(), attendant = Attendant.new(), recorded = 0
+  setup = plain_pour().setup
+  give(edit world, edit attendant, :set_up(setup))
+  expect watch(edit world, edit attendant, 19) == [Stage.coiled]
+  expect watch(edit world, edit attendant, 2).has(:held)
+  for _ in 0..190 {
+    _ = watch(edit world, edit attendant, 1)
+    pour = world.take_pour() else continue
+    expect pour.setup == setup and not pour.has_changed
+    recorded += 1
+  }
+
+  expect recorded == 3
+}
+
+test "other use of the shelf makes it wait too, but it goes on rearranging" {
+  var world = World.new(), attendant = Attendant.new()
+  give(edit world, edit attendant, :browse)
+  expect watch(edit world, edit attendant, 19) == [Stage.coiled]
+  expect watch(edit world, edit attendant, 55).has(:laying) and world.jar.goal.tilt == 0.24
 }

@@ -133,6 +133,12 @@ view PourCard(card: Card) {
       >
         <Icon name={icons.square_dashed}/>"Compare"
       </button>
+      <button
+        aria-label="Set up like this: pour {card.number}"
+        on.click={send(:set_up(card.pour.setup))}
+      >
+        <Icon name={icons.rotate_ccw}/>"Set up like this"
+      </button>
     </div>
   </li>
 }

@@ -309,3 +309,25 @@ test "the heading compares the next pour with a card, and that pour goes just as
   wait_for_pile(tabs[0])
   expect saved_in(tabs[0]).cards.size == 2 and saved_in(tabs[1]) == saved_in(tabs[0])
 }
+
+test "Set up like this restores a card's setup but not its colors, and the show waits to tug" {
+  set_time_limit(4m)
+  tab = open_with(saved_card(plain_pour()))
+  tab.type("Jar height", "50")
+  tab.click("More")
+  tab.type("Stiffness", "0")
+  tab.type("Tilt", "20")
+  for label in ["Clear the pegs", "Ember", "Play by itself when left alone"] { tab.click(label) }
+  tab.press("escape")
+  tab.click("Pours")
+  wait(10s)
+  tab.click("Set up like this: pour 1")
+  wait(19500ms)
+  expect in_jar(tab) == "3,000" and becomes_true(2s, () => in_jar(tab) != "3,000")
+
+  wait_for_pile(tab)
+  expect numbers(tab) == [2, 1]
+  expect tab.texts(css("#pour-2 .setup > *"))
+    == ["Height 74, tilt 11°, stiffness 100", "2 pegs and 1 pulley"]
+  expect saved_in(tab).cards.map(card => card.threading.label) == ["Ember", "Carnival"]
+}

@@ -46,10 +46,12 @@ pub data Placing { kind: Kind, at: Point }
 
 pub fn Placing.is_at(self, at: Point) -> Bool { (at - @at).length() < units.unseen_distance }
 
+pub fn Peg.send_to(edit self, at: Point) { @goal = in_room(@kind, at) }
+
 // A peg stays in the room, where the view can find it, unless it goes under the floor.
-pub fn Peg.send_to(edit self, at: Point) {
-  side = units.room_half_width - @kind.radius
-  @goal = point(at.x.clamp(-side, side), min(at.y, units.room_height))
+fn in_room(kind: Kind, at: Point) -> Point {
+  side = units.room_half_width - kind.radius
+  point(at.x.clamp(-side, side), min(at.y, units.room_height))
 }
 
 // The room begins with a few that are just out of the chain's way.
@@ -57,6 +59,23 @@ pub fn first_few() -> List<Peg> {
   [
     Peg.new(:pulley, point(68, 82)), Peg.new(:peg, point(80, 56)), Peg.new(:peg, point(58, 108)),
   ].map(peg => Peg { ..peg, is_solid: true, out: 1.0 })
+}
+
+// The pegs for these places. One that's already in its place stays as it is, and the others are new.
+// A peg that was being held under the floor's edge would have been put away if it were left there.
+pub fn rearranged(standing: [Peg], wanted: [Placing]) -> List<Peg> {
+  var missing = wanted.filter(place => place.at.y >= 0.0), arranged = List<Peg>()
+  for peg in standing {
+    index = missing.find_where(place => place.kind == peg.kind and place.is_at(peg.goal)) else continue
+    _ = missing.remove(index)
+    arranged.push(peg)
+  }
+
+  for place in missing {
+    if arranged.size < most_pegs { arranged.push(Peg.new(place.kind, in_room(place.kind, place.at))) }
+  }
+
+  arranged
 }
 
 // Moves all the pegs on by one step. A peg draws back into the wall while it's near enough to the

@@ -14,6 +14,7 @@ import ./pegs { Peg }
 import ./pour { Pour }
 import ./recorder { Recorder, Sight }
 import ./section { Kick }
+import ./setup { Setup }
 import ./units { Point, point }
 
 // Something that the viewer does. A pointer's points run from (0, 0) to (1, 1) across the window,
@@ -33,6 +34,7 @@ pub type Order =
   | add_peg(pegs.Kind)
   | move_peg(Int, Point)
   | clear_pegs
+  | set_up(Setup)
   | browse
 
 // How far along the show is.
@@ -91,6 +93,7 @@ pub fn World.obey(edit self, order: Order) {
     :let_go => @hand.let_go()
     :set_stiffness(stiffness) => @stiffness = stiffness
     :tug => @hand.tug(edit @chain, @jar.pose())
+    :set_up(setup) => @set_up(setup)
     :browse => {}
   }
 
@@ -105,6 +108,18 @@ fn World.record(edit self, steps: Size) {
 
 // The pour that has just ended, if it was a whole one. It's given out only once.
 pub fn World.take_pour(edit self) -> Pour? { @recorder.take_pour() }
+
+fn World.set_up(edit self, setup: Setup) {
+  // It moves no bead, and so starts no pour. The jar only sets off for its new place.
+  claim identical(@chain, old @chain) and identical(@hand, old @hand)
+  claim identical(@jar, Jar { ..old @jar, goal: @jar.goal }) and @stiffness == setup.stiffness
+
+  @jar.set_height(setup.jar.height)
+  @jar.set_tilt(setup.jar.tilt)
+  @stiffness = setup.stiffness
+  @pegs = pegs.rearranged(@pegs, setup.pegs)
+  if @drag is :peg(_, _) { @drag = :nothing }
+}
 
 fn World.press(edit self, at: Point) {
   @release()
