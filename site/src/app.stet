@@ -6,8 +6,10 @@ import ./chain { Chain }
 import ./keys
 import ./ledger { Ledger }
 import ./panels { Controls, Heading }
+import ./recorder { Recorder }
 import ./section
 import ./session { send_from }
+import ./shelf { Shelf }
 import ./units { Point, point }
 import ./world { World }
 
@@ -18,6 +20,10 @@ claim never uses Chain.step except [World.step]
 claim never uses Chain.shed except [World.advance]
 claim never uses Ledger.land except [Chain.land]
 claim never uses Ledger.lift except [Chain.lift]
+
+// Nothing in the room can learn what has been recorded, and only a card's own button deletes it.
+claim never uses Recorder.take_pour except [World.take_pour]
+claim never uses Shelf.delete except [cards.delete]
 
 // A drag that leaves the window stays at its edge, so that nothing can be left out of reach.
 fn in_window(event: PointerEvent) -> Point {

@@ -61,18 +61,22 @@ pub fn first_few() -> List<Peg> {
   ].map(peg => Peg { ..peg, is_solid: true, out: 1.0 })
 }
 
-// The pegs for these places. One that's already in its place stays as it is, and the others are new.
-// A peg that was being held under the floor's edge would have been put away if it were left there.
+// The pegs for these places. One that's already in its place stays as it is, and the others are
+// new. A peg that was being held under the floor's edge would have been put away if it were left
+// there.
 pub fn rearranged(standing: [Peg], wanted: [Placing]) -> List<Peg> {
   var missing = wanted.filter(place => place.at.y >= 0.0), arranged = List<Peg>()
   for peg in standing {
-    index = missing.find_where(place => place.kind == peg.kind and place.is_at(peg.goal)) else continue
+    index =
+      missing.find_where(place => place.kind == peg.kind and place.is_at(peg.goal)) else continue
     _ = missing.remove(index)
     arranged.push(peg)
   }
 
   for place in missing {
-    if arranged.size < most_pegs { arranged.push(Peg.new(place.kind, in_room(place.kind, place.at))) }
+    if arranged.size < most_pegs {
+      arranged.push(Peg.new(place.kind, in_room(place.kind, place.at)))
+    }
   }
 
   arranged

@@ -44,6 +44,22 @@ pub fn Recorder.new() -> Recorder { Recorder {} }
 
 // Has a look at the room, `steps` after the last look.
 pub fn Recorder.watch(edit self, sight: Sight, steps: Size) {
+  // A recording begins only after a full jar, and is dropped at laying or if the jar is full again.
+  spec is_full = sight.chain.ledger.in_jar == 3000
+  spec is_pouring = old @state is not :idle and not is_full and sight.hand.job is not :lay(_)
+  spec is_down = sight.chain.ledger.on_floor == 3000
+  claim (@state is :ready) == is_full
+  claim (@state is :recording(_)) == (is_pouring and not is_down)
+
+  // It gives a pour just as its last bead lands, with each bead once, on its own spot.
+  claim if is_pouring and is_down {
+    @finished is some(pour)
+      and pour.pile.size == 3000
+      and every number, spot in sight.chain.on_floor.spots { pour.pile[number] == dot.of(spot) }
+  } else {
+    identical(@finished, old @finished)
+  }
+
   if sight.chain.ledger.in_jar == bead_count {
     @state = :ready
   } else if sight.hand.job is :lay(_) {
@@ -62,7 +78,11 @@ pub fn Recorder.watch(edit self, sight: Sight, steps: Size) {
 }
 
 // The pour that has just ended, which is given out only once.
-pub fn Recorder.take_pour(edit self) -> Pour? { @finished.take() }
+pub fn Recorder.take_pour(edit self) -> Pour? {
+  claim identical(result, old @finished) and @finished is none
+
+  @finished.take()
+}
 
 fn Recording.watch(edit self, sight: Sight, steps: Size) {
   @steps += steps
@@ -95,15 +115,32 @@ fn Measurements.measure(edit self, sight: Sight) {
 
 fn Recording.finish(self, chain: Chain) -> Pour {
   measured = @measurements else panic("the beads left the jar unseen")
-  climbs = measured.climbs.sorted()
-  usual_arch = climbs[measured_beads / 2 - 1]
+  (usual_arch, best_arch) = usual_and_best(measured.climbs)
   Pour {
     pile: chain.on_floor.spots.map(dot.of),
     usual_arch,
-    best_arch: climbs[measured_beads - 1],
+    best_arch,
     seconds: (F64(@steps) * step_seconds).round().to_int_clamped(),
     setup: measured.setup,
     has_changed: measured.has_changed,
     outline: (measured.outlines.get(usual_arch) else panic("a climb has no outline")).value,
   }
+}
+
+fn usual_and_best(climbs: [Int]) -> (Int, Int) {
+  require climbs.size == measured_beads
+
+  // The usual is the 1,000th lowest, and the best is the highest.
+  claim climbs.count(climb => climb < result.0) < 1000 <= climbs.count(climb => climb <= result.0)
+  claim climbs.has(result.1) and every climb in climbs { climb <= result.1 }
+
+  rising = climbs.sorted()
+  usual = rising[measured_beads / 2 - 1]
+
+  // None from there on is lower, and none up to there is higher.
+  proof count_join(rising[..999], rising[999..], climb => climb < usual)
+  proof count_join(rising[..1000], rising[1000..], climb => climb <= usual)
+  prove rising[999..].count(climb => climb < usual) == 0
+  prove rising[..1000].count(climb => climb <= usual) == 1000
+  (usual, rising[measured_beads - 1])
 }

@@ -102,12 +102,19 @@ pub fn World.obey(edit self, order: Order) {
 
 // The recorder looks after every order and every step, so that nothing is too brief for it to see.
 fn World.record(edit self, steps: Size) {
+  // Recording changes nothing in the room.
+  claim identical(self, World { ..old self, recorder: @recorder })
+
   sight = Sight { chain: @chain, jar: @jar, pegs: @pegs, hand: @hand, stiffness: @stiffness }
   @recorder.watch(sight, steps)
 }
 
 // The pour that has just ended, if it was a whole one. It's given out only once.
-pub fn World.take_pour(edit self) -> Pour? { @recorder.take_pour() }
+pub fn World.take_pour(edit self) -> Pour? {
+  claim identical(self, World { ..old self, recorder: @recorder })
+
+  @recorder.take_pour()
+}
 
 fn World.set_up(edit self, setup: Setup) {
   // It moves no bead, and so starts no pour. The jar only sets off for its new place.
