@@ -83,6 +83,9 @@ header [role="status"] { min-height: 2.7em; }
 
 @media (max-aspect-ratio: 4/5) {
   main > header { right: clamp(14px, 2.4vw, 40px); width: auto; font-size: 14px; }
+
+  /* The magnifying glass hangs beside these. */
+  .figures { width: 66%; }
 }
 
 /* These five share a row on a phone. */

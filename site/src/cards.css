@@ -65,7 +65,7 @@ h3 { flex: 1; font-size: 17px; }
 
 canvas { display: block; width: 100%; background: radial-gradient(at 50% 20%, #1d3149, #0b1220 85%); }
 
-dl { display: flex; justify-content: space-between; gap: 8px; margin: 8px 12px 0; }
+dl { display: flex; flex-wrap: wrap; justify-content: space-between; gap: 0 6px; margin: 8px 12px 0; }
 dl div { display: flex; flex-direction: column-reverse; }
 dl div:first-child dd { color: #ffc861; }
 dt { font-size: 12px; font-weight: 400; color: inherit; }
@@ -80,3 +80,8 @@ dd small { font-size: 12px; color: inherit; }
 .uses button { flex: auto; gap: 5px; padding-inline: 6px; font-size: 13px; background: #ffffff12; }
 .uses button:hover { background: #ffffff24; }
 .uses button[aria-pressed="true"] { background: #c9d6e8; color: #0a0f1c; }
+
+/* On a phone that's on its side, the picture makes room for the buttons. */
+@media (max-height: 420px) {
+  canvas { height: 64px; object-fit: contain; }
+}
