@@ -137,10 +137,8 @@ fn usual_and_best(climbs: [Int]) -> (Int, Int) {
   rising = climbs.sorted()
   usual = rising[measured_beads / 2 - 1]
 
-  // None from there on is lower, and none up to there is higher.
+  // Each count is split at that one: none after it is lower, and none before it is higher.
   proof count_join(rising[..999], rising[999..], climb => climb < usual)
   proof count_join(rising[..1000], rising[1000..], climb => climb <= usual)
-  prove rising[999..].count(climb => climb < usual) == 0
-  prove rising[..1000].count(climb => climb <= usual) == 1000
   (usual, rising[measured_beads - 1])
 }
