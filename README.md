@@ -35,9 +35,9 @@ Left alone, it plays by itself, with a new arrangement each round. It waits whil
 
 **Compare** works on one card at a time, until you switch it off, delete that card or reload. It draws a dashed outline of that pour's jar and flying strand, where they were at a measurement that rounds to its usual arch. The view draws back to keep it in sight, and the heading adds what that pour usually had. Recording and comparing never affect the chain, and the outline is never counted, grabbed, bumped or kicked.
 
-**Set up like this** restores a card's height, tilt, stiffness, pegs and pulleys, at any stage, as if you'd made those changes yourself. The jar glides there. A peg that's already in its place stays, the others are put away, and the missing ones come out of the wall. It leaves the colors alone, and starts no pour.
+**Set up like this** restores a card's height, tilt, stiffness, pegs and pulleys, at any stage, as if you'd made those changes yourself. The jar glides there. A peg that's already in its place stays, the others are put away, and the missing ones come out of the wall, but for one that was being held below the floor's edge. As ever, of two that crowd each other only one comes out. It leaves the colors alone, and starts no pour.
 
-**Cards outlast a reload,** with their stars and their numbering. If the browser can't save them, the shelf says so, and works for this visit. A saved card that's damaged is left out, and the others are kept.
+**Cards outlast a reload,** with their stars and their numbering. If the browser can't save them, the shelf says so, and works for this visit. A saved card that's damaged is left out, and the others are kept. If what's saved is all lost, the numbers start again from 1. A browser's tabs share one shelf, but each has its own comparison, which ends if another tab deletes that card or pushes it out.
 
 ## Limits
 
@@ -59,6 +59,11 @@ These are proved:
 - **Kicks and landings go by the real jar.** Each is measured against the height and tilt that the jar has in that step, and how fast each is changing, or else against the floor, and a kick against the jar's own coil. The compiler checks that nothing on the page goes around that step.
 - **A strand begins to slip past the glass only in a snarl, or once the jar is empty and the pour has stopped.** Stopped means that under a bead a second has lately left the jar. The strand is all of the chain ahead of a certain bead, so it includes any that's then pulled up from the floor. In every step, all the other beads in flight are checked against the glass where the jar really is. That the glass then stops them, and that the slipping ends, is only tested.
 - **The show never acts while you have hold of the chain, the jar or a peg.** That it then waits 20 seconds is only tested.
+- **A record is of one whole pour.** It begins only after the jar was seen full, is dropped if laying or a full jar is seen, and is given out once, when all 3,000 beads are seen on the floor. Its pile has each bead once, on its own spot as that's rounded to a hundredth of a link. Of 2,000 measurements, the usual arch is picked as the 1,000th lowest and the best as the highest. That the recorder looks after every order and step, the measuring itself, and the rest of what a card shows, are only tested.
+- **Recording changes nothing in the room.** That comparing doesn't is only tested, though the world is never given the outline or the view that shows it.
+- **A card's record never changes, and no number is used twice.** The shelf has at most ten cards and eight stars, newest first. A new card pushes one out only from a full shelf, and then the oldest that's neither starred nor given as the one being compared. That the page gives the right one, and that all this outlasts a reload, is only tested.
+- **A starred card goes only when it's deleted,** as far as the shelf's own changes go. Deleting takes just that card, and the compiler checks that only the handler for Delete does it.
+- **Set up like this moves no bead,** and doesn't make the jar jump. That it restores the jar and the pegs is only tested.
 
 The claims about kicks and landings have their own arithmetic and limits. All that they share with the code is `Pile.surface`, which says how high a pile is, and is only tested. A claim says nothing about a step that panics, and indexes and `require` lines that aren't proved are checked at run time.
 
@@ -78,6 +83,10 @@ These are only tested. The first five are checked all through the world's tests,
 - A new peg or pulley is put where it has room to come out. They push the chain aside, and each round's pile differs from the last.
 - In any shape of window, the view draws back until every bead and peg is in sight. That's checked once a pour is over.
 - Whatever a finger has hold of follows that finger alone, and other fingers are ignored until it lifts. The keys do the same as the mouse.
+- A record agrees with a slow model through random meddling. Each kind of change is marked from bead 501 to bead 2,500, and Slow changes no figure of a plain pour.
+- A pour with a comparison leaves just the same card as one without. The outline is drawn where that pour was, is in sight within three seconds in any shape of window, and can't be grabbed. In a view that has drawn back for it, the pointer still catches what's under it.
+- At any stage, Set up like this has just the effect that the controls would, and the show then keeps that setup.
+- Saved cards read back as they were. A damaged one is noticed by its checksum, and two tabs that pour at once lose no card or star.
 - The picture has the jar, its stand, the arch, the piles, the pegs, the glowing end, the sparks, the magnifying glass and the afterglow, and the page's counts and figures follow the world. Nothing about the shaders or the controls is proved.
 
 ## Where it isn't physics
@@ -102,7 +111,10 @@ It's all in site/src.
 | flight, pile | Beads in the air, and beads at rest |
 | jar, pegs, hand, grip, laying, flick | The things that act on the chain |
 | world, camera, attendant | The room, the view of it, and playing by itself |
+| recorder, pour, setup, dot | Watching a pour, and what's kept of it |
+| shelf, archive, pours | The cards' rules, how they're saved, and the viewer's own shelf |
+| viewpoint | The view that's shown while comparing |
 | picture/, threading | The shaders and the colors. Start with picture/scene.stet |
-| app, session, panels, readout, keys | The page |
+| app, session, panels, cards, readout, keys | The page |
 
-The page uses Stet's look, its icons and the popover from widgets/menus. It leaves out extra/zoomable and extra/gestures, since the view frames itself and every drag belongs to something in the room. It also leaves out widgets/tooltips and widgets/shortcuts, since each of its few controls has a visible label and can be reached by Tab, and the picture's keys are held down as a mouse is, which a shortcut can't be.
+The page uses Stet's look, its icons, the popover from widgets/menus and the sheet from widgets/dialog. It leaves out extra/data_table, since the shelf is ten pictures in a fixed order. It leaves out extra/zoomable and extra/gestures, since the view frames itself and every drag belongs to something in the room. It also leaves out widgets/tooltips and widgets/shortcuts, since each of its few controls has a visible label or a familiar icon and can be reached by Tab, and the picture's keys are held down as a mouse is, which a shortcut can't be.
