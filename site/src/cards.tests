@@ -331,3 +331,18 @@ test "Set up like this restores a card's setup but not its colors, and the show 
     == ["Height 74, tilt 11°, stiffness 100", "2 pegs and 1 pulley"]
   expect saved_in(tab).cards.map(card => card.threading.label) == ["Ember", "Carnival"]
 }
+
+test "a tab that couldn't save doesn't later wipe out a card that another tab has starred" {
+  tab = open_with(saved_samples(2))
+  tab.click("Pours")
+  tab.set_storage_full(true)
+  tab.click("Star pour 1")
+  tab.set_storage_full(false)
+
+  var elsewhere = archive.read(saved_samples(3))
+  elsewhere.set_star(3, true)
+  tab.store(:local, "pours", archive.write(elsewhere))
+  tab.click("Star pour 2")
+  expect saved_in(tab) == elsewhere
+  expect numbers(tab, selector: ".starred h3") == [2, 1] and tab.is_visible(wont_be_kept)
+}
