@@ -8,6 +8,14 @@ Nothing draws the arch. The beads in the air only fall, hold on to their neighbo
     stet test    # runs the tests
     stet prove   # proves the claims
 
+## Questions for the owner
+
+Undo can meet a shelf that has changed since the delete, and the ticket doesn't say what happens then. Each of these says what happens today.
+
+1. **What if the shelf has filled up again?** It still holds only ten, so the card that comes back pushes out the oldest other card that's neither starred nor being compared. The offer names that card beforehand, and it can't be brought back. Refusing wouldn't help, since deleting a card to make room ends the offer.
+2. **What if the card had a star, and eight others have one now?** Undo waits until you take a star off, and the offer stays and says so. The card could come back without its star instead, but then the next pour might push it out.
+3. **What if the browser's storage is cleared meanwhile?** The numbers start again, so the offer ends, or two cards could have one number. It also ends if another tab has put that card back.
+
 ## What you can do
 
 - **Start it.** Pull the glowing end over the rim and let go, or press Tug.
@@ -32,6 +40,8 @@ Left alone, it plays by itself, with a new arrangement each round. It waits whil
 - The jar's height and tilt, the stiffness, and how many pegs and pulleys there were as bead 501 left. It says "changed on the way" if, between then and bead 2,500, the jar or a peg moved, a peg was added or put away, the stiffness changed or you held the chain. Flicks, the Tug button and pegs that draw into the wall don't count. Nor does a move of under a twentieth of a link, since a glide never quite ends.
 
 **The shelf** has the newest first, and the world runs on behind it. You can delete a card, and star up to eight. It holds ten, and an eleventh pushes out the oldest that's neither starred nor being compared. So a starred card goes only when you delete it.
+
+**Undo** takes back your latest delete. The shelf says "Pour 2 deleted" beside an Undo button, which is in sight without scrolling, and a screen reader announces it. The card comes back as it was, star and all, at its place by number, in sight and with the focus. It's then a card like any other. The offer has no time limit, outlasts closing the shelf, and belongs to the tab in which you deleted. It ends when you use it, delete another card or reload. Undo switches no comparison on or off, and works even if the browser won't save. Deleting and undoing never affect the chain, or the card of a pour that's under way.
 
 **Compare** works on one card at a time, until you switch it off, delete that card or reload. It draws a dashed outline of that pour's jar and flying strand, where they were at a measurement that rounds to its usual arch. The view draws back to keep it in sight, and the heading adds what that pour usually had. Recording and comparing never affect the chain, and the outline is never counted, grabbed, bumped or kicked.
 
