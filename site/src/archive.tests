@@ -7,8 +7,8 @@ fn sample_shelf() -> Shelf {
   var shelf = Shelf.new()
   for mark in 1..=5 { shelf.add(sample_pour(mark), Threading.all[mark % 3], none) }
   shelf.set_star(3, true)
-  shelf.delete(2)
-  shelf.delete(5)
+  _ = shelf.delete(2)
+  _ = shelf.delete(5)
   shelf
 }
 

@@ -43,4 +43,4 @@ pub fn set_star(number: Int, is_starred: Bool) {
   @saved.change(it => it.set_star(number, is_starred))
 }
 
-pub fn delete(number: Int) { @saved.change(it => it.delete(number)) }
+pub fn delete(number: Int) { _ = @saved.change(it => it.delete(number)) }

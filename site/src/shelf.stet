@@ -10,6 +10,9 @@ pub const most_stars = 8
 // `threading` has the colors that the beads had when the pour ended.
 pub data Card { key number: Int, pour: Pour, threading: Threading, is_starred: Bool = false }
 
+// A card that has been deleted. Only `Shelf.delete` makes one, and nothing can change it.
+pub type Deleted { pub readonly card: Card }
+
 // `made` is how many cards there have ever been.
 pub type Shelf { pub readonly cards: List<Card> = [], pub readonly made: Int = 0 }
   claim @cards.size <= 10 and @cards.count(card => card.is_starred) <= 8
@@ -21,10 +24,11 @@ pub type Shelf { pub readonly cards: List<Card> = [], pub readonly made: Int = 0
     every newer in 0..older { @cards[newer].number > @cards[older].number }
   }
 
-  // No number is used twice, and what a card records never changes.
-  claim every method {
-    @made >= old @made
-      and every card in @cards { card.number > old @made or (old self).has_record_of(card) }
+  // No number is used twice, and what a card records never changes. An old number comes back only
+  // with its own card, as `put_back` claims.
+  claim every method { @made >= old @made }
+  claim every method except [put_back] {
+    every card in @cards { card.number > old @made or (old self).has_record_of(card) }
   }
 
   // A starred card goes only when it's deleted.
@@ -65,7 +69,21 @@ pub fn Shelf.find(self, number: Int) -> read Card? {
   @cards.first_where(card => card.number == number)
 }
 
-// Makes a card for a pour. `compared` is the number of the card that's being compared.
+// The number of the card that one more would push out, if the shelf is full. `compared` is the
+// number of the card that's being compared.
+pub fn Shelf.next_to_go(self, compared: Int?) -> Int? {
+  if @cards.size < most_cards { return none }
+  oldest = @cards.last_where(card => not card.is_starred and card.number != compared)
+    else panic("more than nine cards are starred or compared")
+  oldest.number
+}
+
+fn Shelf.make_room(edit self, compared: Int?) {
+  leaving = @next_to_go(compared) else return
+  @cards.retain(card => card.number != leaving)
+}
+
+// Makes a card for a pour.
 pub fn Shelf.add(edit self, take pour: Pour, threading: Threading, compared: Int?) {
   claim @made == old @made + 1 and @cards.size == min(old @cards.size + 1, 10)
   claim identical(@cards[0], Card { number: @made, pour: old pour, threading })
@@ -80,12 +98,7 @@ pub fn Shelf.add(edit self, take pour: Pour, threading: Threading, compared: Int
       })
   }
 
-  if @cards.size == most_cards {
-    oldest = @cards.find_last_where(card => not card.is_starred and card.number != compared)
-      else panic("more than nine cards are starred or compared")
-    _ = @cards.remove(oldest)
-  }
-
+  @make_room(compared)
   @made += 1
   @cards.insert(0, Card { number: @made, pour, threading })
 }
@@ -106,8 +119,30 @@ pub fn Shelf.set_star(edit self, number: Int, is_starred: Bool) {
   @cards[index].is_starred = is_starred
 }
 
-pub fn Shelf.delete(edit self, number: Int) {
+pub fn Shelf.delete(edit self, number: Int) -> Deleted? {
   claim identical(@cards[..], (old @cards).filter(card => card.number != number)[..])
 
+  deleted = Deleted { card: try @find(number) }
   @cards.retain(card => card.number != number)
+  deleted
+}
+
+// Whether a deleted card's number is still its own. It isn't if the numbers have started again, or
+// if the card is back already.
+pub fn Shelf.has_place_for(self, deleted: Deleted) -> Bool {
+  1 <= deleted.card.number <= @made and @find(deleted.card.number) is none
+}
+
+pub fn Shelf.lacks_star_for(self, deleted: Deleted) -> Bool {
+  deleted.card.is_starred and not @has_star_to_spare()
+}
+
+// Brings a deleted card back, or returns false if it can't come back as it was. On a full shelf it
+// pushes out the card that a new one would.
+pub fn Shelf.put_back(edit self, deleted: Deleted, compared: Int?) -> Bool {
+  if not @has_place_for(deleted) or @lacks_star_for(deleted) { return false }
+  @make_room(compared)
+  place = @cards.find_where(card => card.number < deleted.card.number) else @cards.size
+  @cards.insert(place, deleted.card)
+  true
 }
