@@ -21,9 +21,11 @@ claim never uses Chain.shed except [World.advance]
 claim never uses Ledger.land except [Chain.land]
 claim never uses Ledger.lift except [Chain.lift]
 
-// Nothing in the room can learn what has been recorded, and only a card's own button deletes it.
+// Nothing in the room can learn what has been recorded. Only a card's own button deletes it,
+// and only Undo brings it back.
 claim never uses Recorder.take_pour except [World.take_pour]
 claim never uses Shelf.delete except [cards.delete]
+claim never uses Shelf.put_back except [cards.undo]
 
 // A drag that leaves the window stays at its edge, so that nothing can be left out of reach.
 fn in_window(event: PointerEvent) -> Point {

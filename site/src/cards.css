@@ -22,6 +22,12 @@ h2, h3 { margin: 0; font-family: var(--font-heading); font-weight: 500; color: #
 h2 { font-size: 22px; }
 h3 { flex: 1; font-size: 17px; }
 
+.offer { display: contents; }
+.offer.made { display: flex; align-items: center; gap: 12px; }
+.offer strong { font-weight: 500; color: #fbeed5; }
+.offer button { flex: none; background: #f2b04e24; color: #ffc861; }
+.offer button:hover { background: #f2b04e3d; }
+
 .unsaved { margin: 0; padding: 0 var(--edge) 6px; font-size: 13px; color: #ffb199; }
 
 .no-cards {

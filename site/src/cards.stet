@@ -61,6 +61,7 @@ view Contents() {
     >
       <Icon name={icons.x}/>
     </button>
+    <Offer/>
   </div>
   if pours.is_unsaved {
     <p class="unsaved" role="alert">
@@ -76,6 +77,20 @@ view Contents() {
       for card in pours.shelf.cards { <PourCard card={card}/> }
     </ol>
   }
+}
+
+// The status is there even when it's empty, since a screen reader announces only a change to one.
+view Offer() {
+  <div class="offer" class.made={pours.offer is not none}>
+    <div id="offer-words" role="status">
+      if pours.offer is some(deleted) { <strong>"Pour {deleted.card.number} deleted"</strong> }
+    </div>
+    if pours.offer is not none {
+      <button aria-describedby="offer-words" on.click={undo()}>
+        <Icon name={icons.undo_2}/>"Undo"
+      </button>
+    }
+  </div>
 }
 
 view PourCard(card: Card) {
@@ -160,6 +175,11 @@ fn delete(number: Int) {
   pours.delete(number)
   nearest = pours.shelf.cards.map(card => card.number).min_by(other => (other - number).abs())
   Window.focus(if nearest is some(other) { "pour-{other}" } else { "close-shelf" })
+}
+
+fn undo() {
+  number = pours.undo() else return
+  Window.focus("pour-{number}")
 }
 
 fn settings(setup: Setup) -> Text {

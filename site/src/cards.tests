@@ -41,9 +41,9 @@ fn titles(tab: BrowserTab) -> List<Text> { tab.texts(css(".pour h3")) }
 
 const how_to_get_one = "No pours yet. Start with a full jar, give the chain a tug, and let all 3,000 beads reach the floor."
 
-// Some of the colors in the newest card's picture, along a line through its pile.
-fn picture(tab: BrowserTab) -> List<(Int, Int, Int)> {
-  canvas = css(".pour:first-child canvas")
+// Some of the colors in a card's picture, along a line through its pile.
+fn picture(tab: BrowserTab, card: Str = ".pour:first-child") -> List<(Int, Int, Int)> {
+  canvas = css("{card} canvas")
   List.filled_by(40, k => {
     color = tab.color_at(canvas, 77.0 + F64(k) * 3.0, 90.0)
     (color.r, color.g, color.b)
@@ -345,4 +345,133 @@ test "a tab that couldn't save doesn't later wipe out a card that another tab ha
   tab.click("Star pour 2")
   expect saved_in(tab) == elsewhere
   expect numbers(tab, selector: ".starred h3") == [2, 1] and tab.is_visible(wont_be_kept)
+}
+
+// What the shelf's status says, which is what a screen reader announces.
+fn offer(tab: BrowserTab) -> List<Text> { tab.texts(css(".shelf [role=status] > *")) }
+
+fn has_no_offer(tab: BrowserTab) -> Bool { offer(tab).is_empty() and not tab.is_visible("Undo") }
+
+fn open_shelf_of(count: Int) -> BrowserTab {
+  tab = open_with(saved_samples(count))
+  tab.click("Pours")
+  tab
+}
+
+fn reload_shelf(tab: BrowserTab) {
+  tab.reload()
+  toggle_show(tab)
+  tab.click("Pours")
+}
+
+test "Undo brings a card back as it was, for good, and uses up no number" {
+  set_time_limit(4m)
+  tab = open_shelf_of(3)
+  (words, colors) = (tab.texts(css(".pour")), picture(tab, card: "#pour-2"))
+  expect has_no_offer(tab) and tab.count(css(".shelf [role=status]")) == 1
+  tab.click("Delete pour 2")
+  expect numbers(tab) == [3, 1] and offer(tab) == ["Pour 2 deleted"]
+  tab.click("Undo")
+  expect numbers(tab) == [3, 2, 1] and has_no_offer(tab) and tab.is_focused(css("#pour-2"))
+  expect tab.texts(css(".pour")) == words and picture(tab, card: "#pour-2") == colors
+
+  reload_shelf(tab)
+  expect numbers(tab) == [3, 2, 1] and saved_in(tab) == archive.read(saved_samples(3))
+  pour(tab)
+  expect numbers(tab) == [4, 3, 2, 1]
+}
+
+test "a card comes back with its star" {
+  tab = open_shelf_of(3)
+  for label in ["Star pour 1", "Delete pour 1", "Undo"] { tab.click(label) }
+  expect numbers(tab) == [3, 2, 1] and numbers(tab, selector: ".starred h3") == [1]
+  reload_shelf(tab)
+  expect numbers(tab) == [3, 2, 1] and numbers(tab, selector: ".starred h3") == [1]
+}
+
+test "only the latest delete can be undone" {
+  set_time_limit(4m)
+  tab = open_shelf_of(3)
+  for number in [3, 1] { tab.click("Delete pour {number}") }
+  expect offer(tab) == ["Pour 1 deleted"]
+  tab.click("Undo")
+  expect numbers(tab) == [2, 1] and has_no_offer(tab)
+  pour(tab)
+  expect numbers(tab) == [4, 2, 1]
+}
+
+test "the offer outlasts closing the shelf and a whole pour, and the card keeps its own colors" {
+  set_time_limit(4m)
+  tab = open_shelf_of(3)
+  colors = picture(tab, card: "#pour-3")
+  tab.click("Delete pour 3")
+  for label in ["Close the shelf", "More", "Ember"] { tab.click(label) }
+  pour(tab)
+  expect numbers(tab) == [4, 2, 1] and offer(tab) == ["Pour 3 deleted"]
+  tab.click("Undo")
+  expect numbers(tab) == [4, 3, 2, 1] and picture(tab, card: "#pour-3") == colors
+  expect saved_in(tab).cards[..2].map(card => card.threading.label) == ["Ember", "Carnival"]
+}
+
+test "a card that was being compared comes back to an empty shelf without its comparison" {
+  tab = open_shelf_of(1)
+  for label in ["Compare with pour 1", "Delete pour 1"] { tab.click(label) }
+  expect figures(tab).is_empty()
+  expect offer(tab) == ["Pour 1 deleted"] and tab.is_visible(how_to_get_one)
+  tab.click("Undo")
+  expect numbers(tab) == [1] and figures(tab).is_empty() and tab.count(css(".compared")) == 0
+
+  for label in ["Compare with pour 1", "Set up like this: pour 1"] { tab.click(label) }
+  wait(3s)
+  expect figures(tab) == ["Dashed outline: pour 1 usually had 21"]
+  tab.press("escape")
+  expect tab.value("Jar height") == "61"
+}
+
+test "a reload ends the offer" {
+  tab = open_shelf_of(3)
+  tab.click("Delete pour 2")
+  reload_shelf(tab)
+  expect numbers(tab) == [3, 1] and has_no_offer(tab)
+}
+
+test "Undo works when saving is refused" {
+  tab = open_shelf_of(3)
+  is_refused_at_first = each(true, false)
+  tab.set_storage_full(is_refused_at_first)
+  tab.click("Delete pour 2")
+  expect numbers(tab) == [3, 1]
+  tab.set_storage_full(true)
+  tab.click("Undo")
+  expect numbers(tab) == [3, 2, 1] and has_no_offer(tab)
+}
+
+test "the show waits 20 seconds after Undo" {
+  set_time_limit(4m)
+  tab = open_blank_tab()
+  tab.store(:local, "pours", saved_samples(3))
+  load(tab)
+  for label in ["Pours", "Delete pour 2"] { tab.click(label) }
+  wait(15s)
+  tab.click("Undo")
+  wait(19500ms)
+  expect in_jar(tab) == "3,000" and becomes_true(2s, () => in_jar(tab) != "3,000")
+}
+
+test "deleting and undoing during a pour leave its card just as it would have been" {
+  set_time_limit(6m)
+  tabs = [open_blank_tab(browser: "plain"), open_blank_tab(browser: "undoing")]
+  for tab in tabs {
+    tab.store(:local, "pours", saved_samples(3))
+    tab.set_frame_rate(15)
+    tab.visit("/")
+    toggle_show(tab)
+  }
+
+  for tab in tabs { tab.click("Tug") }
+  wait(12s)
+  for label in ["Pours", "Delete pour 2", "Undo"] { tabs[1].click(label) }
+  wait_for_pile(tabs[0])
+  expect numbers(tabs[1]) == [4, 3, 2, 1] and not saved_in(tabs[1]).cards[0].pour.has_changed
+  expect saved_in(tabs[1]) == saved_in(tabs[0])
 }

@@ -2,7 +2,7 @@
 import storage
 import ./archive
 import ./pour { Pour }
-import ./shelf { Shelf }
+import ./shelf { Deleted, Shelf }
 import ./threading { Threading }
 
 // A change that can't be saved is still made, and is saved with the next one if it can be.
@@ -12,7 +12,7 @@ live saved = storage.slot(
   from_text: read_shelf,
   to_text: archive.write,
   shows_notice: false,
-  on.outside_change: drop_lost_comparison(),
+  on.outside_change: follow_shelf(),
 )
 
 fn read_shelf(text: Str) -> Shelf? { archive.read(text) }
@@ -28,10 +28,14 @@ pub fn toggle_comparison(number: Int) {
   @chosen = if @chosen == number { none } else { number }
 }
 
-// If the browser's storage is cleared, the numbers start again, and mustn't bring a comparison
-// back.
-fn drop_lost_comparison() {
+// The card that Undo would bring back. It's never saved, so it's this tab's own.
+pub var offer: Deleted? = none
+
+// A comparison mustn't come back with its card. And if the browser's storage is cleared, the
+// numbers start again, so neither a comparison nor an offer may outlast that.
+fn follow_shelf() {
   if @compared is none { @chosen = none }
+  if @offer is some(deleted) and not @shelf.has_place_for(deleted) { @offer = none }
 }
 
 pub fn keep(pour: Pour, threading: Threading) {
@@ -43,4 +47,16 @@ pub fn set_star(number: Int, is_starred: Bool) {
   @saved.change(it => it.set_star(number, is_starred))
 }
 
-pub fn delete(number: Int) { _ = @saved.change(it => it.delete(number)) }
+pub fn delete(number: Int) {
+  if @saved.change(it => it.delete(number)) is some(deleted) { @offer = deleted }
+  follow_shelf()
+}
+
+// Gives the number of the card that came back, if one did.
+pub fn undo() -> Int? {
+  (deleted, spared) = (copy try @offer, @chosen)
+  is_back = @saved.change(it => it.put_back(deleted, spared))
+  if not is_back { return none }
+  @offer = none
+  deleted.card.number
+}
