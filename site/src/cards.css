@@ -25,6 +25,7 @@ h3 { flex: 1; font-size: 17px; }
 .offer { display: contents; }
 .offer.made { display: flex; align-items: center; gap: 12px; }
 .offer strong { font-weight: 500; color: #fbeed5; }
+.offer small { display: block; font-size: 12.5px; line-height: 1.2; color: #ffb199; }
 .offer button { flex: none; background: #f2b04e24; color: #ffc861; }
 .offer button:hover { background: #f2b04e3d; }
 

@@ -83,10 +83,17 @@ view Contents() {
 view Offer() {
   <div class="offer" class.made={pours.offer is not none}>
     <div id="offer-words" role="status">
-      if pours.offer is some(deleted) { <strong>"Pour {deleted.card.number} deleted"</strong> }
+      if pours.offer is some(deleted) {
+        <strong>"Pour {deleted.card.number} deleted"</strong>
+        if pours.must_undo_wait {
+          <small>"It had a star. To undo, take a star off another."</small>
+        } else if pours.next_to_go is some(number) {
+          <small>"The shelf is full, so Undo pushes out pour {number}."</small>
+        }
+      }
     </div>
     if pours.offer is not none {
-      <button aria-describedby="offer-words" on.click={undo()}>
+      <button aria-describedby="offer-words" aria-disabled={pours.must_undo_wait} on.click={undo()}>
         <Icon name={icons.undo_2}/>"Undo"
       </button>
     }

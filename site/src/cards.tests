@@ -475,3 +475,72 @@ test "deleting and undoing during a pour leave its card just as it would have be
   expect numbers(tabs[1]) == [4, 3, 2, 1] and not saved_in(tabs[1]).cards[0].pour.has_changed
   expect saved_in(tabs[1]) == saved_in(tabs[0])
 }
+
+// Changes what's saved, as another tab would.
+fn change_elsewhere(tab: BrowserTab, change: fn(edit Shelf), is_heard: Bool = true) {
+  var theirs = saved_in(tab)
+  change(edit theirs)
+  tab.store(:local, "pours", archive.write(theirs), is_heard: is_heard)
+}
+
+test "on a shelf that has filled up, the offer names the card that Undo pushes out" {
+  tab = open_shelf_of(10)
+  tab.click("Delete pour 1")
+  expect offer(tab) == ["Pour 1 deleted"]
+  change_elsewhere(tab, it => it.add(sample_pour(11), :ember, none))
+  expect offer(tab) == ["Pour 1 deleted", "The shelf is full, so Undo pushes out pour 2."]
+  for label in ["Star pour 2", "Compare with pour 3"] { tab.click(label) }
+  expect offer(tab) == ["Pour 1 deleted", "The shelf is full, so Undo pushes out pour 4."]
+  tab.click("Undo")
+  expect numbers(tab) == [11, 10, 9, 8, 7, 6, 5, 3, 2, 1] and has_no_offer(tab)
+  expect figures(tab) == ["Dashed outline: pour 3 usually had 23"]
+}
+
+test "Undo waits, and says why, while it would make a ninth star" {
+  tab = open_shelf_of(10)
+  for label in ["Star pour 1", "Delete pour 1"] { tab.click(label) }
+  for number in 2..=9 { tab.click("Star pour {number}") }
+  tab.press_in("Undo", "enter")
+  expect offer(tab) == ["Pour 1 deleted", "It had a star. To undo, take a star off another."]
+  expect tab.attribute("Undo", "aria-disabled") == "true" and not numbers(tab).has(1)
+
+  tab.click("Star pour 5")
+  expect offer(tab) == ["Pour 1 deleted"]
+  tab.click("Undo")
+  expect numbers(tab, selector: ".starred h3") == [9, 8, 7, 6, 4, 3, 2, 1]
+}
+
+test "each tab has its own offer, and Undo keeps what the other has done, but not its comparison" {
+  (one, other) = (open_shelf_of(3), open_quiet_page())
+  for label in ["Pours", "Compare with pour 2"] { other.click(label) }
+  one.click("Delete pour 2")
+  expect numbers(other) == [3, 1] and has_no_offer(other)
+  for label in ["Star pour 3", "Delete pour 1"] { other.click(label) }
+  expect offer(one) == ["Pour 2 deleted"] and offer(other) == ["Pour 1 deleted"]
+
+  for tab in [one, other] { tab.click("Undo") }
+  for tab in [one, other] {
+    expect numbers(tab) == [3, 2, 1] and numbers(tab, selector: ".starred h3") == [3]
+    expect has_no_offer(tab) and figures(tab).is_empty()
+  }
+}
+
+test "a tab that missed another's changes still deletes and undoes on the newest shelf" {
+  tab = open_shelf_of(3)
+  change_elsewhere(tab, it => it.set_star(2, true), is_heard: false)
+  tab.click("Delete pour 2")
+  change_elsewhere(tab, it => it.add(sample_pour(4), :ember, none), is_heard: false)
+  tab.click("Undo")
+  expect numbers(tab) == [4, 3, 2, 1] and numbers(tab, selector: ".starred h3") == [2]
+}
+
+test "the offer ends if the numbers start again, or another card has its number" {
+  tab = open_shelf_of(3)
+  tab.click("Delete pour 2")
+  var fresh = Shelf.new()
+  for _ in 0..each(0, 2) { fresh.add(sample_pour(9), :ember, none) }
+  is_heard = each(true, false)
+  tab.store(:local, "pours", archive.write(fresh), is_heard: is_heard)
+  if not is_heard { tab.click("Undo") }
+  expect has_no_offer(tab) and saved_in(tab) == fresh and numbers(tab).size == fresh.cards.size
+}

@@ -31,6 +31,10 @@ pub fn toggle_comparison(number: Int) {
 // The card that Undo would bring back. It's never saved, so it's this tab's own.
 pub var offer: Deleted? = none
 
+// The number of the card that would have to make room for it.
+pub live next_to_go = @shelf.next_to_go(@chosen)
+pub live must_undo_wait = @offer is some(deleted) and @shelf.lacks_star_for(deleted)
+
 // A comparison mustn't come back with its card. And if the browser's storage is cleared, the
 // numbers start again, so neither a comparison nor an offer may outlast that.
 fn follow_shelf() {
