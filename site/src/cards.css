@@ -6,6 +6,7 @@
   max-width: none;
   max-height: 100dvh;
   padding: 0;
+  scroll-padding-top: 64px;
   border: 0;
   border-top: 1px solid #f2b04e59;
   border-radius: 0;
@@ -16,14 +17,26 @@
 
 .shelf::backdrop { background: none; backdrop-filter: none; }
 
-.shelf-top { display: flex; align-items: center; gap: 14px; padding: 8px var(--edge) 4px; }
+/* In a window so short that the shelf scrolls, this keeps the offer in sight. */
+.shelf-top {
+  position: sticky;
+  top: 0;
+  z-index: 1;
+  display: flex;
+  align-items: center;
+  gap: 4px 14px;
+  padding: 8px var(--edge) 4px;
+  background: #111a2e;
+}
+
+#close-shelf { order: 1; }
 .shelf-top p { flex: 1; margin: 0; font-size: 13px; line-height: 1.3; }
 h2, h3 { margin: 0; font-family: var(--font-heading); font-weight: 500; color: #fbeed5; }
 h2 { font-size: 22px; }
 h3 { flex: 1; font-size: 17px; }
 
-.offer { display: contents; }
-.offer.made { display: flex; align-items: center; gap: 12px; }
+.offer { display: flex; align-items: center; gap: 12px; max-width: 50%; }
+.offer:not(.made) { position: absolute; }
 .offer strong { font-weight: 500; color: #fbeed5; }
 .offer small { display: block; font-size: 12.5px; line-height: 1.2; color: #ffb199; }
 .offer button { flex: none; background: #f2b04e24; color: #ffc861; }
@@ -87,6 +100,12 @@ dd small { font-size: 12px; color: inherit; }
 .uses button { flex: auto; gap: 5px; padding-inline: 6px; font-size: 13px; background: #ffffff12; }
 .uses button:hover { background: #ffffff24; }
 .uses button[aria-pressed="true"] { background: #c9d6e8; color: #0a0f1c; }
+
+/* On a phone that's upright, the offer has a row of its own. */
+@media (max-width: 560px) {
+  .shelf-top { flex-wrap: wrap; }
+  .offer { order: 2; width: 100%; max-width: none; padding-bottom: 4px; }
+}
 
 /* On a phone that's on its side, the picture makes room for the buttons. */
 @media (max-height: 420px) {

@@ -43,7 +43,12 @@ pub view ShelfSheet() {
 }
 
 view Contents() {
-  <div class="shelf-top">
+  // The rest of a double click on Undo lands here, and mustn't take the focus from the card.
+  <div
+    class="shelf-top"
+    role="presentation"
+    on.mousedown={if event.click_count > 1 { event.prevent_default() }}
+  >
     <h2>"Pours"</h2>
     <p>
       if pours.shelf.has_star_to_spare() {
@@ -187,6 +192,7 @@ fn delete(number: Int) {
 fn undo() {
   number = pours.undo() else return
   Window.focus("pour-{number}")
+  Window.scroll_into_view("pour-{number}")
 }
 
 fn settings(setup: Setup) -> Text {

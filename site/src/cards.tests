@@ -544,3 +544,62 @@ test "the offer ends if the numbers start again, or another card has its number"
   if not is_heard { tab.click("Undo") }
   expect has_no_offer(tab) and saved_in(tab) == fresh and numbers(tab).size == fresh.cards.size
 }
+
+fn is_in_sight(tab: BrowserTab, target: Str, width: Int, height: Int) -> Bool {
+  box = tab.bounding_box(target)
+  box.x >= 0.0
+    and box.x + box.width <= F64(width)
+    and box.y >= 0.0
+    and box.y + box.height <= F64(height)
+}
+
+test "on a phone, a double click on a bin leaves the offer in sight, and the keys can take it up" {
+  set_time_limit(4m)
+  (width, height) = each((390, 844), (844, 390))
+  count = each(1, 3, 10)
+  tab = open_with(saved_samples(count))
+  tab.resize(width, height)
+  tab.click("Pours")
+  wait(500ms)
+  tab.double_click("Delete pour 1")
+  wait(1s)
+  expect numbers(tab) == List.filled_by(count - 1, k => count - k)
+  expect offer(tab) == ["Pour 1 deleted"]
+  for target in ["Undo", css("#offer-words")] { expect is_in_sight(tab, target, width, height) }
+
+  for _ in 0..8 {
+    if not tab.is_focused("Undo") { tab.press("tab") }
+  }
+
+  tab.press("enter")
+  wait(1s)
+  expect numbers(tab).size == count and tab.is_focused(css("#pour-1"))
+  expect is_in_sight(tab, css("#pour-1"), width, height)
+}
+
+test "any card that comes back is wholly in sight, wherever the shelf was scrolled to" {
+  set_time_limit(4m)
+  (width, height) = each((390, 844), (844, 390))
+  tab = open_with(saved_samples(10))
+  tab.resize(width, height)
+  tab.click("Pours")
+  for number in [10, 9, 8, 5, 1] {
+    wait(1s)
+    tab.click("Delete pour {number}")
+    for label in ["Close the shelf", "Pours"] { tab.click(label) }
+    wait(1s)
+    tab.double_click("Undo")
+    wait(1s)
+    expect numbers(tab).size == 10 and tab.is_focused(css("#pour-{number}"))
+    expect is_in_sight(tab, css("#pour-{number}"), width, height)
+  }
+}
+
+test "the offer stays in sight in a window so short that the shelf scrolls" {
+  tab = open_shelf_of(3)
+  tab.resize(568, 260)
+  tab.click("Delete pour 2")
+  tab.focus("Compare with pour 3")
+  wait(1s)
+  for target in ["Undo", css("#offer-words")] { expect is_in_sight(tab, target, 568, 260) }
+}
