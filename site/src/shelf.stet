@@ -47,6 +47,11 @@ spec fn Shelf.has_record_of(self, card: Card) -> Bool {
   }
 }
 
+// Whether this very card is on the shelf, star and all.
+spec fn Shelf.holds(self, card: Card) -> Bool {
+  any kept in @cards { identical(kept, card) }
+}
+
 pub fn Shelf.new() -> Shelf { Shelf {} }
 
 // A shelf of saved cards, which are given newest first. Any that would break its rules are left
@@ -79,8 +84,9 @@ pub fn Shelf.next_to_go(self, compared: Int?) -> Int? {
 }
 
 fn Shelf.make_room(edit self, compared: Int?) {
-  leaving = @next_to_go(compared) else return
-  @cards.retain(card => card.number != leaving)
+  leaving = @next_to_go(compared)
+  index = @cards.find_where(card => card.number == leaving) else return
+  _ = @cards.remove(index)
 }
 
 // Makes a card for a pour.
@@ -121,8 +127,13 @@ pub fn Shelf.set_star(edit self, number: Int, is_starred: Bool) {
 
 pub fn Shelf.delete(edit self, number: Int) -> Deleted? {
   claim identical(@cards[..], (old @cards).filter(card => card.number != number)[..])
+  claim @made == old @made and @cards.size == old @cards.size - Int(result is not none)
+  claim (result is none) == (every card in old @cards { card.number != number })
+  claim if result is some(gone) { gone.card.number == number and (old self).holds(gone.card) }
 
-  deleted = Deleted { card: try @find(number) }
+  index = try @cards.find_where(card => card.number == number)
+  deleted = Deleted { card: @cards[index] }
+  proof count_differs_at(@cards, index, _ => true, card => card.number != number)
   @cards.retain(card => card.number != number)
   deleted
 }
@@ -140,9 +151,51 @@ pub fn Shelf.lacks_star_for(self, deleted: Deleted) -> Bool {
 // Brings a deleted card back, or returns false if it can't come back as it was. On a full shelf it
 // pushes out the card that a new one would.
 pub fn Shelf.put_back(edit self, deleted: Deleted, compared: Int?) -> Bool {
+  spec is_number_free = 1 <= deleted.card.number <= old @made
+    and every card in old @cards { card.number != deleted.card.number }
+  spec is_ninth_star = deleted.card.is_starred and old @cards.count(card => card.is_starred) == 8
+  claim result == (is_number_free and not is_ninth_star)
+  claim if not result { identical(self, old self) }
+
+  // The very card comes back, and no other comes or changes. The next pour's number is unaffected.
+  claim if result {
+    @holds(deleted.card) and @cards.size == min(old @cards.size + 1, 10)
+  }
+
+  claim every card in @cards { identical(card, deleted.card) or (old self).holds(card) }
+  claim @made == old @made
+
+  // A card is pushed out only if it's the oldest that's neither starred nor being compared.
+  claim every card in old @cards {
+    @holds(card)
+      or (old @cards.size == 10 and every other in old @cards {
+        if other.number <= card.number {
+          (other.is_starred or other.number == compared) == (other.number != card.number)
+        }
+      })
+  }
+
+  // Undo never costs a card that the viewer couldn't have been warned about.
+  claim every card in old @cards {
+    @holds(card) or (old self).next_to_go(compared) == card.number
+  }
+
   if not @has_place_for(deleted) or @lacks_star_for(deleted) { return false }
   @make_room(compared)
   place = @cards.find_where(card => card.number < deleted.card.number) else @cards.size
   @cards.insert(place, deleted.card)
   true
+}
+
+// A delete that's undone at once loses nothing, however full the shelf is.
+pub proof fn undo_reverses_delete(before: Shelf, number: Int, compared: Int?) {
+  claim loses_nothing(before, number, compared)
+}
+
+spec fn loses_nothing(before: Shelf, number: Int, compared: Int?) -> Bool {
+  var shelf = before
+  deleted = shelf.delete(number) else return true
+  shelf.put_back(deleted, compared)
+    and shelf.cards.size == before.cards.size
+    and every card in before.cards { shelf.holds(card) }
 }
