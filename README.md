@@ -41,17 +41,17 @@ Left alone, it plays by itself, with a new arrangement each round. It waits whil
 
 **The shelf** has the newest first, and the world runs on behind it. You can delete a card, and star up to eight. It holds ten, and an eleventh pushes out the oldest that's neither starred nor being compared. So a starred card goes only when you delete it.
 
-**Undo** takes back your latest delete. The shelf says "Pour 2 deleted" beside an Undo button, which is in sight without scrolling, and a screen reader announces it. The card comes back as it was, star and all, at its place by number, in sight and with the focus. It's then a card like any other. The offer has no time limit, outlasts closing the shelf, and belongs to the tab in which you deleted. It ends when you use it, delete another card or reload. Undo switches no comparison on or off, and works even if the browser won't save. Deleting and undoing never affect the chain, or the card of a pour that's under way.
+**Undo** takes back your latest delete. The shelf says "Pour 2 deleted" beside an Undo button, which is in sight without scrolling, and a screen reader announces it. The card comes back as it was, star and all, at its place by number, in sight and with the focus. It's then a card like any other. If the shelf has changed meanwhile, see the questions above. The offer has no time limit, outlasts closing the shelf, and belongs to the tab in which you deleted. It ends when you use it, delete another card or reload. Undo switches no comparison on or off, and works even if the browser won't save. Deleting and undoing never affect the chain, or the card of a pour that's under way.
 
 **Compare** works on one card at a time, until you switch it off, delete that card or reload. It draws a dashed outline of that pour's jar and flying strand, where they were at a measurement that rounds to its usual arch. The view draws back to keep it in sight, and the heading adds what that pour usually had. Recording and comparing never affect the chain, and the outline is never counted, grabbed, bumped or kicked.
 
 **Set up like this** restores a card's height, tilt, stiffness, pegs and pulleys, at any stage, as if you'd made those changes yourself. The jar glides there. A peg that's already in its place stays, the others are put away, and the missing ones come out of the wall, but for one that was being held below the floor's edge. As ever, of two that crowd each other only one comes out. It leaves the colors alone, and starts no pour.
 
-**Cards outlast a reload,** with their stars and their numbering. If the browser can't save them, the shelf says so, and works for this visit. A saved card that's damaged is left out, and the others are kept. If what's saved is all lost, the numbers start again from 1. A browser's tabs share one shelf, but each has its own comparison, which ends if another tab deletes that card or pushes it out. A tab whose save has failed keeps to its own shelf for the visit if another tab saves meanwhile, so as not to erase that.
+**Cards outlast a reload,** with their stars and their numbering. If the browser can't save them, the shelf says so, and works for this visit. A saved card that's damaged is left out, and the others are kept. If what's saved is all lost, the numbers start again from 1. A browser's tabs share one shelf, but each has its own comparison, which ends if another tab deletes that card or pushes it out, whether by a pour or by Undo. A tab whose save has failed keeps to its own shelf for the visit if another tab saves meanwhile, so as not to erase that.
 
 ## Limits
 
-- **Only the cards outlast a reload.** The coil, the pegs and an unfinished pour don't.
+- **Only the cards outlast a reload.** The coil, the pegs, an unfinished pour and the offer to undo don't.
 - **A bead that lies on the floor isn't always counted there.** Beads land in order, so while the strand ahead of them is held up, some 200 can lie on the floor and be counted in flight.
 - **A strand can pass through the glass.** One that's draped over the jar slips off its front, so that the pour can finish. If you catch it on the way, it stays free of the glass, and the pegs stay in the wall, for as long as you hold it against the jar.
 - **The jar doesn't stop when it meets the floor's pile.** At its lowest and most tilted, its corner can dip into a tall pile, and a few beads that are counted on the floor then show inside the glass. That happened after 3 of 300 pours from a low, upright jar.
@@ -71,8 +71,9 @@ These are proved:
 - **The show never acts while you have hold of the chain, the jar or a peg.** That it then waits 20 seconds is only tested.
 - **A record is of one whole pour.** It begins only after the jar was seen full, is dropped if laying or a full jar is seen, and is given out once, when all 3,000 beads are seen on the floor. Its pile has each bead once, on its own spot as that's rounded to a hundredth of a link. Of 2,000 measurements, the usual arch is picked as the 1,000th lowest and the best as the highest. That the recorder looks after every order and step, the measuring itself, and the rest of what a card shows, are only tested.
 - **Recording changes nothing in the room.** That comparing doesn't is only tested, though the world is never given the outline or the view that shows it.
-- **A card's record never changes, and no number is used twice.** The shelf has at most ten cards and eight stars, newest first. A new card pushes one out only from a full shelf, and then the oldest that's neither starred nor given as the one being compared. That the page gives the right one, and that all this outlasts a reload, is only tested.
+- **A card's record never changes, and no number is used twice.** An old number comes back only with a deleted card, as below. The shelf has at most ten cards and eight stars, newest first. A new card pushes one out only from a full shelf, and then the oldest that's neither starred nor given as the one being compared. That the page gives the right one, and that all this outlasts a reload, is only tested.
 - **A starred card goes only when it's deleted,** as far as the shelf's own changes go. Deleting takes just that card, and the compiler checks that only the handler for Delete does it.
+- **The card that comes back is the very one that was deleted,** with its number, record, colors and star, at its place by number. No other card changes, and nor does the next pour's number. It's refused, and nothing changes, only if it would be a ninth star, or its number is on the shelf or hasn't been given out there. It pushes a card out only from a full shelf, by the same rule as a new card, so a delete that's undone at once loses nothing. The compiler checks that only the handler for Undo brings one back. That the page offers the latest delete, and when that offer ends, is only tested.
 - **Set up like this moves no bead,** and doesn't make the jar jump. That it restores the jar and the pegs is only tested.
 
 The claims about kicks and landings have their own arithmetic and limits. All that they share with the code is `Pile.surface`, which says how high a pile is, and is only tested. A claim says nothing about a step that panics, and indexes and `require` lines that aren't proved are checked at run time.
@@ -96,6 +97,8 @@ These are only tested. The first five are checked all through the world's tests,
 - A record agrees with a slow model through random meddling. Each kind of change is marked from bead 501 to bead 2,500, and Slow changes no figure of a plain pour.
 - A pour with a comparison leaves just the same card as one without. The outline is drawn where that pour was, is in sight within three seconds in any shape of window, and can't be grabbed. In a view that has drawn back for it, the pointer still catches what's under it.
 - At any stage, Set up like this has just the effect that the controls would, and the show then keeps that setup.
+- A pour during which a card is deleted and brought back leaves just the same card as one without. Undo leaves the comparison alone, keeps what another tab has done, and makes the show wait.
+- On a phone, either way up, the offer is in sight and Tab reaches Undo, and the card that comes back is in sight with the focus. The offer's words are in a status, for a screen reader to announce, though no real one was tried.
 - Saved cards read back as they were. A damaged one is noticed by its checksum, and two tabs that pour at once lose no card or star.
 - The picture has the jar, its stand, the arch, the piles, the pegs, the glowing end, the sparks, the magnifying glass and the afterglow, and the page's counts and figures follow the world. Nothing about the shaders or the controls is proved.
 
@@ -127,4 +130,4 @@ It's all in site/src.
 | picture/, threading | The shaders and the colors. Start with picture/scene.stet |
 | app, session, panels, cards, readout, keys | The page |
 
-The page uses Stet's look, its icons, the popover from widgets/menus and the sheet from widgets/dialog. It leaves out extra/data_table, since the shelf is ten pictures in a fixed order. It leaves out extra/zoomable and extra/gestures, since the view frames itself and every drag belongs to something in the room. It also leaves out widgets/tooltips and widgets/shortcuts, since each of its few controls has a visible label or a familiar icon and can be reached by Tab, and the picture's keys are held down as a mouse is, which a shortcut can't be.
+The page uses Stet's look, its icons, the popover from widgets/menus and the sheet from widgets/dialog. It leaves out extra/data_table, since the shelf is ten pictures in a fixed order. It leaves out widgets/toasts, since the offer to undo is part of the shelf, can't be dismissed, and has words that follow the shelf. It leaves out extra/undo, which would put back the whole of an earlier shelf, and lose the pours since. It leaves out extra/zoomable and extra/gestures, since the view frames itself and every drag belongs to something in the room. It also leaves out widgets/tooltips and widgets/shortcuts, since each of its few controls has a visible label or a familiar icon and can be reached by Tab, and the picture's keys are held down as a mouse is, which a shortcut can't be.
