@@ -58,25 +58,35 @@ Left alone, it plays by itself, with a new arrangement each round. It waits whil
 
 ## The rules
 
-These are proved:
+These are proved about the chain:
 
 - **The beads keep their number.** Each is counted in exactly one place: the jar, the air or the floor. The three counts add up to 3,000, and are the numbers of beads that the two piles and the flight really hold.
 - **They keep their order.** No bead is counted on the floor before one that's ahead of it, or out of the jar before one that's ahead of it. Lifting takes only a pile's top bead to that end of the flight, landing does only the reverse, and neither changes another bead's spot or its place in the line.
 - **They're drawn in that order.** The list of beads to draw has each bead once, in its own color and at its own place, in both piles and in flight. In a pile that's its own spot, except for a run at the top, where each bead trails the one above it. Working out that trail, turning the coil with the jar, and that neighbors come out about a link apart, are only tested.
-- **A bead joins a pile only from just above it.** At the moment when it's counted on the floor or in the jar, it's over that pile, give or take a link, and no more than 12 links above its surface or the bare floor. It may have sunk to any depth in the pile. That beads do land is only tested.
+- **A bead joins a pile only from just above it.** At the moment when it's counted on the floor or in the jar, it's over that pile, give or take a link, and no more than 12 links above its surface or the bare floor. It may have sunk to any depth in the pile. That beads do land, and which spot each then takes, are only tested.
 - **The coil kicks a section only if it's touching the coil while being lifted.** The section is the last three beads in flight. Its back end has to be no more than half a link above the surface, and its front has to be rising. An empty jar gives none. A step gives at most one kick, right after a bead is lifted from the jar, and the kick changes no bead outside the section. Once such a section is measured it does get its kick, unless the chain is limp or it's rising at under a quarter of a link a second. That each lift leads to a measurement is only tested.
-- **A kick adds no more than half the section's speed,** beyond which the chain would get energy from nowhere. Its beads share one push, out along the jar's axis, and their gains add up to at most half of the speed at which its front is rising, but for rounding. The kick moves none of them. That rests on the axis being one link long, which is only tested, since the prover can't follow a sine.
+- **A kick adds no more than half the section's speed,** beyond which the chain would get energy from nowhere. Its beads share one push, out along the jar's axis, and their gains add up to at most half of the speed at which its front is rising, but for rounding. The kick changes their speed, and not their places. The limit rests on the axis being one link long, which is only tested, since the prover can't follow a sine.
 - **Kicks and landings go by the real jar.** Each is measured against the height and tilt that the jar has in that step, and how fast each is changing, or else against the floor, and a kick against the jar's own coil. The compiler checks that nothing on the page goes around that step.
-- **A strand begins to slip past the glass only in a snarl, or once the jar is empty and the pour has stopped.** Stopped means that under a bead a second has lately left the jar. The strand is all of the chain ahead of a certain bead, so it includes any that's then pulled up from the floor. In every step, all the other beads in flight are checked against the glass where the jar really is. That the glass then stops them, and that the slipping ends, is only tested.
-- **The show never acts while you have hold of the chain, the jar or a peg.** That it then waits 20 seconds is only tested.
-- **A record is of one whole pour.** It begins only after the jar was seen full, is dropped if laying or a full jar is seen, and is given out once, when all 3,000 beads are seen on the floor. Its pile has each bead once, on its own spot as that's rounded to a hundredth of a link. Of 2,000 measurements, the usual arch is picked as the 1,000th lowest and the best as the highest. That the recorder looks after every order and step, the measuring itself, and the rest of what a card shows, are only tested.
-- **Recording changes nothing in the room.** That comparing doesn't is only tested, though the world is never given the outline or the view that shows it.
-- **A card's record never changes, and no number is used twice.** An old number comes back only with a deleted card, as below. The shelf has at most ten cards and eight stars, newest first. A new card pushes one out only from a full shelf, and then the oldest that's neither starred nor given as the one being compared. That the page gives the right one, and that all this outlasts a reload, is only tested.
-- **A starred card goes only when it's deleted,** as far as the shelf's own changes go. Deleting takes just that card, and the compiler checks that only the handler for Delete does it.
-- **The card that comes back is the very one that was deleted,** with its number, record, colors and star, at its place by number. No other card changes, and nor does the next pour's number. It's refused, and nothing changes, only if it would be a ninth star, or its number is on the shelf or hasn't been given out there. It pushes a card out only from a full shelf, by the same rule as a new card, so a delete that's undone at once loses nothing. The compiler checks that only the handler for Undo brings one back. That the page offers the latest delete, and when that offer ends, is only tested.
-- **Set up like this moves no bead,** and doesn't make the jar jump. That it restores the jar and the pegs is only tested.
+- **A strand begins to slip past the glass only in a snarl, or once the jar is empty and the pour has stopped.** A snarl is more than 520 beads in flight, and stopped is a pace of under a bead a second. In every step, the beads in flight that aren't slipping are checked against the glass where the jar really is. Measuring the pace, how much of the chain slips, that the glass stops the rest, and that the slipping ends, are only tested.
+- **The show never acts while you have hold of the chain, the jar or a peg** in the picture. Telling what you have hold of, and the wait of 20 seconds, are only tested.
 
-The claims about kicks and landings have their own arithmetic and limits. All that they share with the code is `Pile.surface`, which says how high a pile is, and is only tested. A claim says nothing about a step that panics, and indexes and `require` lines that aren't proved are checked at run time.
+The claims about kicks and landings have their own arithmetic and limits. All that they share with the code is `Pile.surface`, which says how high a pile is, and is only tested.
+
+These are proved about the cards:
+
+- **A record is of one whole pour.** It begins only after the jar was seen full, and is dropped if laying or a full jar is seen. It's given out once, when all 3,000 beads are seen on the floor, and its pile has each bead once, on its own spot. That the recorder sees every moment, the rounding of the spots, and that each record becomes a card, are only tested.
+- **Of 2,000 measurements, the usual arch is the 1,000th lowest, and the best is the highest.** Only that choice is proved. The measuring, putting those two figures on the card, and the rest of what a card shows, are only tested.
+- **Recording changes nothing in the room.** That comparing doesn't is only tested, though the world is never given the outline or the view that shows it.
+- **A card's record never changes, and no number is used twice.** An old number comes back only with its own card, by Undo.
+- **The shelf has at most ten cards and eight stars, newest first.** A card is pushed out only from a full shelf, and it's the oldest that's neither starred nor being compared.
+- **A starred card goes only when it's deleted.** Deleting takes just that card, and only the Delete button's code can do it.
+- **The card that comes back is the very one that was deleted,** with its number, record, colors and star, at its place by number. On a full shelf it pushes one out, as a new card would. Nothing else changes, not even the next pour's number, and a delete that's undone at once loses nothing. Only the Undo button's code can bring a card back.
+- **Undo is refused only if the card would be a ninth star, or its number isn't free.** A number isn't free if it's on the shelf, or hasn't been given out there. A refusal changes nothing.
+- **Pressing Set up like this doesn't itself move a bead or the jar.** That the jar then glides to its place without jumping, and that the pegs are restored, are only tested.
+
+The shelf's rules are proved for one change at a time, to the shelf that a tab has. That the page names the right card to delete, compare or bring back, and when the offer to undo ends, are only tested. So are saving the shelf, reading it back and sharing it between tabs, and those can break the rules: two windows that save within a few hundredths of a second can lose a card or a star, and damage to what's saved can lose a starred card or free a number again. REVIEWS.md has more.
+
+A claim says nothing about a step that panics, and indexes and `require` lines that aren't proved are checked at run time.
 
 These are only tested. The first five are checked all through the world's tests, which include random meddling and rough laying, and through seven minutes of the show:
 
@@ -99,7 +109,7 @@ These are only tested. The first five are checked all through the world's tests,
 - At any stage, Set up like this has just the effect that the controls would, and the show then keeps that setup.
 - A pour during which a card is deleted and brought back leaves just the same card as one without. Undo leaves the comparison alone, keeps what another tab has done, and makes the show wait.
 - On a phone, either way up, the offer is in sight and Tab reaches Undo, and the card that comes back is in sight with the focus. The offer's words are in a status, for a screen reader to announce, though no real one was tried.
-- Saved cards read back as they were. A damaged one is noticed by its checksum, and two tabs that pour at once lose no card or star.
+- Saved cards read back as they were. A damaged one is noticed by its checksum. Two tabs that pour at once lose no card or star in the tests, though two real windows can, as above.
 - The picture has the jar, its stand, the arch, the piles, the pegs, the glowing end, the sparks, the magnifying glass and the afterglow, and the page's counts and figures follow the world. Nothing about the shaders or the controls is proved.
 
 ## Where it isn't physics
