@@ -8,14 +8,6 @@ Nothing draws the arch. The beads in the air only fall, hold on to their neighbo
     stet test    # runs the tests
     stet prove   # proves the claims
 
-## Questions for the owner
-
-Undo can meet a shelf that has changed since the delete, and the ticket doesn't say what happens then. Each of these says what happens today.
-
-1. **What if the shelf has filled up again?** It still holds only ten, so the card that comes back pushes out the oldest other card that's neither starred nor being compared. The offer names that card beforehand, and it can't be brought back. Refusing wouldn't help, since deleting a card to make room ends the offer.
-2. **What if the card had a star, and eight others have one now?** Undo waits until you take a star off, and the offer stays and says so. The card could come back without its star instead, but then the next pour might push it out.
-3. **What if the browser's storage is cleared meanwhile?** The numbers start again, so the offer ends, or two cards could have one number. It also ends if another tab has put that card back.
-
 ## What you can do
 
 - **Start it.** Pull the glowing end over the rim and let go, or press Tug.
@@ -41,17 +33,27 @@ Left alone, it plays by itself, with a new arrangement each round. It waits whil
 
 **The shelf** has the newest first, and the world runs on behind it. You can delete a card, and star up to eight. It holds ten, and an eleventh pushes out the oldest that's neither starred nor being compared. So a starred card goes only when you delete it.
 
-**Undo** takes back your latest delete. The shelf says "Pour 2 deleted" beside an Undo button, which is in sight without scrolling, and a screen reader announces it. The card comes back as it was, star and all, at its place by number, in sight and with the focus. It's then a card like any other. If the shelf has changed meanwhile, see the questions above. The offer has no time limit, outlasts closing the shelf, and belongs to the tab in which you deleted. It ends when you use it, delete another card or reload. Undo switches no comparison on or off, and works even if the browser won't save. Deleting and undoing never affect the chain, or the card of a pour that's under way.
+**Undo** takes back your latest delete. The shelf says "Pour 2 deleted" beside an Undo button, which is in sight without scrolling, and a screen reader announces it. The card comes back as it was, star and all, at its place by number, in sight and with the focus. It's then a card like any other. The offer has no time limit, outlasts closing the shelf, and belongs to the tab in which you deleted. It ends when you use it, delete another card or reload. Undo switches no comparison on or off, and works even if the browser won't save. Deleting and undoing never affect the chain, or the card of a pour that's under way. If the shelf has changed since the delete:
+
+- **On a shelf that has filled up again,** the card that comes back pushes out the oldest other card that's neither starred nor being compared. The offer names that card beforehand, and it can't be brought back.
+- **If the card had a star, and eight others have one now,** Undo waits until you take a star off, and the offer stays and says so.
+- **If the browser's storage has been cleared,** the numbers start again, and the offer ends. It also ends if another tab has put that card back.
 
 **Compare** works on one card at a time, until you switch it off, delete that card or reload. It draws a dashed outline of that pour's jar and flying strand, where they were at a measurement that rounds to its usual arch. The view draws back to keep it in sight, and the heading adds what that pour usually had. Recording and comparing never affect the chain, and the outline is never counted, grabbed, bumped or kicked.
 
-**Set up like this** restores a card's height, tilt, stiffness, pegs and pulleys, at any stage, as if you'd made those changes yourself. The jar glides there. A peg that's already in its place stays, the others are put away, and the missing ones come out of the wall, but for one that was being held below the floor's edge. As ever, of two that crowd each other only one comes out. It leaves the colors alone, and starts no pour.
+**Set up like this** restores a card's height, tilt, stiffness, pegs and pulleys, at any stage, as if you'd made those changes yourself. The jar glides there. A peg that's already in its place stays, the others are put away, and the missing ones come out of the wall, but for one that was being held below the floor's edge. It leaves the colors alone, and starts no pour.
 
-**Cards outlast a reload,** with their stars and their numbering. If the browser can't save them, the shelf says so, and works for this visit. A saved card that's damaged is left out, and the others are kept. If what's saved is all lost, the numbers start again from 1. A browser's tabs share one shelf, but each has its own comparison, which ends if another tab deletes that card or pushes it out, whether by a pour or by Undo. A tab whose save has failed keeps to its own shelf for the visit if another tab saves meanwhile, so as not to erase that.
+**Cards outlast a reload,** with their stars and their numbering. If the browser can't save them, the shelf says so, and works for this visit. A saved card that's damaged is left out, and the others are kept. If what's saved is all lost, the numbers start again from 1. A browser's tabs share one shelf, but each has its own comparison, which ends if another tab deletes that card or pushes it out, whether by a pour or by Undo.
 
 ## Limits
 
 - **Only the cards outlast a reload.** The coil, the pegs, an unfinished pour and the offer to undo don't.
+- **The show's next pour can push out a card that Undo brought back,** and another tab's pour can push out the card that you're comparing. A star keeps either.
+- **A later second tap on a bin deletes the next card,** which has slid under it. A double click deletes only one.
+- **A double click on Lay it in lets go again,** since its second click lands on Let go.
+- **A tab can stop saving after a failed save.** If another tab saves meanwhile, it keeps to its own shelf for the visit, so as not to erase that, and says that it isn't saving.
+- **Damage to what's saved can free a number,** if it hits the count of cards after the newest was deleted.
+- **Set up like this can bring out either of two pegs that crowd each other.** Only one comes out, and it needn't be the one that was out in that pour.
 - **A bead that lies on the floor isn't always counted there.** Beads land in order, so while the strand ahead of them is held up, some 200 can lie on the floor and be counted in flight.
 - **A strand can pass through the glass.** One that's draped over the jar slips off its front, so that the pour can finish. If you catch it on the way, it stays free of the glass, and the pegs stay in the wall, for as long as you hold it against the jar.
 - **The jar doesn't stop when it meets the floor's pile.** At its lowest and most tilted, its corner can dip into a tall pile, and a few beads that are counted on the floor then show inside the glass. That happened after 3 of 300 pours from a low, upright jar.
