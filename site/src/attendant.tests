@@ -34,6 +34,23 @@ test "left alone, the show goes round and round, and each pile is a new one" {
   }
 }
 
+test "left alone for twelve rounds, the show makes twelve cards" {
+  set_time_limit(6m)
+  var world = World.new(), attendant = Attendant.new(), rounds = 0, cards = 0
+  while rounds < 12 {
+    for order in attendant.orders(world, 1.0 / 60.0) {
+      world.obey(order)
+      if order is :lay { rounds += 1 }
+    }
+
+    world.advance(1.0 / 60.0)
+    if world.take_pour() is not none { cards += 1 }
+    expect cards >= rounds and world.time < 1000.0
+  }
+
+  expect cards == 12
+}
+
 test "it holds back after the viewer acts, and keeps the viewer's jar where it was put" {
   var world = World.new(), attendant = Attendant.new()
   give(edit world, edit attendant, :set_height(90.0))

@@ -603,3 +603,40 @@ test "the offer stays in sight in a window so short that the shelf scrolls" {
   wait(1s)
   for target in ["Undo", css("#offer-words")] { expect is_in_sight(tab, target, 568, 260) }
 }
+
+fn hint(tab: BrowserTab) -> Text { tab.texts(css("header [role=status]"))[0] }
+
+fn lit_buttons(tab: BrowserTab) -> List<Text> { tab.texts(css(".controls .primary")) }
+
+fn tug_until_jar_is_empty(tab: BrowserTab) {
+  tab.click("Tug")
+  wait(30s)
+  expect becomes_true(5s, () => in_jar(tab) == "0")
+}
+
+test "Lay it in lights up only once the last beads have landed, and the pour has its card" {
+  set_time_limit(4m)
+  tab = open_quiet_page()
+  tug_until_jar_is_empty(tab)
+  if each(false, true) { tab.click("Slow") }
+  while on_floor(tab) != "3,000" {
+    expect lit_buttons(tab).is_empty() and hint(tab) == "The last beads are landing."
+    wait(60ms)
+  }
+
+  expect lit_buttons(tab) == ["Lay it in"]
+  expect hint(tab) == "Carry the glowing end up over the jar to lay it back in."
+  for label in ["Lay it in", "Pours"] { tab.click(label) }
+  expect titles(tab) == ["Pour 1"]
+  expect tab.texts(css(".pour dd")) == ["38 links", "50 links", "38 seconds"]
+}
+
+test "Lay it in can be pressed while the last beads are landing, which gives up the card" {
+  set_time_limit(4m)
+  tab = open_quiet_page()
+  tug_until_jar_is_empty(tab)
+  wait(1s)
+  for label in ["Lay it in", "Pours"] { tab.click(label) }
+  wait(25s)
+  expect in_jar(tab) == "3,000" and tab.is_visible(how_to_get_one)
+}
