@@ -66,6 +66,9 @@ pub fn Attendant.orders(edit self, world: World, seconds: F64) -> List<Order> {
   // It never acts while the viewer has hold of anything.
   claim if world.is_dragging() or world.hand.job is :hold(_) { result.is_empty() }
 
+  // It never costs a pour its card while the last beads are landing.
+  claim if world.is_card_at_stake() { result.is_empty() }
+
   @holding_back -= seconds
   @waiting = if world.stage() == @stage { @waiting + seconds } else { 0.0 }
   @stage = world.stage()

@@ -42,6 +42,9 @@ pub type Recorder { state: State = :ready, finished: Pour? = none }
 
 pub fn Recorder.new() -> Recorder { Recorder {} }
 
+// Whether a pour is under way that will get a record if it's left to finish.
+pub fn Recorder.is_recording(self) -> Bool { @state is :recording(_) }
+
 // Has a look at the room, `steps` after the last look.
 pub fn Recorder.watch(edit self, sight: Sight, steps: Size) {
   // A recording begins only after a full jar, and is dropped at laying or if the jar is full again.

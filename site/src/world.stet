@@ -48,8 +48,8 @@ pub data Spark { kick: Kick, bead: Int, age: F64 = 0.0 }
 
 pub const spark_seconds = 0.32
 
-// `pace` is how many beads a second have lately left the jar. `pointer` is a point of the window,
-// and `unspent` is time that's too short for a step.
+// `pace` is how many beads a second have lately left the jar, which has been empty for `empty_for`
+// seconds. `pointer` is a point of the window, and `unspent` is time that's too short for a step.
 pub type World {
   pub readonly chain: Chain,
   pub readonly jar: Jar = Jar.new(),
@@ -61,6 +61,7 @@ pub type World {
   pub readonly time: F64 = 0.0,
   pub readonly pace: F64 = 0.0,
   pub camera: Camera = Camera {},
+  empty_for: F64 = 0.0,
   pointer: Point? = none,
   drag: Drag = :nothing,
   unspent: F64 = 0.0,
@@ -188,11 +189,16 @@ pub fn World.advance(edit self, seconds: F64) {
   while @unspent >= step_seconds {
     @unspent -= step_seconds
     @step()
+    @keep_time()
     @record(steps: 1)
   }
 
   @camera.frame(@reach(), seconds)
   @camera.follow(@chain.source(@jar.pose()), seconds)
+}
+
+fn World.keep_time(edit self) {
+  @empty_for = if @chain.ledger.in_jar == 0 { @empty_for + step_seconds } else { 0.0 }
 }
 
 // How far things go from the middle of the floor, to either side and upward. What's being held is
@@ -276,7 +282,15 @@ pub fn World.has_something_to_grab(self) -> Bool {
   @hand.job is not :lay(_) and (@jar.covers(at) or hand.can_reach(@chain, @jar.pose(), at))
 }
 
+// Whether laying now would cost a pour its card, when it only has its last beads to land.
+pub spec fn World.is_card_at_stake(self) -> Bool {
+  @recorder.is_recording() and @chain.ledger.in_jar == 0 and @empty_for < 20.0
+}
+
 pub fn World.stage(self) -> Stage {
+  // The page asks for laying at these two stages.
+  claim if result is :poured | :stalled { not @is_card_at_stake() }
+
   if @hand.job is :lay(_) { return :laying }
   if @chain.ledger.in_jar == 0 { return :poured }
   if @hand.job is not :open { return :held }
