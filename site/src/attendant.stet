@@ -32,9 +32,9 @@ const arrangements = [
   },
 ]
 
-// It has been `waiting` since the stage last changed or it last acted, and keeps its hands off for
-// `holding_back` more seconds. Once the viewer has moved the jar or a peg, it leaves them all
-// alone.
+// It has been `waiting` since the stage last changed or it last acted, though a wait runs on as the
+// last beads come down. It keeps its hands off for `holding_back` more seconds. Once the viewer has
+// moved the jar or a peg, it leaves them all alone.
 pub type Attendant {
   stage: Stage = :coiled,
   waiting: F64 = 0.0,
@@ -55,11 +55,11 @@ pub fn Attendant.notice(edit self, order: Order, world: World) {
 }
 
 table pause(stage: Stage) -> F64? {
-  :coiled          => 3.5
-  :pouring         => 8.0
-  :stalled         => 4.0
-  :poured          => 9.0
-  :held or :laying => none
+  :coiled                      => 3.5
+  :pouring                     => 8.0
+  :stalled                     => 4.0
+  :poured                      => 9.0
+  :held or :landing or :laying => none
 }
 
 pub fn Attendant.orders(edit self, world: World, seconds: F64) -> List<Order> {
@@ -70,7 +70,8 @@ pub fn Attendant.orders(edit self, world: World, seconds: F64) -> List<Order> {
   claim if world.is_card_at_stake() { result.is_empty() }
 
   @holding_back -= seconds
-  @waiting = if world.stage() == @stage { @waiting + seconds } else { 0.0 }
+  is_same_wait = world.stage() == @stage or (@stage, world.stage()) is (:landing, :poured)
+  @waiting = if is_same_wait { @waiting + seconds } else { 0.0 }
   @stage = world.stage()
   wanted = pause(@stage) else return []
   if @waiting < wanted or @holding_back > 0.0 or world.is_holding() { return [] }

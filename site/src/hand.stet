@@ -61,12 +61,14 @@ pub fn Hand.lay(edit self, edit chain: Chain, jar_pose: Pose, sweep: F64) {
   @job = :lay(Laying { bead: chain.ledger.on_floor + chain.flying.size - 1, sweep })
 }
 
+pub fn Hand.holds_tail(self) -> Bool { @job is :hold(number) and number >= ledger.bead_count - 10 }
+
 // Whether the viewer has carried the tail of the chain up over the jar.
 pub fn Hand.has_brought_tail(self, chain: Chain, jar_pose: Pose) -> Bool {
   tail = chain.bead(ledger.bead_count - 1) else return false
   at = jar_pose.from_room(tail.at)
   is_over_jar = at.x.abs() < jar.half_width and at.y > jar.depth
-  @job is :hold(number) and number >= ledger.bead_count - 10 and is_over_jar
+  @holds_tail() and is_over_jar
 }
 
 // Moves the hand on by one step, and returns its hold on the chain.

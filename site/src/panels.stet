@@ -6,7 +6,6 @@ import ./cards { PoursButton }
 import ./jar
 import ./pegs
 import ./pours
-import ./readout
 import ./session { send }
 import ./threading { Threading }
 
@@ -17,7 +16,7 @@ pub view Heading() {
 
   <header>
     <h1>"The Chain That Climbs"</h1>
-    <p role="status">{readout.hint(session.latest.stage)}</p>
+    <p role="status">{session.latest.hint.words}</p>
     <div class="tally" aria-hidden="true">
       <span class="jar" style.flex-grow="{@counts.in_jar}"></span>
       <span class="flight" style.flex-grow="{@counts.in_flight}"></span>

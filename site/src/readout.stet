@@ -7,6 +7,7 @@ import ./world { Stage, World }
 pub data Readout {
   ledger: Ledger,
   stage: Stage,
+  hint: Hint,
   climb: Int,
   pace: Int,
   stiffness: Stiffness,
@@ -21,6 +22,7 @@ pub fn Readout.of(world: World) -> Readout {
   Readout {
     ledger: world.chain.ledger,
     stage: world.stage(),
+    hint: hint_for(world),
     climb: world.climb().round().to_int_clamped(),
     pace: world.pace.abs().round().to_int_clamped(),
     stiffness: world.stiffness,
@@ -32,11 +34,29 @@ pub fn Readout.of(world: World) -> Readout {
   }
 }
 
-pub table hint(stage: Stage) -> Str {
-  :coiled  => "Pull the glowing end over the rim, and let go."
-  :held    => "Bring it down outside the jar, and let go."
-  :pouring => "Brush the chain to make a wiggle, or put a peg in its way."
-  :stalled => "The chain has stopped. Tug it again, or lay it back in."
-  :poured  => "Carry the glowing end up over the jar to lay it back in."
-  :laying  => "Move over the jar to shape the coil. Its folds make the next arch sway."
+pub table Hint | words: Str {
+  pull_end     | "Pull the glowing end over the rim, and let go."
+  bring_down   | "Bring it down outside the jar, and let go."
+  brush        | "Brush the chain to make a wiggle, or put a peg in its way."
+  tug          | "The chain has stopped. Tug it again."
+  tug_or_lay   | "The chain has stopped. Tug it again, or lay it back in."
+  landing      | "The last beads are landing."
+  carry_end    | "Carry the glowing end up over the jar to lay it back in."
+  press_lay    | "Press Lay it in to put the chain back in the jar."
+  shape_coil   | "Move over the jar to shape the coil. Its folds make the next arch sway."
+}
+
+fn hint_for(world: World) -> Hint {
+  claim if world.is_card_at_stake() { result is :landing | :shape_coil }
+
+  has_end = world.glowing_end() is not none or world.hand.holds_tail()
+  match world.stage() {
+    :coiled => :pull_end
+    :held => :bring_down
+    :pouring => :brush
+    :stalled => if world.has_stopped() { :tug_or_lay } else { :tug }
+    :landing => :landing
+    :poured => if has_end { :carry_end } else { :press_lay }
+    :laying => :shape_coil
+  }
 }

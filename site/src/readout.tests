@@ -6,7 +6,7 @@ import ./jar
 
 const frame = 1.0 / 60.0
 
-fn hint_in(world: World) -> Text { hint(world.stage()) }
+fn hint_in(world: World) -> Text { hint_for(world).words }
 
 // Whether Lay it in is lit, or the hint speaks of laying.
 fn asks_for_laying(world: World) -> Bool {
@@ -64,4 +64,51 @@ test "whatever is done at the end of a pour, the hint names the end only if it's
   }
 
   expect times_named > 0
+}
+
+test "if beads are still in flight 20 seconds after the jar emptied, the page goes on to laying" {
+  var world = World.new()
+  world.obey(:tug)
+  while world.chain.ledger.in_jar > 0 { world.advance(frame) }
+  holds_tail = each(true, false)
+  held = world.chain.bead(if holds_tail { 2999 } else { 2960 }) else panic("it has landed")
+  world.obey(:press(in_window(world, held.at)))
+  world.obey(:move(in_window(world, point(40, 70))))
+  world.advance(19.9)
+  expect hint_for(world) == :landing and not asks_for_laying(world)
+  world.advance(0.2)
+  expect world.stage() == :poured
+  expect hint_for(world) == (if holds_tail { :carry_end } else { :press_lay })
+}
+
+test "a pour that has already lost its card isn't waited for" {
+  var world = World.new()
+  world.obey(:tug)
+  world.advance(10.0)
+  for order in [Order.lay, Order.let_go] { world.obey(order) }
+  while world.chain.ledger.in_jar > 0 { world.advance(frame) }
+  expect world.stage() == :poured and hint_for(world) == :press_lay
+}
+
+// The head is brought over the rim, and only far enough down to hang there.
+fn hanging() -> World {
+  var world = World.new()
+  world.obey(:set_stiffness(0))
+  path = [world.chain.source(world.jar.pose()), point(-30, 103), point(-15, 100), point(-12, 92)]
+  world.obey(:press(in_window(world, path[0])))
+  for leg in 1..path.size {
+    for k in 1..=120 {
+      world.obey(:move(in_window(world, path[leg - 1].mix(path[leg], F64(k) / 120.0))))
+      world.advance(frame)
+    }
+  }
+
+  world.obey(:release)
+  world
+}
+
+test "the hint offers to lay in a chain that has really stopped" {
+  var world = hanging()
+  for _ in 0..8 * 60 { world.advance(frame) }
+  expect world.stage() == :stalled and hint_for(world) == :tug_or_lay
 }

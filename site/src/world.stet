@@ -37,8 +37,11 @@ pub type Order =
   | set_up(Setup)
   | browse
 
-// How far along the show is.
-pub type Stage = coiled | held | pouring | stalled | poured | laying
+// How far along the show is. It's `landing` while the jar is empty and the pour can still get its
+// card, for no longer than `longest_landing` seconds.
+pub type Stage = coiled | held | pouring | stalled | landing | poured | laying
+
+const longest_landing = 20.0
 
 // What the pointer is dragging, other than the chain. `offset` is from the pointer to its middle.
 type Drag = nothing | jar(offset: F64) | peg(index: Int, offset: Point)
@@ -49,7 +52,8 @@ pub data Spark { kick: Kick, bead: Int, age: F64 = 0.0 }
 pub const spark_seconds = 0.32
 
 // `pace` is how many beads a second have lately left the jar, which has been empty for `empty_for`
-// seconds. `pointer` is a point of the window, and `unspent` is time that's too short for a step.
+// seconds. The chain has been left alone, with next to no pace, for `still_for`. `pointer` is a
+// point of the window, and `unspent` is time that's too short for a step.
 pub type World {
   pub readonly chain: Chain,
   pub readonly jar: Jar = Jar.new(),
@@ -62,6 +66,7 @@ pub type World {
   pub readonly pace: F64 = 0.0,
   pub camera: Camera = Camera {},
   empty_for: F64 = 0.0,
+  still_for: F64 = 0.0,
   pointer: Point? = none,
   drag: Drag = :nothing,
   unspent: F64 = 0.0,
@@ -173,7 +178,7 @@ pub fn World.advance(edit self, seconds: F64) {
   if @hand.has_brought_tail(@chain, @jar.pose()) { @start_laying() }
 
   // Chain that's left hanging on a peg would keep all that's behind it out of the pile.
-  is_over = @stage() == :poured and @pace < 1.0
+  is_over = @stage() is :landing | :poured and @pace < 1.0
   if @chain.slack() > 25 or is_over {
     for edit peg in @pegs { peg.shrug_off(@chain.flying) }
   }
@@ -199,6 +204,11 @@ pub fn World.advance(edit self, seconds: F64) {
 
 fn World.keep_time(edit self) {
   @empty_for = if @chain.ledger.in_jar == 0 { @empty_for + step_seconds } else { 0.0 }
+  @still_for = if @hand.job is :open and @pace.abs() <= 2.0 {
+    @still_for + step_seconds
+  } else {
+    0.0
+  }
 }
 
 // How far things go from the middle of the floor, to either side and upward. What's being held is
@@ -292,11 +302,26 @@ pub fn World.stage(self) -> Stage {
   claim if result is :poured | :stalled { not @is_card_at_stake() }
 
   if @hand.job is :lay(_) { return :laying }
-  if @chain.ledger.in_jar == 0 { return :poured }
+  if @chain.ledger.in_jar == 0 {
+    return if @recorder.is_recording() and @empty_for < longest_landing {
+      :landing
+    } else {
+      :poured
+    }
+  }
+
   if @hand.job is not :open { return :held }
   is_dropping_in = @chain.ledger.on_floor == 0 and @pace < -2.0
   if is_dropping_in or @chain.ledger.in_jar == ledger.bead_count { return :coiled }
   if @pace > 2.0 { :pouring } else { :stalled }
+}
+
+// A pour can falter for a moment, and then go on by itself.
+pub fn World.has_stopped(self) -> Bool { @still_for >= 1.0 }
+
+// The end of the chain that's waiting to be taken.
+pub fn World.glowing_end(self) -> Point? {
+  if @hand.job is :open { @chain.loose_end(@jar.pose()) } else { none }
 }
 
 // How far the top of the chain is above the middle of the jar's rim.

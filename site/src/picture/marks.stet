@@ -11,21 +11,23 @@ const gold: Rgb = s.rgb(1.0, 0.72, 0.3)
 data Ring { at: Vec2, radius: F32, color: Rgb }
 
 fn rings(world: World) -> List<Ring> {
+  var shown = List<Ring>()
   if world.hand.job is not :open {
-    return [Ring { at: world.hand.at.to_f32(), radius: 2.4, color: gold }]
-  }
-
-  if world.flick is some(touch) {
+    shown.push(Ring { at: world.hand.at.to_f32(), radius: 2.4, color: gold })
+  } else if world.flick is some(touch) {
     spread = F32(touch.age / flick.lasts_seconds)
-    return [Ring { at: touch.at.to_f32(), radius: 2 + spread * 6, color: gold * (1 - spread) }]
+    shown.push(Ring { at: touch.at.to_f32(), radius: 2 + spread * 6, color: gold * (1 - spread) })
   }
 
-  end = world.chain.loose_end(world.jar.pose()) else return []
-  ripple = F32((world.time * 0.7).floor_mod(1.0))
-  [
-    Ring { at: end.to_f32(), radius: 1.6, color: s.white },
-    Ring { at: end.to_f32(), radius: 1.6 + ripple * 5, color: gold * (1 - ripple).powi(2) },
-  ]
+  if world.glowing_end() is some(end) {
+    ripple = F32((world.time * 0.7).floor_mod(1.0))
+    shown.extend([
+      Ring { at: end.to_f32(), radius: 1.6, color: s.white },
+      Ring { at: end.to_f32(), radius: 1.6 + ripple * 5, color: gold * (1 - ripple).powi(2) },
+    ])
+  }
+
+  shown
 }
 
 pub fn draw(edit pass: g.RenderPass, world: World, pixel_size: F32) {
