@@ -640,3 +640,26 @@ test "Lay it in can be pressed while the last beads are landing, which gives up 
   wait(25s)
   expect in_jar(tab) == "3,000" and tab.is_visible(how_to_get_one)
 }
+
+test "after laying, Tug can be pressed only once the jar is full, and that pour gets its card" {
+  set_time_limit(4m)
+  tab = open_quiet_page()
+  tab.click("Tug")
+  wait(3s)
+  tab.click("Lay it in")
+  wait(1s)
+  is_slow = each(false, true)
+  if is_slow { tab.click("Slow") }
+  expect becomes_true(40s, () => not tab.is_visible("Let go"))
+  while tab.is_disabled("Tug") {
+    expect lit_buttons(tab).is_empty() and hint(tab) == "The last beads are dropping into the jar."
+    wait(60ms)
+  }
+
+  expect in_jar(tab) == "3,000" and lit_buttons(tab) == ["Tug"]
+  tab.click("Tug")
+  if is_slow { tab.click("Slow") }
+  wait_for_pile(tab)
+  tab.click("Pours")
+  expect titles(tab) == ["Pour 1"]
+}
