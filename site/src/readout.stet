@@ -49,6 +49,16 @@ pub table Hint | words: Str {
 fn hint_for(world: World) -> Hint {
   claim if world.is_card_at_stake() { result is :landing | :shape_coil }
 
+  // It names the glowing end only when that's there, or is being held.
+  claim if result == :pull_end {
+    world.chain.ledger.in_jar == 3000 and world.hand.job is :open
+  }
+
+  claim if result == :carry_end {
+    (world.chain.ledger.on_floor == 3000 and world.hand.job is :open)
+      or (world.hand.job is :hold(number) and number >= 2990)
+  }
+
   has_end = world.glowing_end() is not none or world.hand.holds_tail()
   match world.stage() {
     :coiled => :pull_end

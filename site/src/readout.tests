@@ -112,3 +112,22 @@ test "the hint offers to lay in a chain that has really stopped" {
   for _ in 0..8 * 60 { world.advance(frame) }
   expect world.stage() == :stalled and hint_for(world) == :tug_or_lay
 }
+
+// Whether Tug can be pressed, or the hint asks for a pull.
+fn offers_a_tug(world: World) -> Bool {
+  world.stage() is :coiled | :stalled or ["Pull", "Tug"].any(word => hint_in(world).contains(word))
+}
+
+test "however short or long a laying is, a tug is offered just as the jar is full again" {
+  set_time_limit(3m)
+  var dice = random.new(each(0..40)), world = any_room(edit dice)
+  world.obey(:tug)
+  world.advance(dice.float().powi(4) * 10.0)
+  world.obey(:lay)
+  while world.chain.ledger.in_jar < 3000 {
+    expect not offers_a_tug(world) and world.time < 60.0
+    world.advance(frame)
+  }
+
+  expect offers_a_tug(world)
+}

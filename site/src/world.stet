@@ -301,6 +301,9 @@ pub fn World.stage(self) -> Stage {
   // The page asks for laying at these two stages.
   claim if result is :poured | :stalled { not @is_card_at_stake() }
 
+  // It lights Tug at this one, and only a pour from a full jar gets a card.
+  claim if result == :coiled { @chain.ledger.in_jar == 3000 }
+
   if @hand.job is :lay(_) { return :laying }
   if @chain.ledger.in_jar == 0 {
     return if @recorder.is_recording() and @empty_for < longest_landing {
