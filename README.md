@@ -15,7 +15,7 @@ Nothing draws the arch. The beads in the air only fall, hold on to their neighbo
 - **Make a wiggle.** Brush across the arch, or press Flick. Near the top, the wiggle hangs almost still while the beads race through it. Slow shows it best.
 - **Bend the chain.** Drag pegs and pulleys into its way. A pulley has a motor, and can fling the chain across the room. You can have eight in all. They stay inside the room, and one that's dropped below the floor's edge is put away.
 - **Lay it back in.** Carry the end from the floor up over the jar, or press Lay it in, and move over the jar to shape the coil. The hand follows you only as beads go through it, by under half a link for each, so you can't steer until the chain is running in. The next arch sways as it follows those folds. If the chain swings out past a wall, the hand starts again from the coil. It lays the last 50 beads in the middle, though a jar that's jerked just then can still throw the head out.
-- **Follow the lit button and the hint.** While the jar is empty and the pour can still get its card, Lay it in isn't lit, the hint says that the last beads are landing, and the show waits. You may still press it, and give up the card. If beads are still in flight 20 of the world's seconds after the jar emptied, they all go on to laying. Partway through a pour, the hint speaks of laying only once the chain has been still for a second. It names the glowing end only when that's there, or you're holding it.
+- **Follow the lit button and the hint.** While the jar is empty and the pour can still get its card, Lay it in isn't lit, the hint says that the last beads are landing, and the show waits. You may still press it, and give up the card. If beads are still in flight 20 of the world's seconds after the jar emptied, they all go on to laying. Partway through a pour, the hint speaks of laying only once the chain has been still for a second. It names the glowing end only when that's there, or you're holding it. While the last beads drop back into the jar, Tug is disabled and the hint doesn't ask for a pull. A chain that has stopped can still be tugged.
 - **Use the keyboard.** Tab to the picture, and a ring appears. The arrow keys move it as a mouse would, and holding Space holds the button down.
 - **Keep your pours.** Each whole pour leaves a card on the shelf, under Pours.
 

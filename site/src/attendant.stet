@@ -55,11 +55,11 @@ pub fn Attendant.notice(edit self, order: Order, world: World) {
 }
 
 table pause(stage: Stage) -> F64? {
-  :coiled                      => 3.5
-  :pouring                     => 8.0
-  :stalled                     => 4.0
-  :poured                      => 9.0
-  :held or :landing or :laying => none
+  :coiled                                  => 3.5
+  :pouring                                 => 8.0
+  :stalled                                 => 4.0
+  :poured                                  => 9.0
+  :held or :landing or :laying or :filling => none
 }
 
 pub fn Attendant.orders(edit self, world: World, seconds: F64) -> List<Order> {
@@ -69,8 +69,12 @@ pub fn Attendant.orders(edit self, world: World, seconds: F64) -> List<Order> {
   // It never costs a pour its card while the last beads are landing.
   claim if world.is_card_at_stake() { result.is_empty() }
 
+  // Nor does it start one that couldn't get a card.
+  claim if result.any(order => order is :tug) { world.chain.ledger.in_jar == 3000 }
+
   @holding_back -= seconds
-  is_same_wait = world.stage() == @stage or (@stage, world.stage()) is (:landing, :poured)
+  is_same_wait =
+    world.stage() == @stage or (@stage, world.stage()) is (:landing, :poured) | (:filling, :coiled)
   @waiting = if is_same_wait { @waiting + seconds } else { 0.0 }
   @stage = world.stage()
   wanted = pause(@stage) else return []

@@ -60,7 +60,7 @@ pub view Controls() {
     }
     <button
       class.primary={@stage == :poured}
-      disabled={@stage == :coiled}
+      disabled={@stage is :coiled | :filling}
       on.click={send(if @stage == :laying { :let_go } else { :lay })}
     >
       <Icon name={icons.undo_2}/>if @stage == :laying { "Let go" } else { "Lay it in" }

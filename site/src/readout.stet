@@ -44,6 +44,7 @@ pub table Hint | words: Str {
   carry_end    | "Carry the glowing end up over the jar to lay it back in."
   press_lay    | "Press Lay it in to put the chain back in the jar."
   shape_coil   | "Move over the jar to shape the coil. Its folds make the next arch sway."
+  filling      | "The last beads are dropping into the jar."
 }
 
 fn hint_for(world: World) -> Hint {
@@ -68,5 +69,6 @@ fn hint_for(world: World) -> Hint {
     :landing => :landing
     :poured => if has_end { :carry_end } else { :press_lay }
     :laying => :shape_coil
+    :filling => :filling
   }
 }

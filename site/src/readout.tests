@@ -107,10 +107,13 @@ fn hanging() -> World {
   world
 }
 
-test "the hint offers to lay in a chain that has really stopped" {
+test "a chain that has really stopped can be tugged, and the hint offers to lay it in" {
   var world = hanging()
   for _ in 0..8 * 60 { world.advance(frame) }
   expect world.stage() == :stalled and hint_for(world) == :tug_or_lay
+  world.obey(:tug)
+  world.advance(90.0)
+  expect world.take_pour() is not none
 }
 
 // Whether Tug can be pressed, or the hint asks for a pull.

@@ -38,8 +38,9 @@ pub type Order =
   | browse
 
 // How far along the show is. It's `landing` while the jar is empty and the pour can still get its
-// card, for no longer than `longest_landing` seconds.
-pub type Stage = coiled | held | pouring | stalled | landing | poured | laying
+// card, for no longer than `longest_landing` seconds. It's `filling` while the last beads drop back
+// into the jar.
+pub type Stage = coiled | held | pouring | stalled | landing | poured | laying | filling
 
 const longest_landing = 20.0
 
@@ -314,9 +315,16 @@ pub fn World.stage(self) -> Stage {
   }
 
   if @hand.job is not :open { return :held }
-  is_dropping_in = @chain.ledger.on_floor == 0 and @pace < -2.0
-  if is_dropping_in or @chain.ledger.in_jar == ledger.bead_count { return :coiled }
-  if @pace > 2.0 { :pouring } else { :stalled }
+  if @chain.ledger.in_jar == ledger.bead_count { return :coiled }
+  if @pace > 2.0 { return :pouring }
+  if @is_dropping_in() { :filling } else { :stalled }
+}
+
+// The pace lags, so it can miss a short end that has only just been let go over the jar.
+fn World.is_dropping_in(self) -> Bool {
+  pose = @jar.pose()
+  is_over_jar = @chain.flying.all(bead => pose.from_room(bead.at).x.abs() < jar.half_width)
+  @chain.ledger.on_floor == 0 and (@pace < -2.0 or (is_over_jar and not @has_stopped()))
 }
 
 // A pour can falter for a moment, and then go on by itself.
