@@ -2,8 +2,8 @@ import random
 import test_tabs { BrowserTab, becomes_true, css, open_blank_tab, open_tab, wait }
 import ./chain { Chain }
 import ./dot
-import ./helpers { plain_pour, sample_pour, saved_card }
-import ./jar { Jar }
+import ./helpers { high_pour, plain_pour, sample_pour, saved_card }
+import ./jar { Jar, Setting }
 import ./pour { Pour }
 import ./units { Point, point }
 
@@ -555,4 +555,51 @@ test "the view draws back for a tall outline, and the pointer still catches what
 
   drag(tab, drawn_back(point(-40, 78), 209.0), drawn_back(point(-40, 54), 209.0))
   expect jar_height(tab) == 50
+}
+
+// Whether the gold ring that shows the hand is around this pixel.
+fn is_hand_at(tab: BrowserTab, pixel: Point) -> Bool {
+  [point(1, 0), point(-1, 0), point(0, -1)].all(way => [5.0, 6.0, 7.0].any(distance => {
+    on_ring = pixel + way * distance
+    color = tab.color_at(css("canvas"), on_ring.x, on_ring.y)
+    color.r > 150 and color.r > color.b
+  }))
+}
+
+test "while comparing, the end stays under a still pointer, and a move of a pixel doesn't jerk it" {
+  set_time_limit(4m)
+  kept = high_pour()
+  tab = open_room()
+  tab.resize(960, 540)
+  tab.type("Jar height", "100")
+  compare_with(tab, kept)
+  wait(6s)
+  tab.type("Jar height", "60")
+  wait(1300ms)
+
+  // The view shows 9 links more than the outline needs, above a floor that's 470 pixels down.
+  scale = 470.0 / ((kept.outline.strand.map(bead => dot.place(bead).y).max() else 0.0) + 9.0)
+  end = Jar.new(Setting { height: 60.0 }).pose().to_room(Chain.new().in_jar.mouth())
+  var pixel = point(480.0 + end.x * scale, 470.0 - end.y * scale)
+  tab.point_at(css("canvas"), pixel.x, pixel.y)
+  tab.pointer_down()
+  for _ in 0..10 {
+    pixel.y -= 9.0
+    tab.point_at(css("canvas"), pixel.x, pixel.y)
+    wait(130ms)
+  }
+
+  wait(500ms)
+  lifted = counts(tab)[1]
+  expect lifted > 30
+  always(
+    () => (counts(tab)[1] - lifted).abs() <= 3,
+    () => {
+      wait(6s)
+      look(tab)
+      expect is_hand_at(tab, pixel)
+      tab.point_at(css("canvas"), pixel.x + 1.0, pixel.y)
+      wait(1s)
+    },
+  )
 }

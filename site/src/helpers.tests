@@ -157,6 +157,16 @@ pub fn plain_pour() -> Pour {
   world.take_pour() else panic("the pour isn't over")
 }
 
+// The same from the highest jar.
+pub fn high_pour() -> Pour {
+  var world = World.new()
+  world.obey(:set_height(jar.highest))
+  world.advance(3.0)
+  world.obey(:tug)
+  world.advance(45.0)
+  world.take_pour() else panic("the pour isn't over")
+}
+
 // What the browser keeps for a shelf that has just this pour, as card 1.
 pub fn saved_card(kept: Pour) -> Text {
   var cards = Shelf.new()
