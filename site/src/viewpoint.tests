@@ -1,3 +1,4 @@
+import random
 import ./helpers { next_frame }
 import ./jar { Jar, Setting }
 import ./units { point }
@@ -58,4 +59,74 @@ test "a press on the outline catches nothing" {
   world.obey(viewpoint.translate(:press(at), world.camera))
   next_frame(edit world)
   expect not world.has_something_to_grab() and world.chain.ledger.in_jar == 3000
+}
+
+// A world, and the view of it that the page would show.
+data Page {
+  world: World = World.new(),
+  viewpoint: Viewpoint = Viewpoint.new(),
+  outline: Outline? = none,
+}
+
+fn Page.shown(self) -> Camera { @viewpoint.shown(@world.camera) }
+
+// One frame, as the session runs it.
+fn Page.play(edit self, orders: [Order] = []) {
+  for order in orders { @world.obey(@viewpoint.translate(order, @world.camera)) }
+  @world.advance(1.0 / 60.0)
+  @viewpoint.frame(@outline, 1.0 / 60.0)
+}
+
+fn any_outline(edit dice: random.Rng) -> Outline? {
+  if dice.below(3) == 0 { return none }
+  flung(point(dice.float() * 129.0, 110.0 + dice.float() * 120.0))
+}
+
+// Any window, with a comparison or none, whose view may not have settled.
+fn any_page(edit dice: random.Rng) -> Page {
+  var page = Page { outline: any_outline(edit dice) }
+  page.world.camera.aspect = 0.45 + dice.float() * 1.8
+  for _ in 0..dice.below(180) { page.play() }
+  page
+}
+
+test "however the views move, the hand is at the place that's shown under the pointer" {
+  var dice = random.new(each(0..24)), page = any_page(edit dice)
+  page.play([:press(seen_at(page.shown(), page.world.chain.source(page.world.jar.pose())))])
+  var pointer = seen_at(page.shown(), point(-35, 125))
+  page.play([:move(pointer)])
+  for _ in 0..360 {
+    var orders = List<Order>()
+    match dice.below(120) {
+      0 => page.outline = any_outline(edit dice)
+      1 => orders.push(:set_height(60.0 + dice.float() * 40.0))
+      2 => {
+        pointer.y -= 0.002
+        orders.push(:move(pointer))
+      }
+      else => {}
+    }
+
+    under_pointer = page.shown().to_room(pointer)
+    page.play(orders)
+    expect page.world.is_holding() and (page.world.hand.at - under_pointer).length() < 1e-6
+  }
+}
+
+test "a comparison that starts or ends neither moves what's held nor slides it from the pointer" {
+  var dice = random.new(each(0..8)), page = any_page(edit dice)
+  held = each(page.world.chain.source(page.world.jar.pose()), point(80, 56), point(-40, 78))
+  pointer = seen_at(page.shown(), held)
+  page.play([:press(pointer)])
+  var twin = copy page
+  for _ in 0..6 {
+    page.outline = any_outline(edit dice)
+    for _ in 0..30 {
+      page.play()
+      twin.play()
+    }
+
+    expect page.world.is_holding() and page.world == twin.world
+    expect (page.shown().to_room(pointer) - held).length() < 1e-6
+  }
 }
