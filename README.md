@@ -40,7 +40,7 @@ Left alone, it plays by itself, with a new arrangement each round. It waits whil
 - **If the card had a star, and eight others have one now,** Undo waits until you take a star off, and the offer stays and says so.
 - **If the browser's storage has been cleared,** the numbers start again, and the offer ends. It also ends if another tab has put that card back.
 
-**Compare** works on one card at a time, until you switch it off, delete that card or reload. It draws a dashed outline of that pour's jar and flying strand, where they were at a measurement that rounds to its usual arch. The view draws back to keep it in sight, and the heading adds what that pour usually had. Recording and comparing never affect the chain, and the outline is never counted, grabbed, bumped or kicked.
+**Compare** works on one card at a time, until you switch it off, delete that card or reload. It draws a dashed outline of that pour's jar and flying strand, where they were at a measurement that rounds to its usual arch. The view draws back to keep it in sight, and the heading adds what that pour usually had. Whatever you hold stays under your pointer, as it does without a comparison, so the view waits to draw back or come in for an outline while you hold something or shape the coil. Recording and comparing never affect the chain, and the outline is never counted, grabbed, bumped or kicked.
 
 **Set up like this** restores a card's height, tilt, stiffness, pegs and pulleys, at any stage, as if you'd made those changes yourself. The jar glides there. A peg that's already in its place stays, the others are put away, and the missing ones come out of the wall, but for one that was being held below the floor's edge. It leaves the colors alone, and starts no pour.
 
@@ -55,6 +55,7 @@ Left alone, it plays by itself, with a new arrangement each round. It waits whil
 - **A tab can stop saving after a failed save.** If another tab saves meanwhile, it keeps to its own shelf for the visit, so as not to erase that, and says that it isn't saving.
 - **Damage to what's saved can free a number,** if it hits the count of cards after the newest was deleted.
 - **Set up like this can bring out either of two pegs that crowd each other.** Only one comes out, and it needn't be the one that was out in that pour.
+- **A held peg or jar follows the pointer only as that moves.** If the view draws back or comes in for the chain or the jar meanwhile, it keeps its place in the room until then, whether or not you're comparing.
 - **A bead that lies on the floor isn't always counted there.** Beads land in order, so while the strand ahead of them is held up, some 200 can lie on the floor and be counted in flight.
 - **A strand can pass through the glass.** One that's draped over the jar slips off its front, so that the pour can finish. If you catch it on the way, it stays free of the glass, and the pegs stay in the wall, for as long as you hold it against the jar.
 - **The jar doesn't stop when it meets the floor's pile.** At its lowest and most tilted, its corner can dip into a tall pile, and a few beads that are counted on the floor then show inside the glass. That happened after 3 of 300 pours from a low, upright jar.

@@ -589,7 +589,8 @@ test "while comparing, the end stays under a still pointer, and a move of a pixe
     wait(130ms)
   }
 
-  wait(500ms)
+  // The lift throws up some slack, which has to fall back first.
+  wait(3s)
   lifted = counts(tab)[1]
   expect lifted > 30
   always(

@@ -66,6 +66,7 @@ task play {
   var last_frame = await Window.next_frame()
   loop {
     now = await Window.next_frame()
+    world.place_pointer(viewpoint.own_pointer(world.camera))
     for sent in replace(edit @orders, []) {
       order = viewpoint.translate(sent, world.camera)
       world.obey(order)
@@ -84,7 +85,7 @@ task play {
     if world.take_pour() is some(pour) { pours.keep(pour, @threading) }
     @latest = Readout.of(world)
     outline: read Outline? = pours.compared?.pour.outline
-    viewpoint.frame(outline, real_seconds)
+    viewpoint.frame(outline, world, real_seconds)
     if @has_gpu == true and @screen is some(canvas) {
       graphics.resize_to_display(canvas)
       world.camera.aspect = F64(max(canvas.width, 1)) / F64(max(canvas.height, 1))

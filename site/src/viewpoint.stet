@@ -4,16 +4,21 @@ import ./camera { Camera }
 import ./dot
 import ./pour { Outline }
 import ./units { Point }
-import ./world { Order }
+import ./world { Order, World }
 
 // This is short of any view that the world has, and those all show the jar at its highest.
 const idle_reach: Point = camera.least_reach - camera.margin
 
-pub type Viewpoint { reach: Point = idle_reach }
+// `pointer` is where the viewer's pointer last was in the window.
+pub type Viewpoint { reach: Point = idle_reach, pointer: Point? = none }
 
 pub fn Viewpoint.new() -> Viewpoint { Viewpoint {} }
 
-pub fn Viewpoint.frame(edit self, outline: read Outline?, seconds: F64) {
+// It waits while the pointer is at work, or it would lead what's held about the room.
+pub fn Viewpoint.frame(edit self, outline: read Outline?, world: World, seconds: F64) {
+  claim if world.is_pointer_at_work() { identical(self, old self) }
+
+  if world.is_pointer_at_work() { return }
   var needed = idle_reach
   if outline is some(shown) {
     for bead in shown.strand { needed = needed.max(dot.place(bead).abs() + camera.margin) }
@@ -27,13 +32,24 @@ pub fn Viewpoint.shown(self, own: Camera) -> Camera {
   Camera { ..own, reach: own.reach.max(@reach) }
 }
 
-// The order that has the world's pointer at the place in the room where the viewer sees it.
-pub fn Viewpoint.translate(self, take order: Order, own: Camera) -> Order {
+// The point of the world's own view that has the place in the room that the viewer sees at this
+// one.
+fn Viewpoint.to_own(self, at: Point, own: Camera) -> Point {
   shown = @shown(own)
-  if shown == own { return order }
+  if shown == own { at } else { own.from_room(shown.to_room(at)) }
+}
+
+// The order that has the world's pointer at the place in the room where the viewer sees it.
+pub fn Viewpoint.translate(edit self, take order: Order, own: Camera) -> Order {
+  if order is :press(at) | :move(at) { @pointer = at }
+  if order is :leave { @pointer = none }
   match order {
-    :press(at) => :press(own.from_room(shown.to_room(at)))
-    :move(at) => :move(own.from_room(shown.to_room(at)))
+    :press(at) => :press(@to_own(at, own))
+    :move(at) => :move(@to_own(at, own))
     else => order
   }
 }
+
+// Where the world's pointer belongs. The two views move apart, so that changes even while the
+// viewer's is still.
+pub fn Viewpoint.own_pointer(self, own: Camera) -> Point? { @pointer.map(at => @to_own(at, own)) }

@@ -10,9 +10,14 @@ fn flung(top: Point, tilt: F64 = 0.2) -> Outline {
   Outline { jar: Setting { height: jar.highest, tilt }, strand }
 }
 
+fn settle(edit viewpoint: Viewpoint, outline: read Outline?) {
+  world = World.new()
+  for _ in 0..180 { viewpoint.frame(outline, world, 1.0 / 60.0) }
+}
+
 fn settled_on(outline: Outline) -> Viewpoint {
   var viewpoint = Viewpoint.new()
-  for _ in 0..180 { viewpoint.frame(outline, 1.0 / 60.0) }
+  settle(edit viewpoint, outline)
   viewpoint
 }
 
@@ -27,7 +32,7 @@ test "in any window, all of an outline is in sight within three seconds, and the
     expect top_left.x < at.x < bottom_right.x and bottom_right.y < at.y < top_left.y
   }
 
-  for _ in 0..180 { viewpoint.frame(none, 1.0 / 60.0) }
+  settle(edit viewpoint, none)
   expect viewpoint.shown(own) == own
 }
 
@@ -40,7 +45,7 @@ fn seen_at(shown: Camera, at: Point) -> Point {
 test "in a view that has drawn back, a drag takes what's seen under it to where it's seen to go" {
   var world = World.new()
   world.camera.aspect = each(0.5, 1.6)
-  viewpoint = settled_on(flung(point(129, 220)))
+  var viewpoint = settled_on(flung(point(129, 220)))
   shown = viewpoint.shown(world.camera)
   for order in [
     Order.press(seen_at(shown, point(80, 56))),
@@ -54,7 +59,7 @@ test "in a view that has drawn back, a drag takes what's seen under it to where 
 
 test "a press on the outline catches nothing" {
   var world = World.new()
-  viewpoint = settled_on(flung(point(10, 180)))
+  var viewpoint = settled_on(flung(point(10, 180)))
   at = seen_at(viewpoint.shown(world.camera), each(point(10, 180), point(-40, 115)))
   world.obey(viewpoint.translate(:press(at), world.camera))
   next_frame(edit world)
@@ -72,9 +77,10 @@ fn Page.shown(self) -> Camera { @viewpoint.shown(@world.camera) }
 
 // One frame, as the session runs it.
 fn Page.play(edit self, orders: [Order] = []) {
+  @world.place_pointer(@viewpoint.own_pointer(@world.camera))
   for order in orders { @world.obey(@viewpoint.translate(order, @world.camera)) }
   @world.advance(1.0 / 60.0)
-  @viewpoint.frame(@outline, 1.0 / 60.0)
+  @viewpoint.frame(@outline, @world, 1.0 / 60.0)
 }
 
 fn any_outline(edit dice: random.Rng) -> Outline? {

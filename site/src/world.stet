@@ -107,6 +107,10 @@ pub fn World.obey(edit self, order: Order) {
   @record(steps: 0)
 }
 
+// Says where the pointer is, when it's the view that has moved. Unlike a move, that brushes
+// nothing.
+pub fn World.place_pointer(edit self, at: Point?) { @pointer = at }
+
 // The recorder looks after every order and every step, so that nothing is too brief for it to see.
 fn World.record(edit self, steps: Size) {
   // Recording changes nothing in the room.
