@@ -1,0 +1,94 @@
+// Where the controls and the heading lie on the picture. These tests find the room by looking at
+// it.
+import test_tabs { BoundingBox, BrowserTab, becomes_true, css, open_blank_tab, wait }
+import ./dot
+import ./helpers { plain_pour }
+import ./units { Point, point }
+
+with test_tabs
+
+fn open_window(width: Int, height: Int, has_touch: Bool) -> BrowserTab {
+  tab = open_blank_tab()
+  tab.add_gpu()
+  if has_touch { tab.add_touch_screen() }
+  tab.resize(width, height)
+  tab.set_frame_rate(15)
+  tab.set_gpu_drawing(false)
+  tab.visit("/")
+  for label in ["More", "Play by itself when left alone"] { tab.click(label) }
+  tab.press("escape")
+  tab
+}
+
+// The wall is a dark blue, so anything with much red or green in it is in front of the wall.
+fn is_lit(tab: BrowserTab, x: F64, y: F64) -> Bool {
+  color = tab.color_at(css("canvas"), x, y)
+  max(color.r, color.g) > 85
+}
+
+// The pixel at the middle of the floor's edge, and how many pixels a link takes.
+data Framing { origin: Point, scale: F64 }
+
+fn Framing.pixel(self, at: Point) -> Point { @origin + point(at.x, -at.y) * @scale }
+
+// Draws the picture. The floor's edge is the brightest line under the jar, and the stand's pole is
+// the first thing to the left of that.
+fn look(tab: BrowserTab) -> Framing {
+  tab.set_gpu_drawing(true)
+  wait(140ms)
+  tab.set_gpu_drawing(false)
+  canvas = tab.bounding_box(css("canvas"))
+  middle = canvas.width / 2.0
+  rows = List.filled_by(170, k => canvas.height - 1.0 - F64(k))
+  edge = rows.max_by(y => tab.color_at(css("canvas"), middle - 50.0, y).b) else panic("no rows")
+  var pole = middle - 50.0
+  while not is_lit(tab, pole, edge - 22.0) { pole -= 1.0 }
+  Framing { origin: point(middle, edge), scale: (middle - pole) / 70.0 }
+}
+
+// Anything that runs through a box crosses its top or its bottom.
+fn is_crossed(tab: BrowserTab, box: BoundingBox) -> Bool {
+  across = List.filled_by(box.width.to_int_clamped(0, 2000), k => box.x + F64(k))
+  across.any(x => is_lit(tab, x, box.y) or is_lit(tab, x, box.y + box.height))
+}
+
+fn expect_clear(tab: BrowserTab, framing: Framing) {
+  expect tab.bounding_boxes(css(".controls > *")).all(box => box.y > framing.origin.y + 1.0)
+  expect not is_crossed(tab, tab.bounding_box(css(".counts")))
+}
+
+// A finger can't be put down on the canvas where something covers it.
+fn slide(tab: BrowserTab, framing: Framing, path: [Point]) {
+  tab.finger_down(css("canvas"), framing.pixel(path[0]).x, framing.pixel(path[0]).y)
+  wait(140ms)
+  expect tab.count(css("canvas.can-grab")) == 1
+  for at in path[1..] {
+    tab.finger_move(css("canvas"), framing.pixel(at).x, framing.pixel(at).y)
+    wait(1s)
+  }
+
+  tab.finger_up()
+}
+
+const phones = [(844, 390), (667, 375), (568, 320), (360, 640), (320, 568), (390, 844)]
+
+test "on a phone, nothing covers the pile, and a finger can carry the glowing end over the jar" {
+  set_time_limit(10m)
+  (width, height) = phones[each(0..6)]
+  tab = open_window(width, height, has_touch: true)
+  tab.tap("Tug")
+  wait(70s)
+  framing = look(tab)
+  expect_clear(tab, framing)
+
+  slide(tab, framing, [point(80, 56), point(70, 12)])
+  slide(tab, framing, [point(70, 12), point(80, 56)])
+  end = dot.place(plain_pour().pile[2999])
+  slide(tab, framing, [end, point(30, 70), point(0, 120), point(-32, 116)])
+  expect becomes_true(6s, () => tab.texts(css(".counts .jar dd"))[0].size >= 3)
+
+  // No pulley has been added, so there's room for five more.
+  for _ in 0..4 { tab.press_in("Add a peg", "enter") }
+  wait(140ms)
+  expect not tab.is_disabled("Add a peg")
+}
