@@ -1,5 +1,6 @@
 // Where the controls and the heading lie on the picture. These tests find the room by looking at
 // it.
+import random
 import test_tabs { BoundingBox, BrowserTab, becomes_true, css, open_blank_tab, wait }
 import ./dot
 import ./helpers { plain_pour }
@@ -91,4 +92,42 @@ test "on a phone, nothing covers the pile, and a finger can carry the glowing en
   for _ in 0..4 { tab.press_in("Add a peg", "enter") }
   wait(140ms)
   expect not tab.is_disabled("Add a peg")
+}
+
+fn boxes(tab: BrowserTab) -> List<BoundingBox> { tab.bounding_boxes(css(".controls > *, .counts")) }
+
+test "in any window, the controls are below the floor, and nothing runs through the counts" {
+  set_time_limit(10m)
+  has_touch = each(true, false)
+  tab = open_window(320, 568, has_touch)
+  sizes = tab.bounding_boxes(css(".controls > *"))
+  var dice = random.new(Int(has_touch))
+  for round in 0..12 {
+    (short, long) = (320 + dice.below(320), 568 + dice.below(400))
+    (width, height) = if round % 3 == 0 { (short, long) } else { (long, short) }
+    tab.resize(width, height)
+    expect_clear(tab, look(tab))
+
+    // Each control is in sight, and at least as large as in the smallest window.
+    for k, box in tab.bounding_boxes(css(".controls > *")) {
+      expect box.x >= 0.0 and box.x + box.width <= F64(width) and box.y + box.height <= F64(height)
+      expect box.width > sizes[k].width - 1.0 and box.height >= sizes[k].height
+    }
+
+    expect tab.bounding_boxes(css(".controls > button"))
+      .all(box => box.height >= (if has_touch { 44.0 } else { 32.0 }))
+  }
+}
+
+// The view goes by these, so it would jump under whatever is being held.
+test "no control or count moves as the words change" {
+  set_time_limit(4m)
+  (width, height) = phones[each(0..6)]
+  tab = open_window(width, height, has_touch: true)
+  at_first = boxes(tab)
+  for label in ["Tug", "Lay it in"] {
+    tab.tap(label)
+    wait(2s)
+    expect boxes(tab) == at_first
+  }
 }
