@@ -19,6 +19,8 @@ Nothing draws the arch. The beads in the air only fall, hold on to their neighbo
 - **Use the keyboard.** Tab to the picture, and a ring appears. The arrow keys move it as a mouse would, and holding Space holds the button down.
 - **Keep your pours.** Each whole pour leaves a card on the shelf, under Pours.
 
+In any window from 320 by 568 upward, either way up, the controls stay below the floor's edge at their full size, and the stand and the magnifying glass stay off the counts. The floor rises and the view draws back as far as that takes. More and the shelf may cover the room while they're open.
+
 Left alone, it plays by itself, with a new arrangement each round. It waits while you hold anything, and for 20 seconds after whatever you do to the chain, the jar, the pegs or the shelf. Slow stretches that wait, as it does everything. It stops rearranging once you've moved the jar or a peg, or used Set up like this. More has a switch for that, and three sets of colors.
 
 ## The shelf of pours

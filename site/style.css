@@ -45,7 +45,10 @@ main > header {
 
 h1 { margin: 0; font-size: 1.75em; font-weight: 500; line-height: 1.1; color: #fbeed5; }
 header p { margin: 0.6em 0; line-height: 1.35; }
-header [role="status"] { min-height: 2.7em; }
+.hint { min-height: 2.7em; }
+.words { display: grid; }
+.words > span, .words::after { grid-area: 1 / 1; }
+.words::after { content: attr(data-longest); visibility: hidden; }
 .figures, .counts { font-variant-numeric: tabular-nums; }
 
 .jar { color: #8fd6f0; }
@@ -86,6 +89,23 @@ header [role="status"] { min-height: 2.7em; }
 
   /* The magnifying glass hangs beside these. */
   .figures { width: 66%; }
+}
+
+/* In a short window, it hangs beside these too. */
+@media (max-aspect-ratio: 4/5) and (max-height: 700px) {
+  .tally, .counts { width: 66%; }
+}
+
+/* On a small phone that's on its side, the heading fits to the left of the stand. */
+@media (min-aspect-ratio: 3/2) and (max-width: 820px) {
+  main > header { width: 150px; }
+  h1 { font-size: 1.45em; }
+}
+
+/* On a larger one, this lets the controls share one row. */
+@media (max-height: 420px) {
+  .controls { padding: 0 2px; }
+  .controls > label { gap: 6px; margin: 0 2px; }
 }
 
 /* These five share a row on a phone. */

@@ -6,6 +6,7 @@ import ./cards { PoursButton }
 import ./jar
 import ./pegs
 import ./pours
+import ./readout { Hint }
 import ./session { send }
 import ./threading { Threading }
 
@@ -16,7 +17,9 @@ pub view Heading() {
 
   <header>
     <h1>"The Chain That Climbs"</h1>
-    <p role="status">{session.latest.hint.words}</p>
+    <p class="hint" role="status">
+      <Words shown={session.latest.hint.words} longest={Hint.shape_coil.words}/>
+    </p>
     <div class="tally" aria-hidden="true">
       <span class="jar" style.flex-grow="{@counts.in_jar}"></span>
       <span class="flight" style.flex-grow="{@counts.in_flight}"></span>
@@ -55,7 +58,7 @@ pub view Controls() {
         disabled={@stage is not :coiled | :stalled or session.latest.ledger.in_jar == 0}
         on.click={send(:tug)}
       >
-        <Icon name={icons.hand_grab}/>"Tug"
+        <Icon name={icons.hand_grab}/><Words shown="Tug" longest="Flick"/>
       </button>
     }
     <button
@@ -63,7 +66,8 @@ pub view Controls() {
       disabled={@stage is :coiled | :filling}
       on.click={send(if @stage == :laying { :let_go } else { :lay })}
     >
-      <Icon name={icons.undo_2}/>if @stage == :laying { "Let go" } else { "Lay it in" }
+      <Icon name={icons.undo_2}/>
+      <Words shown={if @stage == :laying { "Let go" } else { "Lay it in" }} longest="Lay it in"/>
     </button>
     <label>
       "Jar height"
@@ -91,6 +95,12 @@ pub view Controls() {
       <Settings/>
     </menus.Popover>
   </div>
+}
+
+// Words that take the room of the longest that can be in their place. The view keeps clear of the
+// counts and the controls, so it would jump if those moved.
+view Words(shown: Str, longest: Str) {
+  <span class="words" data-longest={longest}><span>{shown}</span></span>
 }
 
 view AddPeg(kind: pegs.Kind, label: Str) {

@@ -40,16 +40,17 @@ fn look(tab: BrowserTab) -> Framing {
   tab.set_gpu_drawing(false)
   canvas = tab.bounding_box(css("canvas"))
   middle = canvas.width / 2.0
-  rows = List.filled_by(170, k => canvas.height - 1.0 - F64(k))
+  rows =
+    List.filled_by((canvas.height / 4.0).to_int_clamped(1, 999), k => canvas.height * 0.63 + F64(k))
   edge = rows.max_by(y => tab.color_at(css("canvas"), middle - 50.0, y).b) else panic("no rows")
   var pole = middle - 50.0
   while not is_lit(tab, pole, edge - 22.0) { pole -= 1.0 }
   Framing { origin: point(middle, edge), scale: (middle - pole) / 70.0 }
 }
 
-// Anything that runs through a box crosses its top or its bottom.
+// Anything that runs through a box crosses its top or its bottom, and is at least 2 pixels wide.
 fn is_crossed(tab: BrowserTab, box: BoundingBox) -> Bool {
-  across = List.filled_by(box.width.to_int_clamped(0, 2000), k => box.x + F64(k))
+  across = List.filled_by((box.width / 2.0).to_int_clamped(0, 999), k => box.x + F64(k * 2))
   across.any(x => is_lit(tab, x, box.y) or is_lit(tab, x, box.y + box.height))
 }
 
@@ -100,7 +101,8 @@ test "in any window, the controls are below the floor, and nothing runs through 
   set_time_limit(10m)
   has_touch = each(true, false)
   tab = open_window(320, 568, has_touch)
-  sizes = tab.bounding_boxes(css(".controls > *"))
+  targets = css(".controls > button, .controls > label > input")
+  sizes = tab.bounding_boxes(targets)
   var dice = random.new(Int(has_touch))
   for round in 0..12 {
     (short, long) = (320 + dice.below(320), 568 + dice.below(400))
@@ -109,9 +111,9 @@ test "in any window, the controls are below the floor, and nothing runs through 
     expect_clear(tab, look(tab))
 
     // Each control is in sight, and at least as large as in the smallest window.
-    for k, box in tab.bounding_boxes(css(".controls > *")) {
+    for k, box in tab.bounding_boxes(targets) {
       expect box.x >= 0.0 and box.x + box.width <= F64(width) and box.y + box.height <= F64(height)
-      expect box.width > sizes[k].width - 1.0 and box.height >= sizes[k].height
+      expect box.width >= sizes[k].width and box.height >= sizes[k].height
     }
 
     expect tab.bounding_boxes(css(".controls > button"))

@@ -2,16 +2,22 @@
 import browser
 import gpu
 import graphics
+import page
 import ./attendant { Attendant }
+import ./camera { Overlays }
 import ./picture/scene
 import ./pour { Outline }
 import ./pours
 import ./readout { Readout }
 import ./threading { Threading }
+import ./units { Point, point }
 import ./viewpoint { Viewpoint }
 import ./world { Order, World }
 
 const slow_motion_rate = 0.18
+
+// The floor's edge is at least this many pixels above the controls.
+const floor_clearance = 6.0
 
 pub var has_gpu: Bool? = none
 pub var latest = Readout.of(World.new())
@@ -60,6 +66,21 @@ task find_gpu {
 
 live colors = @threading.colors()
 
+fn bottom_right(box: page.Rect) -> Point { point(box.x + box.width, box.y + box.height) }
+
+// These are measured, since how the words and the controls wrap depends on the font.
+fn measure_overlays() -> Overlays? {
+  window_size = bottom_right(try page.rect("main > canvas")).max(point(1, 1))
+  counts = try page.rect(".counts")
+  Overlays {
+    controls_top: ((try page.rect(".controls")).y - floor_clearance) / window_size.y,
+    hint: bottom_right(try page.rect(".hint")) / window_size,
+    counts: bottom_right(counts) / window_size,
+    // The figures come and go, so this allows for two lines of them.
+    figures: (bottom_right(counts) + point(0, counts.height * 1.2)) / window_size,
+  }
+}
+
 // The world is kept by this task alone, and carries on if the GPU is lost.
 task play {
   var world = World.new(), attendant = Attendant.new(), viewpoint = Viewpoint.new()
@@ -89,6 +110,7 @@ task play {
     if @has_gpu == true and @screen is some(canvas) {
       graphics.resize_to_display(canvas)
       world.camera.aspect = F64(max(canvas.width, 1)) / F64(max(canvas.height, 1))
+      if measure_overlays() is some(overlays) { world.camera.overlays = overlays }
       scene.draw(world, viewpoint.shown(world.camera), outline, @colors, seconds, canvas)
     }
   }

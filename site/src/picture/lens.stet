@@ -1,5 +1,7 @@
 // A magnifying glass, which shows the place where the chain leaves its pile.
 import shading { Camera2d, Rgb, Vec2, abs, smoothstep, vec2 }
+import ../camera { Camera }
+import ../units { Point, point }
 import ./lighting { brass, coverage, polished }
 
 // This many links fit across the glass.
@@ -8,17 +10,32 @@ const field: F32 = 19
 // `center` and `radius` say where it hangs in the room, and `subject` is what it looks at.
 pub data Lens { center: Vec2, radius: F32, subject: Vec2 }
 
-// It hangs left of the stand if there's room, and otherwise high on the right.
-pub fn Lens.new(view: Camera2d, subject: Vec2) -> Lens {
-  (half_width, top) = (view.size.x / 2, view.top_left.y)
-  radius = min(top * 0.16, 25)
-  center = if half_width > 78 + radius * 2 {
-    vec2((-half_width - 72) / 2, top * 0.36)
-  } else {
-    vec2(half_width - radius - 5, min(top - radius - 5, 172))
+// It hangs left of the stand if there's room under the heading, and otherwise high on the right.
+pub fn Lens.new(shown: Camera, subject: Vec2) -> Lens {
+  top_right = shown.to_room(point(1, 0))
+  (half_width, top) = (top_right.x, top_right.y)
+  radius = min(top * 0.16, 25.0)
+  left = point((-half_width - 72.0) / 2.0, top * 0.36)
+  right = point(half_width - radius - 5.0, min(top - radius - 5.0, 172.0))
+  var center = hung_under(shown.to_room(shown.overlays.figures), left, radius)
+  if half_width <= 78.0 + radius * 2.0 or center.y < radius + 4.0 {
+    center = right
+    for corner in [shown.overlays.hint, shown.overlays.counts] {
+      center = hung_under(shown.to_room(corner), center, radius)
+    }
   }
 
-  Lens { center, radius, subject }
+  Lens { center: center.to_f32(), radius: F32(radius), subject }
+}
+
+// Lowers the glass as far as it takes to clear words that end at this corner.
+fn hung_under(corner: Point, center: Point, radius: F64) -> Point {
+  reach = radius + 2.0
+  if center.x - reach > corner.x {
+    center
+  } else {
+    point(center.x, min(center.y, corner.y - reach))
+  }
 }
 
 pub fn Lens.view(self) -> Camera2d {

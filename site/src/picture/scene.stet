@@ -44,7 +44,7 @@ pub fn draw(
   })
 
   haze = blurred(edit frame, things, camera)
-  lens = Lens.new(camera, (world.camera.subject else world.jar.pose().origin).to_f32() + vec2(0, 2))
+  lens = Lens.new(shown, (world.camera.subject else world.jar.pose().origin).to_f32() + vec2(0, 2))
   across = (lens.radius * 2.4 / pixel_size).to_int_clamped(1, 2048)
   close_up = frame.render_to_texture(across, across, room.lit_wall.opaque() * 0.6, (edit pass) => {
     draw_things(edit pass, world, chain, lens.view(), lens.view().size.x / F32(across))
