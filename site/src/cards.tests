@@ -1,6 +1,6 @@
 import test_tabs { BrowserTab, becomes_true, css, open_blank_tab, wait }
 import ./archive
-import ./helpers { plain_pour, sample_pour, saved_card }
+import ./helpers { plain_pour, sample_pour, saved_card, saved_samples }
 import ./shelf { Shelf }
 
 with test_tabs
@@ -105,12 +105,6 @@ test "the show waits 20 seconds after any use of the shelf, and then goes on beh
   wait(19500ms)
   expect in_jar(tab) == "3,000"
   expect becomes_true(2s, () => in_jar(tab) != "3,000") and tab.is_visible(how_to_get_one)
-}
-
-fn saved_samples(count: Int) -> Text {
-  var samples = Shelf.new()
-  for mark in 1..=count { samples.add(sample_pour(mark), :carnival, none) }
-  archive.write(samples)
 }
 
 fn open_with(saved: Str) -> BrowserTab {

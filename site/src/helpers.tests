@@ -173,3 +173,10 @@ pub fn saved_card(kept: Pour) -> Text {
   cards.add(kept, :carnival, none)
   archive.write(cards)
 }
+
+// The same for this many made-up pours.
+pub fn saved_samples(count: Int) -> Text {
+  var samples = Shelf.new()
+  for mark in 1..=count { samples.add(sample_pour(mark), :carnival, none) }
+  archive.write(samples)
+}
