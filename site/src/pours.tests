@@ -1,7 +1,9 @@
 // Two windows that save at the same moment. A test's tabs hear each other at once, so these are in
 // two browsers, and the tests carry what's saved between them.
 import test_tabs { BrowserTab, css, open_blank_tab, wait }
-import ./helpers { saved_samples }
+import ./archive
+import ./helpers { sample_pour, saved_samples }
+import ./shelf { Deleted, Shelf }
 
 with test_tabs
 
@@ -89,4 +91,66 @@ test "stars and deletes that are saved together are all kept" {
     reload(tab)
     expect shown(tab) == "2* 1"
   }
+}
+
+type Move = star(Int) | unstar(Int) | delete(Int) | undo | pour
+
+const moves: List<Move> = [:star(1), :star(2), :unstar(9), :delete(1), :delete(9), :undo, :pour]
+
+fn play(tab: BrowserTab, move: Move) {
+  match move {
+    :star(number) | :unstar(number) => tab.click("Star pour {number}")
+    :delete(number) => tab.click("Delete pour {number}")
+    :undo => tab.click("Undo")
+    :pour => {}
+  }
+}
+
+// What a shelf shows after these moves, made one after the other. Each has its window's offer.
+fn in_turn(take shelf: Shelf, turns: [(Move, Deleted)]) -> Text {
+  for (move, offer) in turns {
+    match move {
+      :star(number) => shelf.set_star(number, true)
+      :unstar(number) => shelf.set_star(number, false)
+      :delete(number) => _ = shelf.delete(number)
+      :undo => _ = shelf.put_back(offer, none)
+      :pour => shelf.add(sample_pour(0), :carnival, none)
+    }
+  }
+
+  shelf.cards.map(card => "{card.number}" + (if card.is_starred { "*" } else { "" })).join(" ")
+}
+
+fn stars_in(shown_cards: Str) -> Int { shown_cards.bytes.count(byte => byte == '*') }
+
+test "any two changes that are saved together end as if made in turn, in an order that loses no star" {
+  set_time_limit(10m)
+
+  // The shelf is full, and has one star to spare. One window can undo a starred card, and the other
+  // a plain one.
+  var start = archive.read(saved_samples(10))
+  for number in 4..=10 { start.set_star(number, true) }
+  (one, other) = open_both(archive.write(start))
+  one.click("Delete pour 4")
+  other.click("Delete pour 3")
+  offers = [4, 3].map(number => start.delete(number) else panic("there's no such card"))
+  for mark in 11..=12 { start.add(sample_pour(mark), :carnival, none) }
+  start.set_star(11, true)
+  for tab in [one, other] { tab.store(:local, "pours", archive.write(start)) }
+
+  (first, second) = (moves[each(0..7)], moves[each(0..7)])
+  if first == :pour { tug(one) }
+  if second == :pour { tug(other) }
+  wait(if first == :pour or second == :pour { 39s } else { 1s })
+  play(one, first)
+  play(other, second)
+  collide(one, other)
+
+  turns = [(first, offers[0]), (second, offers[1])]
+  orders = [in_turn(start, turns), in_turn(start, turns.reversed())]
+  expect shown(one) == shown(other) and orders.has(shown(one))
+  expect orders.all(order => stars_in(order) <= stars_in(shown(one)))
+
+  // A card that couldn't come back is still on offer.
+  if first == :undo and not shown(one).contains("4*") { expect one.is_visible("Pour 4 deleted") }
 }
