@@ -135,7 +135,9 @@ view PourCard(card: Card) {
         <Icon name={icons.trash_2}/>
       </button>
     </div>
+    // A number can pass to another window's card, which needs a picture of its own.
     <canvas
+      key={card.name()}
       width={miniature.width}
       height={miniature.height}
       role="img"
@@ -156,7 +158,7 @@ view PourCard(card: Card) {
       <button
         aria-label="Compare with pour {card.number}"
         aria-pressed={@is_compared}
-        on.click={pours.toggle_comparison(card.number)}
+        on.click={pours.toggle_comparison(card.name())}
       >
         <Icon name={icons.square_dashed}/>"Compare"
       </button>

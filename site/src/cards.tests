@@ -1,7 +1,7 @@
 import test_tabs { BrowserTab, becomes_true, css, open_blank_tab, wait }
 import ./archive
 import ./helpers { plain_pour, sample_pour, saved_card, saved_samples }
-import ./shelf { Shelf }
+import ./shelf { Card, Shelf }
 
 with test_tabs
 
@@ -274,8 +274,10 @@ test "a comparison doesn't pass to another card that has its number after the st
   expect numbers(tab) == [2, 1] and figures(tab).is_empty()
 }
 
+// Stamps are random, so they're left out.
 fn saved_in(tab: BrowserTab) -> Shelf {
-  archive.read(tab.stored(:local, "pours") else panic("nothing was saved"))
+  saved = archive.read(tab.stored(:local, "pours") else panic("nothing was saved"))
+  Shelf.restored(saved.cards.map(card => Card { ..card, stamp: none }), saved.made)
 }
 
 // A pour depends a little on when its frames come, so these two run side by side.

@@ -1,8 +1,10 @@
 // The viewer's shelf of pours, which the browser keeps, and shares between its tabs.
+import page
 import storage
 import ./archive
 import ./pour { Pour }
 import ./shelf { Deleted, Shelf }
+import ./stamp { Name, Stamp }
 import ./threading { Threading }
 
 // A change that can't be saved is still made, and is saved with the next one if it can be.
@@ -20,19 +22,19 @@ fn read_shelf(text: Str) -> Shelf? { archive.read(text) }
 pub live shelf = @saved.value
 pub live is_unsaved = @saved.has_failed
 
-// The number of the card that's being compared. That ends if the card goes.
-var chosen: Int? = none
-pub live compared = copy @shelf.find(try @chosen)
+// The card that's being compared. That ends if the card goes.
+var chosen: Name? = none
+pub live compared = copy @shelf.find_named(try @chosen)
 
-pub fn toggle_comparison(number: Int) {
-  @chosen = if @chosen == number { none } else { number }
+pub fn toggle_comparison(card: Name) {
+  @chosen = if @compared?.name() == card { none } else { card }
 }
 
 // The card that Undo would bring back. It's never saved, so it's this tab's own.
 pub var offer: Deleted? = none
 
 // The number of the card that would have to make room for it.
-pub live next_to_go = @shelf.next_to_go(@chosen)
+pub live next_to_go = @shelf.next_to_go(@compared?.number)
 pub live must_undo_wait = @offer is some(deleted) and @shelf.lacks_star_for(deleted)
 
 // A comparison mustn't come back with its card. And if the browser's storage is cleared, the
@@ -43,8 +45,8 @@ fn follow_shelf() {
 }
 
 pub fn keep(pour: Pour, threading: Threading) {
-  spared = @chosen
-  @saved.change(it => it.add(pour, threading, spared))
+  (spared, stamp) = (@compared?.number, Stamp { ms: Clock.now().ms(), id: page.uuid() })
+  @saved.change(it => it.add(pour, threading, spared, stamp: stamp))
 }
 
 pub fn set_star(number: Int, is_starred: Bool) {
@@ -58,7 +60,7 @@ pub fn delete(number: Int) {
 
 // Gives the number of the card that came back, if one did.
 pub fn undo() -> Int? {
-  (deleted, spared) = (copy try @offer, @chosen)
+  (deleted, spared) = (copy try @offer, @compared?.number)
   is_back = @saved.change(it => it.put_back(deleted, spared))
   if not is_back { return none }
   @offer = none

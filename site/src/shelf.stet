@@ -2,13 +2,22 @@
 // these methods, so its rules hold whatever they do.
 import json { Json }
 import ./pour { Pour }
+import ./stamp { Name, Stamp }
 import ./threading { Threading }
 
 pub const most_cards = 10
 pub const most_stars = 8
 
 // `threading` has the colors that the beads had when the pour ended.
-pub data Card { key number: Int, pour: Pour, threading: Threading, is_starred: Bool = false }
+pub data Card {
+  key number: Int,
+  pour: Pour,
+  threading: Threading,
+  is_starred: Bool = false,
+  stamp: Stamp? = none,
+}
+
+pub fn Card.name(self) -> Name { Name { number: @number, stamp: @stamp } }
 
 // A card that has been deleted. Only `Shelf.delete` makes one, and nothing can change it.
 pub type Deleted { pub readonly card: Card }
@@ -44,6 +53,7 @@ spec fn Shelf.has_record_of(self, card: Card) -> Bool {
     kept.number == card.number
       and identical(kept.pour, card.pour)
       and kept.threading == card.threading
+      and kept.stamp == card.stamp
   }
 }
 
@@ -74,6 +84,10 @@ pub fn Shelf.find(self, number: Int) -> read Card? {
   @cards.first_where(card => card.number == number)
 }
 
+pub fn Shelf.find_named(self, name: Name) -> read Card? {
+  @cards.first_where(card => name.means(card.name()))
+}
+
 // The number of the card that one more would push out, if the shelf is full. `compared` is the
 // number of the card that's being compared.
 pub fn Shelf.next_to_go(self, compared: Int?) -> Int? {
@@ -90,9 +104,15 @@ fn Shelf.make_room(edit self, compared: Int?) {
 }
 
 // Makes a card for a pour.
-pub fn Shelf.add(edit self, take pour: Pour, threading: Threading, compared: Int?) {
+pub fn Shelf.add(
+  edit self,
+  take pour: Pour,
+  threading: Threading,
+  compared: Int?,
+  stamp: Stamp? = none,
+) {
   claim @made == old @made + 1 and @cards.size == min(old @cards.size + 1, 10)
-  claim identical(@cards[0], Card { number: @made, pour: old pour, threading })
+  claim identical(@cards[0], Card { number: @made, pour: old pour, threading, stamp })
 
   // A card is pushed out only if it's the oldest that's neither starred nor being compared.
   claim every card in old @cards {
@@ -106,7 +126,7 @@ pub fn Shelf.add(edit self, take pour: Pour, threading: Threading, compared: Int
 
   @make_room(compared)
   @made += 1
-  @cards.insert(0, Card { number: @made, pour, threading })
+  @cards.insert(0, Card { number: @made, pour, threading, stamp })
 }
 
 pub fn Shelf.has_star_to_spare(self) -> Bool { @cards.count(card => card.is_starred) < most_stars }

@@ -145,3 +145,12 @@ test "through random use, the shelf agrees with two plain sets of numbers" {
 
   expect shelf.cards.all(card => card.pour == sample_pour(card.number))
 }
+
+test "a card goes by its stamp whatever its number, or by its number if it has no stamp" {
+  var shelf = ten_cards()
+  (ours, theirs) = (Stamp { ms: 5, id: "ours" }, Stamp { ms: 5, id: "theirs" })
+  for stamp in [theirs, ours] { shelf.add(sample_pour(0), :ember, none, stamp: stamp) }
+  expect shelf.find_named(Name { number: 11, stamp: ours })?.number == 12
+  expect shelf.find_named(Name { number: 10, stamp: none })?.number == 10
+  expect shelf.find_named(Name { number: 11, stamp: none }) is none
+}
