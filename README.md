@@ -46,6 +46,10 @@ Left alone, it plays by itself, with a new arrangement each round. It waits whil
 
 **Set up like this** restores a card's height, tilt, stiffness, pegs and pulleys, at any stage, as if you'd made those changes yourself. The jar glides there. A peg that's already in its place stays, the others are put away, and the missing ones come out of the wall, but for one that was being held below the floor's edge. It leaves the colors alone, and starts no pour.
 
+**Windows that save together** lose nothing. Within 5 seconds they show the same shelf, with both changes, as if one had come after the other. That goes for pours, stars, deletes and Undo, and a new card's number may take that long to settle. If one window stars a card just as the other pushes it out, the star comes first. If there was only one star to spare, only one of two is given, and an Undo that needed it goes back to waiting.
+
+The browser keeps only the later of two such saves, and it's the window whose save was replaced that makes its change again. **If that window is closed or reloaded sooner,** what it had just done can be lost: its new card or star is gone, a card that it deleted or took a star off is as it was, and one that it brought back is deleted for good. Nothing that was saved earlier is lost, but for a card that it had just starred and the other pushed out. The same goes for a window that's frozen for over a minute just then.
+
 **Cards outlast a reload,** with their stars and their numbering. If the browser can't save them, the shelf says so, and works for this visit. A saved card that's damaged is left out, and the others are kept. If what's saved is all lost, the numbers start again from 1. A browser's tabs share one shelf, but each has its own comparison, which ends if another tab deletes that card or pushes it out, whether by a pour or by Undo.
 
 ## Limits

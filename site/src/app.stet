@@ -3,6 +3,7 @@
 import browser
 import ./cards { ShelfSheet }
 import ./chain { Chain }
+import ./journal { Change }
 import ./keys
 import ./ledger { Ledger }
 import ./panels { Controls, Heading }
@@ -21,11 +22,15 @@ claim never uses Chain.shed except [World.advance]
 claim never uses Ledger.land except [Chain.land]
 claim never uses Ledger.lift except [Chain.lift]
 
-// Nothing in the room can learn what has been recorded. Only a card's own button deletes it,
-// and only Undo brings it back.
+// Nothing in the room can learn what has been recorded.
 claim never uses Recorder.take_pour except [World.take_pour]
-claim never uses Shelf.delete except [cards.delete]
-claim never uses Shelf.put_back except [cards.undo]
+
+// Only a card's own button asks to delete it, and only Undo asks to bring it back. Nothing goes
+// around the journal to do either.
+claim never uses Change.delete except [cards.delete]
+claim never uses Change.undo except [cards.undo]
+claim never uses Shelf.delete except [journal.apply]
+claim never uses Shelf.put_back except [journal.apply]
 
 // A drag that leaves the window stays at its edge, so that nothing can be left out of reach.
 fn in_window(event: PointerEvent) -> Point {

@@ -7,6 +7,7 @@ import ./pours
 import ./session { send }
 import ./setup { Setup }
 import ./shelf { Card }
+import ./stamp { Name }
 
 var is_open = false
 
@@ -123,14 +124,14 @@ view PourCard(card: Card) {
         aria-label="Star pour {card.number}"
         aria-pressed={card.is_starred}
         disabled={not card.is_starred and not pours.shelf.has_star_to_spare()}
-        on.click={pours.set_star(card.number, not card.is_starred)}
+        on.click={pours.set_star(card.name(), not card.is_starred)}
       >
         <Icon name={icons.star}/>
       </button>
       <button
         class="ghost icon"
         aria-label="Delete pour {card.number}"
-        on.click={delete(card.number)}
+        on.click={delete(card.name())}
       >
         <Icon name={icons.trash_2}/>
       </button>
@@ -185,9 +186,9 @@ view Figure(name: Str, amount: Int, unit: Str) {
 }
 
 // The focus goes to a neighbor, so that the keys don't have to start again from the first card.
-fn delete(number: Int) {
-  pours.delete(number)
-  nearest = pours.shelf.cards.map(card => card.number).min_by(other => (other - number).abs())
+fn delete(name: Name) {
+  pours.delete(name)
+  nearest = pours.shelf.cards.map(card => card.number).min_by(other => (other - name.number).abs())
   Window.focus(if nearest is some(other) { "pour-{other}" } else { "close-shelf" })
 }
 

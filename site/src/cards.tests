@@ -1,6 +1,5 @@
 import test_tabs { BrowserTab, becomes_true, css, open_blank_tab, wait }
-import ./archive
-import ./helpers { plain_pour, sample_pour, saved_card, saved_samples }
+import ./helpers { plain_pour, sample_pour, saved_card, saved_samples, shelf_in, shelf_text }
 import ./shelf { Card, Shelf }
 
 with test_tabs
@@ -276,7 +275,7 @@ test "a comparison doesn't pass to another card that has its number after the st
 
 // Stamps are random, so they're left out.
 fn saved_in(tab: BrowserTab) -> Shelf {
-  saved = archive.read(tab.stored(:local, "pours") else panic("nothing was saved"))
+  saved = shelf_in(tab.stored(:local, "pours") else panic("nothing was saved"))
   Shelf.restored(saved.cards.map(card => Card { ..card, stamp: none }), saved.made)
 }
 
@@ -335,9 +334,9 @@ test "a tab that couldn't save doesn't later wipe out a card that another tab ha
   tab.click("Star pour 1")
   tab.set_storage_full(false)
 
-  var elsewhere = archive.read(saved_samples(3))
+  var elsewhere = shelf_in(saved_samples(3))
   elsewhere.set_star(3, true)
-  tab.store(:local, "pours", archive.write(elsewhere))
+  tab.store(:local, "pours", shelf_text(elsewhere))
   tab.click("Star pour 2")
   expect saved_in(tab) == elsewhere
   expect numbers(tab, selector: ".starred h3") == [2, 1] and tab.is_visible(wont_be_kept)
@@ -372,7 +371,7 @@ test "Undo brings a card back as it was, for good, and uses up no number" {
   expect tab.texts(css(".pour")) == words and picture(tab, card: "#pour-2") == colors
 
   reload_shelf(tab)
-  expect numbers(tab) == [3, 2, 1] and saved_in(tab) == archive.read(saved_samples(3))
+  expect numbers(tab) == [3, 2, 1] and saved_in(tab) == shelf_in(saved_samples(3))
   pour(tab)
   expect numbers(tab) == [4, 3, 2, 1]
 }
@@ -476,7 +475,7 @@ test "deleting and undoing during a pour leave its card just as it would have be
 fn change_elsewhere(tab: BrowserTab, change: fn(edit Shelf), is_heard: Bool = true) {
   var theirs = saved_in(tab)
   change(edit theirs)
-  tab.store(:local, "pours", archive.write(theirs), is_heard: is_heard)
+  tab.store(:local, "pours", shelf_text(theirs), is_heard: is_heard)
 }
 
 test "on a shelf that has filled up, the offer names the card that Undo pushes out" {
@@ -536,7 +535,7 @@ test "the offer ends if the numbers start again, or another card has its number"
   var fresh = Shelf.new()
   for _ in 0..each(0, 2) { fresh.add(sample_pour(9), :ember, none) }
   is_heard = each(true, false)
-  tab.store(:local, "pours", archive.write(fresh), is_heard: is_heard)
+  tab.store(:local, "pours", shelf_text(fresh), is_heard: is_heard)
   if not is_heard { tab.click("Undo") }
   expect has_no_offer(tab) and saved_in(tab) == fresh and numbers(tab).size == fresh.cards.size
 }

@@ -2,6 +2,7 @@
 import ./archive
 import ./dot
 import ./jar { Pose, Setting }
+import ./journal { Shared }
 import ./pegs { Placing }
 import ./pile { Pile }
 import ./pour { Outline, Pour }
@@ -167,16 +168,21 @@ pub fn high_pour() -> Pour {
   world.take_pour() else panic("the pour isn't over")
 }
 
+// What the browser keeps for a shelf, and back.
+pub fn shelf_text(shelf: Shelf) -> Text { archive.write(Shared { shelf }) }
+
+pub fn shelf_in(text: Str) -> Shelf { archive.read(text).shelf }
+
 // What the browser keeps for a shelf that has just this pour, as card 1.
 pub fn saved_card(kept: Pour) -> Text {
   var cards = Shelf.new()
   cards.add(kept, :carnival, none)
-  archive.write(cards)
+  shelf_text(cards)
 }
 
 // The same for this many made-up pours.
 pub fn saved_samples(count: Int) -> Text {
   var samples = Shelf.new()
   for mark in 1..=count { samples.add(sample_pour(mark), :carnival, none) }
-  archive.write(samples)
+  shelf_text(samples)
 }

@@ -2,25 +2,28 @@
 import page
 import storage
 import ./archive
+import ./journal { Change, Journal, Occasion, Shared }
 import ./pour { Pour }
-import ./shelf { Deleted, Shelf }
 import ./stamp { Name, Stamp }
 import ./threading { Threading }
 
 // A change that can't be saved is still made, and is saved with the next one if it can be.
 live saved = storage.slot(
   "pours",
-  Shelf.new(),
-  from_text: read_shelf,
+  Shared {},
+  from_text: read_shared,
   to_text: archive.write,
   shows_notice: false,
   on.outside_change: follow_shelf(),
 )
 
-fn read_shelf(text: Str) -> Shelf? { archive.read(text) }
+fn read_shared(text: Str) -> Shared? { archive.read(text) }
 
-pub live shelf = @saved.value
+pub live shelf = @saved.value.shelf
 pub live is_unsaved = @saved.has_failed
+
+// This is never saved, so it's this tab's own.
+var own = Journal.new()
 
 // The card that's being compared. That ends if the card goes.
 var chosen: Name? = none
@@ -30,39 +33,56 @@ pub fn toggle_comparison(card: Name) {
   @chosen = if @compared?.name() == card { none } else { card }
 }
 
-// The card that Undo would bring back. It's never saved, so it's this tab's own.
-pub var offer: Deleted? = none
-
-// The number of the card that would have to make room for it.
+// The card that Undo would bring back, and the number of the one that would have to make room.
+pub live offer = @own.offer
 pub live next_to_go = @shelf.next_to_go(@compared?.number)
 pub live must_undo_wait = @offer is some(deleted) and @shelf.lacks_star_for(deleted)
 
-// A comparison mustn't come back with its card. And if the browser's storage is cleared, the
-// numbers start again, so neither a comparison nor an offer may outlast that.
 fn follow_shelf() {
+  (before, now_ms) = (copy @own, Clock.now().ms())
+
+  // It saves only if something was lost, or two windows would answer each other for ever.
+  var shared = copy @saved.value
+  @own.catch_up(edit shared, now_ms)
+  if shared.receipts != @saved.value.receipts {
+    @own = @saved.change(it => {
+      var after = copy before
+      after.catch_up(edit it, now_ms)
+      after
+    })
+  }
+
+  // A comparison mustn't come back with its card, or pass to another that has its number.
   if @compared is none { @chosen = none }
-  if @offer is some(deleted) and not @shelf.has_place_for(deleted) { @offer = none }
 }
 
-pub fn keep(pour: Pour, threading: Threading) {
-  (spared, stamp) = (@compared?.number, Stamp { ms: Clock.now().ms(), id: page.uuid() })
-  @saved.change(it => it.add(pour, threading, spared, stamp: stamp))
+fn now() -> Occasion {
+  Occasion { stamp: Stamp { ms: Clock.now().ms(), id: page.uuid() }, spared: @chosen }
 }
 
-pub fn set_star(number: Int, is_starred: Bool) {
-  @saved.change(it => it.set_star(number, is_starred))
-}
+fn make(change: Change) {
+  before = copy @own
+  @own = @saved.change(it => {
+    var after = copy before
+    after.make(edit it, change)
+    after
+  })
 
-pub fn delete(number: Int) {
-  if @saved.change(it => it.delete(number)) is some(deleted) { @offer = deleted }
   follow_shelf()
 }
 
+pub fn keep(pour: Pour, threading: Threading) { make(Change.add(now(), pour, threading)) }
+
+pub fn set_star(card: Name, is_starred: Bool) {
+  if not is_starred { return make(Change.unstar(now(), card)) }
+  make(Change.star(now(), @shelf.as_if_deleted(card) else return))
+}
+
+pub fn delete(card: Name) { make(Change.delete(now(), card)) }
+
 // Gives the number of the card that came back, if one did.
 pub fn undo() -> Int? {
-  (deleted, spared) = (copy try @offer, @compared?.number)
-  is_back = @saved.change(it => it.put_back(deleted, spared))
-  if not is_back { return none }
-  @offer = none
-  deleted.card.number
+  deleted = copy try @offer
+  make(Change.undo(now(), deleted))
+  @shelf.find_named(deleted.card.name())?.number
 }

@@ -1,8 +1,7 @@
 // Two windows that save at the same moment. A test's tabs hear each other at once, so these are in
 // two browsers, and the tests carry what's saved between them.
 import test_tabs { BrowserTab, css, open_blank_tab, wait }
-import ./archive
-import ./helpers { sample_pour, saved_samples }
+import ./helpers { sample_pour, saved_samples, shelf_in, shelf_text }
 import ./shelf { Deleted, Shelf }
 
 with test_tabs
@@ -128,15 +127,15 @@ test "any two changes that are saved together end as if made in turn, in an orde
 
   // The shelf is full, and has one star to spare. One window can undo a starred card, and the other
   // a plain one.
-  var start = archive.read(saved_samples(10))
+  var start = shelf_in(saved_samples(10))
   for number in 4..=10 { start.set_star(number, true) }
-  (one, other) = open_both(archive.write(start))
+  (one, other) = open_both(shelf_text(start))
   one.click("Delete pour 4")
   other.click("Delete pour 3")
   offers = [4, 3].map(number => start.delete(number) else panic("there's no such card"))
   for mark in 11..=12 { start.add(sample_pour(mark), :carnival, none) }
   start.set_star(11, true)
-  for tab in [one, other] { tab.store(:local, "pours", archive.write(start)) }
+  for tab in [one, other] { tab.store(:local, "pours", shelf_text(start)) }
 
   (first, second) = (moves[each(0..7)], moves[each(0..7)])
   if first == :pour { tug(one) }

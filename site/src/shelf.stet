@@ -19,7 +19,8 @@ pub data Card {
 
 pub fn Card.name(self) -> Name { Name { number: @number, stamp: @stamp } }
 
-// A card that has been deleted. Only `Shelf.delete` makes one, and nothing can change it.
+// A card that has been deleted, and can be put back. Only a shelf that has the card makes one, and
+// nothing can change it.
 pub type Deleted { pub readonly card: Card }
 
 // `made` is how many cards there have ever been.
@@ -156,6 +157,13 @@ pub fn Shelf.delete(edit self, number: Int) -> Deleted? {
   proof count_differs_at(@cards, index, _ => true, card => card.number != number)
   @cards.retain(card => card.number != number)
   deleted
+}
+
+// A copy of a card, by which it could be put back if it went.
+pub fn Shelf.as_if_deleted(self, name: Name) -> Deleted? {
+  claim if result is some(it) { @holds(it.card) }
+
+  Deleted { card: try @find_named(name) }
 }
 
 // Whether a deleted card's number is still its own. It isn't if the numbers have started again, or

@@ -1,0 +1,147 @@
+// Keeps a window's changes to the shelf from being lost. A browser has no lock on what it saves, so
+// of two windows that save together, only the later one's shelf is kept. Each change is therefore
+// saved with a receipt, and a window that finds one of its receipts missing makes that change
+// again.
+import ./pour { Pour }
+import ./shelf { Deleted, Shelf }
+import ./stamp { Name, Stamp }
+import ./threading { Threading }
+
+// A window looks out for a change this long. A receipt is kept for longer, so that a change is
+// never taken to be lost when it's only old.
+const watch_ms = 60_000
+const receipt_ms = watch_ms * 2
+
+// `removed` is the card that the change deleted or pushed out, and `spared` was being compared.
+pub data Receipt { stamp: Stamp, removed: Name?, is_delete: Bool, spared: Name? }
+
+// What the windows share. The receipts are in the order in which their changes were made to this
+// shelf.
+pub data Shared { shelf: Shelf = Shelf.new(), receipts: List<Receipt> = [] }
+
+fn Shared.has_receipt(self, stamp: Stamp) -> Bool {
+  @receipts.any(receipt => receipt.stamp == stamp)
+}
+
+fn Shared.number_of(self, name: Name?) -> Int? { @shelf.find_named(try name)?.number }
+
+// The receipt for the change that pushed this card out, if that's how it went.
+fn Shared.push_out_of(self, name: Name) -> Receipt? {
+  if @number_of(name) is not none { return none }
+  receipt = try @receipts.last_where(it => it.removed is some(removed) and removed.means(name))
+  if receipt.removed == name and not receipt.is_delete { receipt } else { none }
+}
+
+// A star carries its card, in case another window has pushed that out.
+type Deed = add(Pour, Threading) | star(Deleted) | unstar(Name) | delete(Name) | undo(Deleted)
+
+// When a change was asked for, and which card its window was comparing.
+pub data Occasion { stamp: Stamp, spared: Name? }
+
+pub type Change { occasion: Occasion, deed: Deed }
+
+pub fn Change.add(occasion: Occasion, take pour: Pour, threading: Threading) -> Change {
+  Change { occasion, deed: :add(pour, threading) }
+}
+
+pub fn Change.star(occasion: Occasion, take card: Deleted) -> Change {
+  Change { occasion, deed: :star(card) }
+}
+
+pub fn Change.unstar(occasion: Occasion, name: Name) -> Change {
+  Change { occasion, deed: :unstar(name) }
+}
+
+pub fn Change.delete(occasion: Occasion, name: Name) -> Change {
+  Change { occasion, deed: :delete(name) }
+}
+
+pub fn Change.undo(occasion: Occasion, take card: Deleted) -> Change {
+  Change { occasion, deed: :undo(card) }
+}
+
+fn is_watched(stamp: Stamp, now_ms: Int) -> Bool { stamp.ms > now_ms - watch_ms }
+
+// Whether a change is missing from the shared shelf, and can be made again. If it's to a new card
+// that's missing too, it waits for that card's own window to put that right.
+fn Change.is_due(self, shared: Shared, now_ms: Int) -> Bool {
+  maker = match @deed {
+    :add(_, _) => none
+    :star(it) | :undo(it) => it.card.stamp
+    :unstar(name) | :delete(name) => name.stamp
+  }
+
+  must_wait = maker is some(stamp) and is_watched(stamp, now_ms) and not shared.has_receipt(stamp)
+  not must_wait and not shared.has_receipt(@occasion.stamp)
+}
+
+// One window's `recent` changes, oldest first, and the card that its Undo would bring back.
+pub type Journal { recent: List<Change> = [], pub readonly offer: Deleted? = none }
+
+pub fn Journal.new() -> Journal { Journal {} }
+
+// Makes a change, after any earlier ones that have been lost.
+pub fn Journal.make(edit self, edit shared: Shared, take change: Change) {
+  now_ms = change.occasion.stamp.ms
+  @catch_up(edit shared, now_ms)
+  shared.receipts.retain(receipt => receipt.stamp.ms > now_ms - receipt_ms)
+  apply(change, edit shared, edit @offer)
+  @recent.push(change)
+}
+
+// Takes in a shelf that another window has saved, and makes again each change that it lacks.
+pub fn Journal.catch_up(edit self, edit shared: Shared, now_ms: Int) {
+  // Every save has a receipt. With none, the storage was cleared or damaged, or an older page wrote
+  // it.
+  @recent.retain(
+    change => is_watched(change.occasion.stamp, now_ms) and not shared.receipts.is_empty()
+  )
+  for change in @recent {
+    if change.is_due(shared, now_ms) { apply(change, edit shared, edit @offer) }
+  }
+
+  // If the storage is cleared, the numbers start again, and an offer mustn't outlast that.
+  if @offer is some(deleted) and not shared.shelf.has_place_for(deleted) { @offer = none }
+}
+
+fn apply(change: Change, edit shared: Shared, edit offer: Deleted?) {
+  before = shared.shelf.cards.map(card => card.name())
+  var spared = change.occasion.spared
+  match change.deed {
+    :add(pour, threading) =>
+      shared.shelf.add(pour, threading, shared.number_of(spared), stamp: change.occasion.stamp)
+    :star(it) => {
+      // The star is taken to have come first, so whatever pushed its card out takes the next.
+      if shared.push_out_of(it.card.name()) is some(receipt) and shared.shelf.has_star_to_spare() {
+        spared = receipt.spared
+        _ = shared.shelf.put_back(it, shared.number_of(spared))
+      }
+
+      if shared.number_of(it.card.name()) is some(number) { shared.shelf.set_star(number, true) }
+    }
+    :unstar(name) => if shared.number_of(name) is some(number) {
+      shared.shelf.set_star(number, false)
+    }
+    :delete(name) => if shared.number_of(name) is some(number) {
+      offer = shared.shelf.delete(number)
+    }
+    :undo(it) => {
+      // If the delete has been made again too, the offer has the card as it was that time.
+      deleted = copy (if offer is some(again) and again.card.name().means(it.card.name()) {
+        again
+      } else {
+        it
+      })
+
+      offer = if shared.shelf.put_back(deleted, shared.number_of(spared)) { none } else { deleted }
+    }
+  }
+
+  removed = before.first_where(name => shared.number_of(name) is none)
+  shared.receipts.push(Receipt {
+    stamp: change.occasion.stamp,
+    removed,
+    is_delete: change.deed is :delete(_),
+    spared,
+  })
+}
