@@ -3,7 +3,7 @@
 // saved with a receipt, and a window that finds one of its receipts missing makes that change
 // again.
 import ./pour { Pour }
-import ./shelf { Deleted, Shelf }
+import ./shelf { Card, Deleted, Shelf }
 import ./stamp { Name, Stamp }
 import ./threading { Threading }
 
@@ -91,6 +91,21 @@ pub fn Journal.make(edit self, edit shared: Shared, take change: Change) {
 
 // Takes in a shelf that another window has saved, and makes again each change that it lacks.
 pub fn Journal.catch_up(edit self, edit shared: Shared, now_ms: Int) {
+  // It leaves a shelf alone if nothing is missing from it, so no change is made twice.
+  claim if every change in old @recent { (old shared).has_receipt(change.occasion.stamp) } {
+    identical(shared, old shared)
+  }
+
+  // Afterward, the shelf has had each of this window's pours of the last minute, and each other
+  // change that needn't wait.
+  claim every change in old @recent {
+    if (change.deed is :add(_, _) or change.is_due(old shared, now_ms))
+        and change.occasion.stamp.ms > now_ms - 60_000
+        and old shared.receipts.size > 0 {
+      shared.has_receipt(change.occasion.stamp)
+    }
+  }
+
   // Every save has a receipt. With none, the storage was cleared or damaged, or an older page wrote
   // it.
   @recent.retain(
@@ -105,6 +120,30 @@ pub fn Journal.catch_up(edit self, edit shared: Shared, now_ms: Int) {
 }
 
 fn apply(change: Change, edit shared: Shared, edit offer: Deleted?) {
+  claim shared.receipts.size == old shared.receipts.size + 1
+  claim identical(shared.receipts[..old shared.receipts.size], old shared.receipts[..])
+  claim shared.receipts[old shared.receipts.size].stamp == change.occasion.stamp
+
+  // A pour gets a card of its own, whatever numbers the other windows have used.
+  claim if change.deed is :add(pour, threading) {
+    number = old shared.shelf.made + 1
+    identical(shared.shelf.cards[0], Card { number, pour, threading, stamp: change.occasion.stamp })
+  }
+
+  // A starred card goes only by a delete that names it.
+  claim every card in old shared.shelf.cards {
+    not card.is_starred
+      or shared.shelf.has_record_of(card)
+      or (change.deed is :delete(name) and name.means(card.name()))
+  }
+
+  // A card comes back only by its own Undo, or its own star.
+  claim every card in shared.shelf.cards {
+    (old shared.shelf).has_record_of(card)
+      or change.deed is :add(_, _)
+      or (change.deed is :undo(it) | :star(it) and it.card.name().means(card.name()))
+  }
+
   before = shared.shelf.cards.map(card => card.name())
   var spared = change.occasion.spared
   match change.deed {

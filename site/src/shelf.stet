@@ -49,7 +49,7 @@ pub type Shelf { pub readonly cards: List<Card> = [], pub readonly made: Int = 0
 pub Shelf is Json
 
 // Whether this card is on the shelf, with or without a star.
-spec fn Shelf.has_record_of(self, card: Card) -> Bool {
+pub spec fn Shelf.has_record_of(self, card: Card) -> Bool {
   any kept in @cards {
     kept.number == card.number
       and identical(kept.pour, card.pour)
