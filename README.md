@@ -79,6 +79,8 @@ These are proved about the chain:
 - **Kicks and landings go by the real jar.** Each is measured against the height and tilt that the jar has in that step, and how fast each is changing, or else against the floor, and a kick against the jar's own coil. The compiler checks that nothing on the page goes around that step.
 - **A strand begins to slip past the glass only in a snarl, or once the jar is empty and the pour has stopped.** A snarl is more than 520 beads in flight, and stopped is a pace of under a bead a second. In every step, the beads in flight that aren't slipping are checked against the glass where the jar really is. Measuring the pace, how much of the chain slips, that the glass stops the rest, and that the slipping ends, are only tested.
 - **The show never acts while you have hold of the chain, the jar or a peg** in the picture. Telling what you have hold of, and the wait of 20 seconds, are only tested.
+- **Nothing asks for laying while a pour's last beads are landing.** While the jar has been empty for under 20 seconds and the pour is being recorded, the show does nothing, the world isn't at a stage that invites laying, and the hint says that the beads are landing, unless laying has begun. That the buttons follow the stage, the counting of those seconds, and that the page and the show do go on afterward, are only tested.
+- **The stage that lights Tug, the hint to pull the glowing end, and the show's own tug all need a full jar.** The hint to carry the glowing end needs all 3,000 beads on the floor, or your hand on one of the last ten. Telling beads that are dropping in from a chain that has stopped is only tested.
 
 The claims about kicks and landings have their own arithmetic and limits. All that they share with the code is `Pile.surface`, which says how high a pile is, and is only tested.
 
@@ -86,15 +88,16 @@ These are proved about the cards:
 
 - **A record is of one whole pour.** It begins only after the jar was seen full, and is dropped if laying or a full jar is seen. It's given out once, when all 3,000 beads are seen on the floor, and its pile has each bead once, on its own spot. That the recorder sees every moment, the rounding of the spots, and that each record becomes a card, are only tested.
 - **Of 2,000 measurements, the usual arch is the 1,000th lowest, and the best is the highest.** Only that choice is proved. The measuring, putting those two figures on the card, and the rest of what a card shows, are only tested.
-- **Recording changes nothing in the room.** That comparing doesn't is only tested, though the world is never given the outline or the view that shows it.
-- **A card's record never changes, and no number is used twice.** An old number comes back only with its own card, by Undo.
+- **Recording changes nothing in the room.** The view doesn't follow an outline while your pointer is at work. The rest of how comparing leaves the chain alone is only tested, though the world is never given the outline, and learns from the view that shows it only where the pointer is.
+- **A card's record never changes, and no number is used twice.** An old number comes back only with its own card, by Undo or by a star that came as it was pushed out.
 - **The shelf has at most ten cards and eight stars, newest first.** A card is pushed out only from a full shelf, and it's the oldest that's neither starred nor being compared.
-- **A starred card goes only when it's deleted.** Deleting takes just that card, and only the Delete button's code can do it.
-- **The card that comes back is the very one that was deleted,** with its number, record, colors and star, at its place by number. On a full shelf it pushes one out, as a new card would. Nothing else changes, not even the next pour's number, and a delete that's undone at once loses nothing. Only the Undo button's code can bring a card back.
+- **A starred card goes only when it's deleted.** Deleting takes just that card, and only the Delete button's code can ask for it.
+- **The card that comes back is the very one that was deleted,** with its number, record, colors and star, at its place by number. On a full shelf it pushes one out, as a new card would. Nothing else changes, not even the next pour's number, and a delete that's undone at once loses nothing. Only the Undo button's code can ask for that.
 - **Undo is refused only if the card would be a ninth star, or its number isn't free.** A number isn't free if it's on the shelf, or hasn't been given out there. A refusal changes nothing.
+- **A window makes again each of its changes that's missing from the shelf it's shown.** That covers the last minute's changes, unless what's saved has no receipts at all, or the change is to a new card that's missing too. If none is missing, it leaves the shelf alone. A pour that's made again gets the next number, and no change takes a starred card but a delete that names it. That a star, a delete or an Undo then has its effect, that the windows hear of each other's saves, and that they end up agreeing, are only tested.
 - **Pressing Set up like this doesn't itself move a bead or the jar.** That the jar then glides to its place without jumping, and that the pegs are restored, are only tested.
 
-The shelf's rules are proved for one change at a time, to the shelf that a tab has. That the page names the right card to delete, compare or bring back, and when the offer to undo ends, are only tested. So are saving the shelf, reading it back and sharing it between tabs, and those can break the rules: two windows that save within a few hundredths of a second can lose a card or a star, and damage to what's saved can lose a starred card or free a number again. REVIEWS.md has more.
+The shelf's rules are proved for one change at a time, to the shelf that a tab has. That the page names the right card to delete, compare or bring back, and when the offer to undo ends, are only tested. So are saving the shelf, reading it back and sharing it between tabs, and those can break the rules: two windows can show one number on different cards until it settles, a window that closes too soon can lose its latest change, and damage to what's saved can lose a starred card or free a number again.
 
 A claim says nothing about a step that panics, and indexes and `require` lines that aren't proved are checked at run time.
 
@@ -111,15 +114,18 @@ These are only tested. The first five are checked all through the world's tests,
 - Laying gets going and keeps going, however the pointer moves. After a plain pour, with the jar standing still at any height and tilt, at least 100 beads are in the jar within 6 seconds of its start, and all 3,000 within 35. Laying that starts partway through a pour also finishes within 35 seconds. That's tried with brisk sweeps, and in 32 sessions with the jar set and the pointer moving at random.
 - Once the chain is running in, the pointer shapes the coil. The hand keeps up with a sweep, and the beads pile up on the side where the pointer is held.
 - A stiff chain climbs, a limp one doesn't, and a higher jar makes a taller arch. A wiggle is still there after 80 beads have run through it.
+- In 16 rooms, the page asks for laying just as the pour gets its card. After 40 layings of any length, it offers a tug just as the jar is full. Twelve rounds of the show make twelve cards.
+- In six sizes of phone and 24 windows drawn at random, the controls are below the floor's edge, and nothing runs through the counts. On those phones a finger can carry the glowing end over the jar, and no control or count moves as the words change. That's in Chromium, with one set of fonts.
 - A new peg or pulley is put where it has room to come out. They push the chain aside, and each round's pile differs from the last.
 - In any shape of window, the view draws back until every bead and peg is in sight. That's checked once a pour is over.
 - Whatever a finger has hold of follows that finger alone, and other fingers are ignored until it lifts. The keys do the same as the mouse.
 - A record agrees with a slow model through random meddling. Each kind of change is marked from bead 501 to bead 2,500, and Slow changes no figure of a plain pour.
-- A pour with a comparison leaves just the same card as one without. The outline is drawn where that pour was, is in sight within three seconds in any shape of window, and can't be grabbed. In a view that has drawn back for it, the pointer still catches what's under it.
+- A pour with a comparison leaves just the same card as one without. The outline is drawn where that pour was, is in sight within three seconds in any shape of window, and can't be grabbed. In a view that has drawn back for it, the pointer still catches what's under it, and a held chain stays there however the views move.
 - At any stage, Set up like this has just the effect that the controls would, and the show then keeps that setup.
 - A pour during which a card is deleted and brought back leaves just the same card as one without. Undo leaves the comparison alone, keeps what another tab has done, and makes the show wait.
 - On a phone, either way up, the offer is in sight and Tab reaches Undo, and the card that comes back is in sight with the focus. The offer's words are in a status, for a screen reader to announce, though no real one was tried.
-- Saved cards read back as they were. A damaged one is noticed by its checksum. Two tabs that pour at once lose no card or star in the tests, though two real windows can, as above.
+- Saved cards read back as they were. A damaged one is noticed by its checksum.
+- Windows that save together end up with one shelf, as if their changes had come in turn. That's tried in the page for 49 pairs of changes on a full shelf, and against a model in 300 sessions of two or three windows whose saves cross at random. The tests carry the saves across themselves. Two real windows of Chromium were tried by hand, and no other browser.
 - The picture has the jar, its stand, the arch, the piles, the pegs, the glowing end, the sparks, the magnifying glass and the afterglow, and the page's counts and figures follow the world. Nothing about the shaders or the controls is proved.
 
 ## Where it isn't physics
@@ -146,6 +152,7 @@ It's all in site/src.
 | world, camera, attendant | The room, the view of it, and playing by itself |
 | recorder, pour, setup, dot | Watching a pour, and what's kept of it |
 | shelf, archive, pours | The cards' rules, how they're saved, and the viewer's own shelf |
+| journal, stamp | Making a change again when another window's save has replaced it |
 | viewpoint | The view that's shown while comparing |
 | picture/, threading | The shaders and the colors. Start with picture/scene.stet |
 | app, session, panels, cards, readout, keys | The page |

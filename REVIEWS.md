@@ -1,5 +1,7 @@
 # Reviews
 
+Bugs 1 to 5 have been fixed since, and so has the show's laying too soon. The owner has accepted the rest, and README.md gives them as limits.
+
 ## 2027-01-09, of commit 61f21f0
 
 ### Bugs, worst first
