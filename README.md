@@ -125,7 +125,7 @@ These are only tested. The first five are checked all through the world's tests,
 - A pour during which a card is deleted and brought back leaves just the same card as one without. Undo leaves the comparison alone, keeps what another tab has done, and makes the show wait.
 - On a phone, either way up, the offer is in sight and Tab reaches Undo, and the card that comes back is in sight with the focus. The offer's words are in a status, for a screen reader to announce, though no real one was tried.
 - Saved cards read back as they were. A damaged one is noticed by its checksum.
-- Windows that save together end up with one shelf, as if their changes had come in turn. That's tried in the page for 49 pairs of changes on a full shelf, and against a model in 300 sessions of two or three windows whose saves cross at random. The tests carry the saves across themselves. Two real windows of Chromium were tried by hand, and no other browser.
+- Windows that save together end up with one shelf, as if their changes had come in turn. That's tried in the page for 49 pairs of changes on a full shelf, and against a model in 300 sessions of two or three windows whose saves cross at random. The tests carry the saves across themselves. Two real windows of Chromium were tried once, outside the tests, and no other browser was.
 - The picture has the jar, its stand, the arch, the piles, the pegs, the glowing end, the sparks, the magnifying glass and the afterglow, and the page's counts and figures follow the world. Nothing about the shaders or the controls is proved.
 
 ## Where it isn't physics
