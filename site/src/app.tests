@@ -1,25 +1,14 @@
 import random
-import test_tabs { BrowserTab, becomes_true, css, open_blank_tab, open_tab, wait }
-import ./chain { Chain }
+import test_tabs { BrowserTab, becomes_true, css, wait }
 import ./dot
 import ./helpers { high_pour, plain_pour, sample_pour, saved_card }
+import ./helpers/tabs { Counts, counts, full_jar, open_page }
 import ./jar { Jar, Setting }
 import ./pour { Pour }
-import ./units { Point, point }
 
 with test_tabs
 
-// Drawing is slow without a real GPU, so it's off except in `look`.
-fn open_room() -> BrowserTab {
-  tab = open_blank_tab()
-  tab.add_gpu()
-  tab.resize(800, 500)
-  tab.set_frame_rate(16)
-  tab.set_gpu_drawing(false)
-  tab.visit("/")
-  wait(200ms)
-  tab
-}
+fn open_room() -> BrowserTab { open_page(has_show: true, size: (800, 500), has_gpu: true) }
 
 fn look(tab: BrowserTab) {
   tab.set_gpu_drawing(true)
@@ -70,7 +59,7 @@ test "the first screen has a jar of colored beads on a stand" {
 }
 
 test "a browser without WebGPU is told so" {
-  tab = open_tab("/")
+  tab = open_page(has_show: true)
   wait(100ms)
   expect tab.is_visible("This page needs WebGPU.")
 }
@@ -93,35 +82,22 @@ test "a tug raises an arch above the rim, and a pile grows on the floor" {
   expect is_crossed(tab, 118.0, -55, 15) and is_crossed(tab, 1.0, 0, 40)
 }
 
-// The page runs without a GPU too, which is much quicker for tests that only read it.
-fn open_panels() -> BrowserTab {
-  tab = open_tab("/")
-  tab.set_frame_rate(16)
-  wait(200ms)
-  tab
-}
-
-// The beads in the jar, in flight and on the floor.
-fn counts(tab: BrowserTab) -> List<Int> {
-  tab.texts(css(".counts dd")).map(text => text.replace(",", "").to_int() else panic("not a count"))
-}
-
 test "the page counts every bead through a pour and back" {
   set_time_limit(4m)
-  tab = open_panels()
+  tab = open_page(has_show: true)
   expect tab.texts(css(".counts dt")) == ["in the jar", "in flight", "on the floor"]
-  expect counts(tab) == [3000, 0, 0] and tab.is_disabled("Lay it in")
+  expect counts(tab) == full_jar and tab.is_disabled("Lay it in")
   expect tab.is_visible("Pull the glowing end over the rim, and let go.")
 
   tab.click("Tug")
-  always(() => counts(tab).sum() == 3000, () => wait(8s))
-  expect 2000 < counts(tab)[0] < 2500 and 130 < counts(tab)[1] < 260
+  always(() => counts(tab).total() == 3000, () => wait(8s))
+  expect 2000 < counts(tab).in_jar < 2500 and 130 < counts(tab).in_flight < 260
   expect tab.is_visible("Flick") and not tab.is_visible("Tug")
 
   tab.click("Lay it in")
-  always(() => counts(tab).sum() == 3000, () => wait(2s))
+  always(() => counts(tab).total() == 3000, () => wait(2s))
   expect tab.is_visible("Let go")
-  expect becomes_true(15s, () => counts(tab) == [3000, 0, 0])
+  expect becomes_true(15s, () => counts(tab) == full_jar)
 }
 
 test "the page counts the chain back in while the pointer goes to and fro over the jar" {
@@ -138,12 +114,12 @@ test "the page counts the chain back in while the pointer goes to and fro over t
     wait(440ms)
   }
 
-  expect counts(tab) == [3000, 0, 0]
+  expect counts(tab) == full_jar
 }
 
 test "the figures give a stiff chain's pace and climb, and say when a limp one only slides" {
   set_time_limit(4m)
-  tab = open_panels()
+  tab = open_page(has_show: true)
   tab.click("Tug")
   wait(7s)
   words = tab.texts(css(".figures"))[0].split(' ').list()
@@ -159,13 +135,13 @@ test "the figures give a stiff chain's pace and climb, and say when a limp one o
 
 test "slow motion slows the pour" {
   set_time_limit(4m)
-  tab = open_panels()
+  tab = open_page(has_show: true)
   tab.click("Tug")
   wait(4s)
   tab.click("Slow")
-  before = counts(tab)[0]
+  before = counts(tab).in_jar
   wait(2s)
-  expect 20 < before - counts(tab)[0] < 50
+  expect 20 < before - counts(tab).in_jar < 50
 }
 
 test "the slider lowers the jar" {
@@ -201,13 +177,13 @@ test "a strand that snarls on a new pulley is still drawn, and counted in flight
   tab.click("Add a pulley")
   wait(1s)
   tab.click("Tug")
-  expect becomes_true(20s, () => counts(tab)[1] > 500)
+  expect becomes_true(20s, () => counts(tab).in_flight > 500)
   wait(1300ms)
   look(tab)
 
   // The view has drawn back by now, so this line is below the pulley and left of the arch.
-  expect counts(tab)[1] > 520 and is_crossed(tab, 34.0, -10, 25)
-  expect becomes_true(5s, () => counts(tab)[1] < 400)
+  expect counts(tab).in_flight > 520 and is_crossed(tab, 34.0, -10, 25)
+  expect becomes_true(5s, () => counts(tab).in_flight < 400)
 }
 
 fn row_of_colors(tab: BrowserTab, middle: Point, half_width: Int) -> List<Color> {
@@ -274,11 +250,9 @@ test "the flying chain leaves a glow on the wall" {
 
 test "the show starts by itself, unless that's switched off" {
   set_time_limit(4m)
-  (alone, switched_off) = (open_panels(), open_panels())
-  switched_off.click("More")
-  switched_off.click("Play by itself when left alone")
+  (alone, switched_off) = (open_page(has_show: true), open_page())
   wait(7s)
-  expect counts(alone)[0] < 2900 and counts(switched_off) == [3000, 0, 0]
+  expect counts(alone).in_jar < 2900 and counts(switched_off) == full_jar
 }
 
 test "the pointer shows what it can grab" {
@@ -292,14 +266,7 @@ test "the pointer shows what it can grab" {
 
 test "on a phone, the controls fit below the floor, and a finger can pull the chain out" {
   set_time_limit(4m)
-  tab = open_blank_tab()
-  tab.add_gpu()
-  tab.add_touch_screen()
-  tab.resize(390, 780)
-  tab.set_frame_rate(16)
-  tab.set_gpu_drawing(false)
-  tab.visit("/")
-  wait(200ms)
+  tab = open_page(has_show: true, size: (390, 780), has_gpu: true, has_touch: true)
   controls = tab.bounding_box(css(".controls"))
   expect controls.x >= 0.0 and controls.x + controls.width <= 390.0 and controls.y > 610.0
 
@@ -312,7 +279,7 @@ test "on a phone, the controls fit below the floor, and a finger can pull the ch
 
   tab.finger_up()
   wait(3s)
-  expect counts(tab)[2] > 50
+  expect counts(tab).on_floor > 50
 }
 
 fn finger_down(tab: BrowserTab, finger: Int, at: Point) {
@@ -390,7 +357,7 @@ fn arrow_to(tab: BrowserTab, edit pixel: Point, at: Point) {
 }
 
 test "one peg can be put away with the keyboard alone" {
-  tab = open_panels()
+  tab = open_page(has_show: true)
   tab.press("tab")
   var pixel = middle_pixel
   arrow_to(tab, edit pixel, point(80, 56))
@@ -409,7 +376,7 @@ test "one peg can be put away with the keyboard alone" {
   expect tab.is_disabled("Add a peg")
 }
 
-data Sight { counts: List<Int>, jar_height: Int, can_grab: Bool }
+data Sight { counts: Counts, jar_height: Int, can_grab: Bool }
 
 fn sight_of(tab: BrowserTab) -> Sight {
   can_grab = tab.count(css("canvas.can-grab")) == 1
@@ -419,8 +386,7 @@ fn sight_of(tab: BrowserTab) -> Sight {
 // Presses at the first place of a path and lets go at the last, with the mouse or with the keys.
 // Returns what the page says at each place, and a little later.
 fn follow(path: [Point], uses_keys: Bool) -> List<Sight> {
-  tab = open_panels()
-  tab.resize(800, 500)
+  tab = open_page(has_show: true, size: (800, 500))
   var pixel = middle_pixel, seen = List<Sight>()
   if uses_keys { tab.press("tab") }
   for leg, at in path {
@@ -460,7 +426,7 @@ test "the keys do just what the mouse does, to the jar, a pulley or the chain" {
 }
 
 test "the keyboard's pointer shows only with the focus, and lets go when that leaves" {
-  tab = open_panels()
+  tab = open_page(has_show: true)
   help = "Arrow keys move. Hold Space to grab."
   expect not tab.is_visible(help)
   tab.press("tab")
@@ -473,7 +439,7 @@ test "the keyboard's pointer shows only with the focus, and lets go when that le
   expect tab.is_visible("Bring it down outside the jar, and let go.")
   tab.press("tab")
   wait(1s)
-  expect not tab.is_visible(help) and counts(tab) == [3000, 0, 0]
+  expect not tab.is_visible(help) and counts(tab) == full_jar
 }
 
 test "the pour goes on if the GPU is lost, and is drawn again when it's back" {
@@ -485,7 +451,7 @@ test "the pour goes on if the GPU is lost, and is drawn again when it's back" {
   wait(3s)
   tab.set_gpu_drawing(true)
   wait(130ms)
-  expect counts(tab)[0] < 2700 and is_crossed(tab, 110.0, -55, 15)
+  expect counts(tab).in_jar < 2700 and is_crossed(tab, 110.0, -55, 15)
 }
 
 // Puts a card for this pour on the shelf, as if from another tab, and compares with it.
@@ -531,7 +497,7 @@ test "a comparison draws that pour's jar and usual arch in faint dashes, which c
     point_at(tab, drawn_back(at, 167.0))
     tab.pointer_down()
     wait(130ms)
-    expect tab.count(css("canvas.can-grab")) == 0 and counts(tab) == [3000, 0, 0]
+    expect tab.count(css("canvas.can-grab")) == 0 and counts(tab) == full_jar
     tab.pointer_up()
   }
 
@@ -591,10 +557,10 @@ test "while comparing, the end stays under a still pointer, and a move of a pixe
 
   // The lift throws up some slack, which has to fall back first.
   wait(3s)
-  lifted = counts(tab)[1]
+  lifted = counts(tab).in_flight
   expect lifted > 30
   always(
-    () => (counts(tab)[1] - lifted).abs() <= 3,
+    () => (counts(tab).in_flight - lifted).abs() <= 3,
     () => {
       wait(6s)
       look(tab)

@@ -1,25 +1,13 @@
 // Where the controls and the heading lie on the picture. These tests find the room by looking at
 // it.
 import random
-import test_tabs { BoundingBox, BrowserTab, becomes_true, css, open_blank_tab, wait }
+import test_tabs { BoundingBox, BrowserTab, becomes_true, css, wait }
 import ./dot
 import ./helpers { plain_pour }
+import ./helpers/tabs { counts, open_page }
 import ./units { Point, point }
 
 with test_tabs
-
-fn open_window(width: Int, height: Int, has_touch: Bool) -> BrowserTab {
-  tab = open_blank_tab()
-  tab.add_gpu()
-  if has_touch { tab.add_touch_screen() }
-  tab.resize(width, height)
-  tab.set_frame_rate(15)
-  tab.set_gpu_drawing(false)
-  tab.visit("/")
-  for label in ["More", "Play by itself when left alone"] { tab.click(label) }
-  tab.press("escape")
-  tab
-}
 
 // The wall is a dark blue, so anything with much red or green in it is in front of the wall.
 fn is_lit(tab: BrowserTab, x: F64, y: F64) -> Bool {
@@ -76,8 +64,7 @@ const phones = [(844, 390), (667, 375), (568, 320), (360, 640), (320, 568), (390
 
 test "on a phone, nothing covers the pile, and a finger can carry the glowing end over the jar" {
   set_time_limit(10m)
-  (width, height) = phones[each(0..6)]
-  tab = open_window(width, height, has_touch: true)
+  tab = open_page(size: phones[each(0..6)], has_gpu: true, has_touch: true)
   tab.tap("Tug")
   wait(70s)
   framing = look(tab)
@@ -87,7 +74,7 @@ test "on a phone, nothing covers the pile, and a finger can carry the glowing en
   slide(tab, framing, [point(70, 12), point(80, 56)])
   end = dot.place(plain_pour().pile[2999])
   slide(tab, framing, [end, point(30, 70), point(0, 120), point(-32, 116)])
-  expect becomes_true(6s, () => tab.texts(css(".counts .jar dd"))[0].size >= 3)
+  expect becomes_true(6s, () => counts(tab).in_jar >= 100)
 
   // No pulley has been added, so there's room for five more.
   for _ in 0..4 { tab.press_in("Add a peg", "enter") }
@@ -100,7 +87,7 @@ fn boxes(tab: BrowserTab) -> List<BoundingBox> { tab.bounding_boxes(css(".contro
 test "in any window, the controls are below the floor, and nothing runs through the counts" {
   set_time_limit(10m)
   has_touch = each(true, false)
-  tab = open_window(320, 568, has_touch)
+  tab = open_page(size: (320, 568), has_gpu: true, has_touch: has_touch)
   targets = css(".controls > button, .controls > label > input")
   sizes = tab.bounding_boxes(targets)
   var dice = random.new(Int(has_touch))
@@ -124,8 +111,7 @@ test "in any window, the controls are below the floor, and nothing runs through 
 // The view goes by these, so it would jump under whatever is being held.
 test "no control or count moves as the words change" {
   set_time_limit(4m)
-  (width, height) = phones[each(0..6)]
-  tab = open_window(width, height, has_touch: true)
+  tab = open_page(size: phones[each(0..6)], has_gpu: true, has_touch: true)
   at_first = boxes(tab)
   for label in ["Tug", "Lay it in"] {
     tab.tap(label)

@@ -1,24 +1,14 @@
 // Two windows that save at the same moment. A test's tabs hear each other at once, so these are in
 // two browsers, and the tests carry what's saved between them.
-import test_tabs { BrowserTab, css, open_blank_tab, wait }
+import test_tabs { BrowserTab, wait }
 import ./helpers { sample_pour, saved_samples, shelf_in, shelf_text }
+import ./helpers/tabs { listed, open_shelf, pile_colors, reload_shelf }
 import ./shelf { Deleted, Shelf }
 
 with test_tabs
 
-fn open_shelf(browser: Str, saved: Str) -> BrowserTab {
-  tab = open_blank_tab(browser: browser)
-  tab.store(:local, "pours", saved)
-  tab.set_frame_rate(15)
-  tab.visit("/")
-  for label in ["More", "Play by itself when left alone"] { tab.click(label) }
-  tab.press("escape")
-  tab.click("Pours")
-  tab
-}
-
 fn open_both(saved: Str) -> (BrowserTab, BrowserTab) {
-  (open_shelf("one", saved), open_shelf("other", saved))
+  (open_shelf(saved, browser: "one"), open_shelf(saved, browser: "other"))
 }
 
 fn pass_on(from: BrowserTab, to: BrowserTab) {
@@ -37,15 +27,8 @@ fn collide(earlier: BrowserTab, later: BrowserTab) {
 
 // Such as "3 2* 1", if card 2 is starred.
 fn shown(tab: BrowserTab) -> Text {
-  starred = tab.texts(css(".starred h3"))
-  tab.texts(css(".pour h3"))
-    .map(title => title.replace("Pour ", "") + (if starred.has(title) { "*" } else { "" }))
-    .join(" ")
-}
-
-fn reload(tab: BrowserTab) {
-  tab.reload()
-  tab.click("Pours")
+  starred = listed(tab, only: ".starred")
+  listed(tab).map(number => "{number}" + (if starred.has(number) { "*" } else { "" })).join(" ")
 }
 
 fn tug(tab: BrowserTab) {
@@ -54,9 +37,7 @@ fn tug(tab: BrowserTab) {
 
 // Ember has no blue beads, and Carnival has.
 fn has_blue(tab: BrowserTab, number: Int) -> Bool {
-  List
-    .filled_by(40, k => tab.color_at(css("#pour-{number} canvas"), 77.0 + F64(k) * 3.0, 90.0))
-    .any(color => color.b > color.r + 80)
+  pile_colors(tab, card: "#pour-{number}").any(((r, _, b)) => b > r + 80)
 }
 
 test "two pours that end together leave two cards in both windows, each in its own colors" {
@@ -69,7 +50,7 @@ test "two pours that end together leave two cards in both windows, each in its o
   for _ in 0..2 {
     for tab in [one, other] {
       expect shown(tab) == "4 3 2 1" and has_blue(tab, 3) and not has_blue(tab, 4)
-      reload(tab)
+      reload_shelf(tab)
     }
   }
 }
@@ -87,7 +68,7 @@ test "stars and deletes that are saved together are all kept" {
   collide(earlier, later)
   for tab in [one, other] {
     expect shown(tab) == "2* 1"
-    reload(tab)
+    reload_shelf(tab)
     expect shown(tab) == "2* 1"
   }
 }
