@@ -1,7 +1,8 @@
 import random
 import test_tabs { BrowserTab, becomes_true, css, wait }
 import ./dot
-import ./helpers { high_pour, plain_pour, sample_pour, saved_card }
+import ./helpers/pixels { Color, color_of, draw, is_lit }
+import ./helpers/samples { high_pour, plain_pour, sample_pour, saved_card }
 import ./helpers/tabs { Counts, counts, full_jar, open_page }
 import ./jar { Jar, Setting }
 import ./pour { Pour }
@@ -10,12 +11,6 @@ with test_tabs
 
 fn open_room() -> BrowserTab { open_page(has_show: true, size: (800, 500), has_gpu: true) }
 
-fn look(tab: BrowserTab) {
-  tab.set_gpu_drawing(true)
-  wait(130ms)
-  tab.set_gpu_drawing(false)
-}
-
 // These tests work out for themselves where things belong, and don't ask the camera.
 fn pixel_of(at: Point) -> Point { point(400.0 + at.x * 3.0634, 435.0 - at.y * 3.0634) }
 
@@ -23,7 +18,7 @@ fn point_at(tab: BrowserTab, at: Point) {
   tab.point_at(css("canvas"), pixel_of(at).x, pixel_of(at).y)
 }
 
-fn drag(tab: BrowserTab, from: Point, to: Point) {
+fn mouse_drag(tab: BrowserTab, from: Point, to: Point) {
   point_at(tab, from)
   tab.pointer_down()
   point_at(tab, to)
@@ -31,21 +26,12 @@ fn drag(tab: BrowserTab, from: Point, to: Point) {
   tab.pointer_up()
 }
 
-data Color { r: Int, g: Int, b: Int }
-
-fn color_at(tab: BrowserTab, at: Point) -> Color {
-  pixel = pixel_of(at)
-  color = tab.color_at(css("canvas"), pixel.x, pixel.y)
-  Color { r: color.r, g: color.g, b: color.b }
-}
-
-// The wall is a dark blue, so anything with much red or green in it is in front of the wall.
-fn is_lit(color: Color) -> Bool { max(color.r, color.g) > 85 }
+fn color_at(tab: BrowserTab, at: Point) -> Color { color_of(tab, pixel_of(at)) }
 
 test "the first screen has a jar of colored beads on a stand" {
   set_time_limit(4m)
   tab = open_room()
-  look(tab)
+  draw(tab)
   pose = Jar.new().pose()
   strata = List.filled_by(12, k => color_at(tab, pose.to_room(point(2, F64(k) * 1.5 + 2.0))))
   expect strata.any(color => color.r > color.b + 40) and strata.any(color => color.b > color.r + 40)
@@ -65,7 +51,7 @@ test "a browser without WebGPU is told so" {
 }
 
 // Whether anything is lit along a level line.
-fn is_crossed(tab: BrowserTab, y: F64, left: Int, right: Int) -> Bool {
+fn is_line_lit(tab: BrowserTab, y: F64, left: Int, right: Int) -> Bool {
   List
     .filled_by((right - left) * 2, k => point(F64(left) + F64(k) / 2.0, y))
     .any(at => is_lit(color_at(tab, at)))
@@ -74,12 +60,12 @@ fn is_crossed(tab: BrowserTab, y: F64, left: Int, right: Int) -> Bool {
 test "a tug raises an arch above the rim, and a pile grows on the floor" {
   set_time_limit(4m)
   tab = open_room()
-  look(tab)
-  expect not is_crossed(tab, 118.0, -55, 15) and not is_crossed(tab, 1.0, 0, 40)
+  draw(tab)
+  expect not is_line_lit(tab, 118.0, -55, 15) and not is_line_lit(tab, 1.0, 0, 40)
   tab.click("Tug")
   wait(8s)
-  look(tab)
-  expect is_crossed(tab, 118.0, -55, 15) and is_crossed(tab, 1.0, 0, 40)
+  draw(tab)
+  expect is_line_lit(tab, 118.0, -55, 15) and is_line_lit(tab, 1.0, 0, 40)
 }
 
 test "the page counts every bead through a pour and back" {
@@ -149,25 +135,25 @@ test "the slider lowers the jar" {
   tab = open_room()
   tab.type("Jar height", "40")
   wait(2s)
-  look(tab)
-  expect is_lit(color_at(tab, point(-70.5, 37.5))) and is_crossed(tab, 46.0, -50, -30)
-  expect not is_crossed(tab, 80.0, -50, -30)
+  draw(tab)
+  expect is_lit(color_at(tab, point(-70.5, 37.5))) and is_line_lit(tab, 46.0, -50, -30)
+  expect not is_line_lit(tab, 80.0, -50, -30)
 }
 
 test "pegs and pulleys are drawn where they are, and can be dragged, added and cleared" {
   set_time_limit(4m)
   tab = open_room()
-  drag(tab, point(80, 56), point(95, 110))
+  mouse_drag(tab, point(80, 56), point(95, 110))
   tab.click("Add a peg")
   wait(1s)
-  look(tab)
+  draw(tab)
   expect is_lit(color_at(tab, point(95, 110))) and not is_lit(color_at(tab, point(80, 56)))
   expect is_lit(color_at(tab, point(14, 84)))
   expect is_lit(color_at(tab, point(68, 88.6))) and not is_lit(color_at(tab, point(68, 91)))
 
   tab.click("More")
   tab.click("Clear the pegs")
-  look(tab)
+  draw(tab)
   expect not is_lit(color_at(tab, point(68, 88.6))) and not is_lit(color_at(tab, point(95, 110)))
 }
 
@@ -179,10 +165,10 @@ test "a strand that snarls on a new pulley is still drawn, and counted in flight
   tab.click("Tug")
   expect becomes_true(20s, () => counts(tab).in_flight > 500)
   wait(1300ms)
-  look(tab)
+  draw(tab)
 
   // The view has drawn back by now, so this line is below the pulley and left of the arch.
-  expect counts(tab).in_flight > 520 and is_crossed(tab, 34.0, -10, 25)
+  expect counts(tab).in_flight > 520 and is_line_lit(tab, 34.0, -10, 25)
   expect becomes_true(5s, () => counts(tab).in_flight < 400)
 }
 
@@ -202,7 +188,7 @@ test "the magnifying glass shows the coil up close, with sparks only while it ki
   tab.click("More")
   tab.click("Lagoon")
   wait(1s)
-  look(tab)
+  draw(tab)
   expect is_lit(color_at(tab, lens_center + point(0, 22.7)))
   expect row_of_colors(tab, lens_center - point(0, 14), 8)
       .count(color => is_lit(color) or color.b > 110)
@@ -212,13 +198,13 @@ test "the magnifying glass shows the coil up close, with sparks only while it ki
   // Lagoon's beads at this depth are blue and green, so anything orange is a spark.
   tab.click("Tug")
   wait(3s)
-  look(tab)
+  draw(tab)
   expect row_of_colors(tab, lens_center + point(0, 2), 14).any(is_orange)
 
   tab.click("More")
   tab.type("Stiffness", "0")
   wait(600ms)
-  look(tab)
+  draw(tab)
   expect not row_of_colors(tab, lens_center + point(0, 2), 14).any(is_orange)
 }
 
@@ -227,7 +213,7 @@ fn is_orange(color: Color) -> Bool { color.r > 100 and color.r > color.b + 25 }
 test "the flying chain leaves a glow on the wall" {
   set_time_limit(4m)
   tab = open_room()
-  look(tab)
+  draw(tab)
   wall = row_of_colors(tab, point(-32, 112), 12).sum(color => color.b)
 
   // The end is lifted gently, since a yank would throw it over the rim. Once it's dropped, it falls
@@ -451,7 +437,7 @@ test "the pour goes on if the GPU is lost, and is drawn again when it's back" {
   wait(3s)
   tab.set_gpu_drawing(true)
   wait(130ms)
-  expect counts(tab).in_jar < 2700 and is_crossed(tab, 110.0, -55, 15)
+  expect counts(tab).in_jar < 2700 and is_line_lit(tab, 110.0, -55, 15)
 }
 
 // Puts a card for this pour on the shelf, as if from another tab, and compares with it.
@@ -490,7 +476,7 @@ test "a comparison draws that pour's jar and usual arch in faint dashes, which c
   tab.type("Jar height", "100")
   compare_with(tab, kept)
   wait(6s)
-  look(tab)
+  draw(tab)
   for part in [arch, fall, walls] { expect 0.3 < share_outlined(tab, part, 167.0) < 0.85 }
 
   for at in [top, fall[0], walls[0]] {
@@ -504,7 +490,7 @@ test "a comparison draws that pour's jar and usual arch in faint dashes, which c
   tab.click("Pours")
   tab.click("Compare with pour 1")
   tab.press("escape")
-  look(tab)
+  draw(tab)
   for part in [arch, fall, walls] { expect share_outlined(tab, part, 167.0) == 0.0 }
 }
 
@@ -516,18 +502,17 @@ test "the view draws back for a tall outline, and the pointer still catches what
   tab = open_room()
   compare_with(tab, kept)
   wait(6s)
-  look(tab)
+  draw(tab)
   expect 0.3 < share_outlined(tab, tall, 209.0) < 0.85
 
-  drag(tab, drawn_back(point(-40, 78), 209.0), drawn_back(point(-40, 54), 209.0))
+  mouse_drag(tab, drawn_back(point(-40, 78), 209.0), drawn_back(point(-40, 54), 209.0))
   expect jar_height(tab) == 50
 }
 
 // Whether the gold ring that shows the hand is around this pixel.
 fn is_hand_at(tab: BrowserTab, pixel: Point) -> Bool {
   [point(1, 0), point(-1, 0), point(0, -1)].all(way => [5.0, 6.0, 7.0].any(distance => {
-    on_ring = pixel + way * distance
-    color = tab.color_at(css("canvas"), on_ring.x, on_ring.y)
+    color = color_of(tab, pixel + way * distance)
     color.r > 150 and color.r > color.b
   }))
 }
@@ -563,7 +548,7 @@ test "while comparing, the end stays under a still pointer, and a move of a pixe
     () => (counts(tab).in_flight - lifted).abs() <= 3,
     () => {
       wait(6s)
-      look(tab)
+      draw(tab)
       expect is_hand_at(tab, pixel)
       tab.point_at(css("canvas"), pixel.x + 1.0, pixel.y)
       wait(1s)

@@ -1,10 +1,10 @@
 import random
-import ./helpers { sample_pour, shelf_in, shelf_text }
+import ./helpers/samples { numbers, sample_pour, shelf_in, shelf_text }
 import ./stamp { Name, Stamp }
 import ./threading { Threading }
 
 // Cards 4, 3 and 1, of which 3 is starred. The next is number 6.
-fn sample_shelf() -> Shelf {
+fn shelf_with_gaps() -> Shelf {
   var shelf = Shelf.new()
   for mark in 1..=5 { shelf.add(sample_pour(mark), Threading.all[mark % 3], none) }
   shelf.set_star(3, true)
@@ -13,17 +13,15 @@ fn sample_shelf() -> Shelf {
   shelf
 }
 
-fn numbers(shelf: Shelf) -> List<Int> { shelf.cards.map(card => card.number) }
-
 test "a shelf reads back as it was, with its stars and its numbering" {
-  expect shelf_in(shelf_text(sample_shelf())) == sample_shelf()
+  expect shelf_in(shelf_text(shelf_with_gaps())) == shelf_with_gaps()
   expect shelf_in(shelf_text(Shelf.new())) == Shelf.new()
 }
 
 test "nonsense is an empty shelf" (text: Text) { expect shelf_in(text) == Shelf.new() }
 
 test "a changed digit loses only its own card, and a cut loses only what's after it" {
-  text = shelf_text(sample_shelf())
+  text = shelf_text(shelf_with_gaps())
   changed = shelf_in(text.replace(`"usual_arch":24`, `"usual_arch":25`))
   expect numbers(changed) == [3, 1] and changed.made == 5
   cut = shelf_in(text.first_bytes(text.size - 10))
@@ -31,12 +29,12 @@ test "a changed digit loses only its own card, and a cut loses only what's after
 }
 
 test "without its count, the numbering goes on from the newest card" {
-  shelf = shelf_in(shelf_text(sample_shelf()).replace(`"made"`, `"mad"`))
+  shelf = shelf_in(shelf_text(shelf_with_gaps()).replace(`"made"`, `"mad"`))
   expect numbers(shelf) == [4, 3, 1] and shelf.made == 4
 }
 
 test "wherever it's damaged, the cards that are read are just as they were" {
-  (shelf, text) = (sample_shelf(), shelf_text(sample_shelf()))
+  (shelf, text) = (shelf_with_gaps(), shelf_text(shelf_with_gaps()))
   var dice = random.new(each(0..40)), bytes = text.into_bytes()
   at = dice.below(bytes.size)
   lines_hit = if bytes[at] == '\n' { 2 } else { 1 }
@@ -84,7 +82,7 @@ test "a number that can't be counted on from is damage" {
 
 test "the receipts read back too, and damage to them costs no card" {
   stamp = Stamp { ms: 1_800_000_000_000, id: "a" }
-  var shared = Shared { shelf: sample_shelf() }
+  var shared = Shared { shelf: shelf_with_gaps() }
   shared.shelf.add(sample_pour(6), :ember, none, stamp: stamp)
   shared.receipts.push(Receipt {
     stamp,

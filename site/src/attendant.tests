@@ -1,5 +1,7 @@
 import random
-import ./helpers { in_window, next_frame, plain_pour }
+import ./helpers/checks { next_frame }
+import ./helpers/samples { plain_pour }
+import ./helpers/worlds { move_to, press_at }
 
 // Runs the show, and returns the stages that it went through.
 fn watch(edit world: World, edit attendant: Attendant, seconds: Int) -> List<Stage> {
@@ -63,8 +65,8 @@ test "it doesn't take the end from a viewer who's still holding it" {
   var world = World.new(), attendant = Attendant.new()
   _ = watch(edit world, edit attendant, 42)
   end = world.chain.loose_end(world.jar.pose()) else panic("the pour isn't over")
-  give(edit world, edit attendant, :press(in_window(world, end)))
-  give(edit world, edit attendant, :move(in_window(world, end + point(0, 30))))
+  give(edit world, edit attendant, press_at(world, end))
+  give(edit world, edit attendant, move_to(world, end + point(0, 30)))
   expect watch(edit world, edit attendant, 30) == [Stage.poured] and world.hand.job is :hold(_)
 }
 
@@ -74,7 +76,7 @@ test "it doesn't pour away a coil that the viewer has just shaped" {
   expect world.stage() == :laying
   while world.stage() == :laying {
     over_jar = world.jar.pose().to_room(point(world.time.sin() * 15.0, 42))
-    give(edit world, edit attendant, :move(in_window(world, over_jar)))
+    give(edit world, edit attendant, move_to(world, over_jar))
     _ = watch(edit world, edit attendant, 1)
   }
 
@@ -119,7 +121,7 @@ test "it waits 20 seconds after any move of the pointer that has had an effect" 
 test "a pointer that only wanders about the room doesn't hold up the show" {
   var world = World.new(), attendant = Attendant.new()
   for second in 0..50 {
-    give(edit world, edit attendant, :move(in_window(world, point(90, 40.0 + F64(second)))))
+    give(edit world, edit attendant, move_to(world, point(90, 40.0 + F64(second))))
     _ = watch(edit world, edit attendant, 1)
   }
 

@@ -1,5 +1,7 @@
 import test_tabs { BrowserTab, becomes_true, css, wait }
-import ./helpers { plain_pour, sample_pour, saved_card, saved_samples, shelf_in, shelf_text }
+import ./helpers/samples {
+  plain_pour, sample_pour, sample_shelf, saved_card, saved_samples, shelf_in, shelf_text,
+}
 import ./helpers/tabs {
   counts, listed, open_page, open_shelf, pile_colors, reload_shelf, wait_for_pile,
 }
@@ -265,7 +267,7 @@ test "a tab that couldn't save doesn't later wipe out a card that another tab ha
   tab.click("Star pour 1")
   tab.set_storage_full(false)
 
-  var elsewhere = shelf_in(saved_samples(3))
+  var elsewhere = sample_shelf(3)
   elsewhere.set_star(3, true)
   tab.store(:local, "pours", shelf_text(elsewhere))
   tab.click("Star pour 2")
@@ -290,7 +292,7 @@ test "Undo brings a card back as it was, for good, and uses up no number" {
   expect tab.texts(css(".pour")) == words and pile_colors(tab, card: "#pour-2") == colors
 
   reload_shelf(tab)
-  expect listed(tab) == [3, 2, 1] and saved_in(tab) == shelf_in(saved_samples(3))
+  expect listed(tab) == [3, 2, 1] and saved_in(tab) == sample_shelf(3)
   pour(tab)
   expect listed(tab) == [4, 3, 2, 1]
 }

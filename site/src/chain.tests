@@ -1,5 +1,5 @@
 import random
-import ./helpers
+import ./helpers/checks { expect_surface_on_beads, farthest_shift, is_in_jar }
 import ./jar { Jar, Setting }
 
 // A step in a room that has no pegs.
@@ -24,7 +24,7 @@ fn tugged(stand: Jar, stiffness: Stiffness) -> Chain {
   chain
 }
 
-fn run(edit chain: Chain, stand: Jar, stiffness: Stiffness, seconds: F64) {
+fn let_it_fly(edit chain: Chain, stand: Jar, stiffness: Stiffness, seconds: F64) {
   for _ in 0..(seconds / step_seconds).to_int_clamped() {
     _ = step(edit chain, stand.pose(), stiffness, none)
   }
@@ -33,11 +33,11 @@ fn run(edit chain: Chain, stand: Jar, stiffness: Stiffness, seconds: F64) {
 // The rim of the usual jar is between 95 and 104 links above the floor.
 test "a stiff chain climbs well above the rim, and a limp one only slides over it" {
   var stiff = tugged(Jar.new(), 95), limp = tugged(Jar.new(), 0)
-  run(edit stiff, Jar.new(), 95, 5.0)
-  run(edit limp, Jar.new(), 0, 5.0)
+  let_it_fly(edit stiff, Jar.new(), 95, 5.0)
+  let_it_fly(edit limp, Jar.new(), 0, 5.0)
   for _ in 0..10 {
-    run(edit stiff, Jar.new(), 95, 1.0)
-    run(edit limp, Jar.new(), 0, 1.0)
+    let_it_fly(edit stiff, Jar.new(), 95, 1.0)
+    let_it_fly(edit limp, Jar.new(), 0, 1.0)
     expect stiff.top() > 120.0 and limp.top() < 100.0
   }
 
@@ -47,21 +47,21 @@ test "a stiff chain climbs well above the rim, and a limp one only slides over i
 test "a higher jar makes a taller arch" {
   (low, high) = (Jar.new(Setting { height: 45.0 }), Jar.new(Setting { height: 100.0 }))
   var from_low = tugged(low, 95), from_high = tugged(high, 95)
-  run(edit from_low, low, 95, 8.0)
-  run(edit from_high, high, 95, 8.0)
+  let_it_fly(edit from_low, low, 95, 8.0)
+  let_it_fly(edit from_high, high, 95, 8.0)
   expect from_high.top() - high.height > from_low.top() - low.height + 15.0
 }
 
 test "the whole chain pours out, and ends up on the floor" {
   var chain = tugged(Jar.new(), 95)
-  run(edit chain, Jar.new(), 95, 45.0)
+  let_it_fly(edit chain, Jar.new(), 95, 45.0)
   expect chain.ledger.on_floor == bead_count
 }
 
 test "every kick is given at the coil's surface, on a step when a bead leaves it" {
   pose = Jar.new().pose()
   var chain = tugged(Jar.new(), 95), kick_count = 0
-  run(edit chain, Jar.new(), 95, 3.0)
+  let_it_fly(edit chain, Jar.new(), 95, 3.0)
   for _ in 0..3000 {
     before = chain.ledger.in_jar
     if step(edit chain, pose, 95, none) is some(given) {
@@ -121,7 +121,7 @@ test "the chain goes on landing when it falls slowly" {
   stand = Jar.new(Setting { height: 50.0, tilt: 0.1 })
   var chain = tugged(stand, stiffness)
   for _ in 0..30 {
-    run(edit chain, stand, stiffness, 1.0)
+    let_it_fly(edit chain, stand, stiffness, 1.0)
     expect chain.ledger.in_flight < 200
   }
 }
@@ -157,17 +157,17 @@ fn piled_at_random(shape: Shape, seed: Int) -> Pile {
 }
 
 test "however the chain is fed in, the coil fits in the jar" (seed: u32) {
-  expect piled_at_random(jar_shape, seed).places().all(helpers.is_in_jar)
+  expect piled_at_random(jar_shape, seed).places().all(is_in_jar)
 }
 
 // These once stood from 4 to 11 links above the rim.
 test "so does a coil that's heaped against both walls" {
-  expect piled_at_random(jar_shape, each(138, 694, 2274)).places().all(helpers.is_in_jar)
+  expect piled_at_random(jar_shape, each(138, 694, 2274)).places().all(is_in_jar)
 }
 
 test "however a pile is fed, its surface is where its beads are" (seed: u32) {
-  helpers.expect_surface_on_beads(piled_at_random(jar_shape, seed))
-  helpers.expect_surface_on_beads(piled_at_random(floor_shape, seed))
+  expect_surface_on_beads(piled_at_random(jar_shape, seed))
+  expect_surface_on_beads(piled_at_random(floor_shape, seed))
 }
 
 // The strand comes down a link away at most from where it last did, and is sometimes hauled off.
@@ -177,7 +177,7 @@ test "however the strand wanders, the floor's pile grows near where it comes dow
     drift = if dice.below(2) == 0 { 0.0 } else { dice.float() * 2.0 - 1.0 }
     for _ in 0..min(1 + dice.below(400), bead_count - pile.spots.size) {
       pile.lay(pile.mouth().x + drift)
-      expect (pile.spots[pile.spots.size - 1] - pile.mouth()).length() < helpers.farthest_shift
+      expect (pile.spots[pile.spots.size - 1] - pile.mouth()).length() < farthest_shift
     }
 
     if pile.spots.size < bead_count and dice.below(3) == 0 {

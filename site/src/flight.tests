@@ -2,7 +2,7 @@ fn row(count: Int) -> List<Bead> {
   List.filled_by(count, k => Bead.new(point(F64(k), 0), point(0, 0)))
 }
 
-fn run(edit beads: List<Bead>, steps: Int) {
+fn take_steps(edit beads: List<Bead>, steps: Int) {
   for _ in 0..steps {
     fly(edit beads)
     finish(edit beads)
@@ -11,14 +11,14 @@ fn run(edit beads: List<Bead>, steps: Int) {
 
 test "a loose chain falls as a stone does" {
   var beads = row(20)
-  run(edit beads, 960)
+  take_steps(edit beads, 960)
   expect beads.all(bead => bead.at.y.is_near(-35.0, 0.5))
 }
 
 test "a jerk at one end is shared by the whole chain at once" {
   var beads = row(100)
   beads[99].velocity = point(200, 0)
-  run(edit beads, 1)
+  take_steps(edit beads, 1)
   expect beads.all(bead => bead.velocity.x.is_near(2.0, 0.1))
 }
 
@@ -34,7 +34,7 @@ test "a chain that's thrown about keeps its links, and gains no energy" (throws:
   var beads = row(24)
   for k, (x, y) in throws { beads[k].velocity = point(F64(x), F64(y)) }
   before = beads.sum(energy)
-  run(edit beads, 100)
+  take_steps(edit beads, 100)
   expect beads.sum(energy) <= before
   for k in 1..24 {
     expect (beads[k].at - beads[k - 1].at).length().is_near(1.0, 0.02)

@@ -1,15 +1,7 @@
 import random
-import ./helpers { sample_pour }
+import ./helpers/samples { numbers, sample_pour, sample_shelf }
 
-type CardCount = Int where 0 <= it <= 10
-
-fn samples(count: CardCount) -> Shared {
-  var shared = Shared {}
-  for mark in 1..=count { shared.shelf.add(sample_pour(mark), :carnival, none) }
-  shared
-}
-
-fn numbers(shared: Shared) -> List<Int> { shared.shelf.cards.map(card => card.number) }
+fn samples(count: Int) -> Shared { Shared { shelf: sample_shelf(count) } }
 
 fn at(ms: Int, id: Str, spared: Name? = none) -> Occasion {
   Occasion { stamp: Stamp { ms, id }, spared }
@@ -48,7 +40,7 @@ test "a new card's star, delete and Undo follow it to its new number" {
   if is_undone_first { one.undo(at(0, "undo")) }
   one.hear(other.seen)
   if not is_undone_first {
-    expect numbers(one.seen) == [3, 2, 1] and one.journal.offer?.card.number == 4
+    expect numbers(one.seen.shelf) == [3, 2, 1] and one.journal.offer?.card.number == 4
     one.undo(at(0, "undo"))
   }
 
@@ -61,7 +53,7 @@ test "a star keeps a card that another window pushed out, and spares what that o
   one.star(at(0, "star"), old_card(1))
   other.pour(at(0, "pour", spared: old_card(2)))
   one.hear(other.seen)
-  expect numbers(one.seen) == [11, 10, 9, 8, 7, 6, 5, 4, 2, 1]
+  expect numbers(one.seen.shelf) == [11, 10, 9, 8, 7, 6, 5, 4, 2, 1]
     and one.seen.shelf.cards[9].is_starred
 }
 
@@ -71,7 +63,7 @@ test "but it doesn't keep one that another window deleted" {
   other.make(Change.delete(at(0, "delete"), old_card(1)))
   other.pour(at(0, "pour"))
   one.hear(other.seen)
-  expect numbers(one.seen) == [11, 10, 9, 8, 7, 6, 5, 4, 3, 2]
+  expect numbers(one.seen.shelf) == [11, 10, 9, 8, 7, 6, 5, 4, 3, 2]
 }
 
 test "a window that sleeps for any time doesn't make its card twice, and old receipts go" {

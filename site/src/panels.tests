@@ -3,17 +3,12 @@
 import random
 import test_tabs { BoundingBox, BrowserTab, becomes_true, css, wait }
 import ./dot
-import ./helpers { plain_pour }
+import ./helpers/pixels { color_of, draw, is_lit }
+import ./helpers/samples { plain_pour }
 import ./helpers/tabs { counts, open_page }
 import ./units { Point, point }
 
 with test_tabs
-
-// The wall is a dark blue, so anything with much red or green in it is in front of the wall.
-fn is_lit(tab: BrowserTab, x: F64, y: F64) -> Bool {
-  color = tab.color_at(css("canvas"), x, y)
-  max(color.r, color.g) > 85
-}
 
 // The pixel at the middle of the floor's edge, and how many pixels a link takes.
 data Framing { origin: Point, scale: F64 }
@@ -22,29 +17,27 @@ fn Framing.pixel(self, at: Point) -> Point { @origin + point(at.x, -at.y) * @sca
 
 // Draws the picture. The floor's edge is the brightest line under the jar, and the stand's pole is
 // the first thing to the left of that.
-fn look(tab: BrowserTab) -> Framing {
-  tab.set_gpu_drawing(true)
-  wait(140ms)
-  tab.set_gpu_drawing(false)
+fn find_room(tab: BrowserTab) -> Framing {
+  draw(tab)
   canvas = tab.bounding_box(css("canvas"))
   middle = canvas.width / 2.0
   rows =
     List.filled_by((canvas.height / 4.0).to_int_clamped(1, 999), k => canvas.height * 0.63 + F64(k))
-  edge = rows.max_by(y => tab.color_at(css("canvas"), middle - 50.0, y).b) else panic("no rows")
+  edge = rows.max_by(y => color_of(tab, point(middle - 50.0, y)).b) else panic("no rows")
   var pole = middle - 50.0
-  while not is_lit(tab, pole, edge - 22.0) { pole -= 1.0 }
+  while not is_lit(color_of(tab, point(pole, edge - 22.0))) { pole -= 1.0 }
   Framing { origin: point(middle, edge), scale: (middle - pole) / 70.0 }
 }
 
 // Anything that runs through a box crosses its top or its bottom, and is at least 2 pixels wide.
-fn is_crossed(tab: BrowserTab, box: BoundingBox) -> Bool {
+fn is_box_crossed(tab: BrowserTab, box: BoundingBox) -> Bool {
   across = List.filled_by((box.width / 2.0).to_int_clamped(0, 999), k => box.x + F64(k * 2))
-  across.any(x => is_lit(tab, x, box.y) or is_lit(tab, x, box.y + box.height))
+  across.any(x => [box.y, box.y + box.height].any(y => is_lit(color_of(tab, point(x, y)))))
 }
 
 fn expect_clear(tab: BrowserTab, framing: Framing) {
   expect tab.bounding_boxes(css(".controls > *")).all(box => box.y > framing.origin.y + 1.0)
-  expect not is_crossed(tab, tab.bounding_box(css(".counts")))
+  expect not is_box_crossed(tab, tab.bounding_box(css(".counts")))
 }
 
 // A finger can't be put down on the canvas where something covers it.
@@ -67,7 +60,7 @@ test "on a phone, nothing covers the pile, and a finger can carry the glowing en
   tab = open_page(size: phones[each(0..6)], has_gpu: true, has_touch: true)
   tab.tap("Tug")
   wait(70s)
-  framing = look(tab)
+  framing = find_room(tab)
   expect_clear(tab, framing)
 
   slide(tab, framing, [point(80, 56), point(70, 12)])
@@ -95,7 +88,7 @@ test "in any window, the controls are below the floor, and nothing runs through 
     (short, long) = (320 + dice.below(320), 568 + dice.below(400))
     (width, height) = if round % 3 == 0 { (short, long) } else { (long, short) }
     tab.resize(width, height)
-    expect_clear(tab, look(tab))
+    expect_clear(tab, find_room(tab))
 
     // Each control is in sight, and at least as large as in the smallest window.
     for k, box in tab.bounding_boxes(targets) {

@@ -1,7 +1,7 @@
 // Two windows that save at the same moment. A test's tabs hear each other at once, so these are in
 // two browsers, and the tests carry what's saved between them.
 import test_tabs { BrowserTab, wait }
-import ./helpers { sample_pour, saved_samples, shelf_in, shelf_text }
+import ./helpers/samples { sample_pour, sample_shelf, saved_samples, shelf_text }
 import ./helpers/tabs { listed, open_shelf, pile_colors, reload_shelf }
 import ./shelf { Deleted, Shelf }
 
@@ -108,7 +108,7 @@ test "any two changes that are saved together end as if made in turn, in an orde
 
   // The shelf is full, and has one star to spare. One window can undo a starred card, and the other
   // a plain one.
-  var start = shelf_in(saved_samples(10))
+  var start = sample_shelf(10)
   for number in 4..=10 { start.set_star(number, true) }
   (one, other) = open_both(shelf_text(start))
   one.click("Delete pour 4")

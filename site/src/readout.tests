@@ -1,8 +1,8 @@
 import random
-import ./helpers { in_window }
+import ./helpers/worlds { move_to, press_at }
+import ./jar
 import ./units { point }
 import ./world { Order }
-import ./jar
 
 const frame = 1.0 / 60.0
 
@@ -36,12 +36,12 @@ test "in any room, the page asks for laying once the pour has its card, and not 
 }
 
 // Takes hold of the tail or any other bead, moves it, or lets it go, or lays for a moment.
-fn meddle(edit world: World, edit dice: random.Rng) {
+fn meddle_at_the_end(edit world: World, edit dice: random.Rng) {
   places = world.chain.places(world.jar.pose())
   match dice.below(6) {
-    0 => world.obey(:press(in_window(world, places[2999])))
-    1 => world.obey(:press(in_window(world, places[2900 + dice.below(100)])))
-    2 => world.obey(:move(in_window(world, point(dice.float() * 80.0, dice.float() * 60.0))))
+    0 => world.obey(press_at(world, places[2999]))
+    1 => world.obey(press_at(world, places[2900 + dice.below(100)]))
+    2 => world.obey(move_to(world, point(dice.float() * 80.0, dice.float() * 60.0)))
     3 => if world.stage() != :laying { world.obey(:release) }
     4 => world.obey(:flick)
     else => for order in [Order.lay, Order.let_go] { world.obey(order) }
@@ -54,7 +54,7 @@ test "whatever is done at the end of a pour, the hint names the end only if it's
   world.obey(:tug)
   while world.chain.ledger.in_jar > 100 { world.advance(frame) }
   for _ in 0..40 * 60 {
-    if dice.below(90) == 0 { meddle(edit world, edit dice) }
+    if dice.below(90) == 0 { meddle_at_the_end(edit world, edit dice) }
     world.advance(frame)
     if hint_in(world).contains("glowing end") {
       is_there = world.chain.ledger.on_floor == 3000 or world.chain.ledger.in_jar == 3000
@@ -72,8 +72,8 @@ test "if beads are still in flight 20 seconds after the jar emptied, the page go
   while world.chain.ledger.in_jar > 0 { world.advance(frame) }
   holds_tail = each(true, false)
   held = world.chain.bead(if holds_tail { 2999 } else { 2960 }) else panic("it has landed")
-  world.obey(:press(in_window(world, held.at)))
-  world.obey(:move(in_window(world, point(40, 70))))
+  world.obey(press_at(world, held.at))
+  world.obey(move_to(world, point(40, 70)))
   world.advance(19.9)
   expect hint_for(world) == :landing and not asks_for_laying(world)
   world.advance(0.2)
@@ -95,10 +95,10 @@ fn hanging() -> World {
   var world = World.new()
   world.obey(:set_stiffness(0))
   path = [world.chain.source(world.jar.pose()), point(-30, 103), point(-15, 100), point(-12, 92)]
-  world.obey(:press(in_window(world, path[0])))
+  world.obey(press_at(world, path[0]))
   for leg in 1..path.size {
     for k in 1..=120 {
-      world.obey(:move(in_window(world, path[leg - 1].mix(path[leg], F64(k) / 120.0))))
+      world.obey(move_to(world, path[leg - 1].mix(path[leg], F64(k) / 120.0)))
       world.advance(frame)
     }
   }

@@ -1,10 +1,10 @@
 import random
-import ./helpers { in_window, next_frame }
+import ./helpers/checks { next_frame }
+import ./helpers/worlds { move_to, press_at }
 import ./units { point }
 import ./world { Order, World }
 
-// Runs the world for a while, in which no pour may be recorded.
-fn run(edit world: World, seconds: Int) {
+fn run_with_no_card(edit world: World, seconds: Int) {
   for _ in 0..seconds * 60 {
     next_frame(edit world)
     expect world.take_pour() is none
@@ -12,7 +12,7 @@ fn run(edit world: World, seconds: Int) {
 }
 
 // Runs until every bead is on the floor, with a tug if the chain stops.
-fn pour_out(edit world: World, frame: F64 = 1.0 / 60.0) -> Pour? {
+fn finish_pour(edit world: World, frame: F64 = 1.0 / 60.0) -> Pour? {
   deadline = world.time + 200.0
   while world.chain.ledger.on_floor < bead_count {
     expect world.take_pour() is none and world.time < deadline
@@ -24,7 +24,7 @@ fn pour_out(edit world: World, frame: F64 = 1.0 / 60.0) -> Pour? {
 }
 
 fn whole_pour(edit world: World, frame: F64 = 1.0 / 60.0) -> Pour {
-  pour_out(edit world, frame: frame) else panic("the pour wasn't recorded")
+  finish_pour(edit world, frame: frame) else panic("the pour wasn't recorded")
 }
 
 fn expect_figures(pour: Pour, usual: Int, best: Int, seconds: Int) {
@@ -34,7 +34,7 @@ fn expect_figures(pour: Pour, usual: Int, best: Int, seconds: Int) {
 
 test "a plain pour is recorded once, with its arches, its time, its setup and its pile" {
   var world = World.new()
-  run(edit world, 6)
+  run_with_no_card(edit world, 6)
   pour = whole_pour(edit world)
   expect_figures(pour, usual: 38, best: 50, seconds: 38)
   expect pour.setup.jar.height == 74.0 and pour.setup.jar.tilt == 0.2 and not pour.has_changed
@@ -43,7 +43,7 @@ test "a plain pour is recorded once, with its arches, its time, its setup and it
     == [("pulley", point(68, 82)), ("peg", point(80, 56)), ("peg", point(58, 108))]
 
   // Even in a pile that has settled, the top few beads are drawn a little off their spots.
-  run(edit world, 5)
+  run_with_no_card(edit world, 5)
   for number, drawn_at in world.chain.places(world.jar.pose()) {
     kept_at = dot.place(pour.pile[number])
     expect (kept_at - world.chain.on_floor.spots[number]).length() < 0.01
@@ -59,7 +59,7 @@ test "slow motion changes nothing in the record" {
 test "a high jar has taller arches and a quicker pour, and a limp chain has no arch" {
   var high = World.new(), limp = World.new()
   high.obey(:set_height(100.0))
-  run(edit high, 3)
+  run_with_no_card(edit high, 3)
   pour = whole_pour(edit high)
   expect_figures(pour, usual: 55, best: 65, seconds: 32)
   expect pour.setup.jar.height.is_near(100.0, 1e-6) and not pour.has_changed
@@ -77,8 +77,6 @@ fn pour_with(orders: fn(World) -> List<Order>, after_beads: Int) -> Pour {
   whole_pour(edit world)
 }
 
-fn press_at(world: World, at: units.Point) -> Order { :press(in_window(world, at)) }
-
 fn changes(world: World) -> List<List<Order>> {
   [
     [:set_height(100.0)],
@@ -88,8 +86,8 @@ fn changes(world: World) -> List<List<Order>> {
     [:set_stiffness(0), :set_stiffness(100)],
     [:add_peg(:peg)],
     [:clear_pegs],
-    [press_at(world, point(80, 56)), :move(in_window(world, point(81, 56))), :release],
-    [press_at(world, point(80, 56)), :move(in_window(world, point(80, -8))), :release],
+    [press_at(world, point(80, 56)), move_to(world, point(81, 56)), :release],
+    [press_at(world, point(80, 56)), move_to(world, point(80, -8)), :release],
     [press_at(world, world.chain.flying[60].at), :release],
   ]
 }
@@ -132,7 +130,7 @@ test "a flick, a setting that's set as it was, and a press that moves nothing ar
 test "nor are pegs that draw into the wall" {
   var world = World.new(), has_drawn_in = false
   world.obey(:add_peg(:pulley))
-  run(edit world, 1)
+  run_with_no_card(edit world, 1)
   world.obey(:tug)
   while world.chain.ledger.in_jar > 600 {
     next_frame(edit world)
@@ -145,14 +143,14 @@ test "nor are pegs that draw into the wall" {
 test "a pour isn't recorded once laying has begun, however briefly, but the next whole one is" {
   var world = World.new()
   world.obey(:tug)
-  run(edit world, 15)
+  run_with_no_card(edit world, 15)
   world.obey(:lay)
-  run(edit world, each(0, 3))
+  run_with_no_card(edit world, each(0, 3))
   world.obey(:let_go)
-  expect pour_out(edit world) is none
+  expect finish_pour(edit world) is none
 
   world.obey(:lay)
-  run(edit world, 25)
+  run_with_no_card(edit world, 25)
   expect world.chain.ledger.in_jar == bead_count
   expect 30 < whole_pour(edit world).seconds < 46
 }
@@ -160,11 +158,11 @@ test "a pour isn't recorded once laying has begun, however briefly, but the next
 test "an end that's dropped back into the jar is no part of the next pour" {
   var world = World.new()
   world.obey(press_at(world, world.chain.source(world.jar.pose())))
-  world.obey(:move(in_window(world, point(-36, 105))))
-  run(edit world, 10)
+  world.obey(move_to(world, point(-36, 105)))
+  run_with_no_card(edit world, 10)
   expect world.chain.ledger.in_jar < bead_count
   world.obey(:release)
-  run(edit world, 5)
+  run_with_no_card(edit world, 5)
   expect world.chain.ledger.in_jar == bead_count
   expect (whole_pour(edit world).seconds - 38).abs() <= 4
 }
@@ -174,11 +172,11 @@ test "lifting the tail off the finished pile and dropping it doesn't end the pou
   _ = whole_pour(edit world)
   end = world.chain.source(world.jar.pose())
   world.obey(press_at(world, end))
-  world.obey(:move(in_window(world, end + point(0, 20))))
-  run(edit world, 2)
+  world.obey(move_to(world, end + point(0, 20)))
+  run_with_no_card(edit world, 2)
   expect world.chain.ledger.on_floor < bead_count
   world.obey(:release)
-  run(edit world, 5)
+  run_with_no_card(edit world, 5)
   expect world.chain.ledger.on_floor == bead_count
 }
 
@@ -200,7 +198,7 @@ fn is_drawn_from(outline: Outline, moment: Moment) -> Bool {
     and outline.strand == moment.strand.map(dot.of)
 }
 
-fn meddle(edit world: World, edit dice: random.Rng) {
+fn meddle_midway(edit world: World, edit dice: random.Rng) {
   match dice.below(6) {
     0 => world.obey(:set_height(60.0 + dice.float() * 40.0))
     1 => world.obey(:set_tilt(dice.float() * 0.4))
@@ -220,7 +218,7 @@ test "through random meddling, the record agrees with a model that keeps every m
   while world.chain.ledger.on_floor < bead_count {
     expect world.take_pour() is none and world.time < 300.0
     if world.chain.ledger.in_jar is 100..=2700 and dice.below(1500) == 0 {
-      meddle(edit world, edit dice)
+      meddle_midway(edit world, edit dice)
     }
 
     if world.hand.job is :hold(_) and dice.below(500) == 0 { world.obey(:release) }

@@ -1,7 +1,5 @@
 import random
-import ./helpers { sample_pour }
-
-fn numbers(shelf: Shelf) -> List<Int> { shelf.cards.map(card => card.number) }
+import ./helpers/samples { numbers, sample_pour, sample_shelf }
 
 fn starred(shelf: Shelf) -> List<Int> {
   shelf.cards.filter(card => card.is_starred).map(card => card.number)
@@ -11,14 +9,8 @@ fn add_next(edit shelf: Shelf, compared: Int? = none) {
   shelf.add(sample_pour(shelf.made + 1), :carnival, compared)
 }
 
-fn ten_cards() -> Shelf {
-  var shelf = Shelf.new()
-  for _ in 0..10 { add_next(edit shelf) }
-  shelf
-}
-
 test "an eleventh card pushes out the oldest that's neither starred nor being compared" {
-  var shelf = ten_cards()
+  var shelf = sample_shelf(10)
   shelf.set_star(1, true)
   shelf.set_star(3, true)
   add_next(edit shelf, compared: 2)
@@ -32,7 +24,7 @@ test "an eleventh card pushes out the oldest that's neither starred nor being co
 }
 
 test "a ninth card can't be starred, so there's always one to push out" {
-  var shelf = ten_cards()
+  var shelf = sample_shelf(10)
   for number in 1..=9 { shelf.set_star(number, true) }
   expect starred(shelf) == [8, 7, 6, 5, 4, 3, 2, 1]
   add_next(edit shelf, compared: 9)
@@ -48,7 +40,7 @@ fn must_delete(edit shelf: Shelf, number: Int) -> Deleted {
 }
 
 test "any card that's deleted and put back leaves the shelf as it was, and comes back only once" {
-  var shelf = ten_cards()
+  var shelf = sample_shelf(10)
   for number in 2..=9 { shelf.set_star(number, true) }
   before = copy shelf
   deleted = must_delete(edit shelf, each(1..=10))
@@ -57,7 +49,7 @@ test "any card that's deleted and put back leaves the shelf as it was, and comes
 }
 
 test "on a full shelf, even the oldest card comes back, and spares the starred and the compared" {
-  var shelf = ten_cards()
+  var shelf = sample_shelf(10)
   deleted = must_delete(edit shelf, 1)
   expect shelf.next_to_go(none) is none
   add_next(edit shelf)
@@ -67,7 +59,7 @@ test "on a full shelf, even the oldest card comes back, and spares the starred a
 }
 
 test "a starred card waits for a star to be spare, and pushes nothing out meanwhile" {
-  var shelf = ten_cards()
+  var shelf = sample_shelf(10)
   shelf.set_star(1, true)
   deleted = must_delete(edit shelf, 1)
   add_next(edit shelf)
@@ -82,7 +74,7 @@ test "a starred card waits for a star to be spare, and pushes nothing out meanwh
 }
 
 test "a card can't come back to a shelf whose numbers have started again" {
-  var lost = ten_cards(), shelf = Shelf.new()
+  var lost = sample_shelf(10), shelf = Shelf.new()
   deleted = must_delete(edit lost, 2)
   for _ in 0..each(0..=3) { shelf.add(sample_pour(0), :ember, none) }
   before = copy shelf
@@ -147,7 +139,7 @@ test "through random use, the shelf agrees with two plain sets of numbers" {
 }
 
 test "a card goes by its stamp whatever its number, or by its number if it has no stamp" {
-  var shelf = ten_cards()
+  var shelf = sample_shelf(10)
   (ours, theirs) = (Stamp { ms: 5, id: "ours" }, Stamp { ms: 5, id: "theirs" })
   for stamp in [theirs, ours] { shelf.add(sample_pour(0), :ember, none, stamp: stamp) }
   expect shelf.find_named(Name { number: 11, stamp: ours })?.number == 12

@@ -1,8 +1,8 @@
 import random
-import ./helpers { next_frame }
+import ./helpers/checks { next_frame }
+import ./helpers/worlds { in_window }
 import ./jar { Jar, Setting }
 import ./units { point }
-import ./world { World }
 
 // A strand from the highest jar, which is flung higher than the world's own view ever goes.
 fn flung(top: Point, tilt: F64 = 0.2) -> Outline {
@@ -36,20 +36,14 @@ test "in any window, all of an outline is in sight within three seconds, and the
   expect viewpoint.shown(own) == own
 }
 
-// The point of a camera's window that shows a place in the room.
-fn seen_at(shown: Camera, at: Point) -> Point {
-  corner = shown.to_room(point(0, 0))
-  (at - corner) / (shown.to_room(point(1, 1)) - corner)
-}
-
 test "in a view that has drawn back, a drag takes what's seen under it to where it's seen to go" {
   var world = World.new()
   world.camera.aspect = each(0.5, 1.6)
   var viewpoint = settled_on(flung(point(129, 220)))
   shown = viewpoint.shown(world.camera)
   for order in [
-    Order.press(seen_at(shown, point(80, 56))),
-    :move(seen_at(shown, point(120, 200))),
+    Order.press(in_window(shown, point(80, 56))),
+    :move(in_window(shown, point(120, 200))),
   ] {
     world.obey(viewpoint.translate(order, world.camera))
   }
@@ -60,7 +54,7 @@ test "in a view that has drawn back, a drag takes what's seen under it to where 
 test "a press on the outline catches nothing" {
   var world = World.new()
   var viewpoint = settled_on(flung(point(10, 180)))
-  at = seen_at(viewpoint.shown(world.camera), each(point(10, 180), point(-40, 115)))
+  at = in_window(viewpoint.shown(world.camera), each(point(10, 180), point(-40, 115)))
   world.obey(viewpoint.translate(:press(at), world.camera))
   next_frame(edit world)
   expect not world.has_something_to_grab() and world.chain.ledger.in_jar == 3000
@@ -98,8 +92,8 @@ fn any_page(edit dice: random.Rng) -> Page {
 
 test "however the views move, the hand is at the place that's shown under the pointer" {
   var dice = random.new(each(0..24)), page = any_page(edit dice)
-  page.play([:press(seen_at(page.shown(), page.world.chain.source(page.world.jar.pose())))])
-  var pointer = seen_at(page.shown(), point(-35, 125))
+  page.play([:press(in_window(page.shown(), page.world.chain.source(page.world.jar.pose())))])
+  var pointer = in_window(page.shown(), point(-35, 125))
   page.play([:move(pointer)])
   for _ in 0..360 {
     var orders = List<Order>()
@@ -122,7 +116,7 @@ test "however the views move, the hand is at the place that's shown under the po
 test "a comparison that starts or ends neither moves what's held nor slides it from the pointer" {
   var dice = random.new(each(0..8)), page = any_page(edit dice)
   held = each(page.world.chain.source(page.world.jar.pose()), point(80, 56), point(-40, 78))
-  pointer = seen_at(page.shown(), held)
+  pointer = in_window(page.shown(), held)
   page.play([:press(pointer)])
   var twin = copy page
   for _ in 0..6 {

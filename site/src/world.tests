@@ -1,32 +1,8 @@
 import math
 import random
-import ./helpers { in_window, next_frame }
+import ./helpers/checks { next_frame }
+import ./helpers/worlds { carry, drag, in_window, loose_end, move_to, press_at, run }
 import ./ledger { bead_count }
-import ./units { point }
-
-fn run(edit world: World, seconds: F64) {
-  for _ in 0..(seconds * 60.0).round().to_int_clamped() { next_frame(edit world) }
-}
-
-// Presses at the first place, and moves on to each of the others in half a second.
-fn carry(edit world: World, path: [Point]) {
-  world.obey(:press(in_window(world, path[0])))
-  for leg in 1..path.size {
-    for k in 1..=30 {
-      world.obey(:move(in_window(world, path[leg - 1].mix(path[leg], F64(k) / 30.0))))
-      next_frame(edit world)
-    }
-  }
-}
-
-fn drag(edit world: World, path: [Point]) {
-  carry(edit world, path)
-  world.obey(:release)
-}
-
-fn loose_end(world: World) -> Point {
-  world.chain.loose_end(world.jar.pose()) else panic("part of the chain is in flight")
-}
 
 fn pouring() -> World {
   var world = World.new()
@@ -102,8 +78,8 @@ test "holding the head while the rest pours out doesn't fill the air with slack"
   world.obey(:tug)
   run(edit world, 1.8)
   head = world.chain.bead(0) else panic("the head has landed")
-  world.obey(:press(in_window(world, head.at)))
-  world.obey(:move(in_window(world, point(70, 40))))
+  world.obey(press_at(world, head.at))
+  world.obey(move_to(world, point(70, 40)))
   for _ in 0..20 {
     run(edit world, 1.0)
     expect world.chain.ledger.in_flight < 600
@@ -194,7 +170,7 @@ test "the fountain outlasts a jar that's raised and tilted, and the view keeps a
 }
 
 fn is_in_view(world: World, at: Point) -> Bool {
-  seen = in_window(world, at)
+  seen = in_window(world.camera, at)
   0.0 < seen.x < 1.0 and 0.0 < seen.y < 1.0
 }
 
@@ -297,9 +273,9 @@ fn bending_near(world: World, at: Point) -> F64 {
 test "brushing the arch leaves a wiggle that hangs there while the beads race through it" {
   var brushed = pouring(), calm = pouring()
   at = (flick.near_top(brushed.chain) else panic("there's no arch")).at
-  brushed.obey(:move(in_window(brushed, at - point(4, -4))))
+  brushed.obey(move_to(brushed, at - point(4, -4)))
   expect brushed.flick is none
-  brushed.obey(:move(in_window(brushed, at + point(4, -4))))
+  brushed.obey(move_to(brushed, at + point(4, -4)))
   in_jar = brushed.chain.ledger.in_jar
 
   run(edit brushed, 1.0)
@@ -314,7 +290,11 @@ fn somewhere(world: World, edit dice: random.Rng) -> Point {
     + world.pegs.flat_map(peg => List.filled(20, peg.at))
     + List.filled(40, world.chain.loose_end(world.jar.pose()) else world.jar.pose().origin)
   anywhere = point(dice.float(), dice.float())
-  if dice.below(2) == 0 { anywhere } else { in_window(world, places[dice.below(places.size)]) }
+  if dice.below(2) == 0 {
+    anywhere
+  } else {
+    in_window(world.camera, places[dice.below(places.size)])
+  }
 }
 
 fn any_order(world: World, edit dice: random.Rng) -> Order {
@@ -336,7 +316,7 @@ fn any_order(world: World, edit dice: random.Rng) -> Order {
 test "the pointer doesn't offer to grab the jar while the chain is being laid in" {
   var world = pouring()
   world.obey(:lay)
-  world.obey(:move(in_window(world, point(-40, 80))))
+  world.obey(move_to(world, point(-40, 80)))
   expect not world.has_something_to_grab()
 }
 
@@ -405,7 +385,7 @@ fn laid_roughly(seed: Int) -> World {
     world.obey(match dice.below(6) {
       0 => :set_height(dice.float() * 140.0)
       1 => :set_tilt(dice.float() - 0.3)
-      else => :move(in_window(world, over_jar))
+      else => move_to(world, over_jar)
     })
 
     for _ in 0..1 + dice.below(10) {
@@ -438,10 +418,8 @@ fn sweep(seconds: F64, reach: F64 = 20.0, each_way: F64 = 0.5) -> Point? {
 }
 
 // Moves the pointer to one of the jar's own places, if there is one.
-fn point_at(edit world: World, place: Point?) {
-  if place is some(at) {
-    world.obey(:move(in_window(world, world.jar.pose().to_room(at))))
-  }
+fn point_over_jar(edit world: World, place: Point?) {
+  if place is some(at) { world.obey(move_to(world, world.jar.pose().to_room(at))) }
 }
 
 // How many seconds a laying took until there were 100 beads in the jar, and until all were.
@@ -453,7 +431,7 @@ fn time_laying(edit world: World, pointer_at: fn(F64) -> Point?) -> LayingTimes 
   expect world.stage() == :laying
   var seconds = 0.0, to_hundred = 0.0
   while world.chain.ledger.in_jar < bead_count and seconds < 40.0 {
-    point_at(edit world, pointer_at(seconds))
+    point_over_jar(edit world, pointer_at(seconds))
     is_short = world.chain.ledger.in_jar < 100
     next_frame(edit world)
     seconds += 1.0 / 60.0
@@ -582,7 +560,7 @@ test "once the chain is running in, the hand keeps up with a sweep" {
     side = if crossing % 2 == 0 { 1.0 } else { -1.0 }
     for frame in 0..(each_way * 60.0).to_int_clamped() {
       seconds = F64(crossing) * each_way + F64(frame) / 60.0
-      point_at(edit world, sweep(seconds, each_way: each_way))
+      point_over_jar(edit world, sweep(seconds, each_way: each_way))
       next_frame(edit world)
       reached = max(reached, world.jar.pose().from_room(world.hand.at).x * side)
     }
@@ -598,7 +576,7 @@ test "the head falls back inside the jar, even if the pointer is off to one side
   world.obey(:tug)
   run(edit world, 0.08)
   world.obey(:lay)
-  world.obey(:move(in_window(world, world.jar.pose().to_room(point(each(-20.0, 20.0), 55)))))
+  world.obey(move_to(world, world.jar.pose().to_room(point(each(-20.0, 20.0), 55))))
   run(edit world, 6.0)
   expect world.chain.ledger.in_jar == bead_count
 }

@@ -1,4 +1,4 @@
-import ../helpers { sample_pour }
+import ../helpers/samples { sample_pour }
 import ../pour { Pour }
 import ../threading { Threading }
 

@@ -1,21 +1,8 @@
-// The world's tests all move it on by `next_frame`, so what's expected here holds through them all.
-import ./archive
-import ./dot
-import ./jar { Pose, Setting }
-import ./journal { Shared }
-import ./pegs { Placing }
-import ./pile { Pile }
-import ./pour { Outline, Pour }
-import ./setup { Setup }
-import ./shelf { Shelf }
-import ./units { Point, bead_radius, point }
-import ./world { World }
-
-// The point of the window that shows a place in the room.
-pub fn in_window(world: World, at: Point) -> Point {
-  corner = world.camera.to_room(point(0, 0))
-  (at - corner) / (world.camera.to_room(point(1, 1)) - corner)
-}
+// What has to hold in every frame. It's checked wherever a test moves the world on by `next_frame`.
+import ../jar { Pose }
+import ../pile { Pile }
+import ../units { Point, bead_radius, point }
+import ../world { World }
 
 // Moves the world on by a sixtieth of a second.
 pub fn next_frame(edit world: World) {
@@ -134,55 +121,4 @@ pub fn expect_surface_on_beads(pile: Pile) {
 
   // The surface is where the next bead would rest, a layer up, and the turn of a fold sticks out.
   if covered >= 20 { expect -1.2 < total / F64(covered) < 0.6 }
-}
-
-// A made-up pour, whose figures and pile are told from any other's by `mark`.
-pub fn sample_pour(mark: Int) -> Pour {
-  setting = Setting { height: 60.0 + F64(mark), tilt: 0.2 }
-  Pour {
-    pile: List.filled_by(3000, k => dot.of(point(F64(k % 100 + mark), F64(k / 100) + 0.48))),
-    usual_arch: 20 + mark,
-    best_arch: 40 + mark,
-    seconds: 30 + mark,
-    setup: Setup { jar: setting, stiffness: 80, pegs: [Placing { kind: :peg, at: point(30, 50) }] },
-    has_changed: mark % 2 == 0,
-    outline: Outline { jar: setting, strand: [dot.of(point(-30, 100)), dot.of(point(-30, 99))] },
-  }
-}
-
-// The pour that a tug gives on a fresh page.
-pub fn plain_pour() -> Pour {
-  var world = World.new()
-  world.obey(:tug)
-  for _ in 0..45 * 60 { world.advance(1.0 / 60.0) }
-  world.take_pour() else panic("the pour isn't over")
-}
-
-// The same from the highest jar.
-pub fn high_pour() -> Pour {
-  var world = World.new()
-  world.obey(:set_height(jar.highest))
-  world.advance(3.0)
-  world.obey(:tug)
-  world.advance(45.0)
-  world.take_pour() else panic("the pour isn't over")
-}
-
-// What the browser keeps for a shelf, and back.
-pub fn shelf_text(shelf: Shelf) -> Text { archive.write(Shared { shelf }) }
-
-pub fn shelf_in(text: Str) -> Shelf { archive.read(text).shelf }
-
-// What the browser keeps for a shelf that has just this pour, as card 1.
-pub fn saved_card(kept: Pour) -> Text {
-  var cards = Shelf.new()
-  cards.add(kept, :carnival, none)
-  shelf_text(cards)
-}
-
-// The same for this many made-up pours.
-pub fn saved_samples(count: Int) -> Text {
-  var samples = Shelf.new()
-  for mark in 1..=count { samples.add(sample_pour(mark), :carnival, none) }
-  shelf_text(samples)
 }
