@@ -1,5 +1,6 @@
 // What has to hold in every frame. It's checked wherever a test moves the world on by `next_frame`.
 import ../jar { Pose }
+import ../ledger { bead_count }
 import ../pile { Pile }
 import ../units { Point, bead_radius, point }
 import ../world { World }
@@ -121,4 +122,12 @@ pub fn expect_surface_on_beads(pile: Pile) {
 
   // The surface is where the next bead would rest, a layer up, and the turn of a fold sticks out.
   if covered >= 20 { expect -1.2 < total / F64(covered) < 0.6 }
+}
+
+// A link that's any longer than this could reach right through the jar's wall.
+pub const breaking_length = 2.3
+
+pub fn widest_gap(world: World) -> F64 {
+  places = world.chain.places(world.jar.pose())
+  List.filled_by(bead_count - 1, k => (places[k + 1] - places[k]).length()).max() else 0.0
 }

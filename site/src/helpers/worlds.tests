@@ -1,8 +1,11 @@
 // Runs a world with no page, and does to it what a viewer would.
+import random
 import ../camera { Camera }
+import ../jar
+import ../ledger { bead_count }
 import ../units { Point, point }
 import ../world { Order, World }
-import ./checks { next_frame }
+import ./checks { breaking_length, next_frame, widest_gap }
 
 // The point of a camera's window that shows a place in the room. The tests work this out for
 // themselves, and don't ask `Camera.from_room`.
@@ -38,4 +41,52 @@ pub fn drag(edit world: World, path: [Point]) {
 
 pub fn loose_end(world: World) -> Point {
   world.chain.loose_end(world.jar.pose()) else panic("part of the chain is in flight")
+}
+
+pub fn pouring() -> World {
+  var world = World.new()
+  world.obey(:tug)
+  run(edit world, 7.0)
+  world
+}
+
+// Each end of the jar's height and of its tilt comes up one time in six.
+pub fn set_jar_anywhere(edit world: World, edit dice: random.Rng) {
+  world.obey(:set_height(jar.lowest + (dice.float() * 1.5 - 0.25) * (jar.highest - jar.lowest)))
+  world.obey(:set_tilt((dice.float() * 1.5 - 0.25) * jar.most_tilt))
+  run(edit world, 3.0)
+}
+
+// Sets the jar and a few pegs and pulleys anywhere, from the floor up.
+pub fn arrange(edit world: World, edit dice: random.Rng) {
+  world.obey(:set_height(jar.lowest + dice.float() * (jar.highest - jar.lowest)))
+  world.obey(:set_tilt(dice.float() * jar.most_tilt))
+  for _ in 0..dice.below(6) {
+    world.obey(:add_peg(if dice.below(3) == 0 { :peg } else { :pulley }))
+  }
+
+  for index in 0..world.pegs.size {
+    world.obey(:move_peg(index, point(dice.float() * 140.0 - 60.0, dice.float() * 135.0)))
+  }
+
+  run(edit world, 2.5)
+}
+
+// A snarl isn't over until the glass holds every bead again.
+fn is_in_snarl(world: World) -> Bool {
+  world.chain.ledger.in_flight > 520 or world.chain.shedding() > 0
+}
+
+// Runs until the whole chain is on the floor, which it has to be within this many seconds.
+pub fn pour_out(edit world: World, seconds: Int) {
+  var snarled_for = 0.0
+  for _ in 0..seconds * 10 {
+    if world.chain.ledger.on_floor == bead_count { break }
+    run(edit world, 0.1)
+    snarled_for = if is_in_snarl(world) { snarled_for + 0.1 } else { 0.0 }
+    expect snarled_for < 10.0 and world.chain.ledger.in_flight < 1200
+    expect widest_gap(world) < breaking_length
+  }
+
+  expect world.chain.ledger.on_floor == bead_count
 }
