@@ -1,114 +1,128 @@
-// Where the controls and the heading lie on the picture. These tests find the room by looking at
-// it.
-import random
-import test_tabs { BoundingBox, BrowserTab, becomes_true, css, wait }
-import ./dot
-import ./helpers/pixels { color_of, draw, is_lit }
-import ./helpers/samples { plain_pour }
-import ./helpers/tabs { counts, open_page }
-import ./units { Point, point }
+// The heading's counts, figures and hint, and which buttons are lit or disabled.
+import test_tabs { BrowserTab, becomes_true, css, wait }
+import ./helpers/room { open_room, point_at }
+import ./helpers/tabs { counts, full_jar, hint, how_to_get_one, listed, open_page, wait_for_pile }
+import ./jar { Jar }
+import ./units { point }
 
 with test_tabs
 
-// The pixel at the middle of the floor's edge, and how many pixels a link takes.
-data Framing { origin: Point, scale: F64 }
-
-fn Framing.pixel(self, at: Point) -> Point { @origin + point(at.x, -at.y) * @scale }
-
-// Draws the picture. The floor's edge is the brightest line under the jar, and the stand's pole is
-// the first thing to the left of that.
-fn find_room(tab: BrowserTab) -> Framing {
-  draw(tab)
-  canvas = tab.bounding_box(css("canvas"))
-  middle = canvas.width / 2.0
-  rows =
-    List.filled_by((canvas.height / 4.0).to_int_clamped(1, 999), k => canvas.height * 0.63 + F64(k))
-  edge = rows.max_by(y => color_of(tab, point(middle - 50.0, y)).b) else panic("no rows")
-  var pole = middle - 50.0
-  while not is_lit(color_of(tab, point(pole, edge - 22.0))) { pole -= 1.0 }
-  Framing { origin: point(middle, edge), scale: (middle - pole) / 70.0 }
-}
-
-// Anything that runs through a box crosses its top or its bottom, and is at least 2 pixels wide.
-fn is_box_crossed(tab: BrowserTab, box: BoundingBox) -> Bool {
-  across = List.filled_by((box.width / 2.0).to_int_clamped(0, 999), k => box.x + F64(k * 2))
-  across.any(x => [box.y, box.y + box.height].any(y => is_lit(color_of(tab, point(x, y)))))
-}
-
-fn expect_clear(tab: BrowserTab, framing: Framing) {
-  expect tab.bounding_boxes(css(".controls > *")).all(box => box.y > framing.origin.y + 1.0)
-  expect not is_box_crossed(tab, tab.bounding_box(css(".counts")))
-}
-
-// A finger can't be put down on the canvas where something covers it.
-fn slide(tab: BrowserTab, framing: Framing, path: [Point]) {
-  tab.finger_down(css("canvas"), framing.pixel(path[0]).x, framing.pixel(path[0]).y)
-  wait(140ms)
-  expect tab.count(css("canvas.can-grab")) == 1
-  for at in path[1..] {
-    tab.finger_move(css("canvas"), framing.pixel(at).x, framing.pixel(at).y)
-    wait(1s)
-  }
-
-  tab.finger_up()
-}
-
-const phones = [(844, 390), (667, 375), (568, 320), (360, 640), (320, 568), (390, 844)]
-
-test "on a phone, nothing covers the pile, and a finger can carry the glowing end over the jar" {
-  set_time_limit(10m)
-  tab = open_page(size: phones[each(0..6)], has_gpu: true, has_touch: true)
-  tab.tap("Tug")
-  wait(70s)
-  framing = find_room(tab)
-  expect_clear(tab, framing)
-
-  slide(tab, framing, [point(80, 56), point(70, 12)])
-  slide(tab, framing, [point(70, 12), point(80, 56)])
-  end = dot.place(plain_pour().pile[2999])
-  slide(tab, framing, [end, point(30, 70), point(0, 120), point(-32, 116)])
-  expect becomes_true(6s, () => counts(tab).in_jar >= 100)
-
-  // No pulley has been added, so there's room for five more.
-  for _ in 0..4 { tab.press_in("Add a peg", "enter") }
-  wait(140ms)
-  expect not tab.is_disabled("Add a peg")
-}
-
-fn boxes(tab: BrowserTab) -> List<BoundingBox> { tab.bounding_boxes(css(".controls > *, .counts")) }
-
-test "in any window, the controls are below the floor, and nothing runs through the counts" {
-  set_time_limit(10m)
-  has_touch = each(true, false)
-  tab = open_page(size: (320, 568), has_gpu: true, has_touch: has_touch)
-  targets = css(".controls > button, .controls > label > input")
-  sizes = tab.bounding_boxes(targets)
-  var dice = random.new(Int(has_touch))
-  for round in 0..12 {
-    (short, long) = (320 + dice.below(320), 568 + dice.below(400))
-    (width, height) = if round % 3 == 0 { (short, long) } else { (long, short) }
-    tab.resize(width, height)
-    expect_clear(tab, find_room(tab))
-
-    // Each control is in sight, and at least as large as in the smallest window.
-    for k, box in tab.bounding_boxes(targets) {
-      expect box.x >= 0.0 and box.x + box.width <= F64(width) and box.y + box.height <= F64(height)
-      expect box.width >= sizes[k].width and box.height >= sizes[k].height
-    }
-
-    expect tab.bounding_boxes(css(".controls > button"))
-      .all(box => box.height >= (if has_touch { 44.0 } else { 32.0 }))
-  }
-}
-
-// The view goes by these, so it would jump under whatever is being held.
-test "no control or count moves as the words change" {
+test "the page counts every bead through a pour and back" {
   set_time_limit(4m)
-  tab = open_page(size: phones[each(0..6)], has_gpu: true, has_touch: true)
-  at_first = boxes(tab)
-  for label in ["Tug", "Lay it in"] {
-    tab.tap(label)
-    wait(2s)
-    expect boxes(tab) == at_first
+  tab = open_page(has_show: true)
+  expect tab.texts(css(".counts dt")) == ["in the jar", "in flight", "on the floor"]
+  expect counts(tab) == full_jar and tab.is_disabled("Lay it in")
+  expect tab.is_visible("Pull the glowing end over the rim, and let go.")
+
+  tab.click("Tug")
+  always(() => counts(tab).total() == 3000, () => wait(8s))
+  expect 2000 < counts(tab).in_jar < 2500 and 130 < counts(tab).in_flight < 260
+  expect tab.is_visible("Flick") and not tab.is_visible("Tug")
+
+  tab.click("Lay it in")
+  always(() => counts(tab).total() == 3000, () => wait(2s))
+  expect tab.is_visible("Let go")
+  expect becomes_true(15s, () => counts(tab) == full_jar)
+}
+
+test "the page counts the chain back in while the pointer goes to and fro over the jar" {
+  set_time_limit(4m)
+  tab = open_room()
+  tab.click("Tug")
+  wait(4s)
+  tab.click("Lay it in")
+  wait(130ms)
+  expect tab.has_text(css("header p"), "Move over the jar to shape the coil")
+  for crossing in 0..20 {
+    x = if crossing % 2 == 0 { 20.0 } else { -20.0 }
+    point_at(tab, Jar.new().pose().to_room(point(x, jar.depth + 16.0)))
+    wait(440ms)
   }
+
+  expect counts(tab) == full_jar
+}
+
+test "the figures give a stiff chain's pace and climb, and say when a limp one only slides" {
+  set_time_limit(4m)
+  tab = open_page(has_show: true)
+  tab.click("Tug")
+  wait(7s)
+  words = tab.texts(css(".figures"))[0].split(' ').list()
+  expect 70 < (words[0].to_int() else 0) < 120 and 25 < (words[4].to_int() else 0) < 55
+  expect words[1..4].join(" ") == "beads a second,"
+    and words[5..].join(" ") == "links above the rim"
+
+  tab.click("More")
+  tab.type("Stiffness", "0")
+  wait(6s)
+  expect tab.has_text(css(".figures"), "sliding over the rim")
+}
+
+test "slow motion slows the pour" {
+  set_time_limit(4m)
+  tab = open_page(has_show: true)
+  tab.click("Tug")
+  wait(4s)
+  tab.click("Slow")
+  before = counts(tab).in_jar
+  wait(2s)
+  expect 20 < before - counts(tab).in_jar < 50
+}
+
+fn lit_buttons(tab: BrowserTab) -> List<Text> { tab.texts(css(".controls .primary")) }
+
+fn tug_until_jar_is_empty(tab: BrowserTab) {
+  tab.click("Tug")
+  wait(30s)
+  expect becomes_true(5s, () => counts(tab).in_jar == 0)
+}
+
+test "Lay it in lights up only once the last beads have landed, and the pour has its card" {
+  set_time_limit(4m)
+  tab = open_page()
+  tug_until_jar_is_empty(tab)
+  if each(false, true) { tab.click("Slow") }
+  while counts(tab).on_floor != 3000 {
+    expect lit_buttons(tab).is_empty() and hint(tab) == "The last beads are landing."
+    wait(60ms)
+  }
+
+  expect lit_buttons(tab) == ["Lay it in"]
+  expect hint(tab) == "Carry the glowing end up over the jar to lay it back in."
+  for label in ["Lay it in", "Pours"] { tab.click(label) }
+  expect listed(tab) == [1]
+  expect tab.texts(css(".pour dd")) == ["38 links", "50 links", "38 seconds"]
+}
+
+test "Lay it in can be pressed while the last beads are landing, which gives up the card" {
+  set_time_limit(4m)
+  tab = open_page()
+  tug_until_jar_is_empty(tab)
+  wait(1s)
+  for label in ["Lay it in", "Pours"] { tab.click(label) }
+  wait(25s)
+  expect counts(tab).in_jar == 3000 and tab.is_visible(how_to_get_one)
+}
+
+test "after laying, Tug can be pressed only once the jar is full, and that pour gets its card" {
+  set_time_limit(4m)
+  tab = open_page()
+  tab.click("Tug")
+  wait(3s)
+  tab.click("Lay it in")
+  wait(1s)
+  is_slow = each(false, true)
+  if is_slow { tab.click("Slow") }
+  expect becomes_true(40s, () => not tab.is_visible("Let go"))
+  while tab.is_disabled("Tug") {
+    expect lit_buttons(tab).is_empty() and hint(tab) == "The last beads are dropping into the jar."
+    wait(60ms)
+  }
+
+  expect counts(tab).in_jar == 3000 and lit_buttons(tab) == ["Tug"]
+  tab.click("Tug")
+  if is_slow { tab.click("Slow") }
+  wait_for_pile(tab)
+  tab.click("Pours")
+  expect listed(tab) == [1]
 }

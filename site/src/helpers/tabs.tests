@@ -1,5 +1,7 @@
 // Opens the page in a test's tab, and reads back what it says.
 import test_tabs { BrowserTab, css, open_blank_tab, wait }
+import ../shelf { Card, Shelf }
+import ./samples { shelf_in }
 
 // A fresh page, with the show switched off unless it's asked for. `saved` is the shelf that the
 // browser has kept. The page runs without a GPU too, which is much quicker, and even with one it
@@ -86,4 +88,34 @@ pub fn pile_colors(tab: BrowserTab, card: Str = ".pour:first-child") -> List<(In
     color = tab.color_at(canvas, 77.0 + F64(k) * 3.0, 90.0)
     (color.r, color.g, color.b)
   })
+}
+
+pub fn hint(tab: BrowserTab) -> Text { tab.texts(css("header [role=status]"))[0] }
+
+pub fn figures(tab: BrowserTab) -> List<Text> { tab.texts(css(".figures")) }
+
+pub fn jar_height(tab: BrowserTab) -> Int {
+  tab.value("Jar height").to_int() else panic("no height")
+}
+
+pub const how_to_get_one = "No pours yet. Start with a full jar, give the chain a tug, and let all 3,000 beads reach the floor."
+
+// Makes a whole pour, and opens the shelf.
+pub fn make_a_pour(tab: BrowserTab) {
+  tab.press("escape")
+  if counts(tab).in_jar != 3000 {
+    tab.click("Lay it in")
+    wait(22s)
+  }
+
+  tab.click("Tug")
+  wait(1s)
+  wait_for_pile(tab)
+  tab.click("Pours")
+}
+
+// Stamps are random, so they're left out.
+pub fn saved_in(tab: BrowserTab) -> Shelf {
+  saved = shelf_in(tab.stored(:local, "pours") else panic("nothing was saved"))
+  Shelf.restored(saved.cards.map(card => Card { ..card, stamp: none }), saved.made)
 }
