@@ -2,7 +2,7 @@
 import random
 import test_tabs { BrowserTab, css, wait }
 import ./helpers/room { open_room, pixel_of, point_at }
-import ./helpers/tabs { counts, full_jar, jar_height, open_page }
+import ./helpers/tabs { card_figures, counts, full_jar, jar_height, open_page, plain_figures }
 
 with test_tabs
 
@@ -17,6 +17,27 @@ test "the show starts by itself, unless that's switched off" {
   (alone, switched_off) = (open_page(has_show: true), open_page())
   wait(7s)
   expect counts(alone).in_jar < 2900 and counts(switched_off) == full_jar
+}
+
+test "Slow stretches the show's wait for its first tug" {
+  set_time_limit(4m)
+  tab = open_page(has_show: true)
+  wait(190ms)
+  tab.click("Slow")
+  always(() => counts(tab) == full_jar, () => wait(18s))
+  wait(1800ms)
+  expect counts(tab).in_jar < 3000
+}
+
+test "at 5 frames a second, the world slows down and skips nothing" {
+  set_time_limit(4m)
+  tab = open_page()
+  tab.set_frame_rate(5)
+  for label in ["Tug", "Pours"] { tab.click(label) }
+  wait(106s)
+  expect counts(tab).on_floor < 3000
+  wait(4s)
+  expect counts(tab).on_floor == 3000 and card_figures(tab) == plain_figures
 }
 
 test "the pointer shows what it can grab" {

@@ -94,3 +94,11 @@ test "the receipts read back too, and damage to them costs no card" {
   expect read(write(shared)) == shared
   expect read(write(shared).replace("is_delete", "is_deleted")) == Shared { shelf: shared.shelf }
 }
+
+test "a receipt is saved under the names that it always had" {
+  (stamp, name) = (Stamp { ms: 5, id: "a" }, Name { number: 2, stamp: none })
+  expect json.encode(Line.receipts([
+    Receipt { stamp, removed: name, is_delete: true, spared: name },
+  ]))
+    == `{"receipts":[{"stamp":{"ms":5,"id":"a"},"removed":{"number":2},"is_delete":true,"spared":{"number":2}}]}`
+}

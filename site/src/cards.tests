@@ -2,7 +2,8 @@
 import test_tabs { becomes_true, css, wait }
 import ./helpers/samples { plain_pour, saved_card, saved_samples }
 import ./helpers/tabs {
-  counts, how_to_get_one, listed, open_page, open_shelf, pile_colors, saved_in, wait_for_pile,
+  card_figures, counts, how_to_get_one, listed, make_a_pour, open_page, open_shelf, pile_colors,
+  plain_figures, saved_in, wait_for_pile,
 }
 
 with test_tabs
@@ -20,7 +21,7 @@ test "a pour gets its card as the last bead lands, and new colors and laying lea
 
   expect listed(tab) == [1] and not tab.is_visible(how_to_get_one)
   expect tab.texts(css(".pour dt")) == ["usual arch", "best arch", "time"]
-  expect tab.texts(css(".pour dd")) == ["38 links", "50 links", "38 seconds"]
+  expect card_figures(tab) == plain_figures
   expect tab.texts(css(".setup > *"))
     == ["Height 74, tilt 11°, stiffness 100", "2 pegs and 1 pulley"]
   (words, colors) = (tab.texts(css(".pour")), pile_colors(tab))
@@ -49,6 +50,20 @@ test "a card has the colors that its pour ended in, and says if the setup change
     == ["Height 74, tilt 11°, stiffness 100", "2 pegs and 1 pulley", "changed on the way"]
   expect pile_colors(tab).any(((r, _, b)) => r > b + 80)
     and pile_colors(tab).all(((r, _, b)) => b < r + 60)
+}
+
+test "a card counts the pegs that were there, and one that's added before the tug is no change" {
+  set_time_limit(4m)
+  tab = open_page()
+  for label in ["More", "Clear the pegs"] { tab.click(label) }
+  wait(130ms)
+  expect tab.is_disabled("Clear the pegs")
+  tab.press("escape")
+  tab.click("Add a peg")
+  wait(2s)
+  make_a_pour(tab)
+  expect tab.texts(css(".setup > *"))
+    == ["Height 74, tilt 11°, stiffness 100", "1 peg and 0 pulleys"]
 }
 
 test "the show waits 20 seconds after any use of the shelf, and then goes on behind it" {

@@ -112,3 +112,24 @@ test "the keyboard's pointer shows only with the focus, and lets go when that le
   wait(1s)
   expect not tab.is_visible(help) and counts(tab) == full_jar
 }
+
+fn is_ring_at(tab: BrowserTab, pixel: Point) -> Bool {
+  box = tab.bounding_box(css(".key-pointer"))
+  (point(box.x + box.width / 2.0, box.y + box.height / 2.0) - pixel).length() < 0.5
+}
+
+test "the ring starts in the middle, ignores the browser's shortcuts, and stops at the edge" {
+  tab = open_page(size: (800, 500))
+  tab.focus(css("canvas"))
+  for key in ["tab", "shift+tab"] { tab.press(key) }
+  expect is_ring_at(tab, middle_pixel)
+  for key in ["ctrl+left", "alt+up", "meta+down"] {
+    tab.press(key)
+    expect is_ring_at(tab, middle_pixel)
+  }
+
+  for _ in 0..30 { tab.press("left") }
+  expect is_ring_at(tab, point(0, 250))
+  tab.press("right")
+  expect is_ring_at(tab, point(16, 250))
+}

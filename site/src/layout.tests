@@ -130,3 +130,34 @@ test "on a phone, the controls fit below the floor, and a finger can pull the ch
   wait(3s)
   expect counts(tab).on_floor > 50
 }
+
+// Whether the magnifying glass has its brass frame at this circle of pixels, to within three.
+fn is_glass_at(tab: BrowserTab, center: Point, radius: F64) -> Bool {
+  [point(1, 0), point(0, 1), point(-1, 0), point(0, -1)].all(way => {
+    colors = List.filled_by(7, k => color_of(tab, center + way * (radius + F64(k - 3))))
+    colors.any(color => color.r > color.b + 20)
+  })
+}
+
+test "on a phone, the magnifying glass hangs left of the stand if it fits, or else on the right" {
+  set_time_limit(10m)
+  (size, center, radius) = each(
+    ((844, 390), point(127, 214), 53.5),    // left of the stand, below the counts
+    ((568, 320), point(526, 41.5), 34.0),   // in the top right corner
+    ((320, 568), point(265.5, 142), 45.5),  // right of the counts, below the hint
+  )
+
+  tab = open_page(size: size, has_gpu: true, has_touch: true)
+  tab.tap("Tug")
+  wait(64s)
+  draw(tab)
+  expect is_glass_at(tab, center, radius)
+  glass = BoundingBox {
+    x: center.x - radius,
+    y: center.y - radius,
+    width: radius * 2.0,
+    height: radius * 2.0,
+  }
+
+  expect not tab.bounding_boxes(css(".hint, .counts")).any(words => words.overlaps(glass))
+}

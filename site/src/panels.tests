@@ -1,7 +1,10 @@
 // The heading's counts, figures and hint, and which buttons are lit or disabled.
 import test_tabs { BrowserTab, becomes_true, css, wait }
 import ./helpers/room { open_room, point_at }
-import ./helpers/tabs { counts, full_jar, hint, how_to_get_one, listed, open_page, wait_for_pile }
+import ./helpers/tabs {
+  card_figures, counts, full_jar, hint, how_to_get_one, listed, open_page, plain_figures,
+  wait_for_pile,
+}
 import ./jar { Jar }
 import ./units { point }
 
@@ -91,7 +94,7 @@ test "Lay it in lights up only once the last beads have landed, and the pour has
   expect hint(tab) == "Carry the glowing end up over the jar to lay it back in."
   for label in ["Lay it in", "Pours"] { tab.click(label) }
   expect listed(tab) == [1]
-  expect tab.texts(css(".pour dd")) == ["38 links", "50 links", "38 seconds"]
+  expect card_figures(tab) == plain_figures
 }
 
 test "Lay it in can be pressed while the last beads are landing, which gives up the card" {

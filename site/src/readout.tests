@@ -116,6 +116,18 @@ test "a chain that has really stopped can be tugged, and the hint offers to lay 
   expect world.take_pour() is not none
 }
 
+test "the hint offers to lay in a chain that has stopped only after it has been still for a while" {
+  var world = hanging()
+  for _ in 0..2 * 60 { world.advance(frame) }
+  for _ in 0..60 {
+    expect hint_in(world) == "The chain has stopped. Tug it again."
+    world.advance(frame)
+  }
+
+  for _ in 0..60 { world.advance(frame) }
+  expect hint_in(world) == "The chain has stopped. Tug it again, or lay it back in."
+}
+
 // Whether Tug can be pressed, or the hint asks for a pull.
 fn offers_a_tug(world: World) -> Bool {
   world.stage() is :coiled | :stalled or ["Pull", "Tug"].any(word => hint_in(world).contains(word))

@@ -1,8 +1,10 @@
 // What the browser keeps of the shelf, and what happens when it fails to.
 import test_tabs { css, wait }
+import ./archive
 import ./helpers/samples { sample_shelf, saved_samples, shelf_text }
 import ./helpers/tabs {
-  counts, listed, make_a_pour, open_page, open_shelf, pile_colors, reload_shelf, saved_in,
+  card_figures, counts, listed, make_a_pour, open_page, open_shelf, pile_colors, plain_figures,
+  reload_shelf, saved_in,
 }
 
 with test_tabs
@@ -90,4 +92,17 @@ test "a tab that couldn't save doesn't later wipe out a card that another tab ha
   tab.click("Star pour 2")
   expect saved_in(tab) == elsewhere
   expect listed(tab, only: ".starred") == [2, 1] and tab.is_visible(wont_be_kept)
+}
+
+// This is the very text that an earlier version of the page saved. Never write it afresh.
+const starred_pour: Str = embed "golden/starred_pour.txt"
+
+test "a shelf that an earlier version saved still opens, and is written as it was" {
+  set_time_limit(4m)
+  expect archive.write(archive.read(starred_pour)) == starred_pour
+  tab = open_shelf(starred_pour)
+  expect listed(tab) == [1] and listed(tab, only: ".starred") == [1]
+  expect card_figures(tab) == plain_figures
+  make_a_pour(tab)
+  expect listed(tab) == [2, 1] and listed(tab, only: ".starred") == [1]
 }

@@ -119,3 +119,9 @@ pub fn saved_in(tab: BrowserTab) -> Shelf {
   saved = shelf_in(tab.stored(:local, "pours") else panic("nothing was saved"))
   Shelf.restored(saved.cards.map(card => Card { ..card, stamp: none }), saved.made)
 }
+
+// The usual arch, the best arch and the time of each card on the open shelf.
+pub fn card_figures(tab: BrowserTab) -> List<Text> { tab.texts(css(".pour dd")) }
+
+// Those of a pour that nothing disturbs, on a fresh page.
+pub const plain_figures: List<Text> = ["38 links", "50 links", "38 seconds"]
