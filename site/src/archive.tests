@@ -88,7 +88,7 @@ test "the receipts read back too, and damage to them costs no card" {
     stamp,
     removed: Name { number: 2, stamp: none },
     is_delete: false,
-    spared: none,
+    compared: none,
   })
 
   expect read(write(shared)) == shared
@@ -98,7 +98,7 @@ test "the receipts read back too, and damage to them costs no card" {
 test "a receipt is saved under the names that it always had" {
   (stamp, name) = (Stamp { ms: 5, id: "a" }, Name { number: 2, stamp: none })
   expect json.encode(Line.receipts([
-    Receipt { stamp, removed: name, is_delete: true, spared: name },
+    Receipt { stamp, removed: name, is_delete: true, compared: name },
   ]))
     == `{"receipts":[{"stamp":{"ms":5,"id":"a"},"removed":{"number":2},"is_delete":true,"spared":{"number":2}}]}`
 }

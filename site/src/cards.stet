@@ -107,7 +107,7 @@ view Offer() {
 }
 
 view PourCard(card: Card) {
-  live is_compared = pours.compared?.number == card.number
+  live is_compared = pours.compared_card?.number == card.number
 
   <li
     id="pour-{card.number}"

@@ -2,8 +2,9 @@
 // of two windows that save together, only the later one's shelf is kept. Each change is therefore
 // saved with a receipt, and a window that finds one of its receipts missing makes that change
 // again.
+import json { Json }
 import ./pour { Pour }
-import ./shelf { Card, Deleted, Shelf }
+import ./shelf { Card, CardCopy, Shelf }
 import ./stamp { Name, Stamp }
 import ./threading { Threading }
 
@@ -12,8 +13,10 @@ import ./threading { Threading }
 const watch_ms = 60_000
 const receipt_ms = watch_ms * 2
 
-// `removed` is the card that the change deleted or pushed out, and `spared` was being compared.
-pub data Receipt { stamp: Stamp, removed: Name?, is_delete: Bool, spared: Name? }
+// `removed` is the card that the change deleted or pushed out. `compared` is the one that it
+// couldn't push out, since that was being compared.
+pub data Receipt { stamp: Stamp, removed: Name?, is_delete: Bool, compared: Name? }
+Receipt is Json { compared as "spared" }
 
 // What the windows share. The receipts are in the order in which their changes were made to this
 // shelf.
@@ -23,20 +26,18 @@ fn Shared.has_receipt(self, stamp: Stamp) -> Bool {
   @receipts.any(receipt => receipt.stamp == stamp)
 }
 
-fn Shared.number_of(self, name: Name?) -> Int? { @shelf.find_named(try name)?.number }
-
 // The receipt for the change that pushed this card out, if that's how it went.
 fn Shared.push_out_of(self, name: Name) -> Receipt? {
-  if @number_of(name) is not none { return none }
+  if @shelf.number_of(name) is not none { return none }
   receipt = try @receipts.last_where(it => it.removed is some(removed) and removed.means(name))
   if receipt.removed == name and not receipt.is_delete { receipt } else { none }
 }
 
 // A star carries its card, in case another window has pushed that out.
-type Deed = add(Pour, Threading) | star(Deleted) | unstar(Name) | delete(Name) | undo(Deleted)
+type Deed = add(Pour, Threading) | star(CardCopy) | unstar(Name) | delete(Name) | undo(CardCopy)
 
 // When a change was asked for, and which card its window was comparing.
-pub data Occasion { stamp: Stamp, spared: Name? }
+pub data Occasion { stamp: Stamp, compared: Name? }
 
 pub type Change { occasion: Occasion, deed: Deed }
 
@@ -44,7 +45,7 @@ pub fn Change.add(occasion: Occasion, take pour: Pour, threading: Threading) -> 
   Change { occasion, deed: :add(pour, threading) }
 }
 
-pub fn Change.star(occasion: Occasion, take card: Deleted) -> Change {
+pub fn Change.star(occasion: Occasion, take card: CardCopy) -> Change {
   Change { occasion, deed: :star(card) }
 }
 
@@ -56,7 +57,7 @@ pub fn Change.delete(occasion: Occasion, name: Name) -> Change {
   Change { occasion, deed: :delete(name) }
 }
 
-pub fn Change.undo(occasion: Occasion, take card: Deleted) -> Change {
+pub fn Change.undo(occasion: Occasion, take card: CardCopy) -> Change {
   Change { occasion, deed: :undo(card) }
 }
 
@@ -76,7 +77,7 @@ fn Change.is_due(self, shared: Shared, now_ms: Int) -> Bool {
 }
 
 // One window's `recent` changes, oldest first, and the card that its Undo would bring back.
-pub type Journal { recent: List<Change> = [], pub readonly offer: Deleted? = none }
+pub type Journal { recent: List<Change> = [], pub readonly offer: CardCopy? = none }
 
 pub fn Journal.new() -> Journal { Journal {} }
 
@@ -119,7 +120,7 @@ pub fn Journal.catch_up(edit self, edit shared: Shared, now_ms: Int) {
   if @offer is some(deleted) and not shared.shelf.has_place_for(deleted) { @offer = none }
 }
 
-fn apply(change: Change, edit shared: Shared, edit offer: Deleted?) {
+fn apply(change: Change, edit shared: Shared, edit offer: CardCopy?) {
   claim shared.receipts.size == old shared.receipts.size + 1
   claim identical(shared.receipts[..old shared.receipts.size], old shared.receipts[..])
   claim shared.receipts[old shared.receipts.size].stamp == change.occasion.stamp
@@ -145,23 +146,25 @@ fn apply(change: Change, edit shared: Shared, edit offer: Deleted?) {
   }
 
   before = shared.shelf.cards.map(card => card.name())
-  var spared = change.occasion.spared
+  var compared = change.occasion.compared
   match change.deed {
     :add(pour, threading) =>
-      shared.shelf.add(pour, threading, shared.number_of(spared), stamp: change.occasion.stamp)
+      shared.shelf.add(pour, threading, compared, stamp: change.occasion.stamp)
     :star(it) => {
       // The star is taken to have come first, so whatever pushed its card out takes the next.
       if shared.push_out_of(it.card.name()) is some(receipt) and shared.shelf.has_star_to_spare() {
-        spared = receipt.spared
-        _ = shared.shelf.put_back(it, shared.number_of(spared))
+        compared = receipt.compared
+        _ = shared.shelf.put_back(it, compared)
       }
 
-      if shared.number_of(it.card.name()) is some(number) { shared.shelf.set_star(number, true) }
+      if shared.shelf.number_of(it.card.name()) is some(number) {
+        shared.shelf.set_star(number, true)
+      }
     }
-    :unstar(name) => if shared.number_of(name) is some(number) {
+    :unstar(name) => if shared.shelf.number_of(name) is some(number) {
       shared.shelf.set_star(number, false)
     }
-    :delete(name) => if shared.number_of(name) is some(number) {
+    :delete(name) => if shared.shelf.number_of(name) is some(number) {
       offer = shared.shelf.delete(number)
     }
     :undo(it) => {
@@ -172,15 +175,15 @@ fn apply(change: Change, edit shared: Shared, edit offer: Deleted?) {
         it
       })
 
-      offer = if shared.shelf.put_back(deleted, shared.number_of(spared)) { none } else { deleted }
+      offer = if shared.shelf.put_back(deleted, compared) { none } else { deleted }
     }
   }
 
-  removed = before.first_where(name => shared.number_of(name) is none)
+  removed = before.first_where(name => shared.shelf.number_of(name) is none)
   shared.receipts.push(Receipt {
     stamp: change.occasion.stamp,
     removed,
     is_delete: change.deed is :delete(_),
-    spared,
+    compared,
   })
 }

@@ -1,13 +1,11 @@
 import random
-import ./helpers/samples { numbers, sample_pour, sample_shelf }
+import ./helpers/samples { numbers, sample_card, sample_pour, sample_shelf }
 
 fn samples(count: Int) -> Shared { Shared { shelf: sample_shelf(count) } }
 
-fn at(ms: Int, id: Str, spared: Name? = none) -> Occasion {
-  Occasion { stamp: Stamp { ms, id }, spared }
+fn at(ms: Int, id: Str, compared: Name? = none) -> Occasion {
+  Occasion { stamp: Stamp { ms, id }, compared }
 }
-
-fn old_card(number: Int) -> Name { Name { number, stamp: none } }
 
 // A window, and the shelf as it last saw or saved it.
 data Tab { seen: Shared, journal: Journal = Journal.new() }
@@ -17,7 +15,7 @@ fn Tab.make(edit self, change: Change) { @journal.make(edit @seen, change) }
 fn Tab.pour(edit self, occasion: Occasion) { @make(Change.add(occasion, sample_pour(0), :ember)) }
 
 fn Tab.star(edit self, occasion: Occasion, name: Name) {
-  @make(Change.star(occasion, @seen.shelf.as_if_deleted(name) else panic("there's no such card")))
+  @make(Change.star(occasion, @seen.shelf.copy_of(name) else panic("there's no such card")))
 }
 
 fn Tab.undo(edit self, occasion: Occasion) {
@@ -50,8 +48,8 @@ test "a new card's star, delete and Undo follow it to its new number" {
 
 test "a star keeps a card that another window pushed out, and spares what that one was comparing" {
   var one = Tab { seen: samples(10) }, other = copy one
-  one.star(at(0, "star"), old_card(1))
-  other.pour(at(0, "pour", spared: old_card(2)))
+  one.star(at(0, "star"), sample_card(1))
+  other.pour(at(0, "pour", compared: sample_card(2)))
   one.hear(other.seen)
   expect numbers(one.seen.shelf) == [11, 10, 9, 8, 7, 6, 5, 4, 2, 1]
     and one.seen.shelf.cards[9].is_starred
@@ -59,8 +57,8 @@ test "a star keeps a card that another window pushed out, and spares what that o
 
 test "but it doesn't keep one that another window deleted" {
   var one = Tab { seen: samples(10) }, other = copy one
-  one.star(at(0, "star"), old_card(1))
-  other.make(Change.delete(at(0, "delete"), old_card(1)))
+  one.star(at(0, "star"), sample_card(1))
+  other.make(Change.delete(at(0, "delete"), sample_card(1)))
   other.pour(at(0, "pour"))
   one.hear(other.seen)
   expect numbers(one.seen.shelf) == [11, 10, 9, 8, 7, 6, 5, 4, 3, 2]
@@ -71,7 +69,7 @@ test "a window that sleeps for any time doesn't make its card twice, and old rec
   one.pour(at(0, "pour"))
   other.hear(one.seen)
   ms = each(1, 59_999, 60_000, 119_999, 120_000, 86_400_000)
-  other.star(at(ms, "star"), old_card(1))
+  other.star(at(ms, "star"), sample_card(1))
   one.hear(other.seen, ms: ms)
   expect one.seen == other.seen and one.seen.receipts.size == (if ms < 120_000 { 2 } else { 1 })
 }

@@ -13,7 +13,7 @@ import ./threading { Threading }
 pub view Heading() {
   live counts = session.latest.ledger
   live comparison =
-    pours.compared.map(card => "pour {card.number} usually had {card.pour.usual_arch}")
+    pours.compared_card.map(card => "pour {card.number} usually had {card.pour.usual_arch}")
 
   <header>
     <h1>"The Chain That Climbs"</h1>

@@ -26,16 +26,16 @@ pub live is_unsaved = @saved.has_failed
 var own = Journal.new()
 
 // The card that's being compared. That ends if the card goes.
-var chosen: Name? = none
-pub live compared = copy @shelf.find_named(try @chosen)
+var compared: Name? = none
+pub live compared_card = copy @shelf.find_named(try @compared)
 
 pub fn toggle_comparison(card: Name) {
-  @chosen = if @compared?.name() == card { none } else { card }
+  @compared = if @compared_card?.name() == card { none } else { card }
 }
 
 // The card that Undo would bring back, and the number of the one that would have to make room.
 pub live offer = @own.offer
-pub live next_to_go = @shelf.next_to_go(@compared?.number)
+pub live next_to_go = @shelf.next_to_go(@compared)
 pub live must_undo_wait = @offer is some(deleted) and @shelf.lacks_star_for(deleted)
 
 fn follow_shelf() {
@@ -53,11 +53,11 @@ fn follow_shelf() {
   }
 
   // A comparison mustn't come back with its card, or pass to another that has its number.
-  if @compared is none { @chosen = none }
+  if @compared_card is none { @compared = none }
 }
 
 fn now() -> Occasion {
-  Occasion { stamp: Stamp { ms: Clock.now().ms(), id: page.uuid() }, spared: @chosen }
+  Occasion { stamp: Stamp { ms: Clock.now().ms(), id: page.uuid() }, compared: @compared }
 }
 
 fn make(change: Change) {
@@ -75,7 +75,7 @@ pub fn keep(pour: Pour, threading: Threading) { make(Change.add(now(), pour, thr
 
 pub fn set_star(card: Name, is_starred: Bool) {
   if not is_starred { return make(Change.unstar(now(), card)) }
-  make(Change.star(now(), @shelf.as_if_deleted(card) else return))
+  make(Change.star(now(), @shelf.copy_of(card) else return))
 }
 
 pub fn delete(card: Name) { make(Change.delete(now(), card)) }

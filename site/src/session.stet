@@ -105,7 +105,7 @@ task play {
     world.advance(seconds)
     if world.take_pour() is some(pour) { pours.keep(pour, @threading) }
     @latest = Readout.of(world)
-    outline: read Outline? = pours.compared?.pour.outline
+    outline: read Outline? = pours.compared_card?.pour.outline
     viewpoint.frame(outline, world, real_seconds)
     if @has_gpu == true and @screen is some(canvas) {
       graphics.resize_to_display(canvas)

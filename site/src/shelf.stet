@@ -19,9 +19,13 @@ pub data Card {
 
 pub fn Card.name(self) -> Name { Name { number: @number, stamp: @stamp } }
 
-// A card that has been deleted, and can be put back. Only a shelf that has the card makes one, and
-// nothing can change it.
-pub type Deleted { pub readonly card: Card }
+spec fn Card.answers_to(self, name: Name?) -> Bool {
+  name is some(it) and it.stamp == @stamp and (@stamp is not none or it.number == @number)
+}
+
+// A copy of a card, by which it can be put back once it has gone. Only a shelf that has the card
+// makes one, and nothing can change it.
+pub type CardCopy { pub readonly card: Card }
 
 // `made` is how many cards there have ever been.
 pub type Shelf { pub readonly cards: List<Card> = [], pub readonly made: Int = 0 }
@@ -89,16 +93,26 @@ pub fn Shelf.find_named(self, name: Name) -> read Card? {
   @cards.first_where(card => name.means(card.name()))
 }
 
-// The number of the card that one more would push out, if the shelf is full. `compared` is the
-// number of the card that's being compared.
-pub fn Shelf.next_to_go(self, compared: Int?) -> Int? {
+pub fn Shelf.number_of(self, name: Name?) -> Int? {
+  claim match result {
+    some(number) => any card in @cards { card.number == number and card.answers_to(name) }
+    none => every card in @cards { not card.answers_to(name) }
+  }
+
+  @find_named(try name)?.number
+}
+
+// The number of the card that one more would push out, if the shelf is full. `compared` is the card
+// that's being compared, here and below.
+pub fn Shelf.next_to_go(self, compared: Name?) -> Int? {
   if @cards.size < most_cards { return none }
-  oldest = @cards.last_where(card => not card.is_starred and card.number != compared)
+  compared_number = @number_of(compared)
+  oldest = @cards.last_where(card => not card.is_starred and card.number != compared_number)
     else panic("more than nine cards are starred or compared")
   oldest.number
 }
 
-fn Shelf.make_room(edit self, compared: Int?) {
+fn Shelf.make_room(edit self, compared: Name?) {
   leaving = @next_to_go(compared)
   index = @cards.find_where(card => card.number == leaving) else return
   _ = @cards.remove(index)
@@ -109,18 +123,19 @@ pub fn Shelf.add(
   edit self,
   take pour: Pour,
   threading: Threading,
-  compared: Int?,
+  compared: Name?,
   stamp: Stamp? = none,
 ) {
   claim @made == old @made + 1 and @cards.size == min(old @cards.size + 1, 10)
   claim identical(@cards[0], Card { number: @made, pour: old pour, threading, stamp })
 
   // A card is pushed out only if it's the oldest that's neither starred nor being compared.
+  spec compared_number = (old self).number_of(compared)
   claim every card in old @cards {
     (any kept in @cards { identical(kept, card) })
       or (old @cards.size == 10 and every other in old @cards {
         if other.number <= card.number {
-          (other.is_starred or other.number == compared) == (other.number != card.number)
+          (other.is_starred or other.number == compared_number) == (other.number != card.number)
         }
       })
   }
@@ -146,59 +161,59 @@ pub fn Shelf.set_star(edit self, number: Int, is_starred: Bool) {
   @cards[index].is_starred = is_starred
 }
 
-pub fn Shelf.delete(edit self, number: Int) -> Deleted? {
+pub fn Shelf.delete(edit self, number: Int) -> CardCopy? {
   claim identical(@cards[..], (old @cards).filter(card => card.number != number)[..])
   claim @made == old @made and @cards.size == old @cards.size - Int(result is not none)
   claim (result is none) == (every card in old @cards { card.number != number })
   claim if result is some(gone) { gone.card.number == number and (old self).holds(gone.card) }
 
   index = try @cards.find_where(card => card.number == number)
-  deleted = Deleted { card: @cards[index] }
+  deleted = CardCopy { card: @cards[index] }
   proof count_differs_at(@cards, index, _ => true, card => card.number != number)
   @cards.retain(card => card.number != number)
   deleted
 }
 
-// A copy of a card, by which it could be put back if it went.
-pub fn Shelf.as_if_deleted(self, name: Name) -> Deleted? {
+pub fn Shelf.copy_of(self, name: Name) -> CardCopy? {
   claim if result is some(it) { @holds(it.card) }
 
-  Deleted { card: try @find_named(name) }
+  CardCopy { card: try @find_named(name) }
 }
 
-// Whether a deleted card's number is still its own. It isn't if the numbers have started again, or
-// if the card is back already.
-pub fn Shelf.has_place_for(self, deleted: Deleted) -> Bool {
-  1 <= deleted.card.number <= @made and @find(deleted.card.number) is none
+// Whether a card that has gone still has its number. It hasn't if the numbers have started again,
+// or if the card is back already.
+pub fn Shelf.has_place_for(self, gone: CardCopy) -> Bool {
+  1 <= gone.card.number <= @made and @find(gone.card.number) is none
 }
 
-pub fn Shelf.lacks_star_for(self, deleted: Deleted) -> Bool {
-  deleted.card.is_starred and not @has_star_to_spare()
+pub fn Shelf.lacks_star_for(self, gone: CardCopy) -> Bool {
+  gone.card.is_starred and not @has_star_to_spare()
 }
 
-// Brings a deleted card back, or returns false if it can't come back as it was. On a full shelf it
+// Brings a card back, or returns false if it can't come back as it was. On a full shelf it
 // pushes out the card that a new one would.
-pub fn Shelf.put_back(edit self, deleted: Deleted, compared: Int?) -> Bool {
-  spec is_number_free = 1 <= deleted.card.number <= old @made
-    and every card in old @cards { card.number != deleted.card.number }
-  spec is_ninth_star = deleted.card.is_starred and old @cards.count(card => card.is_starred) == 8
+pub fn Shelf.put_back(edit self, gone: CardCopy, compared: Name?) -> Bool {
+  spec is_number_free = 1 <= gone.card.number <= old @made
+    and every card in old @cards { card.number != gone.card.number }
+  spec is_ninth_star = gone.card.is_starred and old @cards.count(card => card.is_starred) == 8
   claim result == (is_number_free and not is_ninth_star)
   claim if not result { identical(self, old self) }
 
   // The very card comes back, and no other comes or changes. The next pour's number is unaffected.
   claim if result {
-    @holds(deleted.card) and @cards.size == min(old @cards.size + 1, 10)
+    @holds(gone.card) and @cards.size == min(old @cards.size + 1, 10)
   }
 
-  claim every card in @cards { identical(card, deleted.card) or (old self).holds(card) }
+  claim every card in @cards { identical(card, gone.card) or (old self).holds(card) }
   claim @made == old @made
 
   // A card is pushed out only if it's the oldest that's neither starred nor being compared.
+  spec compared_number = (old self).number_of(compared)
   claim every card in old @cards {
     @holds(card)
       or (old @cards.size == 10 and every other in old @cards {
         if other.number <= card.number {
-          (other.is_starred or other.number == compared) == (other.number != card.number)
+          (other.is_starred or other.number == compared_number) == (other.number != card.number)
         }
       })
   }
@@ -208,19 +223,19 @@ pub fn Shelf.put_back(edit self, deleted: Deleted, compared: Int?) -> Bool {
     @holds(card) or (old self).next_to_go(compared) == card.number
   }
 
-  if not @has_place_for(deleted) or @lacks_star_for(deleted) { return false }
+  if not @has_place_for(gone) or @lacks_star_for(gone) { return false }
   @make_room(compared)
-  place = @cards.find_where(card => card.number < deleted.card.number) else @cards.size
-  @cards.insert(place, deleted.card)
+  place = @cards.find_where(card => card.number < gone.card.number) else @cards.size
+  @cards.insert(place, gone.card)
   true
 }
 
 // A delete that's undone at once loses nothing, however full the shelf is.
-pub proof fn undo_reverses_delete(before: Shelf, number: Int, compared: Int?) {
+pub proof fn undo_reverses_delete(before: Shelf, number: Int, compared: Name?) {
   claim loses_nothing(before, number, compared)
 }
 
-spec fn loses_nothing(before: Shelf, number: Int, compared: Int?) -> Bool {
+spec fn loses_nothing(before: Shelf, number: Int, compared: Name?) -> Bool {
   var shelf = before
   deleted = shelf.delete(number) else return true
   shelf.put_back(deleted, compared)

@@ -1,11 +1,11 @@
 import random
-import ./helpers/samples { numbers, sample_pour, sample_shelf }
+import ./helpers/samples { numbers, sample_card, sample_pour, sample_shelf }
 
 fn starred(shelf: Shelf) -> List<Int> {
   shelf.cards.filter(card => card.is_starred).map(card => card.number)
 }
 
-fn add_next(edit shelf: Shelf, compared: Int? = none) {
+fn add_next(edit shelf: Shelf, compared: Name? = none) {
   shelf.add(sample_pour(shelf.made + 1), :carnival, compared)
 }
 
@@ -13,7 +13,7 @@ test "an eleventh card pushes out the oldest that's neither starred nor being co
   var shelf = sample_shelf(10)
   shelf.set_star(1, true)
   shelf.set_star(3, true)
-  add_next(edit shelf, compared: 2)
+  add_next(edit shelf, compared: sample_card(2))
   expect numbers(shelf) == [11, 10, 9, 8, 7, 6, 5, 3, 2, 1]
   add_next(edit shelf)
   expect numbers(shelf) == [12, 11, 10, 9, 8, 7, 6, 5, 3, 1]
@@ -27,7 +27,7 @@ test "a ninth card can't be starred, so there's always one to push out" {
   var shelf = sample_shelf(10)
   for number in 1..=9 { shelf.set_star(number, true) }
   expect starred(shelf) == [8, 7, 6, 5, 4, 3, 2, 1]
-  add_next(edit shelf, compared: 9)
+  add_next(edit shelf, compared: sample_card(9))
   expect numbers(shelf) == [11, 9, 8, 7, 6, 5, 4, 3, 2, 1]
 
   shelf.set_star(2, false)
@@ -35,7 +35,7 @@ test "a ninth card can't be starred, so there's always one to push out" {
   expect starred(shelf) == [11, 8, 7, 6, 5, 4, 3, 1]
 }
 
-fn must_delete(edit shelf: Shelf, number: Int) -> Deleted {
+fn must_delete(edit shelf: Shelf, number: Int) -> CardCopy {
   shelf.delete(number) else panic("there's no such card")
 }
 
@@ -54,7 +54,7 @@ test "on a full shelf, even the oldest card comes back, and spares the starred a
   expect shelf.next_to_go(none) is none
   add_next(edit shelf)
   shelf.set_star(2, true)
-  expect shelf.next_to_go(3) == 4 and shelf.put_back(deleted, 3)
+  expect shelf.next_to_go(sample_card(3)) == 4 and shelf.put_back(deleted, sample_card(3))
   expect numbers(shelf) == [11, 10, 9, 8, 7, 6, 5, 3, 2, 1] and shelf.made == 11
 }
 
@@ -68,7 +68,7 @@ test "a starred card waits for a star to be spare, and pushes nothing out meanwh
   expect not shelf.put_back(deleted, none) and shelf == before
 
   shelf.set_star(5, false)
-  expect shelf.put_back(deleted, 5)
+  expect shelf.put_back(deleted, sample_card(5))
   expect numbers(shelf) == [11, 9, 8, 7, 6, 5, 4, 3, 2, 1]
   expect starred(shelf) == [9, 8, 7, 6, 4, 3, 2, 1]
 }
@@ -84,12 +84,12 @@ test "a card can't come back to a shelf whose numbers have started again" {
 test "through random use, the shelf agrees with two plain sets of numbers" {
   var shelf = Shelf.new(), dice = random.new(each(0..8))
   var kept = Set<Int>(), stars = Set<Int>(), made = 0
-  var deleted: Deleted? = none, gone = 0, had_star = false
+  var deleted: CardCopy? = none, gone = 0, had_star = false
   for _ in 0..240 {
     number = shelf.cards.get(dice.below(11))?.number else dice.below(made + 2)
     match dice.below(12) {
       0..=3 => {
-        add_next(edit shelf, compared: number)
+        add_next(edit shelf, compared: sample_card(number))
         made += 1
         kept.add(made)
         for old_one in 1..made {
@@ -108,7 +108,7 @@ test "through random use, the shelf agrees with two plain sets of numbers" {
       }
       9..=10 => {
         may_return = not kept.has(gone) and not (had_star and stars.size == 8)
-        expect shelf.put_back(deleted else continue, number) == may_return
+        expect shelf.put_back(deleted else continue, sample_card(number)) == may_return
         if may_return {
           for other in 1..=made {
             if kept.size == 10 and not stars.has(other) and other != number {

@@ -3,7 +3,7 @@
 import test_tabs { BrowserTab, wait }
 import ./helpers/samples { sample_pour, sample_shelf, saved_samples, shelf_text }
 import ./helpers/tabs { listed, open_shelf, pile_colors, reload_shelf }
-import ./shelf { Deleted, Shelf }
+import ./shelf { CardCopy, Shelf }
 
 with test_tabs
 
@@ -87,7 +87,7 @@ fn play(tab: BrowserTab, move: Move) {
 }
 
 // What a shelf shows after these moves, made one after the other. Each has its window's offer.
-fn in_turn(take shelf: Shelf, turns: [(Move, Deleted)]) -> Text {
+fn in_turn(take shelf: Shelf, turns: [(Move, CardCopy)]) -> Text {
   for (move, offer) in turns {
     match move {
       :star(number) => shelf.set_star(number, true)

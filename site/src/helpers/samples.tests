@@ -7,6 +7,7 @@ import ../pegs { Placing }
 import ../pour { Outline, Pour }
 import ../setup { Setup }
 import ../shelf { Shelf }
+import ../stamp { Name }
 import ../units { point }
 import ../world { World }
 
@@ -48,6 +49,9 @@ pub fn sample_shelf(count: Int) -> Shelf {
   for mark in 1..=count { samples.add(sample_pour(mark), :carnival, none) }
   samples
 }
+
+// The name of one of those cards. They have no stamps, like those that were saved before stamps.
+pub fn sample_card(number: Int) -> Name { Name { number, stamp: none } }
 
 pub fn numbers(shelf: Shelf) -> List<Int> { shelf.cards.map(card => card.number) }
 
