@@ -26,13 +26,6 @@ fn Shared.has_receipt(self, stamp: Stamp) -> Bool {
   @receipts.any(receipt => receipt.stamp == stamp)
 }
 
-// The receipt for the change that pushed this card out, if that's how it went.
-fn Shared.push_out_of(self, name: Name) -> Receipt? {
-  if @shelf.number_of(name) is not none { return none }
-  receipt = try @receipts.last_where(it => it.removed is some(removed) and removed.means(name))
-  if receipt.removed == name and not receipt.is_delete { receipt } else { none }
-}
-
 // A star carries its card, in case another window has pushed that out.
 type Deed = add(Pour, Threading) | star(CardCopy) | unstar(Name) | delete(Name) | undo(CardCopy)
 
@@ -120,6 +113,7 @@ pub fn Journal.catch_up(edit self, edit shared: Shared, now_ms: Int) {
   if @offer is some(deleted) and not shared.shelf.has_place_for(deleted) { @offer = none }
 }
 
+// Makes one change to the shared shelf, and adds its receipt.
 fn apply(change: Change, edit shared: Shared, edit offer: CardCopy?) {
   claim shared.receipts.size == old shared.receipts.size + 1
   claim identical(shared.receipts[..old shared.receipts.size], old shared.receipts[..])
@@ -151,39 +145,60 @@ fn apply(change: Change, edit shared: Shared, edit offer: CardCopy?) {
     :add(pour, threading) =>
       shared.shelf.add(pour, threading, compared, stamp: change.occasion.stamp)
     :star(it) => {
-      // The star is taken to have come first, so whatever pushed its card out takes the next.
-      if shared.push_out_of(it.card.name()) is some(receipt) and shared.shelf.has_star_to_spare() {
-        compared = receipt.compared
-        _ = shared.shelf.put_back(it, compared)
-      }
-
-      if shared.shelf.number_of(it.card.name()) is some(number) {
-        shared.shelf.set_star(number, true)
-      }
+      if shared.rescue(it) is some(push_out) { compared = push_out.compared }
+      shared.set_star(it.card.name(), true)
     }
-    :unstar(name) => if shared.shelf.number_of(name) is some(number) {
-      shared.shelf.set_star(number, false)
-    }
-    :delete(name) => if shared.shelf.number_of(name) is some(number) {
-      offer = shared.shelf.delete(number)
-    }
-    :undo(it) => {
-      // If the delete has been made again too, the offer has the card as it was that time.
-      deleted = copy (if offer is some(again) and again.card.name().means(it.card.name()) {
-        again
-      } else {
-        it
-      })
-
-      offer = if shared.shelf.put_back(deleted, compared) { none } else { deleted }
-    }
+    :unstar(name) => shared.set_star(name, false)
+    :delete(name) => shared.delete(name, edit offer)
+    :undo(it) => shared.undo(latest_copy(it, offer), compared, edit offer)
   }
 
-  removed = before.first_where(name => shared.shelf.number_of(name) is none)
-  shared.receipts.push(Receipt {
-    stamp: change.occasion.stamp,
-    removed,
-    is_delete: change.deed is :delete(_),
-    compared,
-  })
+  shared.add_receipt(change, before, compared)
+}
+
+// If another window has pushed out a card that this one starred, the star is taken to have come
+// first. So the card comes back, and that push-out takes the next. Gives its receipt, if so.
+fn Shared.rescue(edit self, starred: CardCopy) -> Receipt? {
+  push_out = try @push_out_of(starred.card.name())
+  if not @shelf.has_star_to_spare() { return none }
+  _ = @shelf.put_back(starred, push_out.compared)
+  push_out
+}
+
+// The receipt for the change that pushed this card out, if that's how it went.
+fn Shared.push_out_of(self, name: Name) -> Receipt? {
+  if @shelf.number_of(name) is not none { return none }
+  receipt = try @receipts.last_where(it => it.removed is some(removed) and removed.means(name))
+  if receipt.removed == name and not receipt.is_delete { receipt } else { none }
+}
+
+fn Shared.set_star(edit self, name: Name, is_starred: Bool) {
+  if @shelf.number_of(name) is some(number) { @shelf.set_star(number, is_starred) }
+}
+
+// The card is then on offer. If it has gone already, the offer stays as it is.
+fn Shared.delete(edit self, name: Name, edit offer: CardCopy?) {
+  if @shelf.number_of(name) is some(number) { offer = @shelf.delete(number) }
+}
+
+// A card that can't come back stays on offer.
+fn Shared.undo(edit self, take deleted: CardCopy, compared: Name?, edit offer: CardCopy?) {
+  offer = if @shelf.put_back(deleted, compared) { none } else { deleted }
+}
+
+// An Undo carries the card as it was when the viewer deleted it. If that delete has since been made
+// again, the offer has the card as it was that time, perhaps under a new number.
+fn latest_copy(carried: CardCopy, offer: CardCopy?) -> CardCopy {
+  if offer is some(again) and again.card.name().means(carried.card.name()) {
+    again
+  } else {
+    carried
+  }
+}
+
+// `before` has the cards that were on the shelf before the change.
+fn Shared.add_receipt(edit self, change: Change, before: [Name], compared: Name?) {
+  removed = before.first_where(name => @shelf.number_of(name) is none)
+  is_delete = change.deed is :delete(_)
+  @receipts.push(Receipt { stamp: change.occasion.stamp, removed, is_delete, compared })
 }

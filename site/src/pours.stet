@@ -38,18 +38,29 @@ pub live offer = @own.offer
 pub live next_to_go = @shelf.next_to_go(@compared)
 pub live must_undo_wait = @offer is some(deleted) and @shelf.lacks_star_for(deleted)
 
-fn follow_shelf() {
-  (before, now_ms) = (copy @own, Clock.now().ms())
+// Lets the journal work on the newest saved shelf, and saves that. The slot's closure can't use a
+// var, hence the first copy. It runs again if another window saves meanwhile, so each run starts
+// from a second copy, and only the last run's is kept.
+fn save(work: pure fn(edit Journal, edit Shared)) {
+  before = copy @own
+  @own = @saved.change(it => {
+    var after = copy before
+    work(edit after, edit it)
+    after
+  })
+}
 
-  // It saves only if something was lost, or two windows would answer each other for ever.
-  var shared = copy @saved.value
-  @own.catch_up(edit shared, now_ms)
-  if shared.receipts != @saved.value.receipts {
-    @own = @saved.change(it => {
-      var after = copy before
-      after.catch_up(edit it, now_ms)
-      after
-    })
+fn follow_shelf() {
+  now_ms = Clock.now().ms()
+
+  // It tries on copies first, and saves only if something was lost. Otherwise two windows would
+  // answer each other for ever.
+  var tried = copy @own, shared = copy @saved.value
+  tried.catch_up(edit shared, now_ms)
+  if shared.receipts == @saved.value.receipts {
+    @own = tried
+  } else {
+    save((edit own, edit newest) => own.catch_up(edit newest, now_ms))
   }
 
   // A comparison mustn't come back with its card, or pass to another that has its number.
@@ -61,13 +72,7 @@ fn now() -> Occasion {
 }
 
 fn make(change: Change) {
-  before = copy @own
-  @own = @saved.change(it => {
-    var after = copy before
-    after.make(edit it, change)
-    after
-  })
-
+  save((edit own, edit newest) => own.make(edit newest, change))
   follow_shelf()
 }
 
