@@ -132,11 +132,26 @@ fn apply(change: Change, edit shared: Shared, edit offer: CardCopy?) {
       or (change.deed is :delete(name) and name.means(card.name()))
   }
 
-  // A card comes back only by its own Undo, or its own star.
+  // A card comes back only by its own Undo, or by its own star if it was pushed out. So nothing but
+  // Undo brings back one that was deleted.
   claim every card in shared.shelf.cards {
-    (old shared.shelf).has_record_of(card)
-      or change.deed is :add(_, _)
-      or (change.deed is :undo(it) | :star(it) and it.card.name().means(card.name()))
+    (old shared.shelf).has_record_of(card) or match change.deed {
+      :add(_, _) => card.number > old shared.shelf.made
+      :undo(it) => it.card.name().means(card.name())
+      :star(it) => it.card.name().means(card.name()) and (old shared).was_pushed_out(card.name())
+      :unstar(_) | :delete(_) => false
+    }
+  }
+
+  // That goes by the receipts, so each names the card that went, and says whether it was deleted.
+  claim shared.receipts[old shared.receipts.size].names_what_went(old shared.shelf, shared.shelf)
+  claim shared.receipts[old shared.receipts.size].is_delete == (change.deed is :delete(_))
+
+  // Whatever they said before, a card that a delete takes is left with no way back but Undo.
+  claim every card in old shared.shelf.cards {
+    if change.deed is :delete(_) and not shared.shelf.has_card_named(card.name()) {
+      not shared.was_pushed_out(card.name())
+    }
   }
 
   before = shared.shelf.cards.map(card => card.name())
@@ -201,4 +216,21 @@ fn Shared.add_receipt(edit self, change: Change, before: [Name], compared: Name?
   removed = before.first_where(name => @shelf.number_of(name) is none)
   is_delete = change.deed is :delete(_)
   @receipts.push(Receipt { stamp: change.occasion.stamp, removed, is_delete, compared })
+}
+
+// Whether this receipt names the card that's on the one shelf and not on the other, and no other.
+spec fn Receipt.names_what_went(self, before: Shelf, after: Shelf) -> Bool {
+  (every card in before.cards { after.has_card_named(card.name()) or @removed == card.name() })
+    and if @removed is some(name) {
+      before.has_card_named(name) and not after.has_card_named(name)
+    }
+}
+
+// Whether the last receipt to have removed this card is that of a push-out, and not of a delete.
+spec fn Shared.was_pushed_out(self, name: Name) -> Bool {
+  any k, receipt in @receipts {
+    receipt.removed == name and not receipt.is_delete and every later in k + 1..@receipts.size {
+      not (@receipts[later].removed is some(removed) and removed.means(name))
+    }
+  }
 }

@@ -64,6 +64,17 @@ test "but it doesn't keep one that another window deleted" {
   expect numbers(one.seen.shelf) == [11, 10, 9, 8, 7, 6, 5, 4, 3, 2]
 }
 
+test "nor one that was pushed out, kept by another star, and then deleted" {
+  var one = Tab { seen: samples(10) }, other = copy one, third = copy one
+  one.star(at(0, "late star"), sample_card(1))
+  other.star(at(0, "star"), sample_card(1))
+  third.pour(at(0, "pour"))
+  other.hear(third.seen)
+  other.make(Change.delete(at(0, "delete"), sample_card(1)))
+  one.hear(other.seen)
+  expect numbers(one.seen.shelf) == [11, 10, 9, 8, 7, 6, 5, 4, 3]
+}
+
 test "a window that sleeps for any time doesn't make its card twice, and old receipts go" {
   var one = Tab { seen: samples(1) }, other = copy one
   one.pour(at(0, "pour"))

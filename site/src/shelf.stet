@@ -62,6 +62,10 @@ pub spec fn Shelf.has_record_of(self, card: Card) -> Bool {
   }
 }
 
+pub spec fn Shelf.has_card_named(self, name: Name) -> Bool {
+  any card in @cards { card.answers_to(name) }
+}
+
 // Whether this very card is on the shelf, star and all.
 spec fn Shelf.holds(self, card: Card) -> Bool {
   any kept in @cards { identical(kept, card) }
