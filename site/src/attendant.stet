@@ -1,7 +1,9 @@
-// When nobody is playing, an attendant keeps the show going. It gives the same orders as a viewer.
+// The show, in which the page plays by itself when it's left alone. An attendant runs it, by giving
+// the same orders as a viewer.
 import ./jar { Setting }
+import ./stage { Stage, is_card_at_stake }
 import ./units { Point, point }
-import ./world { Order, Stage, World }
+import ./world { Order, World }
 
 // It leaves the viewer this long to do something else.
 const patience = 20.0
@@ -32,9 +34,9 @@ const arrangements = [
   },
 ]
 
-// It has been `waiting` since the stage last changed or it last acted, though a wait runs on as the
-// last beads come down. It keeps its hands off for `holding_back` more seconds. Once the viewer has
-// moved the jar or a peg, it leaves them all alone.
+// It has been `waiting` this long to act on the cue of the `stage` that it last saw. It keeps its
+// hands off for `holding_back` more seconds. Once the viewer has moved the jar or a peg, it leaves
+// them all alone.
 pub type Attendant {
   stage: Stage = :coiled,
   waiting: F64 = 0.0,
@@ -54,37 +56,29 @@ pub fn Attendant.notice(edit self, order: Order, world: World) {
   }
 }
 
-table pause(stage: Stage) -> F64? {
-  :coiled                                  => 3.5
-  :pouring                                 => 8.0
-  :stalled                                 => 4.0
-  :poured                                  => 9.0
-  :held or :landing or :laying or :filling => none
-}
-
 pub fn Attendant.orders(edit self, world: World, seconds: F64) -> List<Order> {
   // It never acts while the viewer has hold of anything.
   claim if world.is_dragging() or world.hand.job is :hold(_) { result.is_empty() }
 
   // It never costs a pour its card while the last beads are landing.
-  claim if world.is_card_at_stake() { result.is_empty() }
+  claim if is_card_at_stake(world) { result.is_empty() }
 
   // Nor does it start one that couldn't get a card.
   claim if result.any(order => order is :tug) { world.chain.ledger.in_jar == 3000 }
 
   @holding_back -= seconds
-  is_same_wait =
-    world.stage() == @stage or (@stage, world.stage()) is (:landing, :poured) | (:filling, :coiled)
-  @waiting = if is_same_wait { @waiting + seconds } else { 0.0 }
-  @stage = world.stage()
-  wanted = pause(@stage) else return []
-  if @waiting < wanted or @holding_back > 0.0 or world.is_holding() { return [] }
+  now = Stage.of(world)
+  @waiting = if now.starts_wait(@stage) { 0.0 } else { @waiting + seconds }
+  @stage = now
+  cue = now.cue else return []
+  if now.is_settling or @waiting < cue.pause { return [] }
+  if @holding_back > 0.0 or world.is_holding() { return [] }
 
   @waiting = 0.0
-  match @stage {
-    :coiled => [:tug]
-    :pouring => [:flick]
-    else => @next_round()
+  match cue {
+    :tug => [:tug]
+    :flick => [:flick]
+    :lay_after_stop | :lay_after_pour => @next_round()
   }
 }
 

@@ -10,7 +10,7 @@ fn watch(edit world: World, edit attendant: Attendant, seconds: Int) -> List<Sta
   for _ in 0..seconds * 60 {
     for order in attendant.orders(world, 1.0 / 60.0) { world.obey(order) }
     next_frame(edit world)
-    if stages.last() != world.stage() { stages.push(world.stage()) }
+    if stages.last() != Stage.of(world) { stages.push(Stage.of(world)) }
   }
 
   stages
@@ -90,8 +90,8 @@ test "it doesn't take the end from a viewer who's still holding it" {
 test "it doesn't pour away a coil that the viewer has just shaped" {
   var world = World.new(), attendant = Attendant.new()
   _ = watch(edit world, edit attendant, 50)
-  expect world.stage() == :laying
-  while world.stage() == :laying {
+  expect Stage.of(world) == :laying
+  while Stage.of(world) == :laying {
     over_jar = world.jar.pose().to_room(point(world.time.sin() * 15.0, 42))
     give(edit world, edit attendant, move_to(world, over_jar))
     _ = watch(edit world, edit attendant, 1)
@@ -142,7 +142,7 @@ test "a pointer that only wanders about the room doesn't hold up the show" {
     _ = watch(edit world, edit attendant, 1)
   }
 
-  expect world.stage() == :laying
+  expect Stage.of(world) == :laying
 }
 
 test "after Set up like this it waits 20 seconds, and keeps that setup for rounds that are all recorded" {

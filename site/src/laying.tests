@@ -6,6 +6,7 @@ import ./helpers/worlds {
   carry, drag, loose_end, move_to, pour_out, pouring, run, set_jar_anywhere,
 }
 import ./ledger { bead_count }
+import ./stage { Stage }
 import ./world { Order, World }
 
 fn poured() -> World {
@@ -106,7 +107,7 @@ data LayingTimes { to_hundred: F64, to_all: F64 }
 // Sees through a laying that has just started. `pointer_at` gives the pointer, in the jar's own
 // places, for each time since the start.
 fn time_laying(edit world: World, pointer_at: fn(F64) -> Point?) -> LayingTimes {
-  expect world.stage() == :laying
+  expect Stage.of(world) == :laying
   var seconds = 0.0, to_hundred = 0.0
   while world.chain.ledger.in_jar < bead_count and seconds < 40.0 {
     point_over_jar(edit world, pointer_at(seconds))
@@ -140,7 +141,7 @@ test "it goes in under a sweep that starts as soon as the end is carried over th
   over_jar = world.jar.pose().to_room(point(0, jar.depth + 16.0))
   carry(edit world, [loose_end(world), point(30, 70), point(0, 120), over_jar])
   for _ in 0..120 {
-    if world.stage() != :laying { next_frame(edit world) }
+    if Stage.of(world) != :laying { next_frame(edit world) }
   }
 
   world.obey(:release)

@@ -6,8 +6,8 @@ import ./cards { PoursButton }
 import ./jar
 import ./pegs
 import ./pours
-import ./readout { Hint }
 import ./session { send }
+import ./stage { longest_hint }
 import ./threading { Threading }
 
 pub view Heading() {
@@ -18,7 +18,7 @@ pub view Heading() {
   <header>
     <h1>"The Chain That Climbs"</h1>
     <p class="hint" role="status">
-      <Words shown={session.latest.hint.words} longest={Hint.shape_coil.words}/>
+      <Words shown={session.latest.stage.hint()} longest={longest_hint}/>
     </p>
     <div class="tally" aria-hidden="true">
       <span class="jar" style.flex-grow="{@counts.in_jar}"></span>
@@ -47,27 +47,24 @@ pub view Heading() {
 }
 
 pub view Controls() {
-  live stage = session.latest.stage
+  live tug = session.latest.stage.tug
+  live lay = session.latest.stage.lay
 
   <div class="controls" role="group" aria-label="Controls">
-    if @stage == :pouring {
+    if @tug == :replaced {
       <button on.click={send(:flick)}><Icon name={icons.activity}/>"Flick"</button>
     } else {
-      <button
-        class.primary={@stage == :coiled}
-        disabled={@stage is not :coiled | :stalled or session.latest.ledger.in_jar == 0}
-        on.click={send(:tug)}
-      >
+      <button class.primary={@tug == :lit} disabled={@tug == :disabled} on.click={send(:tug)}>
         <Icon name={icons.hand_grab}/><Words shown="Tug" longest="Flick"/>
       </button>
     }
     <button
-      class.primary={@stage == :poured}
-      disabled={@stage is :coiled | :filling}
-      on.click={send(if @stage == :laying { :let_go } else { :lay })}
+      class.primary={@lay == :lit}
+      disabled={@lay == :disabled}
+      on.click={send(if @lay == :replaced { :let_go } else { :lay })}
     >
       <Icon name={icons.undo_2}/>
-      <Words shown={if @stage == :laying { "Let go" } else { "Lay it in" }} longest="Lay it in"/>
+      <Words shown={if @lay == :replaced { "Let go" } else { "Lay it in" }} longest="Lay it in"/>
     </button>
     <label>
       "Jar height"

@@ -1,6 +1,7 @@
 import random
 import ./helpers/checks { next_frame }
 import ./helpers/worlds { move_to, press_at }
+import ./stage { Stage }
 import ./units { point }
 import ./world { Order, World }
 
@@ -16,7 +17,7 @@ fn finish_pour(edit world: World, frame: F64 = 1.0 / 60.0) -> Pour? {
   deadline = world.time + 200.0
   while world.chain.ledger.on_floor < bead_count {
     expect world.take_pour() is none and world.time < deadline
-    if world.stage() is :coiled | :stalled { world.obey(:tug) }
+    if Stage.of(world) is :coiled | :faltering | :stopped { world.obey(:tug) }
     world.advance(frame)
   }
 
@@ -222,7 +223,7 @@ test "through random meddling, the record agrees with a model that keeps every m
     }
 
     if world.hand.job is :hold(_) and dice.below(500) == 0 { world.obey(:release) }
-    if world.stage() == :stalled { world.obey(:tug) }
+    if Stage.of(world) is :faltering | :stopped { world.obey(:tug) }
     world.advance(step_seconds)
     if world.chain.ledger.in_jar > fewest_in_jar and 0 < moments.size < 2000 {
       has_fallen_back = true

@@ -15,6 +15,7 @@ import ./pour { Pour }
 import ./recorder { Recorder, Sight }
 import ./section { Kick }
 import ./setup { Setup }
+import ./stage { Stage, Timers }
 import ./units { Point, point }
 
 // Something that the viewer does. A pointer's points run from (0, 0) to (1, 1) across the window,
@@ -37,13 +38,6 @@ pub type Order =
   | set_up(Setup)
   | browse
 
-// How far along the show is. It's `landing` while the jar is empty and the pour can still get its
-// card, for no longer than `longest_landing` seconds. It's `filling` while the last beads drop back
-// into the jar.
-pub type Stage = coiled | held | pouring | stalled | landing | poured | laying | filling
-
-const longest_landing = 20.0
-
 // What the pointer is dragging, other than the chain. `offset` is from the pointer to its middle.
 type Drag = nothing | jar(offset: F64) | peg(index: Int, offset: Point)
 
@@ -52,9 +46,8 @@ pub data Spark { kick: Kick, bead: Int, age: F64 = 0.0 }
 
 pub const spark_seconds = 0.32
 
-// `pace` is how many beads a second have lately left the jar, which has been empty for `empty_for`
-// seconds. The chain has been left alone, with next to no pace, for `still_for`. `pointer` is a
-// point of the window, and `unspent` is time that's too short for a step.
+// `pace` is how many beads a second have lately left the jar. `pointer` is a point of the window,
+// and `unspent` is time that's too short for a step.
 pub type World {
   pub readonly chain: Chain,
   pub readonly jar: Jar = Jar.new(),
@@ -65,9 +58,8 @@ pub type World {
   pub readonly stiffness: Stiffness = 100,
   pub readonly time: F64 = 0.0,
   pub readonly pace: F64 = 0.0,
+  pub readonly timers: Timers = Timers.new(),
   pub camera: Camera = Camera {},
-  empty_for: F64 = 0.0,
-  still_for: F64 = 0.0,
   pointer: Point? = none,
   drag: Drag = :nothing,
   unspent: F64 = 0.0,
@@ -120,6 +112,9 @@ fn World.record(edit self, steps: Size) {
   @recorder.watch(sight, steps)
 }
 
+// Whether a pour is under way that will get a card if it's left to finish.
+pub fn World.is_recording(self) -> Bool { @recorder.is_recording() }
+
 // The pour that has just ended, if it was a whole one. It's given out only once.
 pub fn World.take_pour(edit self) -> Pour? {
   claim identical(self, World { ..old self, recorder: @recorder })
@@ -152,7 +147,7 @@ fn World.press(edit self, at: Point) {
 
 fn World.move(edit self, from: Point, at: Point) {
   match @drag {
-    :nothing => if @flick is none and @stage() == :pouring {
+    :nothing => if @flick is none and Stage.of(self) == :pouring {
       @flick = flick.by_brushing(@chain, from, at)
     }
     :jar(offset) => @jar.set_height(at.y + offset)
@@ -183,7 +178,7 @@ pub fn World.advance(edit self, seconds: F64) {
   if @hand.has_brought_tail(@chain, @jar.pose()) { @start_laying() }
 
   // Chain that's left hanging on a peg would keep all that's behind it out of the pile.
-  is_over = @stage() is :landing | :poured and @pace < 1.0
+  is_over = @hand.job is not :lay(_) and @chain.ledger.in_jar == 0 and @pace < 1.0
   if @chain.slack() > 25 or is_over {
     for edit peg in @pegs { peg.shrug_off(@chain.flying) }
   }
@@ -199,21 +194,12 @@ pub fn World.advance(edit self, seconds: F64) {
   while @unspent >= step_seconds {
     @unspent -= step_seconds
     @step()
-    @keep_time()
+    @timers = @timers.after_step(self)
     @record(steps: 1)
   }
 
   @camera.frame(@reach(), seconds)
   @camera.follow(@chain.source(@jar.pose()), seconds)
-}
-
-fn World.keep_time(edit self) {
-  @empty_for = if @chain.ledger.in_jar == 0 { @empty_for + step_seconds } else { 0.0 }
-  @still_for = if @hand.job is :open and @pace.abs() <= 2.0 {
-    @still_for + step_seconds
-  } else {
-    0.0
-  }
 }
 
 // How far things go from the middle of the floor, to either side and upward. What's being held is
@@ -296,43 +282,6 @@ pub fn World.has_something_to_grab(self) -> Bool {
   if @is_holding() or pegs.find(@pegs, at) is not none { return true }
   @hand.job is not :lay(_) and (@jar.covers(at) or hand.can_reach(@chain, @jar.pose(), at))
 }
-
-// Whether laying now would cost a pour its card, when it only has its last beads to land.
-pub spec fn World.is_card_at_stake(self) -> Bool {
-  @recorder.is_recording() and @chain.ledger.in_jar == 0 and @empty_for < 20.0
-}
-
-pub fn World.stage(self) -> Stage {
-  // The page asks for laying at these two stages.
-  claim if result is :poured | :stalled { not @is_card_at_stake() }
-
-  // It lights Tug at this one, and only a pour from a full jar gets a card.
-  claim if result == :coiled { @chain.ledger.in_jar == 3000 }
-
-  if @hand.job is :lay(_) { return :laying }
-  if @chain.ledger.in_jar == 0 {
-    return if @recorder.is_recording() and @empty_for < longest_landing {
-      :landing
-    } else {
-      :poured
-    }
-  }
-
-  if @hand.job is not :open { return :held }
-  if @chain.ledger.in_jar == ledger.bead_count { return :coiled }
-  if @pace > 2.0 { return :pouring }
-  if @is_dropping_in() { :filling } else { :stalled }
-}
-
-// The pace lags, so it can miss a short end that has only just been let go over the jar.
-fn World.is_dropping_in(self) -> Bool {
-  pose = @jar.pose()
-  is_over_jar = @chain.flying.all(bead => pose.from_room(bead.at).x.abs() < jar.half_width)
-  @chain.ledger.on_floor == 0 and (@pace < -2.0 or (is_over_jar and not @has_stopped()))
-}
-
-// A pour can falter for a moment, and then go on by itself.
-pub fn World.has_stopped(self) -> Bool { @still_for >= 1.0 }
 
 // The end of the chain that's waiting to be taken.
 pub fn World.glowing_end(self) -> Point? {

@@ -1,16 +1,16 @@
 import random
 import ./helpers/worlds { move_to, press_at }
-import ./jar
+import ./kick { Stiffness }
 import ./units { point }
 import ./world { Order }
 
 const frame = 1.0 / 60.0
 
-fn hint_in(world: World) -> Text { hint_for(world).words }
+fn hint_in(world: World) -> Text { Stage.of(world).hint() }
 
 // Whether Lay it in is lit, or the hint speaks of laying.
 fn asks_for_laying(world: World) -> Bool {
-  world.stage() == :poured or hint_in(world).lower_ascii().contains("lay")
+  Stage.of(world).lay == :lit or hint_in(world).lower_ascii().contains("lay")
 }
 
 // The jar is high enough for a pour to finish by itself.
@@ -42,7 +42,7 @@ fn meddle_at_the_end(edit world: World, edit dice: random.Rng) {
     0 => world.obey(press_at(world, places[2999]))
     1 => world.obey(press_at(world, places[2900 + dice.below(100)]))
     2 => world.obey(move_to(world, point(dice.float() * 80.0, dice.float() * 60.0)))
-    3 => if world.stage() != :laying { world.obey(:release) }
+    3 => if Stage.of(world) != :laying { world.obey(:release) }
     4 => world.obey(:flick)
     else => for order in [Order.lay, Order.let_go] { world.obey(order) }
   }
@@ -75,10 +75,11 @@ test "if beads are still in flight 20 seconds after the jar emptied, the page go
   world.obey(press_at(world, held.at))
   world.obey(move_to(world, point(40, 70)))
   world.advance(19.9)
-  expect hint_for(world) == :landing and not asks_for_laying(world)
+  expect Stage.of(world) == :landing and not asks_for_laying(world)
   world.advance(0.2)
-  expect world.stage() == :poured
-  expect hint_for(world) == (if holds_tail { :carry_end } else { :press_lay })
+  expect Stage.of(world).lay == :lit
+  expect hint_in(world)
+    .starts_with(if holds_tail { "Carry the glowing end" } else { "Press Lay it in" })
 }
 
 test "a pour that has already lost its card isn't waited for" {
@@ -87,7 +88,7 @@ test "a pour that has already lost its card isn't waited for" {
   world.advance(10.0)
   for order in [Order.lay, Order.let_go] { world.obey(order) }
   while world.chain.ledger.in_jar > 0 { world.advance(frame) }
-  expect world.stage() == :poured and hint_for(world) == :press_lay
+  expect Stage.of(world).lay == :lit and hint_in(world).starts_with("Press Lay it in")
 }
 
 // The head is brought over the rim, and only far enough down to hang there.
@@ -110,7 +111,7 @@ fn hanging() -> World {
 test "a chain that has really stopped can be tugged, and the hint offers to lay it in" {
   var world = hanging()
   for _ in 0..8 * 60 { world.advance(frame) }
-  expect world.stage() == :stalled and hint_for(world) == :tug_or_lay
+  expect Stage.of(world).tug == :enabled and hint_in(world).ends_with("or lay it back in.")
   world.obey(:tug)
   world.advance(90.0)
   expect world.take_pour() is not none
@@ -130,7 +131,8 @@ test "the hint offers to lay in a chain that has stopped only after it has been 
 
 // Whether Tug can be pressed, or the hint asks for a pull.
 fn offers_a_tug(world: World) -> Bool {
-  world.stage() is :coiled | :stalled or ["Pull", "Tug"].any(word => hint_in(world).contains(word))
+  Stage.of(world).tug is :lit | :enabled
+    or ["Pull", "Tug"].any(word => hint_in(world).contains(word))
 }
 
 test "however short or long a laying is, a tug is offered just as the jar is full again" {
@@ -145,4 +147,16 @@ test "however short or long a laying is, a tug is offered just as the jar is ful
   }
 
   expect offers_a_tug(world)
+}
+
+test "the show's wait runs on as the chain comes to rest, and otherwise starts with each stage" {
+  (before, now) = (each(Stage.all), each(Stage.all))
+  runs_on = match (before, now) {
+    (:landing | :poured | :strewn, :poured | :strewn) | (:filling, :coiled) => true
+    (:faltering | :stopped, :faltering | :stopped) => true
+    else => before == now
+  }
+
+  // With no cue, there's nothing to wait for.
+  expect now.cue is none or now.starts_wait(before) == not runs_on
 }
