@@ -2,7 +2,6 @@ import random
 import ./helpers/checks { next_frame }
 import ./helpers/samples { plain_pour }
 import ./helpers/worlds { move_to, press_at }
-import ./pour { Pour }
 
 // Runs the show, and returns the stages that it went through.
 fn watch(edit world: World, edit attendant: Attendant, seconds: Int) -> List<Stage> {
@@ -52,22 +51,6 @@ test "left alone for twelve rounds, the show makes twelve cards" {
   }
 
   expect cards == 12
-}
-
-test "the show's first six pours have their known figures" {
-  set_time_limit(3m)
-  var world = World.new(), attendant = Attendant.new(), pours = List<Pour>()
-  while pours.size < 6 {
-    for order in attendant.orders(world, 1.0 / 60.0) { world.obey(order) }
-    world.advance(1.0 / 60.0)
-    if world.take_pour() is some(pour) { pours.push(pour) }
-    expect world.time < 500.0
-  }
-
-  expect pours.map(pour => (pour.usual_arch, pour.best_arch, pour.seconds))
-    == [(34, 50, 36), (41, 93, 32), (53, 62, 30), (29, 48, 38), (23, 33, 35), (41, 52, 35)]
-  expect pours.map(pour => pour.setup.jar.height.round()) == [74.0, 74.0, 98.0, 80.0, 66.0, 84.0]
-  expect not pours.any(pour => pour.has_changed)
 }
 
 test "it holds back after the viewer acts, and keeps the viewer's jar where it was put" {

@@ -3,18 +3,19 @@ import browser
 import gpu
 import graphics
 import page
-import ./attendant { Attendant }
 import ./camera { Overlays }
+import ./engine { Engine, Frame }
 import ./picture/scene
 import ./pour { Outline }
 import ./pours
 import ./readout { Readout }
 import ./threading { Threading }
 import ./units { Point, point }
-import ./viewpoint { Viewpoint }
 import ./world { Order, World }
 
-const slow_motion_rate = 0.18
+// A hidden tab gets no frames, so a frame counts for no longer than this. With fewer than about 14
+// a second, the world slows down.
+const longest_frame_ms = 70.0
 
 // The floor's edge is at least this many pixels above the controls.
 const floor_clearance = 6.0
@@ -83,35 +84,30 @@ fn measure_overlays() -> Overlays? {
 
 // The world is kept by this task alone, and carries on if the GPU is lost.
 task play {
-  var world = World.new(), attendant = Attendant.new(), viewpoint = Viewpoint.new()
-  var last_frame = await Window.next_frame()
+  var engine = Engine.new(), last_ms = await Window.next_frame()
   loop {
-    now = await Window.next_frame()
-    world.place_pointer(viewpoint.own_pointer(world.camera))
-    for sent in replace(edit @orders, []) {
-      order = viewpoint.translate(sent, world.camera)
-      world.obey(order)
-      attendant.notice(order, world)
+    now_ms = await Window.next_frame()
+    frame = Frame {
+      real_seconds: (now_ms - last_ms).clamp(0.0, longest_frame_ms) / 1000.0,
+      orders: replace(edit @orders, []),
+      is_slow: @is_slow,
+      plays_itself: @plays_itself,
     }
 
-    // A hidden tab gets no frames, so the gap is limited.
-    real_seconds = (now - last_frame).clamp(0.0, 70.0) / 1000.0
-    seconds = real_seconds * (if @is_slow { slow_motion_rate } else { 1.0 })
-    last_frame = now
-    if @plays_itself {
-      for order in attendant.orders(world, seconds) { world.obey(order) }
+    last_ms = now_ms
+    if engine.play(frame, pours.compared_card?.pour.outline) is some(pour) {
+      pours.keep(pour, @threading)
     }
 
-    world.advance(seconds)
-    if world.take_pour() is some(pour) { pours.keep(pour, @threading) }
-    @latest = Readout.of(world)
-    outline: read Outline? = pours.compared_card?.pour.outline
-    viewpoint.frame(outline, world, real_seconds)
-    if @has_gpu == true and @screen is some(canvas) {
-      graphics.resize_to_display(canvas)
-      world.camera.aspect = F64(max(canvas.width, 1)) / F64(max(canvas.height, 1))
-      if measure_overlays() is some(overlays) { world.camera.overlays = overlays }
-      scene.draw(world, viewpoint.shown(world.camera), outline, @colors, seconds, canvas)
-    }
+    @latest = Readout.of(engine.world)
+    if @has_gpu == true and @screen is some(canvas) { draw(edit engine, frame, canvas) }
   }
+}
+
+fn draw(edit engine: Engine, frame: Frame, canvas: HTMLCanvasElement) {
+  graphics.resize_to_display(canvas)
+  aspect = F64(max(canvas.width, 1)) / F64(max(canvas.height, 1))
+  engine.fit(aspect, overlays: measure_overlays())
+  outline: read Outline? = pours.compared_card?.pour.outline
+  scene.draw(engine.world, engine.shown(), outline, @colors, frame.world_seconds(), canvas)
 }

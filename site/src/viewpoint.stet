@@ -9,8 +9,8 @@ import ./world { Order, World }
 // This is short of any view that the world has, and those all show the jar at its highest.
 const idle_reach: Point = camera.least_reach - camera.margin
 
-// `pointer` is where the viewer's pointer last was in the window.
-pub type Viewpoint { reach: Point = idle_reach, pointer: Point? = none }
+// `pointer_in_shown_view` is the point of the window where the viewer's pointer really is.
+pub type Viewpoint { reach: Point = idle_reach, pointer_in_shown_view: Point? = none }
 
 pub fn Viewpoint.new() -> Viewpoint { Viewpoint {} }
 
@@ -41,8 +41,8 @@ fn Viewpoint.to_own(self, at: Point, own: Camera) -> Point {
 
 // The order that has the world's pointer at the place in the room where the viewer sees it.
 pub fn Viewpoint.translate(edit self, take order: Order, own: Camera) -> Order {
-  if order is :press(at) | :move(at) { @pointer = at }
-  if order is :leave { @pointer = none }
+  if order is :press(at) | :move(at) { @pointer_in_shown_view = at }
+  if order is :leave { @pointer_in_shown_view = none }
   match order {
     :press(at) => :press(@to_own(at, own))
     :move(at) => :move(@to_own(at, own))
@@ -52,4 +52,6 @@ pub fn Viewpoint.translate(edit self, take order: Order, own: Camera) -> Order {
 
 // Where the world's pointer belongs. The two views move apart, so that changes even while the
 // viewer's is still.
-pub fn Viewpoint.own_pointer(self, own: Camera) -> Point? { @pointer.map(at => @to_own(at, own)) }
+pub fn Viewpoint.pointer_in_own_view(self, own: Camera) -> Point? {
+  @pointer_in_shown_view.map(at => @to_own(at, own))
+}

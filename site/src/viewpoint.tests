@@ -1,4 +1,5 @@
 import random
+import ./engine { Engine, Frame }
 import ./helpers/checks { next_frame }
 import ./helpers/worlds { in_window }
 import ./jar { Jar, Setting }
@@ -60,21 +61,11 @@ test "a press on the outline catches nothing" {
   expect not world.has_something_to_grab() and world.chain.ledger.in_jar == 3000
 }
 
-// A world, and the view of it that the page would show.
-data Page {
-  world: World = World.new(),
-  viewpoint: Viewpoint = Viewpoint.new(),
-  outline: Outline? = none,
-}
+// What a page has running, and the outline that it's comparing with.
+data Page { engine: Engine = Engine.new(), outline: Outline? = none }
 
-fn Page.shown(self) -> Camera { @viewpoint.shown(@world.camera) }
-
-// One frame, as the session runs it.
-fn Page.play(edit self, orders: [Order] = []) {
-  @world.place_pointer(@viewpoint.own_pointer(@world.camera))
-  for order in orders { @world.obey(@viewpoint.translate(order, @world.camera)) }
-  @world.advance(1.0 / 60.0)
-  @viewpoint.frame(@outline, @world, 1.0 / 60.0)
+fn Page.play(edit self, take orders: List<Order> = []) {
+  _ = @engine.play(Frame { real_seconds: 1.0 / 60.0, orders }, @outline)
 }
 
 fn any_outline(edit dice: random.Rng) -> Outline? {
@@ -85,15 +76,19 @@ fn any_outline(edit dice: random.Rng) -> Outline? {
 // Any window, with a comparison or none, whose view may not have settled.
 fn any_page(edit dice: random.Rng) -> Page {
   var page = Page { outline: any_outline(edit dice) }
-  page.world.camera.aspect = 0.45 + dice.float() * 1.8
+  page.engine.fit(0.45 + dice.float() * 1.8)
   for _ in 0..dice.below(180) { page.play() }
   page
 }
 
 test "however the views move, the hand is at the place that's shown under the pointer" {
   var dice = random.new(each(0..24)), page = any_page(edit dice)
-  page.play([:press(in_window(page.shown(), page.world.chain.source(page.world.jar.pose())))])
-  var pointer = in_window(page.shown(), point(-35, 125))
+  page.play([
+    :press(
+      in_window(page.engine.shown(), page.engine.world.chain.source(page.engine.world.jar.pose()))
+    ),
+  ])
+  var pointer = in_window(page.engine.shown(), point(-35, 125))
   page.play([:move(pointer)])
   for _ in 0..360 {
     var orders = List<Order>()
@@ -107,16 +102,21 @@ test "however the views move, the hand is at the place that's shown under the po
       else => {}
     }
 
-    under_pointer = page.shown().to_room(pointer)
+    under_pointer = page.engine.shown().to_room(pointer)
     page.play(orders)
-    expect page.world.is_holding() and (page.world.hand.at - under_pointer).length() < 1e-6
+    expect page.engine.world.is_holding()
+      and (page.engine.world.hand.at - under_pointer).length() < 1e-6
   }
 }
 
 test "a comparison that starts or ends neither moves what's held nor slides it from the pointer" {
   var dice = random.new(each(0..8)), page = any_page(edit dice)
-  held = each(page.world.chain.source(page.world.jar.pose()), point(80, 56), point(-40, 78))
-  pointer = in_window(page.shown(), held)
+  held = each(
+    page.engine.world.chain.source(page.engine.world.jar.pose()),
+    point(80, 56),
+    point(-40, 78),
+  )
+  pointer = in_window(page.engine.shown(), held)
   page.play([:press(pointer)])
   var twin = copy page
   for _ in 0..6 {
@@ -126,7 +126,7 @@ test "a comparison that starts or ends neither moves what's held nor slides it f
       twin.play()
     }
 
-    expect page.world.is_holding() and page.world == twin.world
-    expect (page.shown().to_room(pointer) - held).length() < 1e-6
+    expect page.engine.world.is_holding() and page.engine.world == twin.engine.world
+    expect (page.engine.shown().to_room(pointer) - held).length() < 1e-6
   }
 }

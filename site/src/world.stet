@@ -46,8 +46,9 @@ pub data Spark { kick: Kick, bead: Int, age: F64 = 0.0 }
 
 pub const spark_seconds = 0.32
 
-// `pace` is how many beads a second have lately left the jar. `pointer` is a point of the window,
-// and `unspent` is time that's too short for a step.
+// `pace` is how many beads a second have lately left the jar. `pointer_in_own_view` is the point
+// of this `camera`'s window that has what the viewer is pointing at, even if the Viewpoint shows a
+// wider view. `unspent` is time that's too short for a step.
 pub type World {
   pub readonly chain: Chain,
   pub readonly jar: Jar = Jar.new(),
@@ -60,7 +61,7 @@ pub type World {
   pub readonly pace: F64 = 0.0,
   pub readonly timers: Timers = Timers.new(),
   pub camera: Camera = Camera {},
-  pointer: Point? = none,
+  pointer_in_own_view: Point? = none,
   drag: Drag = :nothing,
   unspent: F64 = 0.0,
   recorder: Recorder = Recorder.new(),
@@ -71,12 +72,12 @@ pub fn World.new() -> World { World { chain: Chain.new() } }
 pub fn World.obey(edit self, order: Order) {
   match order {
     :press(at) => {
-      @pointer = at
+      @pointer_in_own_view = at
       @press(@camera.to_room(at))
     }
     :move(at) => {
-      @move(@camera.to_room(@pointer else at), @camera.to_room(at))
-      @pointer = at
+      @move(@camera.to_room(@pointer_in_own_view else at), @camera.to_room(at))
+      @pointer_in_own_view = at
     }
     :flick => @flick = flick.near_top(@chain)
     :release => @release()
@@ -87,7 +88,7 @@ pub fn World.obey(edit self, order: Order) {
     :clear_pegs => (@pegs, @drag) = ([], :nothing)
     :set_height(height) => @jar.set_height(height)
     :set_tilt(tilt) => @jar.set_tilt(tilt)
-    :leave => @pointer = none
+    :leave => @pointer_in_own_view = none
     :lay => @start_laying()
     :let_go => @hand.let_go()
     :set_stiffness(stiffness) => @stiffness = stiffness
@@ -101,7 +102,7 @@ pub fn World.obey(edit self, order: Order) {
 
 // Says where the pointer is, when it's the view that has moved. Unlike a move, that brushes
 // nothing.
-pub fn World.place_pointer(edit self, at: Point?) { @pointer = at }
+pub fn World.place_pointer(edit self, at: Point?) { @pointer_in_own_view = at }
 
 // The recorder looks after every order and every step, so that nothing is too brief for it to see.
 fn World.record(edit self, steps: Size) {
@@ -248,7 +249,7 @@ fn World.step(edit self) {
   // snag on them.
   should_hide = @hand.job is :lay(_) or ends.is_snarled(@chain.flying) or @chain.shedding() > 0
   pegs.step(edit @pegs, @chain.flying, pose, should_hide)
-  grip = @hand.step(@chain, pose, @pointer.map(at => @camera.to_room(at)))
+  grip = @hand.step(@chain, pose, @pointer_in_own_view.map(at => @camera.to_room(at)))
   if edit @flick is some(touch) {
     @chain.feel(touch)
     touch.age += step_seconds
@@ -270,7 +271,7 @@ pub fn World.is_holding(self) -> Bool { @is_dragging() or @hand.job is :hold(_) 
 
 // Whether the pointer is holding something or shaping the coil, or has just flicked the chain.
 pub fn World.is_pointer_at_work(self) -> Bool {
-  at = @jar.pose().from_room(@camera.to_room(@pointer else return false))
+  at = @jar.pose().from_room(@camera.to_room(@pointer_in_own_view else return false))
   @is_holding()
     or (@hand.job is :lay(_) and laying.is_near_jar(at))
     or (@flick is some(touch) and touch.age == 0.0)
@@ -278,7 +279,7 @@ pub fn World.is_pointer_at_work(self) -> Bool {
 
 // Whether a press would catch something, or one already has.
 pub fn World.has_something_to_grab(self) -> Bool {
-  at = @camera.to_room(@pointer else return false)
+  at = @camera.to_room(@pointer_in_own_view else return false)
   if @is_holding() or pegs.find(@pegs, at) is not none { return true }
   @hand.job is not :lay(_) and (@jar.covers(at) or hand.can_reach(@chain, @jar.pose(), at))
 }
