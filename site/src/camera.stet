@@ -11,6 +11,22 @@ pub const margin: Point = point(2, 9)
 // The stand, with its clamp and a little to spare, is below this place and to its right.
 const stand_corner: Point = point(jar.stand_x - 4.0, jar.highest + 6.0)
 
+// The middle of the room is this share of the way across the window.
+const middle = 0.5
+
+// In a square or wider window, this share is floor, which suits one row of controls. They take more
+// rows in a narrower one, so the share grows at this rate, to 0.22 in the shape of an upright
+// phone.
+const wide_floor_share = 0.13
+const floor_share_growth = 0.18
+const phone_aspect = 0.5
+
+// Controls that need more than this share cover the floor's edge, or there'd be next to no room.
+const most_floor_share = 0.7
+
+// In a tiny window no view clears the counts, so it draws back for them to at most this many links.
+const most_height_for_counts = 600.0
+
 // Where the page's words and controls lie on the picture, in points of the window. The controls are
 // all below `controls_top`, and the others are the bottom right corners of the heading's parts.
 pub data Overlays {
@@ -42,11 +58,12 @@ pub fn Camera.frame(edit self, reach: Point, seconds: F64) {
   @reach = @reach.mix(@wanted, min(seconds * 1.6, 1.0))
 }
 
-// This share of the window is below the floor's edge. That's enough for the controls, unless they'd
-// leave next to no room.
+// This share of the window is below the floor's edge. It's the usual one, or more if the controls
+// need that.
 fn Camera.floor_share(self) -> F64 {
-  usual = 0.13 + (1.0 - @aspect).clamp(0.0, 0.5) * 0.18
-  (1.0 - @overlays.controls_top).clamp(usual, 0.7)
+  narrowness = (1.0 - @aspect).clamp(0.0, 1.0 - phone_aspect)
+  usual = wide_floor_share + narrowness * floor_share_growth
+  (1.0 - @overlays.controls_top).clamp(usual, most_floor_share)
 }
 
 fn Camera.size(self) -> Point {
@@ -55,22 +72,22 @@ fn Camera.size(self) -> Point {
 }
 
 // A view that shows this many links from top to bottom has the stand beside the counts, or below
-// them. In a window that's too small for either, it's no good drawing back for ever.
+// them. Each `link_` is the share of the window's height that one link would then take.
 fn Camera.height_to_clear_counts(self) -> F64 {
-  link_if_beside = (@overlays.counts.x - 0.5) * @aspect / stand_corner.x
+  link_if_beside = (@overlays.counts.x - middle) * @aspect / stand_corner.x
   link_if_below = (1.0 - @floor_share() - @overlays.counts.y) / stand_corner.y
-  1.0 / max(max(link_if_beside, link_if_below), 1.0 / 600.0)
+  1.0 / max(max(link_if_beside, link_if_below), 1.0 / most_height_for_counts)
 }
 
 // The place in the room for a point of the window, which runs from (0, 0) at its top left to (1,
 // 1).
 pub fn Camera.to_room(self, in_window: Point) -> Point {
-  point(in_window.x - 0.5, 1.0 - @floor_share() - in_window.y) * @size()
+  point(in_window.x - middle, 1.0 - @floor_share() - in_window.y) * @size()
 }
 
 pub fn Camera.from_room(self, at: Point) -> Point {
   share = at / @size()
-  point(share.x + 0.5, 1.0 - @floor_share() - share.y)
+  point(share.x + middle, 1.0 - @floor_share() - share.y)
 }
 
 // Its height is negative, since the room's y runs up and a picture's runs down.

@@ -203,10 +203,13 @@ pub fn World.advance(edit self, seconds: F64) {
   @camera.follow(@chain.source(@jar.pose()), seconds)
 }
 
+// The view keeps this many links above the jar's bottom, for the jar and the start of an arch.
+const headroom = 58.0
+
 // How far things go from the middle of the floor, to either side and upward. What's being held is
 // left out, or it could be led on and on by the view that's following it.
 fn World.reach(self) -> Point {
-  var reach = point(@chain.on_floor.mouth().x.abs(), @jar.height + 58.0)
+  var reach = point(@chain.on_floor.mouth().x.abs(), @jar.height + headroom)
   for spot in @chain.on_floor.spots { reach.x = max(reach.x, spot.x.abs()) }
   if @hand.job is :open {
     for bead in @chain.flying { reach = reach.max(bead.at.abs()) }

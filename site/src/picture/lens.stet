@@ -1,11 +1,34 @@
 // A magnifying glass, which shows the place where the chain leaves its pile.
 import shading { Camera2d, Rgb, Vec2, abs, smoothstep, vec2 }
 import ../camera { Camera }
+import ../jar
 import ../units { Point, point }
 import ./lighting { brass, coverage, polished }
 
 // This many links fit across the glass.
 const field: F32 = 19
+
+// The left side of the stand's pole, with a little to spare. Only this comes from the stand. The
+// numbers below are a matter of looks, and are in links unless they're shares.
+const stand_left = jar.stand_x - 1.5
+
+// The radius is a share of the height that's in view above the floor, up to a limit.
+const radius_share = 0.16
+const largest_radius = 25.0
+
+// On the left, its center is at this share of that height, unless the heading pushes it down.
+const left_height_share = 0.36
+
+// On the right, its center goes no higher than this, so that it stays near the chain in a tall
+// window.
+const highest_center = 172.0
+
+// It keeps this far from each side of the gap on the left, from the window's edges on the right,
+// from the floor, and from words.
+const gap_clearance = 3.0
+const corner_clearance = 5.0
+const floor_clearance = 4.0
+const words_clearance = 2.0
 
 // `center` and `radius` say where it hangs in the room, and `subject` is what it looks at.
 pub data Lens { center: Vec2, radius: F32, subject: Vec2 }
@@ -13,24 +36,32 @@ pub data Lens { center: Vec2, radius: F32, subject: Vec2 }
 // It hangs left of the stand if there's room under the heading, and otherwise high on the right.
 pub fn Lens.new(shown: Camera, subject: Vec2) -> Lens {
   top_right = shown.to_room(point(1, 0))
-  (half_width, top) = (top_right.x, top_right.y)
-  radius = min(top * 0.16, 25.0)
-  left = point((-half_width - 72.0) / 2.0, top * 0.36)
-  right = point(half_width - radius - 5.0, min(top - radius - 5.0, 172.0))
-  var center = hung_under(shown.to_room(shown.overlays.figures), left, radius)
-  if half_width <= 78.0 + radius * 2.0 or center.y < radius + 4.0 {
-    center = right
-    for corner in [shown.overlays.hint, shown.overlays.counts] {
-      center = hung_under(shown.to_room(corner), center, radius)
-    }
+  radius = min(top_right.y * radius_share, largest_radius)
+  center = left_of_stand(shown, top_right, radius) else high_on_right(shown, top_right, radius)
+  Lens { center: center.to_f32(), radius: F32(radius), subject }
+}
+
+// Midway between the window's left edge and the stand, if it fits there.
+fn left_of_stand(shown: Camera, top_right: Point, radius: F64) -> Point? {
+  if top_right.x <= -stand_left + gap_clearance * 2.0 + radius * 2.0 { return none }
+  midway = point((-top_right.x + stand_left) / 2.0, top_right.y * left_height_share)
+  center = hung_under(shown.to_room(shown.overlays.figures), midway, radius)
+  if center.y < radius + floor_clearance { none } else { center }
+}
+
+fn high_on_right(shown: Camera, top_right: Point, radius: F64) -> Point {
+  var center = top_right.map(edge => edge - radius - corner_clearance)
+  center.y = min(center.y, highest_center)
+  for corner in [shown.overlays.hint, shown.overlays.counts] {
+    center = hung_under(shown.to_room(corner), center, radius)
   }
 
-  Lens { center: center.to_f32(), radius: F32(radius), subject }
+  center
 }
 
 // Lowers the glass as far as it takes to clear words that end at this corner.
 fn hung_under(corner: Point, center: Point, radius: F64) -> Point {
-  reach = radius + 2.0
+  reach = radius + words_clearance
   if center.x - reach > corner.x {
     center
   } else {
