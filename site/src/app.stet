@@ -26,7 +26,7 @@ claim never uses Ledger.lift except [Chain.lift]
 claim never uses Recorder.take_pour except [World.take_pour]
 
 // Only a card's own button asks to delete it, and only Undo asks to bring it back. Nothing goes
-// around the journal to do either.
+// around `journal.apply`, whose claims let no other change bring back a deleted card.
 claim never uses Change.delete except [cards.delete]
 claim never uses Change.undo except [cards.undo]
 claim never uses Shelf.delete except [journal.apply]

@@ -2,7 +2,9 @@
 import random
 import test_tabs { BrowserTab, css, wait }
 import ./helpers/room { open_room, pixel_of, point_at }
-import ./helpers/tabs { card_figures, counts, full_jar, jar_height, open_page, plain_figures }
+import ./helpers/tabs {
+  card_figures, counts, full_jar, jar_height, listed, open_page, plain_figures, toggle_show,
+}
 
 with test_tabs
 
@@ -10,6 +12,17 @@ test "a browser without WebGPU is told so" {
   tab = open_page(has_show: true)
   wait(100ms)
   expect tab.is_visible("This page needs WebGPU.")
+}
+
+test "README.md's first pour goes as it says, whether or not the show has tugged first" {
+  set_time_limit(4m)
+  tab = open_page(has_show: true)
+  wait(each(1s, 10s))
+  toggle_show(tab)
+  if counts(tab) == full_jar { tab.click("Tug") }
+  wait(40s)
+  tab.click("Pours")
+  expect counts(tab).on_floor == 3000 and listed(tab) == [1] and card_figures(tab) == plain_figures
 }
 
 test "the show starts by itself, unless that's switched off" {

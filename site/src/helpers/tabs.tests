@@ -26,6 +26,8 @@ pub fn open_page(
   // With many fewer frames than this, the world would slow down.
   tab.set_frame_rate(16)
   tab.visit("/")
+
+  // The view is fitted to the window only once the GPU has started.
   if has_gpu { wait(200ms) }
   if not has_show { toggle_show(tab) }
   tab
