@@ -38,11 +38,11 @@ pub live offer = @own.offer
 pub live next_to_go = @shelf.next_to_go(@compared)
 pub live must_undo_wait = @offer is some(deleted) and @shelf.lacks_star_for(deleted)
 
-// Lets the journal work on the newest saved shelf, and saves that. The slot's closure can't use a
-// var, hence the first copy. It runs again if another window saves meanwhile, so each run starts
-// from a second copy, and only the last run's is kept.
-fn save(work: pure fn(edit Journal, edit Shared)) {
-  before = copy @own
+// Has a journal work on the newest saved shelf, saves that, and keeps the journal as this tab's
+// own. The slot's closure can't use a var, so it's given a copy, `before`. It runs again if another
+// window saves meanwhile, so each run starts afresh from that, and only the last run's work is
+// kept.
+fn save(before: Journal, work: pure fn(edit Journal, edit Shared)) {
   @own = @saved.change(it => {
     var after = copy before
     work(edit after, edit it)
@@ -51,16 +51,14 @@ fn save(work: pure fn(edit Journal, edit Shared)) {
 }
 
 fn follow_shelf() {
-  now_ms = Clock.now().ms()
+  (before, now_ms) = (copy @own, Clock.now().ms())
 
-  // It tries on copies first, and saves only if something was lost. Otherwise two windows would
-  // answer each other for ever.
-  var tried = copy @own, shared = copy @saved.value
-  tried.catch_up(edit shared, now_ms)
-  if shared.receipts == @saved.value.receipts {
-    @own = tried
-  } else {
-    save((edit own, edit newest) => own.catch_up(edit newest, now_ms))
+  // It tries on a copy of the shelf, and starts over with a save only if something was lost.
+  // Otherwise two windows would answer each other for ever.
+  var tried = copy @saved.value
+  @own.catch_up(edit tried, now_ms)
+  if tried.receipts != @saved.value.receipts {
+    save(before, (edit own, edit newest) => own.catch_up(edit newest, now_ms))
   }
 
   // A comparison mustn't come back with its card, or pass to another that has its number.
@@ -72,7 +70,7 @@ fn now() -> Occasion {
 }
 
 fn make(change: Change) {
-  save((edit own, edit newest) => own.make(edit newest, change))
+  save(copy @own, (edit own, edit newest) => own.make(edit newest, change))
   follow_shelf()
 }
 
