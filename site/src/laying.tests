@@ -3,18 +3,12 @@ import math
 import random
 import ./helpers/checks { breaking_length, next_frame, widest_gap }
 import ./helpers/worlds {
-  carry, drag, loose_end, move_to, pour_out, pouring, run, set_jar_anywhere,
+  carry, drag, laid_roughly, long_poured, loose_end, move_to, pour_out, poured, pouring, run,
+  set_jar_anywhere,
 }
 import ./ledger { bead_count }
 import ./stage { Stage }
 import ./world { Order, World }
-
-fn poured() -> World {
-  var world = pouring()
-  run(edit world, 35.0)
-  expect world.chain.ledger.on_floor == bead_count
-  world
-}
 
 test "the chain can be laid back in the jar, and climbs again" {
   var world = poured()
@@ -48,45 +42,9 @@ test "carrying the tail over the jar starts laying, and the coil grows under the
   expect world.chain.in_jar.spots.all(spot => spot.y < jar.depth)
 }
 
-// Lays the chain in from partway through a pour, while the pointer and the jar are jerked about.
-fn laid_roughly(seed: Int) -> World {
-  var world = World.new(), dice = random.new(seed)
-  world.obey(:set_height(jar.lowest + dice.float() * (jar.highest - jar.lowest)))
-  world.obey(:set_tilt(dice.float() * 0.6))
-  run(edit world, 2.0)
-  world.obey(:tug)
-  run(edit world, 2.0 + dice.float() * 20.0)
-  world.obey(:lay)
-  deadline = world.time + 40.0
-  while world.hand.job is :lay(_) {
-    over_jar =
-      world.jar.pose().to_room(point(dice.float() * 60.0 - 30.0, dice.float() * 50.0 + 20.0))
-    world.obey(match dice.below(6) {
-      0 => :set_height(dice.float() * 140.0)
-      1 => :set_tilt(dice.float() - 0.3)
-      else => move_to(world, over_jar)
-    })
-
-    for _ in 0..1 + dice.below(10) {
-      run(edit world, 0.1)
-      expect widest_gap(world) < breaking_length and world.time < deadline
-    }
-  }
-
-  run(edit world, 3.0)
-  world
-}
-
 test "however roughly it's laid in, the chain goes over the rim and not through the wall" {
   set_time_limit(2m)
   expect laid_roughly(each(0..12)).chain.ledger.in_jar == bead_count
-}
-
-// Fifty seconds after a tug, with everything as it is on a fresh page.
-fn long_poured() -> World {
-  var world = poured()
-  run(edit world, 8.0)
-  world
 }
 
 // Where a smooth sweep over the jar has got to, in the jar's own places. It goes `reach` links to

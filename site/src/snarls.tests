@@ -1,7 +1,7 @@
 // A chain that is held up or draped over the jar still comes down in sight.
 import random
 import ./helpers/checks { breaking_length, next_frame, widest_gap }
-import ./helpers/worlds { arrange, carry, drag, move_to, pour_out, pouring, press_at, run }
+import ./helpers/worlds { arrange, carry, draped, move_to, pour_out, press_at, run }
 import ./jar
 import ./ledger { bead_count }
 import ./units { Point, point }
@@ -53,16 +53,6 @@ test "wherever things stand and the strand is carried, it all comes down in sigh
   run(edit world, dice.float() * 4.0)
   world.obey(:release)
   pour_out(edit world, 90)
-}
-
-// Carries the falling strand over the jar, once this many beads are on the floor, and drops it on
-// the far side.
-fn draped(on_floor: Int) -> World {
-  var world = pouring()
-  while world.chain.ledger.on_floor < on_floor { next_frame(edit world) }
-  strand = world.chain.flying[60].at
-  drag(edit world, [strand, point(-10, 120), point(-75, 115), point(-75, 70)])
-  world
 }
 
 // The last of these comes too late to put 520 beads in flight.

@@ -50,6 +50,59 @@ pub fn pouring() -> World {
   world
 }
 
+pub fn poured() -> World {
+  var world = pouring()
+  run(edit world, 35.0)
+  expect world.chain.ledger.on_floor == bead_count
+  world
+}
+
+// Fifty seconds after a tug, with everything as it is on a fresh page.
+pub fn long_poured() -> World {
+  var world = poured()
+  run(edit world, 8.0)
+  world
+}
+
+// Carries the falling strand over the jar, once this many beads are on the floor, and drops it on
+// the far side.
+pub fn draped(on_floor: Int) -> World {
+  var world = pouring()
+  while world.chain.ledger.on_floor < on_floor { next_frame(edit world) }
+  strand = world.chain.flying[60].at
+  drag(edit world, [strand, point(-10, 120), point(-75, 115), point(-75, 70)])
+  world
+}
+
+// Lays the chain in from partway through a pour, while the pointer and the jar are jerked about.
+pub fn laid_roughly(seed: Int) -> World {
+  var world = World.new(), dice = random.new(seed)
+  world.obey(:set_height(jar.lowest + dice.float() * (jar.highest - jar.lowest)))
+  world.obey(:set_tilt(dice.float() * 0.6))
+  run(edit world, 2.0)
+  world.obey(:tug)
+  run(edit world, 2.0 + dice.float() * 20.0)
+  world.obey(:lay)
+  deadline = world.time + 40.0
+  while world.hand.job is :lay(_) {
+    over_jar =
+      world.jar.pose().to_room(point(dice.float() * 60.0 - 30.0, dice.float() * 50.0 + 20.0))
+    world.obey(match dice.below(6) {
+      0 => :set_height(dice.float() * 140.0)
+      1 => :set_tilt(dice.float() - 0.3)
+      else => move_to(world, over_jar)
+    })
+
+    for _ in 0..1 + dice.below(10) {
+      run(edit world, 0.1)
+      expect widest_gap(world) < breaking_length and world.time < deadline
+    }
+  }
+
+  run(edit world, 3.0)
+  world
+}
+
 // Each end of the jar's height and of its tilt comes up one time in six.
 pub fn set_jar_anywhere(edit world: World, edit dice: random.Rng) {
   world.obey(:set_height(jar.lowest + (dice.float() * 1.5 - 0.25) * (jar.highest - jar.lowest)))
